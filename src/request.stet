@@ -1,0 +1,12 @@
+// What a job asks for, whether it's in the queue or only proposed.
+import json { Json }
+
+pub const max_amount = 1_000_000_000
+
+pub type Amount = Int where 1 <= it <= max_amount
+
+// A job runs on `machines` different machines at once, and takes `processors` and `memory_mib` on
+// each of them. `minutes` is its time limit.
+pub data Request { machines: Amount, processors: Amount, memory_mib: Amount, minutes: Amount }
+
+pub Request is Json
