@@ -1,0 +1,111 @@
+// What one machine has free at each second, kept as the few seconds at which that changes.
+part proofs/timeline
+
+pub const start_of_time = -62_167_219_200  // The year 0 begins.
+pub const end_of_time = 253_402_300_799    // The year 9999 ends. As a start, this means never.
+
+// Seconds since 1970, in the range of a Timestamp.
+pub type Second = Int where start_of_time <= it <= end_of_time
+
+// A span has the second `from`, and not the second `until`. So one can begin as another ends.
+pub data Span { from: Second, until: Second }
+pub data Room { processors: Size, memory_mib: Size }
+
+// A step lasts until the next one begins.
+data Step { from: Second, free: Room }
+
+pub type Timeline { steps: List<Step> }
+  claim is_in_order(@steps)
+
+pub fn Span.has(self, second: Second) -> Bool { @from <= second < @until }
+
+pub fn Room.holds(self, need: Room) -> Bool {
+  need.processors <= @processors and need.memory_mib <= @memory_mib
+}
+
+pub spec fn Timeline.free_at(self, second: Second) -> Room { @steps[step_at(@steps, second)].free }
+
+// Whether `need` is free for `length` seconds from `start`.
+pub spec fn Timeline.fits(self, need: Room, start: Second, length: Int) -> Bool {
+  start + length <= end_of_time
+    and every second in start..start + length { @free_at(second).holds(need) }
+}
+
+pub fn Timeline.new(capacity: Room) -> Timeline {
+  claim every second: Second { result.free_at(second) == capacity }
+
+  Timeline { steps: [Step { from: start_of_time, free: capacity }] }
+}
+
+fn Timeline.find_step(self, second: Second) -> Size {
+  claim result == step_at(@steps, second)
+
+  @steps.partition_point(step => step.from <= second) - 1
+}
+
+// Returns the first start, from `earliest` on, at which `need` is free for `length` seconds.
+pub fn Timeline.first_fit(self, need: Room, earliest: Second, length: Size) -> Second {
+  require length > 0
+  claim result >= earliest
+  claim result == end_of_time or @fits(need, result, length)
+  claim every start in earliest..result { not @fits(need, start, length) }
+
+  var start: Second = earliest
+  for i in @find_step(earliest)..@steps.size {
+    invariant start >= earliest
+    invariant every second in start..step_start(@steps, i) { @free_at(second).holds(need) }
+    invariant every other in earliest..start { not @fits(need, other, length) }
+
+    step = @steps[i]
+    if step.from >= start + length { break }
+    if not step.free.holds(need) {
+      // Each start that's skipped would have the job running during this step.
+      prove every other in start..step_start(@steps, i + 1) { not @fits(need, other, length) } by {
+        prove step_at(@steps, max(other, step.from)) == i
+        prove not @free_at(max(other, step.from)).holds(need)
+      }
+
+      start = if i + 1 < @steps.size { @steps[i + 1].from } else { end_of_time }
+    }
+  }
+
+  if start + length <= end_of_time { start } else { end_of_time }
+}
+
+// Makes a step begin at `second`, and returns its index.
+fn Timeline.split_at(edit self, second: Second) -> Size {
+  claim result < @steps.size and @steps[result].from == second
+  claim every i, step in old @steps {
+    if step.from <= second { i <= result and @steps[i] == step }
+  }
+
+  claim every other: Second { @free_at(other) == (old self).free_at(other) }
+
+  at = @find_step(second)
+  if @steps[at].from == second { return at }
+  @steps.insert(at + 1, Step { from: second, free: @steps[at].free })
+  at + 1
+}
+
+pub fn Timeline.reserve(edit self, need: Room, span: Span) {
+  require span.from < span.until
+  proved require @fits(need, span.from, span.until - span.from)
+  claim every second: Second {
+    before = (old self).free_at(second)
+    after = @free_at(second)
+    if span.has(second) {
+      after.processors == before.processors - need.processors
+        and after.memory_mib == before.memory_mib - need.memory_mib
+    } else {
+      after == before
+    }
+  }
+
+  first = @split_at(span.from)
+  end = @split_at(span.until)
+  for i in first..end {
+    edit free = @steps[i].free
+    free.processors -= need.processors
+    free.memory_mib -= need.memory_mib
+  }
+}
