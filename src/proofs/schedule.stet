@@ -1,0 +1,51 @@
+part of schedule
+
+spec fn is_index_of(line: Timeline, machine: Int, capacity: Room, bookings: [Booking]) -> Bool {
+  every second: Second {
+    free = line.free_at(second)
+    free.processors == capacity.processors - processors_used(bookings, machine, second)
+      and free.memory_mib == capacity.memory_mib - memory_used(bookings, machine, second)
+  }
+}
+
+spec fn is_first_fit(line: Timeline, need: Room, length: Int, from: Second, fit: Second) -> Bool {
+  fit >= from
+    and (fit == end_of_time or line.fits(need, fit, length))
+    and every start in from..fit { not line.fits(need, start, length) }
+}
+
+spec fn are_first_fits(
+  lines: [Timeline],
+  need: Room,
+  length: Int,
+  from: Second,
+  fits: [Second],
+) -> Bool {
+  fits.size == lines.size
+    and every i in 0..fits.size { is_first_fit(lines[i], need, length, from, fits[i]) }
+}
+
+proof fn fits_if_free(schedule: Schedule, machine: Int, need: Room, start: Second, length: Int) {
+  require 0 <= machine < schedule.timelines.size
+  claim schedule.timelines[machine].fits(need, start, length)
+    == schedule.is_free(machine, need, start, length)
+}
+
+// A machine is only free at `start` if its first fit is no later.
+proof fn too_few_are_free(
+  schedule: Schedule,
+  job: Request,
+  from: Second,
+  fits: [Second],
+  start: Second,
+) {
+  require are_first_fits(schedule.timelines, need_of(job), job.minutes * 60, from, fits)
+  require from <= start, fits.count(fit => fit <= start) < job.machines
+  claim not schedule.could_start(job, start)
+
+  prove every machine in 0..fits.size {
+    if schedule.is_free(machine, need_of(job), start, job.minutes * 60) { fits[machine] <= start }
+  } by {
+    fits_if_free(schedule, machine, need_of(job), start, job.minutes * 60)
+  }
+}

@@ -1,0 +1,195 @@
+// The projected schedule: which jobs hold which machines, and when another job could start.
+// Machines are known by their positions in the snapshot.
+part proofs/schedule
+
+import ./request { Request }
+import ./timeline { Room, Second, Span, Timeline, end_of_time }
+
+// A job holds `need` on each of its machines, throughout `span`.
+pub data Booking { machines: List<Size>, need: Room, span: Span }
+
+pub type Schedule {
+  pub readonly capacities: List<Room>,
+  pub readonly bookings: List<Booking>,
+  timelines: List<Timeline>,
+}
+  // No machine ever uses more processors or memory than it has.
+  claim every machine, capacity in @capacities {
+    every second: Second {
+      processors_used(@bookings, machine, second) <= capacity.processors
+        and memory_used(@bookings, machine, second) <= capacity.memory_mib
+    }
+  }
+  // The timelines are only an index, which says what the bookings leave free.
+  claim @timelines.size == @capacities.size
+  claim every machine, line in @timelines {
+    is_index_of(line, machine, @capacities[machine], @bookings)
+  }
+
+pub spec fn Booking.holds(self, machine: Int, second: Int) -> Bool {
+  @machines.has(machine) and @span.from <= second < @span.until
+}
+
+pub spec fn processors_used(bookings: [Booking], machine: Int, second: Int) -> Int {
+  bookings.sum(job => if job.holds(machine, second) { job.need.processors } else { 0 })
+}
+
+pub spec fn memory_used(bookings: [Booking], machine: Int, second: Int) -> Int {
+  bookings.sum(job => if job.holds(machine, second) { job.need.memory_mib } else { 0 })
+}
+
+// Whether a machine has `need` to spare for `length` seconds, with every booking left where it is.
+pub spec fn Schedule.is_free(self, machine: Int, need: Room, start: Int, length: Int) -> Bool {
+  0 <= machine < @capacities.size
+    and start + length <= end_of_time
+    and every second in start..start + length {
+      processors_used(@bookings, machine, second) + need.processors
+          <= @capacities[machine].processors
+        and memory_used(@bookings, machine, second) + need.memory_mib
+          <= @capacities[machine].memory_mib
+    }
+}
+
+pub spec fn Schedule.has_room_for(self, job: Booking) -> Bool {
+  job.span.from < job.span.until
+    and (every j in 0..job.machines.size {
+      every i in 0..j { job.machines[i] != job.machines[j] }
+    })
+    and every machine in job.machines {
+      @is_free(machine, job.need, job.span.from, job.span.until - job.span.from)
+    }
+}
+
+pub spec fn Schedule.could_start(self, job: Request, start: Int) -> Bool {
+  need = Room { processors: job.processors, memory_mib: job.memory_mib }
+  range_list(0, @capacities.size).count(machine => @is_free(machine, need, start, job.minutes * 60))
+    >= job.machines
+}
+
+// Whether a booking has exactly what was asked for.
+pub spec fn Booking.grants(self, job: Request) -> Bool {
+  @machines.size == job.machines
+    and @need.processors == job.processors
+    and @need.memory_mib == job.memory_mib
+    and @span.until - @span.from == job.minutes * 60
+}
+
+pub fn Schedule.new(capacities: [Room]) -> Schedule {
+  claim result.capacities == capacities and result.bookings.is_empty()
+
+  Schedule { capacities, bookings: [], timelines: capacities.map(room => Timeline.new(room)) }
+}
+
+fn need_of(job: Request) -> Room {
+  Room { processors: job.processors, memory_mib: job.memory_mib }
+}
+
+// Counts from 1.
+fn nth_earliest(starts: [Second], n: Int) -> Second {
+  require 1 <= n <= starts.size
+  claim starts.count(start => start < result) < n <= starts.count(start => start <= result)
+
+  var in_order = copy starts
+  in_order.sort_by_int(start => start)
+  in_order[n - 1]
+}
+
+// Returns when the job would start, behind all that's booked, and each machine's first fit from
+// then on. The start is `end_of_time` if there's none.
+fn Schedule.search(self, job: Request, earliest: Second) -> (Second, List<Second>) {
+  claim result.0 >= earliest
+  claim every start in earliest..result.0 { not @could_start(job, start) }
+  claim if result.0 < end_of_time {
+    are_first_fits(@timelines, need_of(job), job.minutes * 60, result.0, result.1)
+      and result.1.count(fit => fit == result.0) >= job.machines
+  }
+
+  if job.machines > @timelines.size { return (end_of_time, []) }
+  need = need_of(job)
+  length = job.minutes * 60
+  var start: Second = earliest
+  var fits = @timelines.map(line => line.first_fit(need, earliest, length))
+  loop {
+    invariant start >= earliest and are_first_fits(@timelines, need, length, start, fits)
+    invariant every other in earliest..start { not @could_start(job, other) }
+
+    // Too few machines are free before `next`. But by then, some of those may be taken again.
+    next = nth_earliest(fits, job.machines)
+    prove every other in start..next { not @could_start(job, other) } by {
+      too_few_are_free(self, job, start, fits, other)
+    }
+
+    if next == start or next == end_of_time { return (next, fits) }
+    spec before = fits
+    start = next
+    for machine in 0..fits.size {
+      invariant fits.size == before.size and every i in machine..fits.size { fits[i] == before[i] }
+      invariant every i in 0..machine { is_first_fit(@timelines[i], need, length, start, fits[i]) }
+
+      if fits[machine] < start {
+        fits[machine] = @timelines[machine].first_fit(need, start, length)
+      }
+    }
+  }
+}
+
+// Finds the job's earliest place, from `earliest` on, and takes the first machines that are free.
+pub fn Schedule.find_place(self, job: Request, earliest: Second) -> Booking? {
+  claim if result is some(place) {
+    place.grants(job) and place.span.from >= earliest and @has_room_for(place)
+  }
+
+  claim every start in earliest..(result?.span.from else end_of_time) {
+    not @could_start(job, start)
+  }
+
+  (start, fits) = @search(job, earliest)
+  if start == end_of_time { return none }
+  var machines = List<Size>()
+  for machine, fit in fits {
+    invariant machines.size == min(job.machines, fits[..machine].count(each => each == start))
+    invariant every chosen in machines { chosen < machine and fits[chosen] == start }
+    invariant every j in 0..machines.size {
+      every i in 0..j { machines[i] < machines[j] }
+    }
+
+    if fit == start and machines.size < job.machines { machines.push(machine) }
+  }
+
+  prove every machine in machines { @is_free(machine, need_of(job), start, job.minutes * 60) } by {
+    fits_if_free(self, machine, need_of(job), start, job.minutes * 60)
+  }
+
+  Booking {
+    machines,
+    need: need_of(job),
+    span: Span { from: start, until: start + job.minutes * 60 },
+  }
+}
+
+pub fn Schedule.book(edit self, take job: Booking) {
+  proved require @has_room_for(job)
+  claim @bookings == old @bookings + [job] and @capacities == old @capacities
+
+  spec lines = @timelines
+  prove every machine in job.machines {
+    lines[machine].fits(job.need, job.span.from, job.span.until - job.span.from)
+  } by {
+    fits_if_free(self, machine, job.need, job.span.from, job.span.until - job.span.from)
+  }
+
+  for done, machine in job.machines {
+    invariant @timelines.size == lines.size
+    invariant every i in 0..lines.size {
+      if job.machines[..done].has(i) {
+        is_index_of(@timelines[i], i, @capacities[i], @bookings + [job])
+      } else {
+        identical(@timelines[i], lines[i])
+      }
+    }
+
+    @timelines[machine].reserve(job.need, job.span)
+  }
+
+  @bookings.push(job)
+}

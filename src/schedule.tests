@@ -1,0 +1,44 @@
+import ./request { Amount }
+
+fn cluster_of(machines: Size) -> Schedule {
+  Schedule.new(List.filled(machines, Room { processors: 4, memory_mib: 100 }))
+}
+
+fn whole(machines: Amount, minutes: Amount) -> Request {
+  Request { machines, processors: 4, memory_mib: 100, minutes }
+}
+
+// Books the job, and returns the minute at which it starts and its machines.
+fn Schedule.submit(edit self, job: Request, earliest: Second = 0) -> (Int, List<Size>) {
+  place = @find_place(job, earliest) else panic("the job never starts")
+  @book(place)
+  (place.span.from / 60, place.machines)
+}
+
+test "a short job slips into a gap, and one that's a minute too long waits" {
+  var plan = cluster_of(2)
+  expect plan.submit(whole(1, 30)) == (0, [0])
+  expect plan.submit(whole(2, 60)) == (30, [0, 1])
+  expect plan.submit(whole(1, 31)) == (90, [0])
+  expect plan.submit(whole(1, 30)) == (0, [1])
+}
+
+test "small jobs share a machine" {
+  var plan = cluster_of(1)
+  half = Request { machines: 1, processors: 2, memory_mib: 50, minutes: 10 }
+  expect [plan.submit(half).0, plan.submit(half).0, plan.submit(half).0] == [0, 0, 10]
+}
+
+test "a job's machines have to be free at the same time" {
+  var plan = cluster_of(2)
+  expect plan.submit(whole(1, 10)) == (0, [0])
+  expect plan.submit(whole(1, 20), earliest: 5 * 60) == (5, [1])
+  expect plan.submit(whole(1, 20), earliest: 15 * 60) == (15, [0])
+  expect plan.submit(whole(2, 5)) == (35, [0, 1])
+}
+
+test "a job that's larger than the cluster has no place" {
+  expect cluster_of(0).find_place(whole(1, 1), 0) is none
+  expect cluster_of(2).find_place(whole(3, 1), 0) is none
+  expect cluster_of(2).find_place(Request { ..whole(1, 1), memory_mib: 101 }, 0) is none
+}
