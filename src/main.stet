@@ -3,7 +3,9 @@ import cli
 import io
 import net
 import serving
+import settings
 import tasks
+import ./forecast { Forecast }
 import ./server
 import ./snapshot
 
@@ -18,8 +20,14 @@ data Serve {
 
 Command is cli.Cli
 
+fn load(file: Path) -> Forecast {
+  forecast.replay(snapshot.read(file)) catch forecast.Flaw(flaw) {
+    fail settings.invalid("--snapshot", "{flaw}")
+  }
+}
+
 fn serve(address: net.Address, file: Path) -> u8 {
-  cluster = snapshot.read(file) catch e { return io.report(2, "whenstart: {e}") }
+  latest = load(file) catch e { return io.report(2, "whenstart: {e}") }
   _serving = serving.begin()
   socket = net.listen_udp(address.host, address.port) catch e {
     return io.report(2, "whenstart: {e}")
@@ -29,7 +37,7 @@ fn serve(address: net.Address, file: Path) -> u8 {
   Console.line("listening on {address.line_with_port(port)}")
   was_told_to_stop = tasks.cancel_when(
     () => {
-      server.answer_questions(socket, cluster)
+      server.answer_questions(socket, latest)
       tasks.is_canceled()
     },
     () => { _ = Signal.wait_for_term() },

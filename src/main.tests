@@ -16,6 +16,12 @@ const two_machines = `
   ]
   `
 
+const running_on_a = `
+  , "running": [
+    {"machines": ["a"], "processors": 4, "memory_mib": 1000, "ends_at": "2030-03-01T10:00:00Z"}
+  ]
+  `
+
 const one_hour = Request { machines: 2, processors: 8, memory_mib: 1000, minutes: 60 }
 
 fn at(clock: Str) -> Timestamp {
@@ -59,6 +65,14 @@ test "a job starts at once on an idle cluster, unless it's too large" {
   })
 }
 
+test "a job waits for running work, but is never told to start in the past" {
+  with_server(running_on_a, () => {
+    expect estimate_for(one_hour).start == at("10:00")
+    move_clock(3h)
+    expect estimate_for(one_hour).start == at("11:00")
+  })
+}
+
 test "a bad job is refused with the reason" {
   with_server("", () => {
     question = `{"id":3,"job":{"machines":0,"processors":1,"memory_mib":1,"minutes":1}}`
@@ -90,9 +104,16 @@ test "the server doesn't start without a good snapshot" {
   scenarios.run(
     main,
     autostart: false,
-    files: [("typo.json", snapshot_with(`, "queu": []`))],
+    files: [
+      ("typo.json", snapshot_with(`, "queu": []`)),
+      ("stray.json", snapshot_with(running_on_a.replace(`"a"`, `"z"`))),
+    ],
     () => {
-      for (file, reason) in [("typo.json", `"typo.json":4`), ("missing.json", "missing.json")] {
+      for (file, reason) in [
+        ("typo.json", `"typo.json":4`),
+        ("stray.json", "running[0] names the unknown machine"),
+        ("missing.json", "missing.json"),
+      ] {
         ended = run_command("serve --listen 127.0.0.1:8090 --snapshot {file}")
         expect ended.exit_code == 2 and ended.stderr.contains(reason)
       }

@@ -167,6 +167,19 @@ pub fn Schedule.find_place(self, job: Request, earliest: Second) -> Booking? {
   }
 }
 
+// Books a job that already has its machine and its time. Returns false if there's no room for it.
+pub fn Schedule.try_book(edit self, machine: Size, need: Room, span: Span) -> Bool {
+  require machine < @capacities.size, span.from < span.until
+  claim result == (old self).is_free(machine, need, span.from, span.until - span.from)
+  claim @bookings.size == old @bookings.size + Int(result)
+
+  length = span.until - span.from
+  proof fits_if_free(self, machine, need, span.from, length)
+  if @timelines[machine].first_fit(need, span.from, length) != span.from { return false }
+  @book(Booking { machines: [machine], need, span })
+  true
+}
+
 pub fn Schedule.book(edit self, take job: Booking) {
   proved require @has_room_for(job)
   claim @bookings == old @bookings + [job] and @capacities == old @capacities

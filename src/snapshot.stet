@@ -7,7 +7,16 @@ import ./request { Amount }
 const max_file_size = 64 << 20
 
 pub data Machine { name: Text, processors: Amount, memory_mib: Amount }
-pub data Snapshot { taken_at: Timestamp, machines: List<Machine> }
+
+// `processors` and `memory_mib` are for each machine. `ends_at` is when its time limit runs out.
+pub data RunningJob {
+  machines: List<Text>,
+  processors: Amount,
+  memory_mib: Amount,
+  ends_at: Timestamp,
+}
+
+pub data Snapshot { taken_at: Timestamp, machines: List<Machine>, running: List<RunningJob> = [] }
 
 pub Snapshot is Json
 

@@ -1,6 +1,8 @@
 // What one machine has free at each second, kept as the few seconds at which that changes.
 part proofs/timeline
 
+import time { Timestamp }
+
 pub const start_of_time = -62_167_219_200  // The year 0 begins.
 pub const end_of_time = 253_402_300_799    // The year 9999 ends. As a start, this means never.
 
@@ -16,6 +18,16 @@ data Step { from: Second, free: Room }
 
 pub type Timeline { steps: List<Step> }
   claim is_in_order(@steps)
+
+pub fn second_of(moment: Timestamp) -> Second { moment.to_parts().0 }
+
+// Rounds up, so that nothing is taken to end before it does.
+pub fn ending_second_of(moment: Timestamp) -> Second {
+  (second, nanoseconds) = moment.to_parts()
+  if nanoseconds > 0 and second < end_of_time { second + 1 } else { second }
+}
+
+pub fn timestamp_of(second: Second) -> Timestamp { Timestamp.of(Moment.from_seconds(second)) }
 
 pub fn Span.has(self, second: Second) -> Bool { @from <= second < @until }
 

@@ -1,0 +1,32 @@
+// Builds small snapshots for tests. Times are in minutes after the snapshot.
+import time { Timestamp }
+import ./request { Amount, Request }
+import ./snapshot { Machine, RunningJob, Snapshot }
+
+pub fn minute(n: Int) -> Timestamp { Timestamp.of(Moment.from_seconds(n * 60)) }
+
+// Each letter names a machine, which has 8 processors and 8,000 MiB.
+pub fn cluster_of(letters: Str) -> Snapshot {
+  machines = names(letters).map(name => Machine { name, processors: 8, memory_mib: 8000 })
+  Snapshot { taken_at: minute(0), machines }
+}
+
+pub fn names(letters: Str) -> List<Text> { letters.char_list().map(letter => "{letter}") }
+
+pub fn running(
+  letters: Str,
+  until: Int,
+  processors: Amount = 8,
+  memory_mib: Amount = 1000,
+) -> RunningJob {
+  RunningJob { machines: names(letters), processors, memory_mib, ends_at: minute(until) }
+}
+
+pub fn job(
+  machines: Amount,
+  minutes: Amount,
+  processors: Amount = 8,
+  memory_mib: Amount = 1000,
+) -> Request {
+  Request { machines, processors, memory_mib, minutes }
+}

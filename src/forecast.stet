@@ -1,0 +1,77 @@
+// Replays a snapshot into a schedule. That's done once, and then every question only reads it.
+import ./schedule { Schedule }
+import ./snapshot { Machine, RunningJob, Snapshot }
+import ./timeline { Room, Second, Span, end_of_time, ending_second_of, second_of }
+
+// A job that's past its limit and still running is given this many seconds to be cleaned up.
+const overdue_grace = 60
+
+pub type Forecast { pub readonly taken_at: Second, pub readonly with_running: Schedule }
+
+// Why a snapshot can't be right. `entry` says where, as in "running[3]".
+pub type Flaw =
+  | too_late
+  | repeated_machine(entry: LogLine, name: Text)
+  | unknown_machine(entry: LogLine, name: Text)
+  | overloaded(name: Text)
+
+pub Flaw is Shown {
+  fn text(self) -> LogLine {
+    match self {
+      :too_late => "taken_at is at the very end of the calendar"
+      :repeated_machine(entry, name) => "{entry} has the machine {name} twice"
+      :unknown_machine(entry, name) => "{entry} names the unknown machine {name}"
+      :overloaded(name) => "the jobs running on {name} use more processors or memory than it has"
+    }
+  }
+}
+
+type Directory { positions: Map<Text, Size> }
+
+fn Directory.new(machines: [Machine]) -> Directory {
+  var positions = Map<Text, Size>()
+  for position, machine in machines {
+    if positions.has(machine.name) { fail Flaw.repeated_machine("machines", machine.name) }
+    positions[machine.name] = position
+  }
+
+  Directory { positions }
+}
+
+fn Directory.look_up(self, names: [Text], entry: LogLine) -> List<Size> {
+  var found = Set<Size>()
+  for name in names {
+    position = @positions.get(name) else fail Flaw.unknown_machine(entry, name)
+    if not found.add(position) { fail Flaw.repeated_machine(entry, name) }
+  }
+
+  found.keys()
+}
+
+fn remaining_span(job: RunningJob, now: Second) -> Span {
+  require now <= end_of_time - overdue_grace
+
+  end = ending_second_of(job.ends_at)
+  Span { from: now, until: if end > now { end } else { now + overdue_grace } }
+}
+
+pub fn replay(cluster: Snapshot) -> Forecast fails Flaw {
+  taken_at = second_of(cluster.taken_at)
+  if taken_at > end_of_time - overdue_grace { fail :too_late }
+  directory = Directory.new(cluster.machines)
+  var plan = Schedule.new(cluster.machines.map(each => Room {
+    processors: each.processors,
+    memory_mib: each.memory_mib,
+  }))
+
+  for index, job in cluster.running {
+    need = Room { processors: job.processors, memory_mib: job.memory_mib }
+    for machine in directory.look_up(job.machines, "running[{index}]") {
+      if not plan.try_book(machine, need, remaining_span(job, taken_at)) {
+        fail :overloaded(cluster.machines[machine].name)
+      }
+    }
+  }
+
+  Forecast { taken_at, with_running: plan }
+}
