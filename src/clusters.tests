@@ -1,7 +1,7 @@
 // Builds small snapshots for tests. Times are in minutes after the snapshot.
 import time { Timestamp }
 import ./request { Amount, Request }
-import ./snapshot { Machine, RunningJob, Snapshot }
+import ./snapshot { Machine, Maintenance, RunningJob, Snapshot }
 
 pub fn minute(n: Int) -> Timestamp { Timestamp.of(Moment.from_seconds(n * 60)) }
 
@@ -20,6 +20,15 @@ pub fn running(
   memory_mib: Amount = 1000,
 ) -> RunningJob {
   RunningJob { machines: names(letters), processors, memory_mib, ends_at: minute(until) }
+}
+
+pub fn maintenance(letters: Str, from: Int, until: Int?) -> Maintenance {
+  Maintenance {
+    name: "work on {letters}",
+    machines: names(letters),
+    from: minute(from),
+    until: until.map(minute),
+  }
 }
 
 pub fn job(

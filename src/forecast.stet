@@ -1,12 +1,12 @@
 // Replays a snapshot into a schedule. That's done once, and then every question only reads it.
-import ./schedule { Schedule }
-import ./snapshot { Machine, RunningJob, Snapshot }
+import ./schedule { Closure, Schedule }
+import ./snapshot { Machine, Maintenance, RunningJob, Snapshot }
 import ./timeline { Room, Second, Span, end_of_time, ending_second_of, second_of }
 
 // A job that's past its limit and still running is given this many seconds to be cleaned up.
 const overdue_grace = 60
 
-pub type Forecast { pub readonly taken_at: Second, pub readonly with_running: Schedule }
+pub type Forecast { pub readonly taken_at: Second, pub readonly with_maintenance: Schedule }
 
 // Why a snapshot can't be right. `entry` says where, as in "running[3]".
 pub type Flaw =
@@ -14,6 +14,7 @@ pub type Flaw =
   | repeated_machine(entry: LogLine, name: Text)
   | unknown_machine(entry: LogLine, name: Text)
   | overloaded(name: Text)
+  | ends_too_soon(entry: LogLine)
 
 pub Flaw is Shown {
   fn text(self) -> LogLine {
@@ -22,6 +23,7 @@ pub Flaw is Shown {
       :repeated_machine(entry, name) => "{entry} has the machine {name} twice"
       :unknown_machine(entry, name) => "{entry} names the unknown machine {name}"
       :overloaded(name) => "the jobs running on {name} use more processors or memory than it has"
+      :ends_too_soon(entry) => "{entry} has to end after it begins"
     }
   }
 }
@@ -55,6 +57,19 @@ fn remaining_span(job: RunningJob, now: Second) -> Span {
   Span { from: now, until: if end > now { end } else { now + overdue_grace } }
 }
 
+fn closure_of(period: Maintenance, directory: Directory, entry: LogLine) -> Closure {
+  from = second_of(period.from)
+  until = period.until.map(ending_second_of) else end_of_time
+  if until <= from { fail Flaw.ends_too_soon(entry) }
+  machines = if period.machines is some(names) {
+    directory.look_up(names, entry)
+  } else {
+    directory.positions.values()
+  }
+
+  Closure { name: period.name, machines, span: Span { from, until } }
+}
+
 pub fn replay(cluster: Snapshot) -> Forecast fails Flaw {
   taken_at = second_of(cluster.taken_at)
   if taken_at > end_of_time - overdue_grace { fail :too_late }
@@ -73,5 +88,9 @@ pub fn replay(cluster: Snapshot) -> Forecast fails Flaw {
     }
   }
 
-  Forecast { taken_at, with_running: plan }
+  for index, period in cluster.maintenance {
+    plan.close(closure_of(period, directory, "maintenance[{index}]"))
+  }
+
+  Forecast { taken_at, with_maintenance: plan }
 }

@@ -1,10 +1,10 @@
 import time { Timestamp }
-import ./clusters { cluster_of, job, running }
+import ./clusters { cluster_of, job, maintenance, running }
 import ./request { Request }
 
 // In seconds after the snapshot.
 fn start_on(cluster: Snapshot, proposed: Request) -> Second? {
-  replay(cluster).with_running.find_place(proposed, 0)?.span.from
+  replay(cluster).with_maintenance.find_place(proposed, 0)?.span.from
 }
 
 test "a running job holds its share of each machine until its limit" {
@@ -24,21 +24,51 @@ test "an end that's partway through a second is rounded up" {
   expect start_on(cluster, job(1, 1)) == 8
 }
 
+test "a job ends by the time maintenance begins, or waits until it's over" {
+  cluster = Snapshot { ..cluster_of("ab"), maintenance: [maintenance("a", 30, 50)] }
+  expect start_on(cluster, job(2, 30)) == 0
+  expect start_on(cluster, job(2, 31)) == 50 * 60
+  expect start_on(cluster, job(1, 31)) == 0
+}
+
+test "maintenance that names no machines is for all of them" {
+  everywhere = Maintenance { ..maintenance("", 0, 50), machines: none }
+  expect start_on(Snapshot { ..cluster_of("ab"), maintenance: [everywhere] }, job(1, 1)) == 50 * 60
+}
+
+test "periods of maintenance may overlap each other, and running jobs" {
+  cluster = Snapshot {
+    ..cluster_of("a"),
+    running: [running("a", until: 70)],
+    maintenance: [maintenance("a", 40, 60), maintenance("a", -10, 50)],
+  }
+
+  expect start_on(cluster, job(1, 1)) == 70 * 60
+}
+
+test "no job starts after maintenance that has no end, or that lasts as long as the calendar" {
+  until = each<Timestamp?>(none, Timestamp.parse("9999-12-31T23:59:00.5Z"))
+  period = Maintenance { ..maintenance("a", 30, none), until }
+  cluster = Snapshot { ..cluster_of("a"), maintenance: [period] }
+  expect start_on(cluster, job(1, 30)) == 0
+  expect start_on(cluster, job(1, 31)) is none
+}
+
 test "a snapshot that can't be right is refused" {
   two = cluster_of("ab")
   expect replay(cluster_of("aba")) fails :repeated_machine(_, "a")
   expect replay(Snapshot { ..two, running: [running("bb", 1)] }) fails :repeated_machine(_, "b")
   expect replay(Snapshot { ..two, running: [running("z", 1)] }) fails :unknown_machine(_, "z")
-  expect replay(Snapshot {
-    ..two,
-    running: [running("ab", 9), running("b", 1, processors: 1)],
-  }) fails :overloaded("b")
 
-  expect replay(Snapshot { ..two, running: [running("a", 1, memory_mib: 8001)] }) fails :overloaded(
-    "a"
-  )
-  expect replay(Snapshot {
-    ..two,
-    taken_at: Timestamp.parse("9999-12-31T23:59:59Z"),
-  }) fails :too_late
+  too_many_processors = [running("ab", 9), running("b", 1, processors: 1)]
+  expect replay(Snapshot { ..two, running: too_many_processors }) fails :overloaded("b")
+  too_much_memory = [running("a", 1, memory_mib: 8001)]
+  expect replay(Snapshot { ..two, running: too_much_memory }) fails :overloaded("a")
+
+  stray = [maintenance("z", 1, 2)]
+  expect replay(Snapshot { ..two, maintenance: stray }) fails :unknown_machine(_, "z")
+  expect replay(Snapshot { ..two, maintenance: [maintenance("a", 2, 2)] }) fails :ends_too_soon(_)
+
+  last_second = Timestamp.parse("9999-12-31T23:59:59Z")
+  expect replay(Snapshot { ..two, taken_at: last_second }) fails :too_late
 }

@@ -8,9 +8,13 @@ import ./timeline { Room, Second, Span, Timeline, end_of_time }
 // A job holds `need` on each of its machines, throughout `span`.
 pub data Booking { machines: List<Size>, need: Room, span: Span }
 
+// No job may be placed on these machines during `span`.
+pub data Closure { name: Text, machines: List<Size>, span: Span }
+
 pub type Schedule {
   pub readonly capacities: List<Room>,
   pub readonly bookings: List<Booking>,
+  pub readonly closures: List<Closure>,
   timelines: List<Timeline>,
 }
   // No machine ever uses more processors or memory than it has.
@@ -20,10 +24,10 @@ pub type Schedule {
         and memory_used(@bookings, machine, second) <= capacity.memory_mib
     }
   }
-  // The timelines are only an index, which says what the bookings leave free.
+  // The timelines are only an index, which says what the bookings and closures leave free.
   claim @timelines.size == @capacities.size
   claim every machine, line in @timelines {
-    is_index_of(line, machine, @capacities[machine], @bookings)
+    is_index_of(line, machine, @capacities[machine], @bookings, @closures)
   }
 
 pub spec fn Booking.holds(self, machine: Int, second: Int) -> Bool {
@@ -38,12 +42,18 @@ pub spec fn memory_used(bookings: [Booking], machine: Int, second: Int) -> Int {
   bookings.sum(job => if job.holds(machine, second) { job.need.memory_mib } else { 0 })
 }
 
-// Whether a machine has `need` to spare for `length` seconds, with every booking left where it is.
+pub spec fn is_closed(closures: [Closure], machine: Int, second: Int) -> Bool {
+  closures.any(each => each.machines.has(machine) and each.span.from <= second < each.span.until)
+}
+
+// Whether a machine is open and has `need` to spare for `length` seconds, with every booking left
+// where it is.
 pub spec fn Schedule.is_free(self, machine: Int, need: Room, start: Int, length: Int) -> Bool {
   0 <= machine < @capacities.size
     and start + length <= end_of_time
     and every second in start..start + length {
-      processors_used(@bookings, machine, second) + need.processors
+      not is_closed(@closures, machine, second)
+        and processors_used(@bookings, machine, second) + need.processors
           <= @capacities[machine].processors
         and memory_used(@bookings, machine, second) + need.memory_mib
           <= @capacities[machine].memory_mib
@@ -52,6 +62,7 @@ pub spec fn Schedule.is_free(self, machine: Int, need: Room, start: Int, length:
 
 pub spec fn Schedule.has_room_for(self, job: Booking) -> Bool {
   job.span.from < job.span.until
+    and job.need.processors > 0
     and (every j in 0..job.machines.size {
       every i in 0..j { job.machines[i] != job.machines[j] }
     })
@@ -66,6 +77,11 @@ pub spec fn Schedule.could_start(self, job: Request, start: Int) -> Bool {
     >= job.machines
 }
 
+pub spec fn overlaps(job: Booking, closure: Closure) -> Bool {
+  max(job.span.from, closure.span.from) < min(job.span.until, closure.span.until)
+    and job.machines.any(machine => closure.machines.has(machine))
+}
+
 // Whether a booking has exactly what was asked for.
 pub spec fn Booking.grants(self, job: Request) -> Bool {
   @machines.size == job.machines
@@ -75,9 +91,16 @@ pub spec fn Booking.grants(self, job: Request) -> Bool {
 }
 
 pub fn Schedule.new(capacities: [Room]) -> Schedule {
-  claim result.capacities == capacities and result.bookings.is_empty()
+  claim result.capacities == capacities
+    and result.bookings.is_empty()
+    and result.closures.is_empty()
 
-  Schedule { capacities, bookings: [], timelines: capacities.map(room => Timeline.new(room)) }
+  Schedule {
+    capacities,
+    bookings: [],
+    closures: [],
+    timelines: capacities.map(room => Timeline.new(room)),
+  }
 }
 
 fn need_of(job: Request) -> Room {
@@ -139,6 +162,11 @@ pub fn Schedule.find_place(self, job: Request, earliest: Second) -> Booking? {
     place.grants(job) and place.span.from >= earliest and @has_room_for(place)
   }
 
+  // The job is never on a machine during any of that machine's maintenance.
+  claim if result is some(place) {
+    every closure in @closures { not overlaps(place, closure) }
+  }
+
   claim every start in earliest..(result?.span.from else end_of_time) {
     not @could_start(job, start)
   }
@@ -169,7 +197,7 @@ pub fn Schedule.find_place(self, job: Request, earliest: Second) -> Booking? {
 
 // Books a job that already has its machine and its time. Returns false if there's no room for it.
 pub fn Schedule.try_book(edit self, machine: Size, need: Room, span: Span) -> Bool {
-  require machine < @capacities.size, span.from < span.until
+  require machine < @capacities.size, span.from < span.until, need.processors > 0
   claim result == (old self).is_free(machine, need, span.from, span.until - span.from)
   claim @bookings.size == old @bookings.size + Int(result)
 
@@ -183,6 +211,7 @@ pub fn Schedule.try_book(edit self, machine: Size, need: Room, span: Span) -> Bo
 pub fn Schedule.book(edit self, take job: Booking) {
   proved require @has_room_for(job)
   claim @bookings == old @bookings + [job] and @capacities == old @capacities
+  claim @closures == old @closures
 
   spec lines = @timelines
   prove every machine in job.machines {
@@ -195,7 +224,7 @@ pub fn Schedule.book(edit self, take job: Booking) {
     invariant @timelines.size == lines.size
     invariant every i in 0..lines.size {
       if job.machines[..done].has(i) {
-        is_index_of(@timelines[i], i, @capacities[i], @bookings + [job])
+        is_index_of(@timelines[i], i, @capacities[i], @bookings + [job], @closures)
       } else {
         identical(@timelines[i], lines[i])
       }
@@ -205,4 +234,28 @@ pub fn Schedule.book(edit self, take job: Booking) {
   }
 
   @bookings.push(job)
+}
+
+// What's already booked stays, since a job may be running when its machine's maintenance begins.
+pub fn Schedule.close(edit self, take closure: Closure) {
+  require closure.span.from < closure.span.until
+  require every machine in closure.machines { machine < @capacities.size }
+  claim @closures == old @closures + [closure] and @capacities == old @capacities
+  claim @bookings == old @bookings
+
+  spec lines = @timelines
+  for done, machine in closure.machines {
+    invariant @timelines.size == lines.size
+    invariant every i in 0..lines.size {
+      if closure.machines[..done].has(i) {
+        is_index_of(@timelines[i], i, @capacities[i], @bookings, @closures + [closure])
+      } else {
+        identical(@timelines[i], lines[i])
+      }
+    }
+
+    @timelines[machine].close(closure.span)
+  }
+
+  @closures.push(closure)
 }

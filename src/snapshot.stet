@@ -16,7 +16,15 @@ pub data RunningJob {
   ends_at: Timestamp,
 }
 
-pub data Snapshot { taken_at: Timestamp, machines: List<Machine>, running: List<RunningJob> = [] }
+// Without `machines` it's for the whole cluster, and without `until` it has no planned end.
+pub data Maintenance { name: Text, machines: List<Text>?, from: Timestamp, until: Timestamp? }
+
+pub data Snapshot {
+  taken_at: Timestamp,
+  machines: List<Machine>,
+  running: List<RunningJob> = [],
+  maintenance: List<Maintenance> = [],
+}
 
 pub Snapshot is Json
 

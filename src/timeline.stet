@@ -13,6 +13,8 @@ pub type Second = Int where start_of_time <= it <= end_of_time
 pub data Span { from: Second, until: Second }
 pub data Room { processors: Size, memory_mib: Size }
 
+pub const no_room = Room { processors: 0, memory_mib: 0 }
+
 // A step lasts until the next one begins.
 data Step { from: Second, free: Room }
 
@@ -97,6 +99,18 @@ fn Timeline.split_at(edit self, second: Second) -> Size {
   if @steps[at].from == second { return at }
   @steps.insert(at + 1, Step { from: second, free: @steps[at].free })
   at + 1
+}
+
+// Leaves nothing free throughout `span`.
+pub fn Timeline.close(edit self, span: Span) {
+  require span.from < span.until
+  claim every second: Second {
+    @free_at(second) == if span.has(second) { no_room } else { (old self).free_at(second) }
+  }
+
+  first = @split_at(span.from)
+  end = @split_at(span.until)
+  for i in first..end { @steps[i].free = no_room }
 }
 
 pub fn Timeline.reserve(edit self, need: Room, span: Span) {

@@ -1,10 +1,20 @@
 part of schedule
 
-spec fn is_index_of(line: Timeline, machine: Int, capacity: Room, bookings: [Booking]) -> Bool {
+spec fn is_index_of(
+  line: Timeline,
+  machine: Int,
+  capacity: Room,
+  bookings: [Booking],
+  closures: [Closure],
+) -> Bool {
   every second: Second {
     free = line.free_at(second)
-    free.processors == capacity.processors - processors_used(bookings, machine, second)
-      and free.memory_mib == capacity.memory_mib - memory_used(bookings, machine, second)
+    if is_closed(closures, machine, second) {
+      free.processors == 0
+    } else {
+      free.processors == capacity.processors - processors_used(bookings, machine, second)
+        and free.memory_mib == capacity.memory_mib - memory_used(bookings, machine, second)
+    }
   }
 }
 
@@ -26,7 +36,7 @@ spec fn are_first_fits(
 }
 
 proof fn fits_if_free(schedule: Schedule, machine: Int, need: Room, start: Second, length: Int) {
-  require 0 <= machine < schedule.timelines.size
+  require 0 <= machine < schedule.timelines.size, need.processors > 0
   claim schedule.timelines[machine].fits(need, start, length)
     == schedule.is_free(machine, need, start, length)
 }
