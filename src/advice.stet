@@ -5,7 +5,7 @@ import ./request { Request }
 import ./timeline { Second, timestamp_of }
 
 pub fn estimate(latest: Forecast, job: Request, now: Second) -> Estimate {
-  place = latest.with_maintenance.find_place(job, max(now, latest.taken_at))
+  place = latest.with_queue.find_place(job, max(now, latest.taken_at))
   Estimate {
     now: timestamp_of(now),
     snapshot_at: timestamp_of(latest.taken_at),

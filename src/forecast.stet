@@ -1,4 +1,5 @@
 // Replays a snapshot into a schedule. That's done once, and then every question only reads it.
+import ./request { Request }
 import ./schedule { Closure, Schedule }
 import ./snapshot { Machine, Maintenance, RunningJob, Snapshot }
 import ./timeline { Room, Second, Span, end_of_time, ending_second_of, second_of }
@@ -6,7 +7,7 @@ import ./timeline { Room, Second, Span, end_of_time, ending_second_of, second_of
 // A job that's past its limit and still running is given this many seconds to be cleaned up.
 const overdue_grace = 60
 
-pub type Forecast { pub readonly taken_at: Second, pub readonly with_maintenance: Schedule }
+pub type Forecast { pub readonly taken_at: Second, pub readonly with_queue: Schedule }
 
 // Why a snapshot can't be right. `entry` says where, as in "running[3]".
 pub type Flaw =
@@ -70,6 +71,20 @@ fn closure_of(period: Maintenance, directory: Directory, entry: LogLine) -> Clos
   Closure { name: period.name, machines, span: Span { from, until } }
 }
 
+// This is backfilling: each job in turn takes the earliest gap that the jobs ahead of it have left.
+// One that can never start holds nothing up.
+fn book_queue(edit plan: Schedule, queue: [Request], now: Second) {
+  // No job is moved once it has its place, and none is placed in maintenance.
+  claim (old plan.bookings).is_prefix_of(plan.bookings) and plan.closures == old plan.closures
+  claim every i in old plan.bookings.size..plan.bookings.size {
+    every closure in plan.closures { not schedule.overlaps(plan.bookings[i], closure) }
+  }
+
+  for job in queue {
+    if plan.find_place(job, now) is some(place) { plan.book(place) }
+  }
+}
+
 pub fn replay(cluster: Snapshot) -> Forecast fails Flaw {
   taken_at = second_of(cluster.taken_at)
   if taken_at > end_of_time - overdue_grace { fail :too_late }
@@ -92,5 +107,6 @@ pub fn replay(cluster: Snapshot) -> Forecast fails Flaw {
     plan.close(closure_of(period, directory, "maintenance[{index}]"))
   }
 
-  Forecast { taken_at, with_maintenance: plan }
+  book_queue(edit plan, cluster.queued, taken_at)
+  Forecast { taken_at, with_queue: plan }
 }

@@ -4,7 +4,7 @@ import ./request { Request }
 
 // In seconds after the snapshot.
 fn start_on(cluster: Snapshot, proposed: Request) -> Second? {
-  replay(cluster).with_maintenance.find_place(proposed, 0)?.span.from
+  replay(cluster).with_queue.find_place(proposed, 0)?.span.from
 }
 
 test "a running job holds its share of each machine until its limit" {
@@ -52,6 +52,33 @@ test "no job starts after maintenance that has no end, or that lasts as long as 
   cluster = Snapshot { ..cluster_of("a"), maintenance: [period] }
   expect start_on(cluster, job(1, 30)) == 0
   expect start_on(cluster, job(1, 31)) is none
+}
+
+test "a proposed job takes the gap before a wide queued job only if it would end in time" {
+  cluster = Snapshot {
+    ..cluster_of("ab"),
+    running: [running("a", until: 30)],
+    queued: [job(2, 60)],
+  }
+
+  expect start_on(cluster, job(1, 30)) == 0
+  expect start_on(cluster, job(1, 31)) == 90 * 60
+}
+
+test "a job that's deep in the queue isn't pushed back either" {
+  cluster = Snapshot {
+    ..cluster_of("abc"),
+    running: [running("ab", until: 30)],
+    queued: [job(2, 30), job(3, 30)],
+  }
+
+  expect start_on(cluster, job(1, 60)) == 0
+  expect start_on(cluster, job(1, 61)) == 90 * 60
+}
+
+test "a queued job that can never start holds nobody up" {
+  expect start_on(Snapshot { ..cluster_of("a"), queued: [job(2, 60), job(1, 5)] }, job(1, 1))
+    == 5 * 60
 }
 
 test "a snapshot that can't be right is refused" {

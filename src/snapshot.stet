@@ -2,7 +2,7 @@
 import json { Json }
 import settings
 import time { Timestamp }
-import ./request { Amount }
+import ./request { Amount, Request }
 
 const max_file_size = 64 << 20
 
@@ -24,6 +24,7 @@ pub data Snapshot {
   machines: List<Machine>,
   running: List<RunningJob> = [],
   maintenance: List<Maintenance> = [],
+  queued: List<Request> = [],  // The job with the highest priority is first.
 }
 
 pub Snapshot is Json
