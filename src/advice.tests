@@ -9,4 +9,5 @@ test "the start is the one that a plain scheduler finds" (
   plain = Model(world)
   told = estimate(forecast.replay(plain.snapshot), proposed.request(), now * 60)
   expect told.start == plain.start(proposed.request(), now).map(minute)
+  expect (told.obstacle is none) == (told.start == minute(now))
 }

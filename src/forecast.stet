@@ -7,7 +7,13 @@ import ./timeline { Room, Second, Span, end_of_time, ending_second_of, second_of
 // A job that's past its limit and still running is given this many seconds to be cleaned up.
 const overdue_grace = 60
 
-pub type Forecast { pub readonly taken_at: Second, pub readonly with_queue: Schedule }
+// Each schedule adds to the one before. The first two only serve to explain a wait.
+pub type Forecast {
+  pub readonly taken_at: Second,
+  pub readonly with_running: Schedule,
+  pub readonly with_maintenance: Schedule,
+  pub readonly with_queue: Schedule,
+}
 
 // Why a snapshot can't be right. `entry` says where, as in "running[3]".
 pub type Flaw =
@@ -103,10 +109,12 @@ pub fn replay(cluster: Snapshot) -> Forecast fails Flaw {
     }
   }
 
+  with_running = plan
   for index, period in cluster.maintenance {
     plan.close(closure_of(period, directory, "maintenance[{index}]"))
   }
 
+  with_maintenance = plan
   book_queue(edit plan, cluster.queued, taken_at)
-  Forecast { taken_at, with_queue: plan }
+  Forecast { taken_at, with_running, with_maintenance, with_queue: plan }
 }

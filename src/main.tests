@@ -68,6 +68,7 @@ test "a job starts at once on an idle cluster, unless it's too large" {
 test "a job waits for running work, but is never told to start in the past" {
   with_server(running_on_a, () => {
     expect estimate_for(one_hour).start == at("10:00")
+    expect estimate_for(one_hour).obstacle is some(:running_jobs(_))
     move_clock(3h)
     expect estimate_for(one_hour).start == at("11:00")
   })

@@ -1,6 +1,7 @@
 // A question is one datagram of JSON, and so is its reply.
 import json { Json, RawJson }
 import time { Timestamp }
+import ./obstacle { Obstacle }
 import ./request { Request }
 
 // This fits in one packet on any usual network.
@@ -11,8 +12,8 @@ pub data Question { id: u32, job: RawJson }
 pub data Reply { id: u32, answer: Answer }
 pub type Answer = estimate(Estimate) | refused(Refusal)
 
-// `start` is none if the job would never start.
-pub data Estimate { now: Timestamp, snapshot_at: Timestamp, start: Timestamp? }
+// `start` is none if the job would never start, and `obstacle` is none if it would start at once.
+pub data Estimate { now: Timestamp, snapshot_at: Timestamp, start: Timestamp?, obstacle: Obstacle? }
 pub data Refusal { reason: Text }
 
 pub Question is Json

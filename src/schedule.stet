@@ -103,7 +103,7 @@ pub fn Schedule.new(capacities: [Room]) -> Schedule {
   }
 }
 
-fn need_of(job: Request) -> Room {
+pub fn need_of(job: Request) -> Room {
   Room { processors: job.processors, memory_mib: job.memory_mib }
 }
 
@@ -193,6 +193,20 @@ pub fn Schedule.find_place(self, job: Request, earliest: Second) -> Booking? {
     need: need_of(job),
     span: Span { from: start, until: start + job.minutes * 60 },
   }
+}
+
+// Returns `end_of_time` if the job would never start.
+pub fn Schedule.start_of(self, job: Request, earliest: Second) -> Second {
+  claim result >= earliest and (result == end_of_time or @could_start(job, result))
+  claim every start in earliest..result { not @could_start(job, start) }
+
+  @search(job, earliest).0
+}
+
+pub fn Schedule.count_free(self, need: Room, start: Second, length: Size) -> Size {
+  require length > 0
+
+  @timelines.count(line => line.first_fit(need, start, length) == start)
 }
 
 // Books a job that already has its machine and its time. Returns false if there's no room for it.

@@ -16,8 +16,18 @@ pub data RunningJob {
   ends_at: Timestamp,
 }
 
+// Researchers are shown this, so it has to fit in a reply and be safe on a terminal.
+pub type MaintenanceName = Text
+  where 1 <= it.size <= 100 and not it.chars.any(c => c.is_unsafe_to_print()),
+    "must be 1 to 100 bytes of printable text"
+
 // Without `machines` it's for the whole cluster, and without `until` it has no planned end.
-pub data Maintenance { name: Text, machines: List<Text>?, from: Timestamp, until: Timestamp? }
+pub data Maintenance {
+  name: MaintenanceName,
+  machines: List<Text>?,
+  from: Timestamp,
+  until: Timestamp?,
+}
 
 pub data Snapshot {
   taken_at: Timestamp,

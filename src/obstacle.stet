@@ -1,0 +1,75 @@
+// Says what a job mainly waits for. It's tried against the running jobs alone, then with the
+// maintenance too, and then with the queue. Whichever adds most to its wait is the obstacle.
+import json { Json }
+import time { Timestamp }
+import ./forecast { Forecast }
+import ./request { Request }
+import ./schedule { Booking, Closure, Schedule, need_of }
+import ./snapshot { MaintenanceName }
+import ./timeline { Room, Second, end_of_time, timestamp_of }
+
+pub type Obstacle =
+  | too_large(TooLarge)
+  | running_jobs(Shortage)
+  | maintenance(Period)
+  | queued_jobs(Shortage)
+
+pub data TooLarge { machines_large_enough: Size }
+pub data Shortage { short_of: Resource }
+pub type Resource = processors | memory
+pub data Period { name: MaintenanceName, until: Timestamp? }
+
+pub Obstacle is Json { tag = :member("type") }
+
+// Why the job can't start at `moment`. It's memory if the processors alone could be found.
+fn shortage(plan: Schedule, job: Request, moment: Second) -> Shortage {
+  only_processors = Room { processors: job.processors, memory_mib: 0 }
+  free = plan.count_free(only_processors, moment, job.minutes * 60)
+  Shortage { short_of: if free >= job.machines { :memory } else { :processors } }
+}
+
+fn clashes(closure: Closure, place: Booking) -> Bool {
+  taken = Set.of(place.machines)
+  closure.span.from < place.span.until
+    and place.span.from < closure.span.until
+    and closure.machines.any(machine => taken.has(machine))
+}
+
+// The period that the job waits out, or else the first that keeps it from the place that it would
+// have had with no maintenance.
+fn period_in_the_way(latest: Forecast, job: Request, earliest: Second, start: Second) -> Period {
+  plan = latest.with_maintenance
+  wanted = latest.with_running.find_place(job, earliest) else panic("maintenance delayed the job")
+  waited_out = plan.closures.first_where(each => {
+    each.span.until == start
+      and each.machines.any(machine => plan.capacities[machine].holds(need_of(job)))
+  })
+
+  closure = waited_out
+    else plan.closures.first_where(each => clashes(each, wanted))
+    else panic("only a closure can take that place away")
+  until = closure.span.until
+  Period { name: closure.name, until: if until < end_of_time { timestamp_of(until) } else { none } }
+}
+
+// Returns none if the job would start at `earliest`.
+pub fn main_obstacle(latest: Forecast, job: Request, earliest: Second) -> Obstacle? {
+  machines_large_enough = latest.with_queue.capacities.count(room => room.holds(need_of(job)))
+  if machines_large_enough < job.machines { return :too_large(TooLarge { machines_large_enough }) }
+
+  after_running = latest.with_running.start_of(job, earliest)
+  after_maintenance = latest.with_maintenance.start_of(job, earliest)
+  after_queue = latest.with_queue.start_of(job, earliest)
+  if after_queue == earliest { return none }
+
+  for_running = after_running - earliest
+  for_maintenance = after_maintenance - after_running
+  for_queue = after_queue - after_maintenance
+  if for_running >= max(for_maintenance, for_queue) {
+    :running_jobs(shortage(latest.with_running, job, earliest))
+  } else if for_maintenance >= for_queue {
+    :maintenance(period_in_the_way(latest, job, earliest, after_maintenance))
+  } else {
+    :queued_jobs(shortage(latest.with_queue, job, after_maintenance))
+  }
+}

@@ -1,0 +1,73 @@
+import ./clusters { cluster_of, job, maintenance, minute, running }
+import ./request { Amount }
+import ./snapshot { Snapshot }
+
+const processors = Shortage { short_of: :processors }
+const memory = Shortage { short_of: :memory }
+
+fn obstacle_on(cluster: Snapshot, proposed: Request) -> Obstacle? {
+  main_obstacle(forecast.replay(cluster), proposed, 0)
+}
+
+test "a job that starts at once has no obstacle" {
+  cluster = Snapshot { ..cluster_of("ab"), running: [running("a", 30)], queued: [job(2, 60)] }
+  expect obstacle_on(cluster, job(1, 30)) is none
+}
+
+test "a job that's too large is told how many machines would do" {
+  expect obstacle_on(cluster_of("ab"), job(3, 1))
+    is some(:too_large(TooLarge { machines_large_enough: 2 }))
+  expect obstacle_on(cluster_of("ab"), job(1, 1, memory_mib: 8001))
+    is some(:too_large(TooLarge { machines_large_enough: 0 }))
+}
+
+test "other jobs may hold the processors, or only the memory" {
+  busy = Snapshot {
+    ..cluster_of("a"),
+    running: [running("a", 30, processors: 4, memory_mib: 8000)],
+  }
+
+  expect obstacle_on(busy, job(1, 1, processors: 5)) == :running_jobs(processors)
+  expect obstacle_on(busy, job(1, 1, processors: 4)) == :running_jobs(memory)
+
+  queued = Snapshot { ..cluster_of("a"), queued: [job(1, 30, processors: 4, memory_mib: 8000)] }
+  expect obstacle_on(queued, job(1, 1, processors: 5)) == :queued_jobs(processors)
+  expect obstacle_on(queued, job(1, 1, processors: 4)) == :queued_jobs(memory)
+}
+
+// The job waits for each of the three in turn, for these many minutes.
+fn obstacle_of_waits(for_running: Int, for_maintenance: Int, for_queue: Amount) -> Obstacle? {
+  cluster = Snapshot {
+    ..cluster_of("a"),
+    running: [running("a", for_running)],
+    maintenance: [maintenance("a", for_running, for_running + for_maintenance)],
+    queued: [job(1, for_queue)],
+  }
+
+  obstacle_on(cluster, job(1, 5))
+}
+
+test "the obstacle is the longest part of the wait, and the earlier part in a tie" {
+  expect obstacle_of_waits(10, 10, 10) is some(:running_jobs(_))
+  expect obstacle_of_waits(10, 11, 11) is some(:maintenance(_))
+  expect obstacle_of_waits(10, 11, 12) is some(:queued_jobs(_))
+}
+
+test "the maintenance that's named is the one that the job waits out" {
+  periods = [maintenance("a", 0, none), maintenance("bc", 10, 50)]
+  cluster = Snapshot { ..cluster_of("abc"), maintenance: periods }
+  expect obstacle_on(cluster, job(2, 20))
+    == :maintenance(Period { name: "work on bc", until: minute(50) })
+  expect obstacle_on(cluster, job(3, 20)) == :maintenance(Period { name: "work on a", until: none })
+}
+
+test "maintenance is the obstacle when it sends the job to a busy machine" {
+  cluster = Snapshot {
+    ..cluster_of("ab"),
+    running: [running("b", 30)],
+    maintenance: [maintenance("a", 0, 90)],
+  }
+
+  expect obstacle_on(cluster, job(1, 5))
+    == :maintenance(Period { name: "work on a", until: minute(90) })
+}
