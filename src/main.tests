@@ -74,6 +74,26 @@ test "a job waits for running work, but is never told to start in the past" {
   })
 }
 
+test "a reply has the start, the obstacle and the alternatives" {
+  with_server(running_on_a, () => {
+    reply = send("client", protocol.encode_question(7, one_hour))
+    expected = `
+      {"id": 7, "answer": {
+        "type": "estimate", "now": "2030-03-01T08:00:00Z", "snapshot_at": "2030-03-01T08:00:00Z",
+        "start": "2030-03-01T10:00:00Z",
+        "obstacle": {"type": "running_jobs", "short_of": "processors"},
+        "alternatives": [
+          {"job": {"machines": 1, "processors": 8, "memory_mib": 1000, "minutes": 60},
+           "start": "2030-03-01T08:00:00Z"},
+          {"job": {"machines": 2, "processors": 4, "memory_mib": 1000, "minutes": 60},
+           "start": "2030-03-01T08:00:00Z"}
+        ]
+      }}
+      `
+    expect reply == expected.words().list().join("")
+  })
+}
+
 test "a bad job is refused with the reason" {
   with_server("", () => {
     question = `{"id":3,"job":{"machines":0,"processors":1,"memory_mib":1,"minutes":1}}`

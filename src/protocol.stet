@@ -13,7 +13,15 @@ pub data Reply { id: u32, answer: Answer }
 pub type Answer = estimate(Estimate) | refused(Refusal)
 
 // `start` is none if the job would never start, and `obstacle` is none if it would start at once.
-pub data Estimate { now: Timestamp, snapshot_at: Timestamp, start: Timestamp?, obstacle: Obstacle? }
+pub data Estimate {
+  now: Timestamp,
+  snapshot_at: Timestamp,
+  start: Timestamp?,
+  obstacle: Obstacle?,
+  alternatives: List<Alternative>,
+}
+
+pub data Alternative { job: Request, start: Timestamp }
 pub data Refusal { reason: Text }
 
 pub Question is Json

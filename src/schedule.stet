@@ -77,6 +77,13 @@ pub spec fn Schedule.could_start(self, job: Request, start: Int) -> Bool {
     >= job.machines
 }
 
+// Whether `start` is the first, from `earliest` on, at which the job could start.
+pub spec fn Schedule.is_first_start(self, job: Request, earliest: Int, start: Int) -> Bool {
+  start >= earliest
+    and (start == end_of_time or @could_start(job, start))
+    and every sooner in earliest..start { not @could_start(job, sooner) }
+}
+
 pub spec fn overlaps(job: Booking, closure: Closure) -> Bool {
   max(job.span.from, closure.span.from) < min(job.span.until, closure.span.until)
     and job.machines.any(machine => closure.machines.has(machine))
@@ -197,8 +204,7 @@ pub fn Schedule.find_place(self, job: Request, earliest: Second) -> Booking? {
 
 // Returns `end_of_time` if the job would never start.
 pub fn Schedule.start_of(self, job: Request, earliest: Second) -> Second {
-  claim result >= earliest and (result == end_of_time or @could_start(job, result))
-  claim every start in earliest..result { not @could_start(job, start) }
+  claim @is_first_start(job, earliest, result)
 
   @search(job, earliest).0
 }
