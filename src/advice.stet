@@ -4,15 +4,29 @@ import ./obstacle
 import ./protocol { Alternative, Estimate }
 import ./request { Request }
 import ./smaller
-import ./timeline { Second, timestamp_of }
+import ./timeline { Second, end_of_time, second_of, timestamp_of }
 
 pub fn estimate(latest: Forecast, job: Request, now: Second) -> Estimate {
+  spec plan = latest.with_queue
+  spec from = max(now, latest.taken_at)
+  spec told = if result.start is some(moment) { second_of(moment) } else { end_of_time }
+
+  // The start is the first at which enough machines are open and have room beside every other job.
+  claim plan.is_first_start(job, from, told)
+
+  // The same goes for each alternative, which asks for no more and starts sooner.
+  claim every other in result.alternatives {
+    plan.is_first_start(other.job, from, second_of(other.start))
+      and smaller.is_within(other.job, job)
+      and second_of(other.start) < told
+  }
+
   earliest = max(now, latest.taken_at)
-  place = latest.with_queue.find_place(job, earliest)
+  start = latest.with_queue.start_of(job, earliest)
   Estimate {
     now: timestamp_of(now),
     snapshot_at: timestamp_of(latest.taken_at),
-    start: place.map(found => timestamp_of(found.span.from)),
+    start: if start < end_of_time { timestamp_of(start) } else { none },
     obstacle: obstacle.main_obstacle(latest, job, earliest),
     alternatives: smaller.suggestions(latest.with_queue, job, earliest)
       .map(each => Alternative { job: each.job, start: timestamp_of(each.start) }),
