@@ -7,7 +7,7 @@ test "the start is the one that a plain scheduler finds" (
   now: Minute,
 ) {
   plain = Model(world)
-  told = estimate(forecast.replay(plain.snapshot), proposed.request(), now * 60)
+  told = estimate(forecast.check(plain.snapshot).replay(), proposed.request(), now * 60)
   expect told.start == plain.start(proposed.request(), now).map(minute)
   expect (told.obstacle is none) == (told.start == minute(now))
 }
@@ -19,7 +19,7 @@ test "alternatives are smaller and sooner, and there's one if any job would save
 ) {
   plain = Model(world)
   job = proposed.request()
-  told = estimate(forecast.replay(plain.snapshot), job, now * 60)
+  told = estimate(forecast.check(plain.snapshot).replay(), job, now * 60)
   start = plain.start(job, now)
   for Alternative { job: other, start: other_start } in told.alternatives {
     expect other.machines <= job.machines and other.processors <= job.processors

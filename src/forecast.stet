@@ -15,6 +15,14 @@ pub type Forecast {
   pub readonly with_queue: Schedule,
 }
 
+// A snapshot that has no flaw, and whose queue is still to be replayed.
+pub type Checked {
+  taken_at: Second,
+  with_running: Schedule,
+  with_maintenance: Schedule,
+  queued: List<Request>,
+}
+
 // Why a snapshot can't be right. `entry` says where, as in "running[3]".
 pub type Flaw =
   | too_late
@@ -91,7 +99,7 @@ fn book_queue(edit plan: Schedule, queue: [Request], now: Second) {
   }
 }
 
-pub fn replay(cluster: Snapshot) -> Forecast fails Flaw {
+pub fn check(cluster: Snapshot) -> Checked fails Flaw {
   taken_at = second_of(cluster.taken_at)
   if taken_at > end_of_time - overdue_grace { fail :too_late }
   directory = Directory.new(cluster.machines)
@@ -114,7 +122,16 @@ pub fn replay(cluster: Snapshot) -> Forecast fails Flaw {
     plan.close(closure_of(period, directory, "maintenance[{index}]"))
   }
 
-  with_maintenance = plan
-  book_queue(edit plan, cluster.queued, taken_at)
-  Forecast { taken_at, with_running, with_maintenance, with_queue: plan }
+  Checked { taken_at, with_running, with_maintenance: plan, queued: cluster.queued }
+}
+
+pub fn Checked.replay(self) -> Forecast {
+  var with_queue = @with_maintenance
+  book_queue(edit with_queue, @queued, @taken_at)
+  Forecast {
+    taken_at: @taken_at,
+    with_running: @with_running,
+    with_maintenance: @with_maintenance,
+    with_queue,
+  }
 }

@@ -4,7 +4,7 @@ import ./request { Request }
 
 // In seconds after the snapshot.
 fn start_on(cluster: Snapshot, proposed: Request) -> Second? {
-  replay(cluster).with_queue.find_place(proposed, 0)?.span.from
+  check(cluster).replay().with_queue.find_place(proposed, 0)?.span.from
 }
 
 test "a running job holds its share of each machine until its limit" {
@@ -83,19 +83,19 @@ test "a queued job that can never start holds nobody up" {
 
 test "a snapshot that can't be right is refused" {
   two = cluster_of("ab")
-  expect replay(cluster_of("aba")) fails :repeated_machine(_, "a")
-  expect replay(Snapshot { ..two, running: [running("bb", 1)] }) fails :repeated_machine(_, "b")
-  expect replay(Snapshot { ..two, running: [running("z", 1)] }) fails :unknown_machine(_, "z")
+  expect check(cluster_of("aba")) fails :repeated_machine(_, "a")
+  expect check(Snapshot { ..two, running: [running("bb", 1)] }) fails :repeated_machine(_, "b")
+  expect check(Snapshot { ..two, running: [running("z", 1)] }) fails :unknown_machine(_, "z")
 
   too_many_processors = [running("ab", 9), running("b", 1, processors: 1)]
-  expect replay(Snapshot { ..two, running: too_many_processors }) fails :overloaded("b")
+  expect check(Snapshot { ..two, running: too_many_processors }) fails :overloaded("b")
   too_much_memory = [running("a", 1, memory_mib: 8001)]
-  expect replay(Snapshot { ..two, running: too_much_memory }) fails :overloaded("a")
+  expect check(Snapshot { ..two, running: too_much_memory }) fails :overloaded("a")
 
   stray = [maintenance("z", 1, 2)]
-  expect replay(Snapshot { ..two, maintenance: stray }) fails :unknown_machine(_, "z")
-  expect replay(Snapshot { ..two, maintenance: [maintenance("a", 2, 2)] }) fails :ends_too_soon(_)
+  expect check(Snapshot { ..two, maintenance: stray }) fails :unknown_machine(_, "z")
+  expect check(Snapshot { ..two, maintenance: [maintenance("a", 2, 2)] }) fails :ends_too_soon(_)
 
   last_second = Timestamp.parse("9999-12-31T23:59:59Z")
-  expect replay(Snapshot { ..two, taken_at: last_second }) fails :too_late
+  expect check(Snapshot { ..two, taken_at: last_second }) fails :too_late
 }

@@ -3,11 +3,9 @@ import cli
 import io
 import net
 import serving
-import settings
 import tasks
-import ./forecast { Forecast }
+import ./latest { Latest }
 import ./server
-import ./snapshot
 
 // Estimates when a job would start on a cluster.
 type Command =
@@ -20,14 +18,8 @@ data Serve {
 
 Command is cli.Cli
 
-fn load(file: Path) -> Forecast {
-  forecast.replay(snapshot.read(file)) catch forecast.Flaw(flaw) {
-    fail settings.invalid("--snapshot", "{flaw}")
-  }
-}
-
 fn serve(address: net.Address, file: Path) -> u8 {
-  latest = load(file) catch e { return io.report(2, "whenstart: {e}") }
+  first = latest.load(file) catch e { return io.report(2, "whenstart: {e}") }
   _serving = serving.begin()
   socket = net.listen_udp(address.host, address.port) catch e {
     return io.report(2, "whenstart: {e}")
@@ -35,13 +27,13 @@ fn serve(address: net.Address, file: Path) -> u8 {
 
   port = net.LocalPort.of_socket(socket) else panic("a listening socket has a port")
   Console.line("listening on {address.line_with_port(port)}")
-  was_told_to_stop = tasks.cancel_when(
-    () => {
-      server.answer_questions(socket, latest)
-      tasks.is_canceled()
-    },
-    () => { _ = Signal.wait_for_term() },
-  )
+  was_told_to_stop = with Latest = first {
+    tasks.cancel_when(
+      () => server.answer_questions(socket),
+      () => tasks.cancel_when(() => latest.follow(file), () => { _ = Signal.wait_for_term() }),
+    )
+  }
+
   if was_told_to_stop { 0 } else { io.report(1, "whenstart: the socket failed") }
 }
 

@@ -2,7 +2,7 @@
 import json
 import time { Timestamp }
 import server/scenarios {
-  checkpoint, move_clock, run_command, send_sigterm, udp_connect_to, write_bytes,
+  checkpoint, move_clock, run_command, send_sigterm, udp_connect_to, wait, write_bytes, write_file,
 }
 import ./protocol { Answer, Estimate, Reply }
 import ./request { Request }
@@ -91,6 +91,27 @@ test "a reply has the start, the obstacle and the alternatives" {
       }}
       `
     expect reply == expected.words().list().join("")
+  })
+}
+
+test "a new snapshot is taken up, and a bad one leaves the last good one in use" {
+  with_server("", () => {
+    write_file("cluster.json", snapshot_with(running_on_a).replace("T08:00", "T08:01"))
+    wait(5s)
+    expect estimate_for(one_hour).start == at("10:00")
+
+    for bad in ["", "\{", snapshot_with(running_on_a.replace(`"a"`, `"z"`))] {
+      since = checkpoint()
+      write_file("cluster.json", bad)
+      wait(10s)
+      told = estimate_for(one_hour)
+      expect told.start == at("10:00") and told.snapshot_at == at("08:01")
+      expect not since.log_lines().is_empty()
+    }
+
+    write_file("cluster.json", snapshot_with(running_on_a.replace("T10:00", "T09:00")))
+    wait(5s)
+    expect estimate_for(one_hour).start == at("09:00")
   })
 }
 

@@ -6,7 +6,7 @@ const processors = Shortage { short_of: :processors }
 const memory = Shortage { short_of: :memory }
 
 fn obstacle_on(cluster: Snapshot, proposed: Request) -> Obstacle? {
-  main_obstacle(forecast.replay(cluster), proposed, 0)
+  main_obstacle(forecast.check(cluster).replay(), proposed, 0)
 }
 
 test "a job that starts at once has no obstacle" {

@@ -4,22 +4,26 @@ import net
 import tasks
 import time { Timestamp }
 import ./advice
-import ./forecast { Forecast }
+import ./latest { Latest }
 import ./protocol { Answer, Question, Refusal, Reply }
 import ./request { Request }
 import ./timeline
 
 data Datagram { sender: net.Peer, bytes: List<u8> }
 
-fn answer(forecast: Forecast, question: Question) -> Answer {
+fn answer(question: Question) -> Answer {
   job = question.job.decode<Request>() catch e { return :refused(Refusal { reason: "{e}" }) }
-  :estimate(advice.estimate(forecast, job, timeline.second_of(Timestamp.of(Clock.now()))))
+  :estimate(advice.estimate(Latest.get().value, job, timeline.second_of(Timestamp.of(Clock.now()))))
 }
 
-fn handle_datagram(socket: net.Socket, forecast: Forecast, datagram: Datagram) {
+fn handle_datagram(socket: net.Socket, datagram: Datagram) {
+  // Asking changes neither the forecast nor the snapshot.
+  claim never uses Latest except [Latest.get]
+  claim never uses files
+
   // Reply only to questions. Two servers that refused each other's replies would never stop.
   question = json.decode<Question>(datagram.bytes) catch _ { return }
-  reply = Reply { id: question.id, answer: answer(forecast, question) }
+  reply = Reply { id: question.id, answer: answer(question) }
   text = protocol.encode_reply(reply, datagram.bytes.size) else return
   _ = Udp.reply(socket, datagram.sender, text)  // If it's lost, the client asks again.
 }
@@ -33,11 +37,12 @@ fn next_datagram(socket: net.Socket) -> tasks.Next<Datagram> {
   }
 }
 
-// Returns when it's canceled, or when the socket fails.
-pub fn answer_questions(socket: net.Socket, forecast: Forecast) {
+// Returns true if it was canceled, and false if the socket failed.
+pub fn answer_questions(socket: net.Socket) -> Bool {
   tasks.workers<Datagram>(
     limits: tasks.request_limits,
     () => next_datagram(socket),
-    datagram => handle_datagram(socket, forecast, datagram),
+    datagram => handle_datagram(socket, datagram),
   )
+  tasks.is_canceled()
 }

@@ -4,7 +4,7 @@ import ./forecast
 
 // Each suggestion, with the minute at which it starts.
 fn suggested(cluster: Snapshot, proposed: Request) -> List<(Request, Int)> {
-  suggestions(forecast.replay(cluster).with_queue, proposed, 0)
+  suggestions(forecast.check(cluster).replay().with_queue, proposed, 0)
     .map(each => (each.job, each.start / 60))
 }
 
