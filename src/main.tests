@@ -1,5 +1,6 @@
 // These tests run the real main on a simulated network and clock.
 import json
+import tasks
 import time { Timestamp }
 import server/scenarios {
   checkpoint, move_clock, run_command, send_sigterm, udp_connect_to, wait, write_bytes, write_file,
@@ -112,6 +113,16 @@ test "a new snapshot is taken up, and a bad one leaves the last good one in use"
     write_file("cluster.json", snapshot_with(running_on_a.replace("T10:00", "T09:00")))
     wait(5s)
     expect estimate_for(one_hour).start == at("09:00")
+  })
+}
+
+test "researchers who ask at once all get the same place, and the snapshot is left alone" {
+  with_server(running_on_a, () => {
+    starts =
+      simulate(only: [], () => tasks.map_index(5, i => estimate_for(one_hour, "client-{i}").start))
+    expect starts.all(start => start == at("10:00"))
+    expect estimate_for(one_hour).start == at("10:00")
+    expect scenarios.read_file("cluster.json") == snapshot_with(running_on_a)
   })
 }
 

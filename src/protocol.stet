@@ -10,7 +10,7 @@ pub const datagram_size = 1200
 // The reply repeats `id`. The job is decoded later, so that a bad one can be refused by its id.
 pub data Question { id: u32, job: RawJson }
 pub data Reply { id: u32, answer: Answer }
-pub type Answer = estimate(Estimate) | refused(Refusal)
+pub type Answer = estimate(Estimate) | refused(Refusal) | busy
 
 // `start` is none if the job would never start, and `obstacle` is none if it would start at once.
 pub data Estimate {

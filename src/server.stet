@@ -1,4 +1,5 @@
 // Receives questions, and replies to each in a task of its own.
+import cores
 import json
 import net
 import tasks
@@ -8,12 +9,20 @@ import ./latest { Latest }
 import ./protocol { Answer, Question, Refusal, Reply }
 import ./request { Request }
 import ./timeline
+import ./turns { Turns }
+
+const max_in_progress = 256
 
 data Datagram { sender: net.Peer, bytes: List<u8> }
 
-fn answer(question: Question) -> Answer {
+fn answer(question: Question, sender: net.Peer) -> Answer {
   job = question.job.decode<Request>() catch e { return :refused(Refusal { reason: "{e}" }) }
-  :estimate(advice.estimate(Latest.get().value, job, timeline.second_of(Timestamp.of(Clock.now()))))
+  endpoint = sender.endpoint() else panic("a UDP sender has an address")
+  _turn = Turns.begin(endpoint.address) else return :busy
+  current = Latest.get()
+  now = timeline.second_of(Timestamp.of(Clock.now()))
+  estimate = cores.compute(() => advice.estimate(current.value, job, now)) else return :busy
+  :estimate(estimate)
 }
 
 fn handle_datagram(socket: net.Socket, datagram: Datagram) {
@@ -23,7 +32,7 @@ fn handle_datagram(socket: net.Socket, datagram: Datagram) {
 
   // Reply only to questions. Two servers that refused each other's replies would never stop.
   question = json.decode<Question>(datagram.bytes) catch _ { return }
-  reply = Reply { id: question.id, answer: answer(question) }
+  reply = Reply { id: question.id, answer: answer(question, datagram.sender) }
   text = protocol.encode_reply(reply, datagram.bytes.size) else return
   _ = Udp.reply(socket, datagram.sender, text)  // If it's lost, the client asks again.
 }
@@ -39,10 +48,14 @@ fn next_datagram(socket: net.Socket) -> tasks.Next<Datagram> {
 
 // Returns true if it was canceled, and false if the socket failed.
 pub fn answer_questions(socket: net.Socket) -> Bool {
-  tasks.workers<Datagram>(
-    limits: tasks.request_limits,
-    () => next_datagram(socket),
-    datagram => handle_datagram(socket, datagram),
-  )
+  with Turns = turns.new() {
+    tasks.workers<Datagram>(
+      max_tasks: max_in_progress,
+      limits: tasks.request_limits,
+      () => next_datagram(socket),
+      datagram => handle_datagram(socket, datagram),
+    )
+  }
+
   tasks.is_canceled()
 }
