@@ -1,14 +1,18 @@
 // whenstart serve --listen HOST:PORT --snapshot FILE
+// whenstart ask --server HOST:PORT --time LIMIT [--machines N] [--processors N] [--memory SIZE]
 import cli
 import io
 import net
 import serving
 import tasks
+import ./client { Ask }
 import ./latest { Latest }
+import ./report
 import ./server
 
 // Estimates when a job would start on a cluster.
 type Command =
+  | ask(Ask)      // ask a server when a job would start
   | serve(Serve)  // answer questions over UDP
 
 data Serve {
@@ -37,9 +41,17 @@ fn serve(address: net.Address, file: Path) -> u8 {
   if was_told_to_stop { 0 } else { io.report(1, "whenstart: the socket failed") }
 }
 
+fn ask(options: Ask) -> u8 {
+  job = options.request() catch e { return cli.report(e) }
+  told = client.ask(options.server, job) catch e { return io.report(1, "whenstart: {e}") }
+  Console.print(report.text(job, told).trim_end())
+  0
+}
+
 fn main() -> u8 {
   command = cli.read<Command>("whenstart") catch e { return cli.report(e) }
   match command {
+    :ask(options) => ask(options)
     :serve(options) => serve(options.listen, options.snapshot.path())
   }
 }

@@ -3,9 +3,10 @@ import json
 import tasks
 import time { Timestamp }
 import server/scenarios {
-  checkpoint, move_clock, run_command, send_sigterm, udp_connect_to, wait, write_bytes, write_file,
+  checkpoint, move_clock, run_command, send_sigterm, start_command, udp_connect_to, udp_listen_at,
+  wait, write_bytes, write_file,
 }
-import ./protocol { Answer, Estimate, Reply }
+import ./protocol { Answer, Estimate, Question, Refusal, Reply }
 import ./request { Request }
 
 with scenarios
@@ -179,5 +180,67 @@ test "SIGTERM stops the server cleanly" {
     since = checkpoint()
     send_sigterm()
     expect since.exit_codes() == [0]
+  })
+}
+
+const ask_command = "ask --server 127.0.0.1:8090 --machines 2 --processors 8 --time 1h"
+
+test "the command prints the server's estimate" {
+  with_server(running_on_a, () => {
+    ended = run_command(ask_command)
+    expect ended.exit_code == 0
+    expect ended.stdout.lines() == [
+      "Start:     in 2h (2030-03-01 10:00 UTC)",
+      "Obstacle:  running jobs (too few processors are free)",
+      "Sooner:    now with --machines 1",
+      "Sooner:    now with --processors 4",
+      "Snapshot:  2030-03-01 08:00 UTC",
+    ]
+  })
+}
+
+test "the command refuses an amount that makes no sense" {
+  scenarios.run(main, autostart: false, () => {
+    for option in ["--memory 64", "--memory 0G", "--memory 9P", "--time 0s", "--machines 0"] {
+      ended = run_command("{ask_command} {option}")
+      expect ended.exit_code == 2 and ended.stderr.contains(option.cut(' ').0)
+    }
+  })
+}
+
+// Plays the server: sends a datagram, unless it's empty, and returns the next question.
+fn next_question(reply: Str) -> Question {
+  bytes = write_bytes("server", reply, 2s).bytes()
+  json.decode<Question>(bytes) catch _ { panic("there was no question") }
+}
+
+test "the command asks again after a loss, a stray reply or a busy one" {
+  scenarios.run(main, autostart: false, () => {
+    udp_listen_at("server", 8090)
+    command = start_command("{ask_command} --memory 1.5k --time 61s")
+    first = next_question("")
+    expect first.job.decode<Request>() == Request { ..one_hour, memory_mib: 1, minutes: 2 }
+
+    refused = Answer.refused(Refusal { reason: "no" })
+    for reply in [
+      "",
+      "not JSON",
+      json.encode(Reply { id: first.id +% 1, answer: refused }),
+      json.encode(Reply { id: first.id, answer: :busy }),
+    ] {
+      expect next_question(reply).id == first.id
+    }
+
+    _ = write_bytes("server", json.encode(Reply { id: first.id, answer: refused }), 100ms)
+    expect command.wait_for_exit(100ms) == 1
+  })
+}
+
+test "the command gives up after ten seconds with no server" {
+  scenarios.run(main, autostart: false, () => {
+    since = checkpoint()
+    ended = run_command(ask_command)
+    expect ended.exit_code == 1 and ended.stderr == "whenstart: the server didn't answer\n"
+    expect 10_000 <= checkpoint().at - since.at < 11_100
   })
 }
