@@ -1,0 +1,134 @@
+#!/usr/bin/env python3
+"""Runs the built program on a large cluster, over real sockets.
+
+To measure another size, pass the numbers of machines and of queued jobs.
+"""
+import json
+import os
+import random
+import socket
+import subprocess
+import sys
+import time
+from datetime import datetime, timedelta, timezone
+
+PROGRAM, PORT = os.environ["PROGRAM"], int(os.environ["PORT"])
+MACHINES, QUEUED = map(int, sys.argv[1:] or [1000, 5000])
+NOW = datetime.now(timezone.utc).replace(microsecond=0)
+WIDE = {"machines": MACHINES // 2, "processors": 64, "memory_mib": 200_000, "minutes": 2880}
+LARGEST = dict.fromkeys(WIDE, 1_000_000_000)
+
+
+def stamp(minutes):
+    return (NOW + timedelta(minutes=minutes)).strftime("%Y-%m-%dT%H:%M:%SZ")
+
+
+def save_snapshot(minute):
+    rng = random.Random(1)
+    names = [f"node{i}" for i in range(MACHINES)]
+
+    def share(jobs_per_machine):
+        return {
+            "processors": rng.randint(1, 64 // jobs_per_machine),
+            "memory_mib": rng.randint(1, 256_000 // jobs_per_machine),
+        }
+
+    def width():
+        return rng.randint(1, rng.choices([1, 32, MACHINES // 2], [700, 294, 6])[0])
+
+    cluster = {
+        "taken_at": stamp(minute),
+        "machines": [{"name": name, "processors": 64, "memory_mib": 256_000} for name in names],
+        "running": [
+            {"machines": [name], **share(4), "ends_at": stamp(rng.randint(1, 2880))}
+            for name in names * 4
+        ],
+        "maintenance": [{"name": "cooling", "from": stamp(4000), "until": stamp(4500)}],
+        "queued": [
+            {"machines": width(), **share(1), "minutes": rng.randint(1, 2880)}
+            for _ in range(QUEUED)
+        ],
+    }
+    with open("next.json", "w") as file:
+        json.dump(cluster, file)
+    os.replace("next.json", "cluster.json")
+
+
+def connect(address):
+    client = socket.socket(socket.AF_INET, socket.SOCK_DGRAM)
+    client.bind((address, 0))
+    client.connect(("127.0.0.1", PORT))
+    client.settimeout(30)
+    return client
+
+
+def send(client, job):
+    client.send(json.dumps({"id": 1, "job": job}).ljust(1200).encode())
+
+
+def receive(client):
+    return json.loads(client.recv(2000))["answer"]
+
+
+def ask(job):
+    with connect("127.0.0.1") as client:
+        send(client, job)
+        return receive(client)
+
+
+def timed(what, work):
+    began = time.monotonic()
+    result = work()
+    print(f"{what}: {time.monotonic() - began:.2f} s")
+    return result
+
+
+def check_alternatives(job):
+    told = timed(f"asking for {job}", lambda: ask(job))
+    assert told["alternatives"], told
+    for other in told["alternatives"]:
+        again = ask(other["job"])  # If it could start at once, the clock has moved on since.
+        assert again["start"] == max(other["start"], again["now"]), (other, again)
+
+
+def check_flood():
+    with connect("127.0.0.2") as greedy:
+        for _ in range(50):
+            send(greedy, LARGEST)
+        assert timed("asking during a flood", lambda: ask(WIDE))["type"] == "estimate"
+        assert {receive(greedy)["type"] for _ in range(50)} == {"estimate", "busy"}
+
+
+def check_many_commands():
+    command = [PROGRAM, "ask", "--server", f"127.0.0.1:{PORT}", "--machines", "8", "--time", "2d"]
+    running = [subprocess.Popen(command, stdout=subprocess.PIPE, text=True) for _ in range(30)]
+    for each in running:
+        assert each.communicate()[0].startswith("Start:") and each.returncode == 0
+
+
+def check_reload():
+    save_snapshot(1)
+    deadline = time.monotonic() + 300
+    while ask(WIDE)["snapshot_at"] != stamp(1):
+        assert time.monotonic() < deadline, "the new snapshot was never taken up"
+        time.sleep(0.2)
+
+
+save_snapshot(0)
+server = subprocess.Popen(
+    [PROGRAM, "serve", "--listen", f"127.0.0.1:{PORT}", "--snapshot", "cluster.json"],
+    stdout=subprocess.PIPE,
+)
+try:
+    assert timed("starting", server.stdout.readline).startswith(b"listening")
+    before = ask(WIDE)["start"]
+    check_alternatives(WIDE)
+    check_alternatives(LARGEST)
+    check_flood()
+    timed("30 commands at once", check_many_commands)
+    assert ask(WIDE)["start"] == before, "asking changed the queue"
+    timed("reloading", check_reload)
+    server.terminate()
+    assert timed("stopping", lambda: server.wait(10)) == 0
+finally:
+    server.kill()
