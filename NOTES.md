@@ -15,3 +15,27 @@
 4. Asking never changes the queue, or anybody else's answer.
 5. I'm told the earliest start at which all that I asked for is free.
 6. A suggestion never asks for more than I did, and it really does start sooner.
+
+## Other rules
+- The queue is replayed from the snapshot's time. A proposed job goes last, and starts no earlier
+  than now or that time. An old snapshot is still used, and the command warns if it's over 15
+  minutes from now, either way.
+- A job that's still running at or past its limit is taken to end a minute after the snapshot.
+- A running job may overlap maintenance, and keeps its share until its own limit.
+- A queued job that can never start holds nobody up.
+- A job may end at the very second that maintenance or another job begins.
+- A job that couldn't end within the year 9999 never starts.
+- A snapshot is refused whole if it has an unknown key, an unknown or repeated machine, running jobs
+  that overload a machine, maintenance that doesn't end after it begins, or a name for maintenance
+  that isn't 1 to 100 printable bytes. At startup that's exit code 2.
+- The obstacle is what adds most to the wait, as running jobs, then maintenance, then the queue are
+  counted in. A tie goes to the earlier of those. Memory is blamed only if enough machines have the
+  processors free.
+- An alternative cuts one of time, machines, processors and memory. That's halved until it saves at
+  least a tenth of the wait, and then raised as far as keeps that start. Several are cut together
+  only if no one of them is enough.
+- The command asks for 1 machine, 1 processor and 1G unless told otherwise. Memory needs a unit, in
+  powers of 1,024, and is rounded up to a MiB. Time is rounded up to a minute.
+- One address may have 8 questions in progress, and any more are answered `busy`.
+- A datagram that isn't a question, or is over 1,200 bytes, gets no reply. A question that's shorter
+  than its reply is told to pad, if even that fits.
