@@ -191,9 +191,7 @@ pub fn Schedule.find_place(self, job: Request, earliest: Second) -> Booking? {
     if fit == start and machines.size < job.machines { machines.push(machine) }
   }
 
-  prove every machine in machines { @is_free(machine, need_of(job), start, job.minutes * 60) } by {
-    fits_if_free(self, machine, need_of(job), start, job.minutes * 60)
-  }
+  prove every machine in machines { @is_free(machine, need_of(job), start, job.minutes * 60) }
 
   Booking {
     machines,

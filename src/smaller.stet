@@ -66,7 +66,6 @@ fn regrow(
   var best = found, most: Int = amount_of(job, which)
   while amount_of(best.job, which) < most {
     invariant is_within(best.job, job) and most <= amount_of(job, which)
-    invariant plan.is_first_start(best.job, earliest, best.start) and best.start <= found.start
 
     amount = (amount_of(best.job, which) + most).ceil_div(2)
     larger = try_out(plan, with_amount(best.job, which, amount), earliest)

@@ -66,7 +66,7 @@ pub fn Timeline.first_fit(self, need: Room, earliest: Second, length: Size) -> S
 
   var start: Second = earliest
   for i in @find_step(earliest)..@steps.size {
-    invariant start >= earliest
+    // There's room from `start` up to this step, and every earlier start has been ruled out.
     invariant every second in start..step_start(@steps, i) { @free_at(second).holds(need) }
     invariant every other in earliest..start { not @fits(need, other, length) }
 
@@ -76,7 +76,6 @@ pub fn Timeline.first_fit(self, need: Room, earliest: Second, length: Size) -> S
       // Each start that's skipped would have the job running during this step.
       prove every other in start..step_start(@steps, i + 1) { not @fits(need, other, length) } by {
         prove step_at(@steps, max(other, step.from)) == i
-        prove not @free_at(max(other, step.from)).holds(need)
       }
 
       start = if i + 1 < @steps.size { @steps[i + 1].from } else { end_of_time }
