@@ -55,7 +55,7 @@ two seconds. If a new file is bad, it logs why and keeps the last good one.
 - Amounts are from 1 to 1,000,000,000, and the file may have 64 MiB.
 
 The queue is replayed once for each snapshot. That took 1.5 s for 1,000 machines and 5,000 queued
-jobs, and 21 s and 55 MB for 2,000 machines and 20,000 jobs. A question then took 0.15 s at most.
+jobs, and 21 s and 55 MB for 2,000 machines and 20,000 jobs. The slowest question took 0.14 s.
 
 ## The protocol
 
@@ -84,7 +84,8 @@ Proved, for every projected schedule and every proposed job:
 - The schedule never uses more processors or memory than a machine has.
 - At the estimated start, enough machines have room for the job's whole time limit, with every
   other job left where it is, and none of them is in maintenance during that time.
-- No earlier start would do, and "never" means that no start would.
+- No earlier start from now on (or from the snapshot's time, if that's later) would do, and
+  "never" means that no start would.
 - The same holds for each alternative, which asks for no more of anything and starts sooner.
 - Replaying the queue never moves a job that has its place, or places one in maintenance.
 - Answering a question can't replace the schedule or touch a file.
