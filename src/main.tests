@@ -135,6 +135,13 @@ test "a bad job is refused with the reason" {
   })
 }
 
+test "a job that asks for something unknown is refused" {
+  with_server("", () => {
+    question = `{"id":3,"job":{"machines":1,"processors":1,"memory_mib":1,"minutes":1,"gpus":4}}`
+    expect send("client", question.pad_end(1200)).starts_with(`{"id":3,"answer":{"type":"refused"`)
+  })
+}
+
 test "a reply is never larger than its question" {
   with_server("", () => {
     expect send("client", protocol.encode_question(1, one_hour).trim())

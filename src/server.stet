@@ -16,7 +16,11 @@ const max_in_progress = 256
 data Datagram { sender: net.Peer, bytes: List<u8> }
 
 fn answer(question: Question, sender: net.Peer) -> Answer {
-  job = question.job.decode<Request>() catch e { return :refused(Refusal { reason: "{e}" }) }
+  // An estimate that ignored a part of the job, such as its GPUs, would mislead.
+  job = json.decode_strict<Request>(question.job.text()) catch e {
+    return :refused(Refusal { reason: "{e}" })
+  }
+
   endpoint = sender.endpoint() else panic("a UDP sender has an address")
   _turn = Turns.begin(endpoint.address) else return :busy
   current = Latest.get()
