@@ -1,5 +1,7 @@
-import ./clusters { minute }
+import ./clusters { maintenance, minute, names, running }
 import ./model { Minute, Model, SmallJob, World }
+import ./obstacle { Obstacle, Period, Shortage }
+import ./snapshot { Machine, Maintenance, Snapshot }
 
 test "the start is the one that a plain scheduler finds" (
   world: World,
@@ -38,4 +40,80 @@ test "alternatives are smaller and sooner, and there's one if any job would save
   }
 
   expect told.alternatives.is_empty() == not could_save
+}
+
+const hour = 60
+const processors = Shortage { short_of: :processors }
+
+fn job_of(minutes: Int) -> Request { clusters.job(1, minutes, memory_mib: 1024) }
+
+fn power_work(from: Int, until: Int?) -> Maintenance {
+  Maintenance { ..maintenance("", from, until), name: "power work", machines: none }
+}
+
+fn power_work_until(until: Int?) -> Obstacle {
+  :maintenance(Period { name: "power work", until: until.map(minute) })
+}
+
+// `queue` has the minutes of each queued job.
+fn cluster_with(queue: [Int], periods: [Maintenance], letters: Str = "a") -> Snapshot {
+  Snapshot {
+    taken_at: minute(0),
+    machines: names(letters).map(name => Machine { name, processors: 8, memory_mib: 8192 }),
+    queued: queue.map(job_of),
+    maintenance: periods,
+  }
+}
+
+fn ask(cluster: Snapshot, minutes: Int) -> Estimate {
+  estimate(forecast.check(cluster).replay(), job_of(minutes), 0)
+}
+
+test "a shutdown is blamed, and not the short job that takes the last gap before it" {
+  until = each<Int?>(170 * hour, none)
+  told = ask(cluster_with([hour], [power_work(2 * hour + 10, until)]), 2 * hour)
+  expect told.start == until.map(minute)
+  expect told.alternatives == [Alternative { job: job_of(hour + 10), start: minute(hour) }]
+  expect told.obstacle == power_work_until(until)
+}
+
+test "a shutdown is blamed when a queued job goes first after it" {
+  told = ask(cluster_with([hour, 4 * hour], [power_work(2 * hour + 10, 170 * hour)]), 2 * hour)
+  expect told.start == minute(174 * hour)
+  expect told.obstacle == power_work_until(170 * hour)
+}
+
+test "a shutdown is blamed, and not a broken machine that the job can do without" {
+  bad_disk = Maintenance { ..maintenance("b", -hour, none), name: "bad disk" }
+  periods = [bad_disk, power_work(2 * hour + 10, 170 * hour)]
+  told = ask(cluster_with([hour], periods, "ab"), 2 * hour)
+  expect told.start == minute(170 * hour)
+  expect told.obstacle == power_work_until(170 * hour)
+}
+
+test "a long queue is blamed despite a short shutdown" {
+  told = ask(cluster_with([2 * hour, 20 * hour], [power_work(2 * hour, 3 * hour)]), hour)
+  expect told.start == minute(23 * hour)
+  expect told.obstacle == :queued_jobs(processors)
+}
+
+test "the time that's too close to a shutdown for the job to finish counts for the shutdown" {
+  shorter = ask(cluster_with([2 * hour], [power_work(2 * hour + 30, 2 * hour + 59)]), hour)
+  expect shorter.start == minute(2 * hour + 59)
+  expect shorter.obstacle == :queued_jobs(processors)
+
+  longer = ask(cluster_with([2 * hour], [power_work(2 * hour + 30, 3 * hour + 1)]), hour)
+  expect longer.start == minute(3 * hour + 1)
+  expect longer.obstacle == power_work_until(3 * hour + 1)
+}
+
+test "a running job is blamed for all of its time, even during a shutdown" {
+  cluster = Snapshot {
+    ..cluster_with([], [power_work(0, 9 * hour)]),
+    running: [running("a", 10 * hour, memory_mib: 1024)],
+  }
+
+  told = ask(cluster, hour)
+  expect told.start == minute(10 * hour)
+  expect told.obstacle == :running_jobs(processors)
 }
