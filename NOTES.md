@@ -15,6 +15,8 @@
 4. Asking never changes the queue, or anybody else's answer.
 5. I'm told the earliest start at which all that I asked for is free.
 6. A suggestion never asks for more than I did, and it really does start sooner.
+7. Time in which maintenance alone would keep my job from starting is never counted against the
+   queue.
 
 ## Other rules
 - The queue is replayed from the snapshot's time. A proposed job goes last, and starts no earlier

@@ -3,6 +3,7 @@ import ./forecast { Forecast }
 import ./obstacle
 import ./protocol { Alternative, Estimate }
 import ./request { Request }
+import ./shutout { seconds_shut_out }
 import ./smaller
 import ./timeline { Second, end_of_time, second_of, timestamp_of }
 
@@ -19,6 +20,11 @@ pub fn estimate(latest: Forecast, job: Request, now: Second) -> Estimate {
     plan.is_first_start(other.job, from, second_of(other.start))
       and smaller.is_within(other.job, job)
       and second_of(other.start) < told
+  }
+
+  // The queue is never blamed if maintenance alone shuts the job out for two thirds of its wait.
+  claim if result.obstacle is some(:queued_jobs(_)) {
+    3 * seconds_shut_out(plan, job, from, told) < 2 * (told - from)
   }
 
   earliest = max(now, latest.taken_at)

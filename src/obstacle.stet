@@ -5,6 +5,7 @@ import time { Timestamp }
 import ./forecast { Forecast }
 import ./request { Request }
 import ./schedule { Booking, Closure, Schedule, need_of }
+import ./shutout { seconds_shut_out }
 import ./snapshot { MaintenanceName }
 import ./timeline { Room, Second, end_of_time, timestamp_of }
 
@@ -54,6 +55,23 @@ fn period_in_the_way(latest: Forecast, job: Request, earliest: Second, start: Se
 
 // Returns none if the job would start at `earliest`.
 pub fn main_obstacle(latest: Forecast, job: Request, earliest: Second) -> Obstacle? {
+  spec queue_from = latest.with_maintenance.start_of(job, earliest)
+  spec start = latest.with_queue.start_of(job, earliest)
+  spec moved = seconds_shut_out(latest.with_queue, job, queue_from, start)
+  spec running_part = latest.with_running.start_of(job, earliest) - earliest
+  spec maintenance_part = queue_from - earliest - running_part + moved
+  spec queue_part = start - queue_from - moved
+
+  // The largest part is blamed, and the queue's has no second at which maintenance shuts the job
+  // out.
+  claim match result {
+    some(:running_jobs(_)) => running_part >= max(maintenance_part, queue_part)
+    some(:maintenance(_)) => maintenance_part > running_part and maintenance_part >= queue_part
+    some(:queued_jobs(_)) => queue_part > max(running_part, maintenance_part)
+    some(:too_large(size)) => size.machines_large_enough < job.machines
+    none => start == earliest
+  }
+
   machines_large_enough = latest.with_queue.capacities.count(room => room.holds(need_of(job)))
   if machines_large_enough < job.machines { return :too_large(TooLarge { machines_large_enough }) }
 
