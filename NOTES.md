@@ -31,8 +31,15 @@
   that overload a machine, maintenance that doesn't end after it begins, or a name for maintenance
   that isn't 1 to 100 printable bytes. At startup that's exit code 2.
 - The obstacle is what adds most to the wait, as running jobs, then maintenance, then the queue are
-  counted in. A tie goes to the earlier of those. Memory is blamed only if enough machines have the
-  processors free.
+  counted in. In the queue's part, each second at which maintenance would keep the job from starting
+  on a cluster with no other jobs counts for maintenance instead, even if the job only couldn't
+  finish before it. A tie goes to the earlier part, and "never" is a wait until the year 9999 ends.
+  Memory is blamed only if enough machines have the processors free.
+- If maintenance would be the obstacle without those seconds, the period that's named is the one
+  that the job waits out when there's no queue, or else the first that takes the place it would have
+  had. Otherwise it's the one that ends with the longest unbroken run of those seconds (the earliest
+  run in a tie), or one with no end if that run has none. Of several that end together, or that have
+  no end, it's the first in the snapshot that's on a machine large enough for the job.
 - An alternative cuts one of time, machines, processors and memory. That's halved until it saves at
   least a tenth of the wait, and then raised as far as keeps that start. Several are cut together
   only if no one of them is enough.

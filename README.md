@@ -44,6 +44,10 @@ Snapshot:  2027-01-07 14:46 UTC
 `--processors` and `--memory` are for each machine. The command exits with 0 if it got an estimate,
 with 1 if it got none in ten seconds, and with 2 for a bad option.
 
+The obstacle is the largest of three parts of the wait: running jobs, maintenance and the queue. If
+the queue pushes a job into maintenance, or too close to it to finish, that time counts for the
+maintenance. Only one cause is named, and the job might still wait without it.
+
 ## The snapshot
 
 Have the scheduler's export write a new file and rename it over the old one. The server looks every
@@ -87,6 +91,8 @@ Proved, for every projected schedule and every proposed job:
 - No earlier start from now on (or from the snapshot's time, if that's later) would do, and
   "never" means that no start would.
 - The same holds for each alternative, which asks for no more of anything and starts sooner.
+- Time in which maintenance alone would keep the job from starting is never counted against the
+  queue. When running jobs, maintenance or the queue is blamed, its part of the wait is the largest.
 - Replaying the queue never moves a job that has its place, or places one in maintenance.
 - Answering a question can't replace the schedule or touch a file.
 - A reply is encoded in no more bytes than the size that's given for its question.
@@ -95,7 +101,10 @@ Only tested:
 
 - That the schedule has all the snapshot's machines, jobs and maintenance, with the queue in order.
   Starts are compared with a slow, separate scheduler's on generated clusters.
-- The choice of the obstacle and of the alternatives.
+- That the wait is split with just the running jobs, and then just those and the maintenance. When a
+  job is called too large, which period is named, and whether processors or memory are blamed.
+  Obstacles are compared with the slow scheduler's too.
+- The choice of the alternatives.
 - The JSON, the command's wording and retries, reloading, and the limit on each address.
 
 An estimate assumes that every job uses its whole time limit, and that no new job is put ahead.

@@ -206,6 +206,23 @@ test "the command prints the server's estimate" {
   })
 }
 
+test "the command names a shutdown that the queue pushes the job into" {
+  work = `
+    , "queued": [{"machines": 2, "processors": 8, "memory_mib": 1024, "minutes": 60}]
+    , "maintenance": [
+      {"name": "power work", "from": "2030-03-01T10:10:00Z", "until": "2030-03-08T10:00:00Z"}
+    ]
+    `
+  with_server(work, () => {
+    expect run_command("ask --server 127.0.0.1:8090 --processors 8 --time 2h").stdout.lines() == [
+      "Start:     in 7d2h (2030-03-08 10:00 UTC)",
+      "Obstacle:  maintenance (power work, until 2030-03-08 10:00 UTC)",
+      "Sooner:    in 1h with --time 1h10m",
+      "Snapshot:  2030-03-01 08:00 UTC",
+    ]
+  })
+}
+
 test "the command refuses an amount that makes no sense" {
   scenarios.run(main, autostart: false, () => {
     for option in ["--memory 64", "--memory 0G", "--memory 9P", "--time 0s", "--machines 0"] {

@@ -1,5 +1,6 @@
 // Says what a job mainly waits for. It's tried against the running jobs alone, then with the
-// maintenance too, and then with the queue. Whichever adds most to its wait is the obstacle.
+// maintenance too, and then with the queue. Whichever adds most to its wait is the obstacle. But of
+// the time that the queue adds, any at which maintenance shuts the job out counts for maintenance.
 import json { Json }
 import time { Timestamp }
 import ./forecast { Forecast }
@@ -7,7 +8,7 @@ import ./request { Request }
 import ./schedule { Booking, Closure, Schedule, need_of }
 import ./shutout { seconds_shut_out }
 import ./snapshot { MaintenanceName }
-import ./timeline { Room, Second, end_of_time, timestamp_of }
+import ./timeline { Room, Second, Span, end_of_time, timestamp_of }
 
 pub type Obstacle =
   | too_large(TooLarge)
@@ -36,21 +37,35 @@ fn clashes(closure: Closure, place: Booking) -> Bool {
     and closure.machines.any(machine => taken.has(machine))
 }
 
+fn period_of(closure: Closure) -> Period {
+  until = closure.span.until
+  Period { name: closure.name, until: if until < end_of_time { timestamp_of(until) } else { none } }
+}
+
+// The first closure that ends at `moment` on a machine that's large enough for the job. At
+// `end_of_time`, that's one with no end.
+fn closure_ending(plan: Schedule, job: Request, moment: Second) -> read Closure? {
+  plan.closures.first_where(each => {
+    each.span.until == moment
+      and each.machines.any(machine => plan.capacities[machine].holds(need_of(job)))
+  })
+}
+
 // The period that the job waits out, or else the first that keeps it from the place that it would
 // have had with no maintenance.
 fn period_in_the_way(latest: Forecast, job: Request, earliest: Second, start: Second) -> Period {
   plan = latest.with_maintenance
   wanted = latest.with_running.find_place(job, earliest) else panic("maintenance delayed the job")
-  waited_out = plan.closures.first_where(each => {
-    each.span.until == start
-      and each.machines.any(machine => plan.capacities[machine].holds(need_of(job)))
-  })
-
-  closure = waited_out
+  closure = closure_ending(plan, job, start)
     else plan.closures.first_where(each => clashes(each, wanted))
     else panic("only a closure can take that place away")
-  until = closure.span.until
-  Period { name: closure.name, until: if until < end_of_time { timestamp_of(until) } else { none } }
+  period_of(closure)
+}
+
+// The period whose end closes the longest run, or the earliest of the longest.
+fn period_closing_longest(plan: Schedule, job: Request, runs: [Span]) -> Period {
+  longest = runs.max_by(run => run.length()) else panic("maintenance shut the job out")
+  period_of(closure_ending(plan, job, longest.until) else panic("a run ends when a closure does"))
 }
 
 // Returns none if the job would start at `earliest`.
@@ -80,14 +95,22 @@ pub fn main_obstacle(latest: Forecast, job: Request, earliest: Second) -> Obstac
   after_queue = latest.with_queue.start_of(job, earliest)
   if after_queue == earliest { return none }
 
+  queue_wait = Span { from: after_maintenance, until: after_queue }
+  runs = shutout.runs_within(latest.with_queue, job, queue_wait)
+  shut_out = runs.sum(run => run.length())
+
   for_running = after_running - earliest
-  for_maintenance = after_maintenance - after_running
-  for_queue = after_queue - after_maintenance
+  before_queue = after_maintenance - after_running
+  for_maintenance = before_queue + shut_out
+  for_queue = queue_wait.length() - shut_out
   if for_running >= max(for_maintenance, for_queue) {
     :running_jobs(shortage(latest.with_running, job, earliest))
-  } else if for_maintenance >= for_queue {
+  } else if for_queue > for_maintenance {
+    :queued_jobs(shortage(latest.with_queue, job, after_maintenance))
+  } else if before_queue > for_running and before_queue >= queue_wait.length() {
+    // Maintenance would be the obstacle even without the runs.
     :maintenance(period_in_the_way(latest, job, earliest, after_maintenance))
   } else {
-    :queued_jobs(shortage(latest.with_queue, job, after_maintenance))
+    :maintenance(period_closing_longest(latest.with_queue, job, runs))
   }
 }

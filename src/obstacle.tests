@@ -3,7 +3,7 @@ import random { Rng }
 import ./clusters { cluster_of, job, maintenance, minute, running }
 import ./model { Model, SmallJob, SmallMachine, SmallRun, Stop, World }
 import ./request { Amount }
-import ./snapshot { Snapshot }
+import ./snapshot { Machine, Maintenance, Snapshot }
 
 const processors = Shortage { short_of: :processors }
 const memory = Shortage { short_of: :memory }
@@ -73,6 +73,87 @@ test "maintenance is the obstacle when it sends the job to a busy machine" {
 
   expect obstacle_on(cluster, job(1, 5))
     == :maintenance(Period { name: "work on a", until: minute(90) })
+}
+
+fn work_on_a(until: Int?) -> Obstacle {
+  :maintenance(Period { name: "work on a", until: until.map(minute) })
+}
+
+// A queued job has machine a for the first five minutes, and the proposed one is for ten.
+fn obstacle_behind_queue(periods: [Maintenance], cluster: Snapshot = cluster_of("a")) -> Obstacle? {
+  obstacle_on(Snapshot { ..cluster, queued: [job(1, 5)], maintenance: periods }, job(1, 10))
+}
+
+test "a gap that's too short for the job doesn't break a run" {
+  expect obstacle_behind_queue([maintenance("a", 10, 90), maintenance("a", 99, 100)])
+    == work_on_a(100)
+}
+
+test "the period that's named closes the longest run, or the earliest if they tie" {
+  // A queued job takes the gap from 40 to 50, whose first second is between the two runs.
+  for (second_ends, named) in [(79, 40), (80, 40), (81, 81)] {
+    cluster = Snapshot {
+      ..cluster_of("a"),
+      queued: [job(1, 10), job(1, 10)],
+      maintenance: [maintenance("a", 50, second_ends), maintenance("a", 10, 40)],
+    }
+
+    expect obstacle_on(cluster, job(1, 10)) == work_on_a(named)
+  }
+}
+
+test "of the periods that end a run, the first on a large enough machine is named" {
+  until = each<Int?>(90, none)
+  var cluster = cluster_of("a")
+  cluster.machines.push(Machine { name: "s", processors: 1, memory_mib: 8000 })
+  periods = [
+    maintenance("s", 10, until),
+    maintenance("a", 10, 80),
+    maintenance("a", 20, until),
+    maintenance("as", 10, until),
+  ]
+
+  expect obstacle_behind_queue(periods, cluster) == work_on_a(until)
+}
+
+test "maintenance that's the longest part before any runs are counted keeps its name" {
+  // The job waits 100 minutes for the first period, and then as long for the queue and the second.
+  for (second_ends, named) in [(200, 100), (201, 201)] {
+    expect obstacle_behind_queue([maintenance("a", 0, 100), maintenance("a", 110, second_ends)])
+      == work_on_a(named)
+  }
+}
+
+test "the seconds that the queue loses may put running jobs ahead, or behind" {
+  // The queue's part is 30 minutes, and all but its first second counts for maintenance.
+  for (for_maintenance, is_running) in [(0, true), (1, false)] {
+    opens = 30 + for_maintenance
+    cluster = Snapshot {
+      ..cluster_of("a"),
+      running: [running("a", 30)],
+      maintenance: [maintenance("a", 29, opens), maintenance("a", opens + 10, opens + 30)],
+      queued: [job(1, 5)],
+    }
+
+    expect obstacle_on(cluster, job(1, 10))
+      == if is_running { :running_jobs(processors) } else { work_on_a(opens + 30) }
+  }
+
+  shorter_run = Snapshot {
+    ..cluster_of("a"),
+    running: [running("a", 30)],
+    maintenance: [maintenance("a", 55, 70)],
+    queued: [job(1, 20)],
+  }
+
+  expect obstacle_on(shorter_run, job(1, 10)) == :running_jobs(processors)
+}
+
+test "the end of the calendar isn't taken for maintenance" {
+  // Each job is for 1,901 years, so a fifth couldn't end within the year 9999.
+  longest = job(1, request.max_amount)
+  cluster = Snapshot { ..cluster_of("a"), queued: List.filled(4, longest) }
+  expect obstacle_on(cluster, longest) == :queued_jobs(processors)
 }
 
 fn draw(edit rng: Rng, least: Int, most: Int) -> Int { least + rng.below(most - least + 1) }

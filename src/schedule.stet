@@ -24,6 +24,7 @@ pub type Schedule {
         and memory_used(@bookings, machine, second) <= capacity.memory_mib
     }
   }
+  claim every closure in @closures { closure.span.from < closure.span.until }
   // The timelines are only an index, which says what the bookings and closures leave free.
   claim @timelines.size == @capacities.size
   claim every machine, line in @timelines {

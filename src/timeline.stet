@@ -33,6 +33,8 @@ pub fn timestamp_of(second: Second) -> Timestamp { Timestamp.of(Moment.from_seco
 
 pub fn Span.has(self, second: Second) -> Bool { @from <= second < @until }
 
+pub fn Span.length(self) -> Int { @until - @from }
+
 pub fn Room.holds(self, need: Room) -> Bool {
   need.processors <= @processors and need.memory_mib <= @memory_mib
 }

@@ -1,0 +1,88 @@
+part of shutout
+
+spec fn effect(begins: Bool, machines: [Size], machine: Int) -> Int {
+  times = machines.count(each => each == machine)
+  if begins { times } else { -times }
+}
+
+spec fn Change.effect_on(self, machine: Int) -> Int { effect(@begins, @machines, machine) }
+
+spec fn Change.effect_by(self, start: Int, machine: Int) -> Int {
+  if @at <= start { @effect_on(machine) } else { 0 }
+}
+
+spec fn is_clear(closures: [Closure], machine: Size, job: Request, start: Int) -> Bool {
+  every closure in closures {
+    not (closure.machines.has(machine)
+      and closure.span.from - job.minutes * 60 < start < closure.span.until)
+  }
+}
+
+spec fn is_tally_of(tally: Tally, plan: Schedule, job: Request, changes: [Change]) -> Bool {
+  tally.hindrances.size == plan.capacities.size and every machine, room in plan.capacities {
+    tally.hindrances[machine]
+      == Int(not room.holds(need_of(job))) + changes.sum(change => change.effect_on(machine))
+  }
+}
+
+proof fn usable_if_clear(plan: Schedule, machine: Int, job: Request, start: Int) {
+  require 0 <= machine < plan.capacities.size
+  claim is_usable(plan, machine, job, start)
+    == (plan.capacities[machine].holds(need_of(job))
+      and is_clear(plan.closures, machine, job, start))
+
+  prove every closure in plan.closures {
+    if closure.machines.has(machine)
+        and closure.span.from - job.minutes * 60 < start < closure.span.until {
+      is_closed(plan.closures, machine, max(start, closure.span.from))
+    }
+  }
+}
+
+proof fn effects_so_far(changes: [Change], done: Int, start: Int, machine: Int) {
+  require 0 <= done <= changes.size
+  require every i, change in changes { (change.at <= start) == (i < done) }
+  claim changes.sum(change => change.effect_by(start, machine))
+    == changes[..done].sum(change => change.effect_on(machine))
+}
+
+proof fn tally_is_right(
+  tally: Tally,
+  plan: Schedule,
+  job: Request,
+  changes: [Change],
+  done: Int,
+  start: Int,
+) {
+  require 0 <= done <= changes.size, is_tally_of(tally, plan, job, changes[..done])
+  require every i, change in changes { (change.at <= start) == (i < done) }
+  require every machine: Size {
+    in_the_way = changes.sum(change => change.effect_by(start, machine))
+    in_the_way >= 0 and (in_the_way == 0) == is_clear(plan.closures, machine, job, start)
+  }
+
+  claim is_shut_out(plan, job, start) == (tally.usable < job.machines)
+
+  prove every machine in 0..plan.capacities.size {
+    is_usable(plan, machine, job, start) == (tally.hindrances[machine] == 0)
+  } by {
+    usable_if_clear(plan, machine, job, start)
+    effects_so_far(changes, done, start, machine)
+  }
+}
+
+proof fn counts_a_stretch(
+  plan: Schedule,
+  job: Request,
+  from: Int,
+  now: Int,
+  next: Int,
+  is_out: Bool,
+) {
+  require from <= now <= next
+  require every start in now..next { is_shut_out(plan, job, start) == is_out }
+  claim seconds_shut_out(plan, job, from, next)
+    == seconds_shut_out(plan, job, from, now) + if is_out { next - now } else { 0 }
+
+  range_list_join(from, now, next)
+}
