@@ -1,12 +1,7 @@
 # Notes
 
 ## Open questions
-- **Which kind of backfilling?** SPEC.md says that nobody ahead is delayed, so every queued job
-  holds its place (conservative backfilling). A cluster that protects only the first job in its
-  queue may start jobs at other times.
-- **Where does the snapshot come from?** SPEC.md names no scheduler, so it's a JSON file that the
-  operator's own export replaces. It has no partitions, GPUs, dependencies or fair-share priority.
-- **Who may ask?** Anyone who can reach the port. Replies name no job and no user.
+None.
 
 ## What must always hold
 1. My proposed job never pushes back a job that's ahead of it.
@@ -19,6 +14,9 @@
    queue.
 
 ## Other rules
+- Every queued job holds its place (conservative backfilling).
+- The snapshot is a JSON file of our own, with no partitions, GPUs, dependencies or fair-share.
+- Anyone who can reach the port may ask. Replies name no job and no user.
 - The queue is replayed from the snapshot's time. A proposed job goes last, and starts no earlier
   than now or that time. An old snapshot is still used, and the command warns if it's over 15
   minutes from now, either way.
