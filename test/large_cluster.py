@@ -23,7 +23,7 @@ def stamp(minutes):
     return (NOW + timedelta(minutes=minutes)).strftime("%Y-%m-%dT%H:%M:%SZ")
 
 
-def save_snapshot(minute):
+def save_snapshot(minute, **replaced):
     rng = random.Random(1)
     names = [f"node{i}" for i in range(MACHINES)]
 
@@ -50,7 +50,7 @@ def save_snapshot(minute):
         ],
     }
     with open("next.json", "w") as file:
-        json.dump(cluster, file)
+        json.dump(cluster | replaced, file)
     os.replace("next.json", "cluster.json")
 
 
@@ -106,12 +106,31 @@ def check_many_commands():
         assert each.communicate()[0].startswith("Start:") and each.returncode == 0
 
 
-def check_reload():
-    save_snapshot(1)
+def check_reload(minute, **replaced):
+    save_snapshot(minute, **replaced)
     deadline = time.monotonic() + 300
-    while ask(WIDE)["snapshot_at"] != stamp(1):
+    while ask(WIDE)["snapshot_at"] != stamp(minute):
         assert time.monotonic() < deadline, "the new snapshot was never taken up"
         time.sleep(0.2)
+
+
+def check_shutdown():
+    """A short job takes the last gap before a shutdown, which is listed after many small periods."""
+    reboots = [
+        {
+            "name": "reboot",
+            "machines": [f"node{i % MACHINES}"],
+            "from": stamp(5000 + i // 100),
+            "until": stamp(5001 + i // 100),
+        }
+        for i in range(100_000)
+    ]
+    shutdown = {"name": "power work", "from": stamp(3400), "until": stamp(13_000)}
+    short = {**WIDE, "machines": MACHINES, "minutes": 600}
+    check_reload(2, running=[], queued=[short], maintenance=reboots + [shutdown])
+    told = timed("asking before a shutdown", lambda: ask(WIDE))
+    assert told["start"] == stamp(13_000), told
+    assert told["obstacle"] == {"type": "maintenance", "name": "power work", "until": stamp(13_000)}
 
 
 save_snapshot(0)
@@ -127,7 +146,8 @@ try:
     check_flood()
     timed("30 commands at once", check_many_commands)
     assert ask(WIDE)["start"] == before, "asking changed the queue"
-    timed("reloading", check_reload)
+    timed("reloading", lambda: check_reload(1))
+    check_shutdown()
     server.terminate()
     assert timed("stopping", lambda: server.wait(10)) == 0
 finally:
