@@ -43,13 +43,7 @@ fn Tally.apply(edit self, change: Change) {
     @hindrances[machine] == before + change.effect_on(machine)
   }
 
-  for done, machine in change.machines {
-    invariant @hindrances.size == old @hindrances.size
-    invariant @usable == @hindrances.count(each => each == 0)
-    invariant every i, before in old @hindrances {
-      @hindrances[i] == before + effect(change.begins, change.machines[..done], i)
-    }
-
+  for machine in change.machines {
     if @hindrances[machine] == 0 { @usable -= 1 }
     @hindrances[machine] += if change.begins { 1 } else { -1 }
     if @hindrances[machine] == 0 { @usable += 1 }
@@ -104,11 +98,12 @@ pub fn runs_within(plan: Schedule, job: Request, span: Span) -> List<Span> {
     invariant span.from <= now <= max(span.from, span.until)
     invariant runs.sum(run => run.length()) == seconds_shut_out(plan, job, span.from, now)
     invariant 0 <= done <= changes.size and every i in 0..done { changes[i].at <= now }
+
+    // The tally has the changes that are done, so it stays right until the next one.
     invariant is_tally_of(tally, plan, job, changes[..done])
 
     while done < changes.size and changes[done].at <= now {
       invariant 0 <= done <= changes.size and every i in 0..done { changes[i].at <= now }
-      invariant is_tally_of(tally, plan, job, changes[..done])
 
       tally.apply(changes[done])
       done += 1

@@ -1,16 +1,17 @@
 part of shutout
 
-spec fn effect(begins: Bool, machines: [Size], machine: Int) -> Int {
-  times = machines.count(each => each == machine)
-  if begins { times } else { -times }
+// What a change adds to a machine's hindrances.
+spec fn Change.effect_on(self, machine: Int) -> Int {
+  times = @machines.count(each => each == machine)
+  if @begins { times } else { -times }
 }
 
-spec fn Change.effect_on(self, machine: Int) -> Int { effect(@begins, @machines, machine) }
-
+// The same, if the change has happened by `start`.
 spec fn Change.effect_by(self, start: Int, machine: Int) -> Int {
   if @at <= start { @effect_on(machine) } else { 0 }
 }
 
+// Whether the job would miss all of a machine's maintenance.
 spec fn is_clear(closures: [Closure], machine: Size, job: Request, start: Int) -> Bool {
   every closure in closures {
     not (closure.machines.has(machine)
@@ -30,13 +31,6 @@ proof fn usable_if_clear(plan: Schedule, machine: Int, job: Request, start: Int)
   claim is_usable(plan, machine, job, start)
     == (plan.capacities[machine].holds(need_of(job))
       and is_clear(plan.closures, machine, job, start))
-
-  prove every closure in plan.closures {
-    if closure.machines.has(machine)
-        and closure.span.from - job.minutes * 60 < start < closure.span.until {
-      is_closed(plan.closures, machine, max(start, closure.span.from))
-    }
-  }
 }
 
 proof fn effects_so_far(changes: [Change], done: Int, start: Int, machine: Int) {
@@ -83,6 +77,4 @@ proof fn counts_a_stretch(
   require every start in now..next { is_shut_out(plan, job, start) == is_out }
   claim seconds_shut_out(plan, job, from, next)
     == seconds_shut_out(plan, job, from, now) + if is_out { next - now } else { 0 }
-
-  range_list_join(from, now, next)
 }
