@@ -149,6 +149,12 @@ test "the seconds that the queue loses may put running jobs ahead, or behind" {
   expect obstacle_on(shorter_run, job(1, 10)) == :running_jobs(processors)
 }
 
+test "if only the runs put maintenance ahead of running jobs, the period that closes one is named" {
+  cluster = Snapshot { ..cluster_of("a"), running: [running("a", 30)] }
+  expect obstacle_behind_queue([maintenance("a", 30, 60), maintenance("a", 70, 80)], cluster)
+    == work_on_a(80)
+}
+
 test "the end of the calendar isn't taken for maintenance" {
   // Each job is for 1,901 years, so a fifth couldn't end within the year 9999.
   longest = job(1, request.max_amount)
