@@ -1,7 +1,9 @@
 # Notes
 
 ## Open questions
-None.
+- **Should a period be passed over if the job would wait just as long without it?** It isn't today.
+  If "bad disk" on one machine is listed before "power work" on all of them, and they end together
+  or both have no end, "bad disk" is named, so long as that machine is large enough for the job.
 
 ## What must always hold
 1. My proposed job never pushes back a job that's ahead of it.
