@@ -1,4 +1,3 @@
-import arrays
 import random { Rng }
 import ./clusters { cluster_of, job, maintenance, minute, running }
 import ./model { Model, SmallJob, SmallMachine, SmallRun, Stop, World }
@@ -164,6 +163,10 @@ test "the end of the calendar isn't taken for maintenance" {
 
 fn draw(edit rng: Rng, least: Int, most: Int) -> Int { least + rng.below(most - least + 1) }
 
+fn draw_machine(edit rng: Rng) -> SmallMachine {
+  SmallMachine { processors: draw(edit rng, 2, 4), memory_mib: draw(edit rng, 2, 4) }
+}
+
 fn draw_job(edit rng: Rng) -> SmallJob {
   SmallJob {
     machines: draw(edit rng, 1, 3),
@@ -186,9 +189,12 @@ fn draw_stop(edit rng: Rng) -> Stop {
 // A generated World seldom has its queue push a job into maintenance, and these often do.
 fn draw_cluster(edit rng: Rng) -> Model {
   world = World {
-    machines: arrays.map([0; 4], _ => {
-      SmallMachine { processors: draw(edit rng, 2, 4), memory_mib: draw(edit rng, 2, 4) }
-    }),
+    machines: [
+      draw_machine(edit rng),
+      draw_machine(edit rng),
+      draw_machine(edit rng),
+      draw_machine(edit rng),
+    ],
     running: List.filled_by(rng.below(5), _ => {
       SmallRun {
         machine: draw(edit rng, 1, 4),
