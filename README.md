@@ -101,9 +101,9 @@ Only tested:
 
 - That the schedule has all the snapshot's machines, jobs and maintenance, with the queue in order.
   Starts are compared with a slow, separate scheduler's on generated clusters.
-- That the wait is split with just the running jobs, and then just those and the maintenance. When a
-  job is called too large, which period is named, and whether processors or memory are blamed.
-  Obstacles are compared with the slow scheduler's too.
+- That the wait is measured against the right schedules: running jobs alone, and then with the
+  maintenance. Also when a job is called too large, which period is named, and whether processors or
+  memory are blamed. Obstacles are compared with the slow scheduler's too.
 - The choice of the alternatives.
 - The JSON, the command's wording and retries, reloading, and the limit on each address.
 
