@@ -1,5 +1,6 @@
-import ./clusters { maintenance, minute, names, running }
-import ./model { Minute, Model, SmallJob, World }
+import ./clusters { maintenance, minute, names, running, second }
+import ./drawn { Minute, SmallJob, World }
+import ./model { Model }
 import ./obstacle { Obstacle, Period, Shortage }
 import ./snapshot { Machine, Maintenance, Snapshot }
 
@@ -8,9 +9,10 @@ test "the start is the one that a plain scheduler finds" (
   proposed: SmallJob,
   now: Minute,
 ) {
-  plain = Model(world)
-  told = estimate(forecast.check(plain.snapshot).replay(), proposed.request(), now * 60)
-  expect told.start == plain.start(proposed.request(), now).map(minute)
+  cluster = world.snapshot()
+  plain = Model(cluster)
+  told = estimate(forecast.check(cluster).replay(), proposed.request(), now * 60)
+  expect told.start == plain.start(proposed.request(), now * 60).map(second)
   expect (told.obstacle is none) == (told.start == minute(now))
 }
 
@@ -19,22 +21,23 @@ test "alternatives are smaller and sooner, and there's one if any job would save
   proposed: SmallJob,
   now: Minute,
 ) {
-  plain = Model(world)
+  cluster = world.snapshot()
+  plain = Model(cluster)
   job = proposed.request()
-  told = estimate(forecast.check(plain.snapshot).replay(), job, now * 60)
-  start = plain.start(job, now)
+  told = estimate(forecast.check(cluster).replay(), job, now * 60)
+  start = plain.start(job, now * 60)
   for Alternative { job: other, start: other_start } in told.alternatives {
     expect other.machines <= job.machines and other.processors <= job.processors
     expect other.memory_mib <= job.memory_mib and other.minutes <= job.minutes
-    sooner = plain.start(other, now) else panic("an alternative never starts")
-    expect other_start == minute(sooner)
+    sooner = plain.start(other, now * 60) else panic("an alternative never starts")
+    expect other_start == second(sooner)
     if start is some(later) { expect sooner < later }
   }
 
   least = Request { machines: 1, processors: 1, memory_mib: 1, minutes: 1 }
-  soonest = plain.start(least, now) else panic("every machine is free in the end")
+  soonest = plain.start(least, now * 60) else panic("every machine is free in the end")
   could_save = if start is some(later) {
-    soonest < later and 10 * (later - soonest) >= later - now
+    soonest < later and 10 * (later - soonest) >= later - now * 60
   } else {
     true
   }

@@ -3,7 +3,9 @@ import time { Timestamp }
 import ./request { Amount, Request }
 import ./snapshot { Machine, Maintenance, RunningJob, Snapshot }
 
-pub fn minute(n: Int) -> Timestamp { Timestamp.of(Moment.from_seconds(n * 60)) }
+pub fn second(n: Int) -> Timestamp { Timestamp.of(Moment.from_seconds(n)) }
+
+pub fn minute(n: Int) -> Timestamp { second(n * 60) }
 
 // Each letter names a machine, which has 8 processors and 8,000 MiB.
 pub fn cluster_of(letters: Str) -> Snapshot {

@@ -1,6 +1,7 @@
-import random { Rng }
+import random
 import ./clusters { cluster_of, job, maintenance, minute, running }
-import ./model { Model, SmallJob, SmallMachine, SmallRun, Stop, World }
+import ./drawn
+import ./model { Model }
 import ./request { Amount }
 import ./snapshot { Machine, Maintenance, Snapshot }
 
@@ -161,63 +162,15 @@ test "the end of the calendar isn't taken for maintenance" {
   expect obstacle_on(cluster, longest) == :queued_jobs(processors)
 }
 
-fn draw(edit rng: Rng, least: Int, most: Int) -> Int { least + rng.below(most - least + 1) }
-
-fn draw_machine(edit rng: Rng) -> SmallMachine {
-  SmallMachine { processors: draw(edit rng, 2, 4), memory_mib: draw(edit rng, 2, 4) }
-}
-
-fn draw_job(edit rng: Rng) -> SmallJob {
-  SmallJob {
-    machines: draw(edit rng, 1, 3),
-    processors: draw(edit rng, 1, 3),
-    memory_mib: draw(edit rng, 1, 3),
-    minutes: draw(edit rng, 1, 8),
-  }
-}
-
-// Stops fall on even minutes, so that they often end together, and runs often tie.
-fn draw_stop(edit rng: Rng) -> Stop {
-  from = 2 * draw(edit rng, -1, 20)
-  Stop {
-    machines: [0, 1, 2, 3].filter(_ => rng.below(3) > 0),
-    from,
-    until: if rng.below(12) == 0 { none } else { from + 2 * draw(edit rng, 1, 5) },
-  }
-}
-
-// A generated World seldom has its queue push a job into maintenance, and these often do.
-fn draw_cluster(edit rng: Rng) -> Model {
-  world = World {
-    machines: [
-      draw_machine(edit rng),
-      draw_machine(edit rng),
-      draw_machine(edit rng),
-      draw_machine(edit rng),
-    ],
-    running: List.filled_by(rng.below(5), _ => {
-      SmallRun {
-        machine: draw(edit rng, 1, 4),
-        processors: draw(edit rng, 1, 3),
-        memory_mib: draw(edit rng, 1, 3),
-        ends: draw(edit rng, 0, 12),
-      }
-    }),
-    maintenance: [],
-    queued: List.filled_by(rng.below(10), _ => draw_job(edit rng)),
-  }
-
-  Model.with_stops(world, List.filled_by(rng.below(7), _ => draw_stop(edit rng)))
-}
-
 test "the obstacle is the one that a plain scheduler finds" (seed: u64) {
   var rng = random.new(seed)
   for _ in 0..10 {
-    plain = draw_cluster(edit rng)
-    latest = forecast.check(plain.snapshot).replay()
-    for now in [0, 0, 0, 1, 3, 6] {
-      proposed = draw_job(edit rng).request()
-      expect main_obstacle(latest, proposed, now * 60) == plain.obstacle(proposed, now)
+    cluster = drawn.even_cluster(edit rng)
+    plain = Model(cluster)
+    latest = forecast.check(cluster).replay()
+    for now in [0, 0, 0, 60, 180, 360] {
+      proposed = drawn.job(edit rng)
+      expect main_obstacle(latest, proposed, now) == plain.obstacle(proposed, now)
     }
   }
 }

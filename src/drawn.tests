@@ -1,0 +1,114 @@
+// Makes up clusters and jobs, on which the real code is compared with the plain scheduler.
+import random { Rng }
+import ./clusters { minute }
+import ./model
+import ./request { Request }
+import ./snapshot { Machine, Maintenance, RunningJob, Snapshot }
+
+// The amounts are small, so that jobs often compete and often tie.
+type Few = Int where 1 <= it <= 4
+type Minutes = Int where 1 <= it <= 12
+pub type Minute = Int where 0 <= it <= 30
+
+pub data SmallMachine { processors: Few, memory_mib: Few }
+pub data SmallJob { machines: Few, processors: Few, memory_mib: Few, minutes: Minutes }
+pub data SmallRun { machine: Few, processors: Few, memory_mib: Few, ends: Minute }
+pub data SmallStop { machine: Few, from: Minute, minutes: Minutes }
+
+// A test takes this as a parameter, so that a failure is shrunk to a small cluster.
+pub data World {
+  machines: [SmallMachine; 4],
+  running: List<SmallRun>,
+  maintenance: List<SmallStop>,
+  queued: List<SmallJob>,
+}
+
+pub fn SmallJob.request(self) -> Request {
+  Request {
+    machines: @machines,
+    processors: @processors,
+    memory_mib: @memory_mib,
+    minutes: @minutes,
+  }
+}
+
+// A job that wouldn't fit is left out, since the server refuses such a snapshot.
+fn run_if_it_fits(edit cluster: Snapshot, job: RunningJob) {
+  running = cluster.running + [job]
+  if model.plan(Snapshot { ..cluster, running, queued: [] }) is not none {
+    cluster.running = running
+  }
+}
+
+pub fn World.snapshot(self) -> Snapshot {
+  var cluster = Snapshot {
+    taken_at: minute(0),
+    machines: [],
+    queued: @queued.map(job => job.request()),
+  }
+
+  for i, SmallMachine { processors, memory_mib } in @machines {
+    cluster.machines.push(Machine { name: "m{i + 1}", processors, memory_mib })
+  }
+
+  for SmallRun { machine, processors, memory_mib, ends } in @running {
+    job = RunningJob { machines: ["m{machine}"], processors, memory_mib, ends_at: minute(ends) }
+    run_if_it_fits(edit cluster, job)
+  }
+
+  for i, stop in @maintenance {
+    cluster.maintenance.push(Maintenance {
+      name: "stop {i}",
+      machines: ["m{stop.machine}"],
+      from: minute(stop.from),
+      until: minute(stop.from + stop.minutes),
+    })
+  }
+
+  cluster
+}
+
+pub fn job(edit rng: Rng) -> Request {
+  Request {
+    machines: rng.between(1, 3),
+    processors: rng.between(1, 3),
+    memory_mib: rng.between(1, 3),
+    minutes: rng.between(1, 8),
+  }
+}
+
+// A World seldom has its queue push a job into maintenance, and these often do. Stops fall on even
+// minutes, so that they often end together, and runs often tie.
+pub fn even_cluster(edit rng: Rng) -> Snapshot {
+  names: List<Text> = ["m1", "m2", "m3", "m4"]
+  var cluster = Snapshot {
+    taken_at: minute(0),
+    machines: names.map(name => Machine {
+      name,
+      processors: rng.between(2, 4),
+      memory_mib: rng.between(2, 4),
+    }),
+    queued: List.filled_by(rng.below(10), _ => job(edit rng)),
+  }
+
+  for _ in 0..rng.below(5) {
+    run_if_it_fits(edit cluster, RunningJob {
+      machines: rng.sample(names, 1),
+      processors: rng.between(1, 3),
+      memory_mib: rng.between(1, 3),
+      ends_at: minute(rng.between(0, 12)),
+    })
+  }
+
+  for i in 0..rng.below(7) {
+    from = 2 * rng.between(-1, 20)
+    cluster.maintenance.push(Maintenance {
+      name: "stop {i}",
+      machines: names.filter(_ => rng.below(3) > 0),
+      from: minute(from),
+      until: if rng.below(12) == 0 { none } else { minute(from + 2 * rng.between(1, 5)) },
+    })
+  }
+
+  cluster
+}
