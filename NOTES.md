@@ -22,6 +22,9 @@
 - The queue is replayed from the snapshot's time. A proposed job goes last, and starts no earlier
   than now or that time. An old snapshot is still used, and the command warns if it's over 15
   minutes from now, either way.
+- Plans are in whole seconds. The snapshot's time and the beginning of maintenance are rounded down,
+  and ends are rounded up. Whether a job is past its limit, or maintenance ends after it begins, is
+  judged before rounding.
 - A job that's still running at or past its limit is taken to end a minute after the snapshot.
 - A running job may overlap maintenance, and keeps its share until its own limit.
 - A queued job that can never start holds nobody up.

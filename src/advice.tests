@@ -1,3 +1,4 @@
+import random
 import ./clusters { maintenance, minute, names, running, second }
 import ./drawn { Minute, SmallJob, World }
 import ./model { Model }
@@ -14,6 +15,23 @@ test "the start is the one that a plain scheduler finds" (
   told = estimate(forecast.check(cluster).replay(), proposed.request(), now * 60)
   expect told.start == plain.start(proposed.request(), now * 60).map(second)
   expect (told.obstacle is none) == (told.start == minute(now))
+}
+
+test "an estimate is the plain scheduler's, to the second" (seed: u64) {
+  var rng = random.new(seed)
+  for _ in 0..10 {
+    cluster = drawn.uneven_cluster(edit rng)
+    plain = Model(cluster)
+    latest = forecast.check(cluster).replay()
+    for _ in 0..6 {
+      job = drawn.job(edit rng)
+      now = drawn.now(edit rng, cluster)
+      told = estimate(latest, job, now)
+      expect told.now == second(now) and told.snapshot_at == second(cluster.taken_at.to_parts().0)
+      expect told.start == plain.start(job, now).map(second)
+      expect told.obstacle == plain.obstacle(job, now)
+    }
+  }
 }
 
 test "alternatives are smaller and sooner, and there's one if any job would save a tenth of the wait" (

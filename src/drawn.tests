@@ -1,5 +1,6 @@
 // Makes up clusters and jobs, on which the real code is compared with the plain scheduler.
 import random { Rng }
+import time { Timestamp }
 import ./clusters { minute }
 import ./model
 import ./request { Request }
@@ -111,4 +112,61 @@ pub fn even_cluster(edit rng: Rng) -> Snapshot {
   }
 
   cluster
+}
+
+// A moment from `least` to `most` minutes after `base`, which is a second. It's often on the minute
+// or just beside it, so that a job often fits exactly or only just doesn't.
+fn moment(edit rng: Rng, base: Int, least: Int, most: Int) -> Timestamp {
+  seconds = [0, 0, 0, 1, -1, rng.below(60)][rng.below(6)]
+  nanoseconds = [0, 0, 0, 1, 500_000_000, 999_999_999][rng.below(6)]
+  Timestamp.from_nanos(
+    (base + 60 * rng.between(least, most) + seconds) * 1_000_000_000 + nanoseconds
+  )
+}
+
+// Has what the others leave out: any number of machines, listed in any order, jobs that run on
+// several, maintenance for the whole cluster, and times that aren't on the minute or the second.
+pub fn uneven_cluster(edit rng: Rng) -> Snapshot {
+  var names: List<Text> = rng.sample(clusters.names("abcdef"), rng.between(1, 6))
+  rng.shuffle(edit names)
+  base = rng.between(-2_000_000_000, 2_000_000_000)
+  var cluster = Snapshot {
+    taken_at: moment(edit rng, base, 0, 0),
+    machines: names.map(name => Machine {
+      name,
+      processors: rng.between(2, 5),
+      memory_mib: rng.between(2, 5),
+    }),
+    queued: List.filled_by(rng.below(10), _ => job(edit rng)),
+  }
+
+  for _ in 0..rng.below(7) {
+    rng.shuffle(edit names)
+    run_if_it_fits(edit cluster, RunningJob {
+      machines: names[..rng.between(1, names.size)],
+      processors: rng.between(1, 3),
+      memory_mib: rng.between(1, 3),
+      ends_at: moment(edit rng, base, -1, 8),
+    })
+  }
+
+  for i in 0..rng.below(6) {
+    rng.shuffle(edit names)
+    begins = rng.between(-6, 24)
+    from = moment(edit rng, base, begins, begins)
+    until = moment(edit rng, base, begins, begins + 8)
+    cluster.maintenance.push(Maintenance {
+      name: "stop {i}",
+      machines: if rng.below(4) == 0 { none } else { copy names[..rng.between(0, names.size)] },
+      from,
+      until: if until > from { until } else { none },
+    })
+  }
+
+  cluster
+}
+
+// The second at which a question is asked, which is before the snapshot's time as often as after.
+pub fn now(edit rng: Rng, cluster: Snapshot) -> Int {
+  moment(edit rng, cluster.taken_at.to_parts().0, -5, 5).to_parts().0
 }

@@ -1,4 +1,5 @@
 // Replays a snapshot into a schedule. That's done once, and then every question only reads it.
+import time { Timestamp }
 import ./request { Request }
 import ./schedule { Closure, Schedule }
 import ./snapshot { Machine, Maintenance, RunningJob, Snapshot }
@@ -65,17 +66,22 @@ fn Directory.look_up(self, names: [Text], entry: LogLine) -> List<Size> {
   found.keys()
 }
 
-fn remaining_span(job: RunningJob, now: Second) -> Span {
-  require now <= end_of_time - overdue_grace
+fn remaining_span(job: RunningJob, taken_at: Timestamp) -> Span {
+  require second_of(taken_at) <= end_of_time - overdue_grace
 
-  end = ending_second_of(job.ends_at)
-  Span { from: now, until: if end > now { end } else { now + overdue_grace } }
+  from = second_of(taken_at)
+  is_overdue = job.ends_at <= taken_at
+  Span {
+    from,
+    until: if is_overdue { from + overdue_grace } else { ending_second_of(job.ends_at) },
+  }
 }
 
 fn closure_of(period: Maintenance, directory: Directory, entry: LogLine) -> Closure {
   from = second_of(period.from)
   until = period.until.map(ending_second_of) else end_of_time
-  if until <= from { fail Flaw.ends_too_soon(entry) }
+  is_backward = period.until is some(end) and end <= period.from  // Rounding could hide this.
+  if is_backward or from == end_of_time { fail Flaw.ends_too_soon(entry) }
   machines = if period.machines is some(names) {
     directory.look_up(names, entry)
   } else {
@@ -111,7 +117,7 @@ pub fn check(cluster: Snapshot) -> Checked fails Flaw {
   for index, job in cluster.running {
     need = Room { processors: job.processors, memory_mib: job.memory_mib }
     for machine in directory.look_up(job.machines, "running[{index}]") {
-      if not plan.try_book(machine, need, remaining_span(job, taken_at)) {
+      if not plan.try_book(machine, need, remaining_span(job, cluster.taken_at)) {
         fail :overloaded(cluster.machines[machine].name)
       }
     }

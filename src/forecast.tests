@@ -24,6 +24,28 @@ test "an end that's partway through a second is rounded up" {
   expect start_on(cluster, job(1, 1)) == 8
 }
 
+test "a job is past its limit even if that ran out in the snapshot's own second" {
+  taken_at = Timestamp.parse("1970-01-01T00:00:00.5Z")
+  for (limit, start) in [("00.2", 60), ("00.5", 60), ("00.6", 1)] {
+    run = RunningJob { ..running("a", 0), ends_at: Timestamp.parse("1970-01-01T00:00:{limit}Z") }
+    expect start_on(Snapshot { ..cluster_of("a"), taken_at, running: [run] }, job(1, 1)) == start
+  }
+}
+
+test "maintenance has to end after it begins, even within one second" {
+  from = Timestamp.parse("1970-01-01T00:00:00.5Z")
+  for (end, is_after) in [("00.2", false), ("00.5", false), ("00.6", true)] {
+    until = Timestamp.parse("1970-01-01T00:00:{end}Z")
+    period = Maintenance { ..maintenance("a", 0, 1), from, until }
+    cluster = Snapshot { ..cluster_of("a"), maintenance: [period] }
+    if is_after {
+      expect start_on(cluster, job(1, 1)) == 1
+    } else {
+      expect check(cluster) fails :ends_too_soon(_)
+    }
+  }
+}
+
 test "a job ends by the time maintenance begins, or waits until it's over" {
   cluster = Snapshot { ..cluster_of("ab"), maintenance: [maintenance("a", 30, 50)] }
   expect start_on(cluster, job(2, 30)) == 0
