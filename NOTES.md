@@ -45,7 +45,8 @@
   no end, it's the first in the snapshot that's on a machine large enough for the job.
 - An alternative cuts one of time, machines, processors and memory. That's halved until it saves at
   least a tenth of the wait, and then raised as far as keeps that start. Several are cut together
-  only if no one of them is enough.
+  only if no one of them is enough, and are raised in that order. The soonest alternative is first,
+  and a tie goes by that order too.
 - The command asks for 1 machine, 1 processor and 1G unless told otherwise. Memory needs a unit, in
   powers of 1,024, and is rounded up to a MiB. Time is rounded up to a minute.
 - A proposed job with a member that the server doesn't know is refused.

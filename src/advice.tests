@@ -34,6 +34,36 @@ test "an estimate is the plain scheduler's, to the second" (seed: u64) {
   }
 }
 
+test "the alternatives are the ones that a plain scheduler finds" (seed: u64) {
+  var rng = random.new(seed)
+  for _ in 0..5 {
+    cluster = drawn.uneven_cluster(edit rng)
+    plain = Model(cluster)
+    latest = forecast.check(cluster).replay()
+    for job in [
+      drawn.job(edit rng),
+      drawn.job(edit rng),
+      drawn.large_job(edit rng),
+      drawn.large_job(edit rng),
+    ] {
+      now = drawn.now(edit rng, cluster)
+      expect estimate(latest, job, now).alternatives == plain.alternatives(job, now)
+    }
+  }
+}
+
+test "a job that joins the queue gets the start that it was told, and moves nobody" (seed: u64) {
+  var rng = random.new(seed)
+  cluster = drawn.uneven_cluster(edit rng)
+  job = drawn.job(edit rng)
+  before = forecast.check(cluster).replay()
+  after = forecast.check(Snapshot { ..cluster, queued: cluster.queued + [job] }).replay()
+  ahead = before.with_queue.bookings
+  expect after.with_queue.bookings[..ahead.size] == ahead
+  expect after.with_queue.bookings.get(ahead.size).map(place => second(place.span.from))
+    == estimate(before, job, before.taken_at).start
+}
+
 test "alternatives are smaller and sooner, and there's one if any job would save a tenth of the wait" (
   world: World,
   proposed: SmallJob,

@@ -78,6 +78,16 @@ pub fn job(edit rng: Rng) -> Request {
   }
 }
 
+// A job that may need several halvings, or several of its parts cut, before it starts sooner.
+pub fn large_job(edit rng: Rng) -> Request {
+  Request {
+    machines: rng.between(1, 5),
+    processors: rng.between(1, 6),
+    memory_mib: rng.between(1, 6),
+    minutes: rng.between(1, 40),
+  }
+}
+
 // A World seldom has its queue push a job into maintenance, and these often do. Stops fall on even
 // minutes, so that they often end together, and runs often tie.
 pub fn even_cluster(edit rng: Rng) -> Snapshot {

@@ -4,6 +4,7 @@
 import time { Timestamp }
 import ./clusters { second }
 import ./obstacle { Obstacle, Period, Shortage, TooLarge }
+import ./protocol { Alternative }
 import ./request { Request }
 import ./snapshot { Machine, Maintenance, RunningJob, Snapshot }
 
@@ -152,6 +153,49 @@ pub fn Model.obstacle(self, job: Request, now: Int) -> Obstacle? {
 // The first one wins a tie.
 fn position_of_largest(amounts: [Int]) -> Int {
   amounts.find_where(amount => amounts.all(other => other <= amount)) else panic("there are none")
+}
+
+// The amounts are a job's time, machines, processors and memory, in that order.
+fn request_of(amounts: [Int]) -> Request {
+  Request {
+    minutes: amounts[0],
+    machines: amounts[1],
+    processors: amounts[2],
+    memory_mib: amounts[3],
+  }
+}
+
+// Halves the amounts at these positions until that saves a tenth of the wait. Then it raises each
+// in turn, by one at a time, while the start stays the same.
+fn Model.cut(self, job: Request, positions: [Int], now: Int) -> Alternative? {
+  first_start = @start(job, now) else never_starts
+  wait = first_start - max(now, @taken_at)
+  asked: List<Int> = [job.minutes, job.machines, job.processors, job.memory_mib]
+  var amounts = copy asked, start = first_start
+  while start == first_start or 10 * (first_start - start) < wait {
+    if positions.all(at => amounts[at] == 1) { return none }
+    for at in positions { amounts[at] = (amounts[at] + 1) / 2 }
+
+    start = @start(request_of(amounts), now) else never_starts
+  }
+
+  for at in positions {
+    while amounts[at] < asked[at] {
+      amounts[at] += 1
+      if @start(request_of(amounts), now) != start {
+        amounts[at] -= 1
+        break
+      }
+    }
+  }
+
+  Alternative { job: request_of(amounts), start: second(start) }
+}
+
+pub fn Model.alternatives(self, job: Request, now: Int) -> List<Alternative> {
+  single = [0, 1, 2, 3].filter_map(at => @cut(job, [at], now))
+  if single.is_empty() and @cut(job, [0, 1, 2, 3], now) is some(several) { return [several] }
+  single.sorted_by(each => each.start)
 }
 
 // Returns none if the running jobs overload a machine.
