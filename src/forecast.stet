@@ -1,7 +1,7 @@
 // Replays a snapshot into a schedule. That's done once, and then every question only reads it.
 import time { Timestamp }
 import ./request { Request }
-import ./schedule { Closure, Schedule }
+import ./schedule { Closure, Layout, Schedule }
 import ./snapshot { Machine, Maintenance, RunningJob, Snapshot }
 import ./timeline { Room, Second, Span, end_of_time, ending_second_of, second_of }
 
@@ -91,16 +91,31 @@ fn closure_of(period: Maintenance, directory: Directory, entry: LogLine) -> Clos
   Closure { name: period.name, machines, span: Span { from, until } }
 }
 
+// Whether `after` is `before` with the queue added: each job in turn at its first place behind
+// those ahead of it, and left out only if it has none.
+pub spec fn is_replay(before: Layout, queue: [Request], now: Int, after: Layout) -> Bool {
+  job = queue.last() else return after == before
+  ahead = queue[..queue.size - 1]
+  if is_replay(before, ahead, now, after) and after.is_first_place(job, now, none) { return true }
+  place = after.bookings.last() else return false
+  earlier = Layout { ..after, bookings: after.bookings[..after.bookings.size - 1] }
+  is_replay(before, ahead, now, earlier) and earlier.is_first_place(job, now, place)
+}
+
 // This is backfilling: each job in turn takes the earliest gap that the jobs ahead of it have left.
 // One that can never start holds nothing up.
 fn book_queue(edit plan: Schedule, queue: [Request], now: Second) {
+  claim is_replay((old plan).layout(), queue, now, plan.layout())
+
   // No job is moved once it has its place, and none is placed in maintenance.
   claim (old plan.bookings).is_prefix_of(plan.bookings) and plan.closures == old plan.closures
   claim every i in old plan.bookings.size..plan.bookings.size {
     every closure in plan.closures { not schedule.overlaps(plan.bookings[i], closure) }
   }
 
-  for job in queue {
+  for done, job in queue {
+    invariant is_replay((old plan).layout(), queue[..done], now, plan.layout())
+
     if plan.find_place(job, now) is some(place) { plan.book(place) }
   }
 }

@@ -47,9 +47,17 @@ pub spec fn is_closed(closures: [Closure], machine: Int, second: Int) -> Bool {
   closures.any(each => each.machines.has(machine) and each.span.from <= second < each.span.until)
 }
 
+// What a schedule says, without its index. Claims use this to speak of a schedule as it was before
+// some of its jobs were booked.
+pub data Layout { capacities: List<Room>, bookings: List<Booking>, closures: List<Closure> }
+
+pub spec fn Schedule.layout(self) -> Layout {
+  Layout { capacities: @capacities, bookings: @bookings, closures: @closures }
+}
+
 // Whether a machine is open and has `need` to spare for `length` seconds, with every booking left
 // where it is.
-pub spec fn Schedule.is_free(self, machine: Int, need: Room, start: Int, length: Int) -> Bool {
+pub spec fn Layout.is_free(self, machine: Int, need: Room, start: Int, length: Int) -> Bool {
   0 <= machine < @capacities.size
     and start + length <= end_of_time
     and every second in start..start + length {
@@ -61,7 +69,7 @@ pub spec fn Schedule.is_free(self, machine: Int, need: Room, start: Int, length:
     }
 }
 
-pub spec fn Schedule.has_room_for(self, job: Booking) -> Bool {
+pub spec fn Layout.has_room_for(self, job: Booking) -> Bool {
   job.span.from < job.span.until
     and job.need.processors > 0
     and (every j in 0..job.machines.size {
@@ -72,10 +80,30 @@ pub spec fn Schedule.has_room_for(self, job: Booking) -> Bool {
     }
 }
 
-pub spec fn Schedule.could_start(self, job: Request, start: Int) -> Bool {
+pub spec fn Layout.could_start(self, job: Request, start: Int) -> Bool {
   need = Room { processors: job.processors, memory_mib: job.memory_mib }
   range_list(0, @capacities.size).count(machine => @is_free(machine, need, start, job.minutes * 60))
     >= job.machines
+}
+
+// Whether the job is given its earliest start from `earliest` on, and the first machines that are
+// free then. With no place, it has to have no start at all.
+pub spec fn Layout.is_first_place(self, job: Request, earliest: Int, found: Booking?) -> Bool {
+  place = found else return every start in earliest..end_of_time { not @could_start(job, start) }
+  place.grants(job)
+    and place.span.from >= earliest
+    and @has_room_for(place)
+    and (every sooner in earliest..place.span.from { not @could_start(job, sooner) })
+    and every taken in place.machines {
+      every machine in 0..taken {
+        place.machines.has(machine)
+          or not @is_free(machine, place.need, place.span.from, job.minutes * 60)
+      }
+    }
+}
+
+pub spec fn Schedule.could_start(self, job: Request, start: Int) -> Bool {
+  @layout().could_start(job, start)
 }
 
 // Whether `start` is the first, from `earliest` on, at which the job could start.
@@ -166,17 +194,11 @@ fn Schedule.search(self, job: Request, earliest: Second) -> (Second, List<Second
 
 // Finds the job's earliest place, from `earliest` on, and takes the first machines that are free.
 pub fn Schedule.find_place(self, job: Request, earliest: Second) -> Booking? {
-  claim if result is some(place) {
-    place.grants(job) and place.span.from >= earliest and @has_room_for(place)
-  }
+  claim @layout().is_first_place(job, earliest, result)
 
   // The job is never on a machine during any of that machine's maintenance.
   claim if result is some(place) {
     every closure in @closures { not overlaps(place, closure) }
-  }
-
-  claim every start in earliest..(result?.span.from else end_of_time) {
-    not @could_start(job, start)
   }
 
   (start, fits) = @search(job, earliest)
@@ -189,10 +211,20 @@ pub fn Schedule.find_place(self, job: Request, earliest: Second) -> Booking? {
       every i in 0..j { machines[i] < machines[j] }
     }
 
+    invariant every i in 0..machine {
+      if fits[i] == start and not machines.has(i) {
+        machines.size == job.machines and every chosen in machines { chosen < i }
+      }
+    }
+
     if fit == start and machines.size < job.machines { machines.push(machine) }
   }
 
-  prove every machine in machines { @is_free(machine, need_of(job), start, job.minutes * 60) }
+  prove every machine in 0..fits.size {
+    @layout().is_free(machine, need_of(job), start, job.minutes * 60) == (fits[machine] == start)
+  } by {
+    fits_if_free(self, machine, need_of(job), start, job.minutes * 60)
+  }
 
   Booking {
     machines,
@@ -217,7 +249,7 @@ pub fn Schedule.count_free(self, need: Room, start: Second, length: Size) -> Siz
 // Books a job that already has its machine and its time. Returns false if there's no room for it.
 pub fn Schedule.try_book(edit self, machine: Size, need: Room, span: Span) -> Bool {
   require machine < @capacities.size, span.from < span.until, need.processors > 0
-  claim result == (old self).is_free(machine, need, span.from, span.until - span.from)
+  claim result == (old self).layout().is_free(machine, need, span.from, span.until - span.from)
   claim @bookings.size == old @bookings.size + Int(result)
 
   length = span.until - span.from
@@ -228,7 +260,7 @@ pub fn Schedule.try_book(edit self, machine: Size, need: Room, span: Span) -> Bo
 }
 
 pub fn Schedule.book(edit self, take job: Booking) {
-  proved require @has_room_for(job)
+  proved require @layout().has_room_for(job)
   claim @bookings == old @bookings + [job] and @capacities == old @capacities
   claim @closures == old @closures
 

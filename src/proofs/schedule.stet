@@ -38,7 +38,7 @@ spec fn are_first_fits(
 proof fn fits_if_free(schedule: Schedule, machine: Int, need: Room, start: Second, length: Int) {
   require 0 <= machine < schedule.timelines.size, need.processors > 0
   claim schedule.timelines[machine].fits(need, start, length)
-    == schedule.is_free(machine, need, start, length)
+    == schedule.layout().is_free(machine, need, start, length)
 }
 
 // A machine is only free at `start` if its first fit is no later.
@@ -54,7 +54,9 @@ proof fn too_few_are_free(
   claim not schedule.could_start(job, start)
 
   prove every machine in 0..fits.size {
-    if schedule.is_free(machine, need_of(job), start, job.minutes * 60) { fits[machine] <= start }
+    if schedule.layout().is_free(machine, need_of(job), start, job.minutes * 60) {
+      fits[machine] <= start
+    }
   } by {
     fits_if_free(schedule, machine, need_of(job), start, job.minutes * 60)
   }
