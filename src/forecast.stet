@@ -1,5 +1,9 @@
 // Replays a snapshot into a schedule. That's done once, and then every question only reads it.
 import time { Timestamp }
+import ./meaning {
+  end_of_run, has_machines, has_maintenance, has_running, is_before_queue, is_closure_of,
+  rounded_down,
+}
 import ./request { Request }
 import ./schedule { Closure, Layout, Schedule }
 import ./snapshot { Machine, Maintenance, RunningJob, Snapshot }
@@ -46,9 +50,20 @@ pub Flaw is Shown {
 
 type Directory { positions: Map<Text, Size> }
 
+// Whether it has the position of each of these machines, and no others.
+spec fn Directory.lists(self, machines: [Machine]) -> Bool {
+  @positions.size == machines.size
+    and (every i, machine in machines { @positions.get(machine.name) == i })
+    and every name, i in @positions { i < machines.size and machines[i].name == name }
+}
+
 fn Directory.new(machines: [Machine]) -> Directory {
+  claim if succeeds { result.lists(machines) }
+
   var positions = Map<Text, Size>()
   for position, machine in machines {
+    invariant Directory { positions }.lists(machines[..position])
+
     if positions.has(machine.name) { fail Flaw.repeated_machine("machines", machine.name) }
     positions[machine.name] = position
   }
@@ -57,8 +72,19 @@ fn Directory.new(machines: [Machine]) -> Directory {
 }
 
 fn Directory.look_up(self, names: [Text], entry: LogLine) -> List<Size> {
+  claim if succeeds {
+    result.size == names.size
+      and (every i, name in names { @positions.get(name) == result[i] })
+      and every j in 0..result.size {
+        every i in 0..j { result[i] != result[j] }
+      }
+  }
+
   var found = Set<Size>()
-  for name in names {
+  for done, name in names {
+    invariant found.size == done
+      and every i in 0..done { @positions.get(names[i]) == found.keys()[i] }
+
     position = @positions.get(name) else fail Flaw.unknown_machine(entry, name)
     if not found.add(position) { fail Flaw.repeated_machine(entry, name) }
   }
@@ -68,6 +94,8 @@ fn Directory.look_up(self, names: [Text], entry: LogLine) -> List<Size> {
 
 fn remaining_span(job: RunningJob, taken_at: Timestamp) -> Span {
   require second_of(taken_at) <= end_of_time - overdue_grace
+  claim result.from == rounded_down(taken_at) and result.until == end_of_run(job, taken_at)
+  claim result.from < result.until
 
   from = second_of(taken_at)
   is_overdue = job.ends_at <= taken_at
@@ -89,6 +117,57 @@ fn closure_of(period: Maintenance, directory: Directory, entry: LogLine) -> Clos
   }
 
   Closure { name: period.name, machines, span: Span { from, until } }
+}
+
+fn book_running(edit plan: Schedule, cluster: Snapshot, directory: Directory) {
+  proved require directory.lists(cluster.machines) and has_machines(plan.layout(), cluster.machines)
+  proved require plan.bookings.is_empty()
+  claim plan.capacities == old plan.capacities and plan.closures == old plan.closures
+  claim if succeeds { has_running(plan.layout(), cluster, cluster.running) }
+
+  for index, job in cluster.running {
+    invariant plan.capacities == old plan.capacities and plan.closures == old plan.closures
+    invariant has_running(plan.layout(), cluster, cluster.running[..index])
+
+    need = Room { processors: job.processors, memory_mib: job.memory_mib }
+    span = remaining_span(job, cluster.taken_at)
+    machines = directory.look_up(job.machines, "running[{index}]")
+    prove every i, machine in cluster.machines { machines.has(i) == job.machines.has(machine.name) }
+    spec before = plan.bookings
+    for done, machine in machines {
+      invariant plan.capacities == old plan.capacities and plan.closures == old plan.closures
+      invariant every i in 0..cluster.machines.size {
+        every second: Int {
+          is_added = machines[..done].has(i) and span.from <= second < span.until
+          schedule.processors_used(plan.bookings, i, second)
+              == schedule.processors_used(before, i, second)
+                + (if is_added { need.processors } else { 0 })
+            and schedule.memory_used(plan.bookings, i, second)
+              == schedule.memory_used(before, i, second)
+                + (if is_added { need.memory_mib } else { 0 })
+        }
+      }
+
+      if not plan.try_book(machine, need, span) {
+        fail Flaw.overloaded(cluster.machines[machine].name)
+      }
+    }
+  }
+}
+
+fn close_for_maintenance(edit plan: Schedule, cluster: Snapshot, directory: Directory) {
+  proved require directory.lists(cluster.machines) and plan.closures.is_empty()
+  claim plan.capacities == old plan.capacities and plan.bookings == old plan.bookings
+  claim if succeeds { has_maintenance(plan.layout(), cluster, cluster.maintenance) }
+
+  for index, period in cluster.maintenance {
+    invariant plan.capacities == old plan.capacities and plan.bookings == old plan.bookings
+    invariant has_maintenance(plan.layout(), cluster, cluster.maintenance[..index])
+
+    closure = closure_of(period, directory, "maintenance[{index}]")
+    prove is_closure_of(closure, period, cluster.machines)
+    plan.close(closure)
+  }
 }
 
 // Whether `after` is `before` with the queue added: each job in turn at its first place behind
@@ -121,6 +200,13 @@ fn book_queue(edit plan: Schedule, queue: [Request], now: Second) {
 }
 
 pub fn check(cluster: Snapshot) -> Checked fails Flaw {
+  claim if succeeds {
+    result.taken_at == rounded_down(cluster.taken_at)
+      and is_before_queue(result.with_running.layout(), cluster, [])
+      and is_before_queue(result.with_maintenance.layout(), cluster, cluster.maintenance)
+      and result.queued == cluster.queued
+  }
+
   taken_at = second_of(cluster.taken_at)
   if taken_at > end_of_time - overdue_grace { fail :too_late }
   directory = Directory.new(cluster.machines)
@@ -129,20 +215,9 @@ pub fn check(cluster: Snapshot) -> Checked fails Flaw {
     memory_mib: each.memory_mib,
   }))
 
-  for index, job in cluster.running {
-    need = Room { processors: job.processors, memory_mib: job.memory_mib }
-    for machine in directory.look_up(job.machines, "running[{index}]") {
-      if not plan.try_book(machine, need, remaining_span(job, cluster.taken_at)) {
-        fail :overloaded(cluster.machines[machine].name)
-      }
-    }
-  }
-
+  book_running(edit plan, cluster, directory)
   with_running = plan
-  for index, period in cluster.maintenance {
-    plan.close(closure_of(period, directory, "maintenance[{index}]"))
-  }
-
+  close_for_maintenance(edit plan, cluster, directory)
   Checked { taken_at, with_running, with_maintenance: plan, queued: cluster.queued }
 }
 

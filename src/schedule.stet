@@ -250,7 +250,12 @@ pub fn Schedule.count_free(self, need: Room, start: Second, length: Size) -> Siz
 pub fn Schedule.try_book(edit self, machine: Size, need: Room, span: Span) -> Bool {
   require machine < @capacities.size, span.from < span.until, need.processors > 0
   claim result == (old self).layout().is_free(machine, need, span.from, span.until - span.from)
-  claim @bookings.size == old @bookings.size + Int(result)
+  claim @capacities == old @capacities and @closures == old @closures
+  claim if result {
+    @bookings == old @bookings + [Booking { machines: [machine], need, span }]
+  } else {
+    @bookings == old @bookings
+  }
 
   length = span.until - span.from
   proof fits_if_free(self, machine, need, span.from, length)

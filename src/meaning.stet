@@ -1,0 +1,95 @@
+// What a snapshot says, for claims to use. It's written from README.md and NOTES.md, and calls none
+// of the code that reads a snapshot into a schedule.
+import time { Timestamp }
+import ./schedule { Closure, Layout, memory_used, processors_used }
+import ./snapshot { Machine, Maintenance, RunningJob, Snapshot }
+import ./timeline { end_of_time }
+
+pub spec fn rounded_down(moment: Timestamp) -> Int { moment.to_parts().0 }
+
+spec fn rounded_up(moment: Timestamp) -> Int {
+  min(moment.to_parts().0 + Int(moment.to_parts().1 > 0), end_of_time)
+}
+
+spec fn is_before(first: Timestamp, second: Timestamp) -> Bool {
+  first.to_parts() < second.to_parts()
+}
+
+// A job that's at or past its limit is taken to end a minute after the snapshot.
+pub spec fn end_of_run(job: RunningJob, taken_at: Timestamp) -> Int {
+  if is_before(taken_at, job.ends_at) {
+    rounded_up(job.ends_at)
+  } else {
+    rounded_down(taken_at) + 60
+  }
+}
+
+pub spec fn runs_on(job: RunningJob, taken_at: Timestamp, machine: Machine, second: Int) -> Bool {
+  job.machines.has(machine.name) and rounded_down(taken_at) <= second < end_of_run(job, taken_at)
+}
+
+pub spec fn processors_running(
+  jobs: [RunningJob],
+  taken_at: Timestamp,
+  machine: Machine,
+  second: Int,
+) -> Int {
+  jobs.sum(job => if runs_on(job, taken_at, machine, second) { job.processors } else { 0 })
+}
+
+pub spec fn memory_running(
+  jobs: [RunningJob],
+  taken_at: Timestamp,
+  machine: Machine,
+  second: Int,
+) -> Int {
+  jobs.sum(job => if runs_on(job, taken_at, machine, second) { job.memory_mib } else { 0 })
+}
+
+pub spec fn covers(period: Maintenance, machine: Machine) -> Bool {
+  names = period.machines else return true
+  names.has(machine.name)
+}
+
+pub spec fn end_of_period(period: Maintenance) -> Int {
+  if period.until is some(until) { rounded_up(until) } else { end_of_time }
+}
+
+pub spec fn has_machines(plan: Layout, machines: [Machine]) -> Bool {
+  plan.capacities.size == machines.size and every i, machine in machines {
+    plan.capacities[i].processors == machine.processors
+      and plan.capacities[i].memory_mib == machine.memory_mib
+  }
+}
+
+// Whether the bookings use just what these jobs do, on every machine and at every second.
+pub spec fn has_running(plan: Layout, cluster: Snapshot, jobs: [RunningJob]) -> Bool {
+  every i, machine in cluster.machines {
+    every second: Int {
+      processors_used(plan.bookings, i, second)
+          == processors_running(jobs, cluster.taken_at, machine, second)
+        and memory_used(plan.bookings, i, second)
+          == memory_running(jobs, cluster.taken_at, machine, second)
+    }
+  }
+}
+
+pub spec fn is_closure_of(closure: Closure, period: Maintenance, machines: [Machine]) -> Bool {
+  closure.name == period.name
+    and closure.span.from == rounded_down(period.from)
+    and closure.span.until == end_of_period(period)
+    and (every i in closure.machines { i < machines.size })
+    and every i, machine in machines { closure.machines.has(i) == covers(period, machine) }
+}
+
+pub spec fn has_maintenance(plan: Layout, cluster: Snapshot, periods: [Maintenance]) -> Bool {
+  plan.closures.size == periods.size
+    and every i, period in periods { is_closure_of(plan.closures[i], period, cluster.machines) }
+}
+
+// Whether a plan has the snapshot's machines, its running jobs and these periods, and nothing else.
+pub spec fn is_before_queue(plan: Layout, cluster: Snapshot, periods: [Maintenance]) -> Bool {
+  has_machines(plan, cluster.machines)
+    and has_running(plan, cluster, cluster.running)
+    and has_maintenance(plan, cluster, periods)
+}
