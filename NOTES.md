@@ -32,7 +32,9 @@
 - A job that couldn't end within the year 9999 never starts.
 - A snapshot is refused whole if it has an unknown key, an unknown or repeated machine, running jobs
   that overload a machine, maintenance that doesn't end after it begins, or a name for maintenance
-  that isn't 1 to 100 printable bytes. At startup that's exit code 2.
+  that isn't 1 to 100 printable bytes. So is one that's taken in the last minute of the year 9999, or
+  has maintenance that begins in its last second. At startup that's exit code 2.
+- A running job or maintenance whose `machines` is an empty list is on no machine.
 - The obstacle is what adds most to the wait, as running jobs, then maintenance, then the queue are
   counted in. In the queue's part, each second at which maintenance would keep the job from starting
   on a cluster with no other jobs counts for maintenance instead, even if the job only couldn't

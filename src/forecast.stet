@@ -1,4 +1,6 @@
 // Replays a snapshot into a schedule. That's done once, and then every question only reads it.
+part proofs/forecast
+
 import time { Timestamp }
 import ./meaning {
   end_of_run, has_machines, has_maintenance, has_running, is_before_queue, is_closure_of,
@@ -49,6 +51,9 @@ pub Flaw is Shown {
 }
 
 type Directory { positions: Map<Text, Size> }
+  claim every name, i in @positions {
+    every other, j in @positions { i != j or name == other }
+  }
 
 // Whether it has the position of each of these machines, and no others.
 spec fn Directory.lists(self, machines: [Machine]) -> Bool {
@@ -58,6 +63,7 @@ spec fn Directory.lists(self, machines: [Machine]) -> Bool {
 }
 
 fn Directory.new(machines: [Machine]) -> Directory {
+  claim succeeds == meaning.has_no_repeats(machines)
   claim if succeeds { result.lists(machines) }
 
   var positions = Map<Text, Size>()
@@ -72,6 +78,10 @@ fn Directory.new(machines: [Machine]) -> Directory {
 }
 
 fn Directory.look_up(self, names: [Text], entry: LogLine) -> List<Size> {
+  claim succeeds == every j, name in names {
+    @positions.has(name) and every i in 0..j { names[i] != name }
+  }
+
   claim if succeeds {
     result.size == names.size
       and (every i, name in names { @positions.get(name) == result[i] })
@@ -121,13 +131,17 @@ fn closure_of(period: Maintenance, directory: Directory, entry: LogLine) -> Clos
 
 fn book_running(edit plan: Schedule, cluster: Snapshot, directory: Directory) {
   proved require directory.lists(cluster.machines) and has_machines(plan.layout(), cluster.machines)
-  proved require plan.bookings.is_empty()
+  proved require plan.bookings.is_empty() and plan.closures.is_empty()
   claim plan.capacities == old plan.capacities and plan.closures == old plan.closures
+  claim succeeds == meaning.is_sound_running(cluster)
   claim if succeeds { has_running(plan.layout(), cluster, cluster.running) }
 
   for index, job in cluster.running {
     invariant plan.capacities == old plan.capacities and plan.closures == old plan.closures
     invariant has_running(plan.layout(), cluster, cluster.running[..index])
+    invariant every earlier in cluster.running[..index] {
+      meaning.are_machines(earlier.machines, cluster.machines)
+    }
 
     need = Room { processors: job.processors, memory_mib: job.memory_mib }
     span = remaining_span(job, cluster.taken_at)
@@ -149,6 +163,18 @@ fn book_running(edit plan: Schedule, cluster: Snapshot, directory: Directory) {
       }
 
       if not plan.try_book(machine, need, span) {
+        prove not machines[..done].has(machine) and job.machines.has(cluster.machines[machine].name)
+        prove every second in span.from..span.until {
+          if meaning.is_sound_running(cluster) {
+            schedule.processors_used(plan.bookings, machine, second) + need.processors
+                <= cluster.machines[machine].processors
+              and schedule.memory_used(plan.bookings, machine, second) + need.memory_mib
+                <= cluster.machines[machine].memory_mib
+          }
+        } by {
+          load_is_highest_at_first(cluster, index + 1, cluster.machines[machine], second)
+        }
+
         fail Flaw.overloaded(cluster.machines[machine].name)
       }
     }
@@ -158,11 +184,16 @@ fn book_running(edit plan: Schedule, cluster: Snapshot, directory: Directory) {
 fn close_for_maintenance(edit plan: Schedule, cluster: Snapshot, directory: Directory) {
   proved require directory.lists(cluster.machines) and plan.closures.is_empty()
   claim plan.capacities == old plan.capacities and plan.bookings == old plan.bookings
+  claim succeeds
+    == every period in cluster.maintenance { meaning.is_sound_period(period, cluster.machines) }
   claim if succeeds { has_maintenance(plan.layout(), cluster, cluster.maintenance) }
 
   for index, period in cluster.maintenance {
     invariant plan.capacities == old plan.capacities and plan.bookings == old plan.bookings
     invariant has_maintenance(plan.layout(), cluster, cluster.maintenance[..index])
+    invariant every earlier in cluster.maintenance[..index] {
+      meaning.is_sound_period(earlier, cluster.machines)
+    }
 
     closure = closure_of(period, directory, "maintenance[{index}]")
     prove is_closure_of(closure, period, cluster.machines)
@@ -200,6 +231,7 @@ fn book_queue(edit plan: Schedule, queue: [Request], now: Second) {
 }
 
 pub fn check(cluster: Snapshot) -> Checked fails Flaw {
+  claim succeeds == meaning.is_sound(cluster)
   claim if succeeds {
     result.taken_at == rounded_down(cluster.taken_at)
       and is_before_queue(result.with_running.layout(), cluster, [])

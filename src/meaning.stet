@@ -93,3 +93,40 @@ pub spec fn is_before_queue(plan: Layout, cluster: Snapshot, periods: [Maintenan
     and has_running(plan, cluster, cluster.running)
     and has_maintenance(plan, cluster, periods)
 }
+
+pub spec fn has_no_repeats(machines: [Machine]) -> Bool {
+  every j in 0..machines.size {
+    every i in 0..j { machines[i].name != machines[j].name }
+  }
+}
+
+// Whether each of these names is a machine's, and none is given twice.
+pub spec fn are_machines(names: [Text], machines: [Machine]) -> Bool {
+  every j, name in names {
+    machines.any(machine => machine.name == name) and every i in 0..j { names[i] != name }
+  }
+}
+
+// Every running job is running at the snapshot's time, so that's when a machine's load is highest.
+pub spec fn is_sound_running(cluster: Snapshot) -> Bool {
+  now = rounded_down(cluster.taken_at)
+  (every job in cluster.running { are_machines(job.machines, cluster.machines) })
+    and every machine in cluster.machines {
+      processors_running(cluster.running, cluster.taken_at, machine, now) <= machine.processors
+        and memory_running(cluster.running, cluster.taken_at, machine, now) <= machine.memory_mib
+    }
+}
+
+pub spec fn is_sound_period(period: Maintenance, machines: [Machine]) -> Bool {
+  rounded_down(period.from) < end_of_time
+    and (if period.until is some(until) { is_before(period.from, until) } else { true })
+    and if period.machines is some(names) { are_machines(names, machines) } else { true }
+}
+
+// Whether a snapshot has none of the flaws for which it's refused.
+pub spec fn is_sound(cluster: Snapshot) -> Bool {
+  rounded_down(cluster.taken_at) + 60 <= end_of_time
+    and has_no_repeats(cluster.machines)
+    and is_sound_running(cluster)
+    and every period in cluster.maintenance { is_sound_period(period, cluster.machines) }
+}
