@@ -1,5 +1,6 @@
 // Tries a proposed job against a forecast, and works out what to tell the researcher.
 import ./forecast { Forecast }
+import ./meaning
 import ./obstacle
 import ./protocol { Alternative, Estimate }
 import ./request { Request }
@@ -8,6 +9,7 @@ import ./smaller
 import ./timeline { Second, end_of_time, second_of, timestamp_of }
 
 pub fn estimate(latest: Forecast, job: Request, now: Second) -> Estimate {
+  spec cluster = latest.source
   spec plan = latest.with_queue
   spec from = max(now, latest.taken_at)
   spec told = if result.start is some(moment) { second_of(moment) } else { end_of_time }
@@ -15,7 +17,14 @@ pub fn estimate(latest: Forecast, job: Request, now: Second) -> Estimate {
   // The start is the first at which enough machines are open and have room beside every other job.
   claim plan.is_first_start(job, from, told)
 
-  // The same goes for each alternative, which asks for no more and starts sooner.
+  // Going by the snapshot itself, nobody is told a start that would overload a machine beside its
+  // running jobs, or run into its maintenance.
+  claim if told < end_of_time {
+    cluster.machines.count(machine => meaning.is_available(cluster, machine, job, told))
+      >= job.machines
+  }
+
+  // Each alternative has its own first start too. It asks for no more, and starts sooner.
   claim every other in result.alternatives {
     plan.is_first_start(other.job, from, second_of(other.start))
       and smaller.is_within(other.job, job)
@@ -29,6 +38,7 @@ pub fn estimate(latest: Forecast, job: Request, now: Second) -> Estimate {
 
   earliest = max(now, latest.taken_at)
   start = latest.with_queue.start_of(job, earliest)
+  proof forecast.start_is_available(latest, job, start)
   Estimate {
     now: timestamp_of(now),
     snapshot_at: timestamp_of(latest.taken_at),

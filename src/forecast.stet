@@ -16,18 +16,35 @@ const overdue_grace = 60
 
 // Each schedule adds to the one before. The first two only serve to explain a wait.
 pub type Forecast {
+  pub readonly source: ProofOnly<Snapshot>,
   pub readonly taken_at: Second,
   pub readonly with_running: Schedule,
   pub readonly with_maintenance: Schedule,
   pub readonly with_queue: Schedule,
 }
+  claim are_read_from(@source, @taken_at, @with_running, @with_maintenance)
+  claim is_replay(@with_maintenance.layout(), @source.queued, @taken_at, @with_queue.layout())
 
 // A snapshot that has no flaw, and whose queue is still to be replayed.
 pub type Checked {
+  pub readonly source: ProofOnly<Snapshot>,
   taken_at: Second,
   with_running: Schedule,
   with_maintenance: Schedule,
   queued: List<Request>,
+}
+  claim are_read_from(@source, @taken_at, @with_running, @with_maintenance)
+  claim @queued == @source.queued
+
+pub spec fn are_read_from(
+  cluster: Snapshot,
+  taken_at: Int,
+  with_running: Schedule,
+  with_maintenance: Schedule,
+) -> Bool {
+  taken_at == rounded_down(cluster.taken_at)
+    and is_before_queue(with_running.layout(), cluster, [])
+    and is_before_queue(with_maintenance.layout(), cluster, cluster.maintenance)
 }
 
 // Why a snapshot can't be right. `entry` says where, as in "running[3]".
@@ -204,6 +221,12 @@ fn close_for_maintenance(edit plan: Schedule, cluster: Snapshot, directory: Dire
 // Whether `after` is `before` with the queue added: each job in turn at its first place behind
 // those ahead of it, and left out only if it has none.
 pub spec fn is_replay(before: Layout, queue: [Request], now: Int, after: Layout) -> Bool {
+  claim if result {
+    after.capacities == before.capacities
+      and after.closures == before.closures
+      and before.bookings.is_prefix_of(after.bookings)
+  }
+
   job = queue.last() else return after == before
   ahead = queue[..queue.size - 1]
   if is_replay(before, ahead, now, after) and after.is_first_place(job, now, none) { return true }
@@ -232,12 +255,7 @@ fn book_queue(edit plan: Schedule, queue: [Request], now: Second) {
 
 pub fn check(cluster: Snapshot) -> Checked fails Flaw {
   claim succeeds == meaning.is_sound(cluster)
-  claim if succeeds {
-    result.taken_at == rounded_down(cluster.taken_at)
-      and is_before_queue(result.with_running.layout(), cluster, [])
-      and is_before_queue(result.with_maintenance.layout(), cluster, cluster.maintenance)
-      and result.queued == cluster.queued
-  }
+  claim if succeeds { result.source == cluster }
 
   taken_at = second_of(cluster.taken_at)
   if taken_at > end_of_time - overdue_grace { fail :too_late }
@@ -250,13 +268,22 @@ pub fn check(cluster: Snapshot) -> Checked fails Flaw {
   book_running(edit plan, cluster, directory)
   with_running = plan
   close_for_maintenance(edit plan, cluster, directory)
-  Checked { taken_at, with_running, with_maintenance: plan, queued: cluster.queued }
+  Checked {
+    source: proof_only(cluster),
+    taken_at,
+    with_running,
+    with_maintenance: plan,
+    queued: cluster.queued,
+  }
 }
 
 pub fn Checked.replay(self) -> Forecast {
+  claim result.source == @source
+
   var with_queue = @with_maintenance
   book_queue(edit with_queue, @queued, @taken_at)
   Forecast {
+    source: @source,
     taken_at: @taken_at,
     with_running: @with_running,
     with_maintenance: @with_maintenance,

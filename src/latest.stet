@@ -16,12 +16,22 @@ pub fn Holder.get(self) -> Frozen<Forecast> { @current }
 pub fn Holder.set(edit self, take next: Frozen<Forecast>) { @current = next }
 
 fn read_checked(file: Path) -> Checked {
+  claim if succeeds {
+    last snapshot.read(file) returned cluster and result.source == cluster
+  }
+
   forecast.check(snapshot.read(file)) catch Flaw(flaw) {
     fail settings.invalid("--snapshot", "{flaw}")
   }
 }
 
-pub fn load(file: Path) -> Holder { Holder { current: Frozen.of(read_checked(file).replay()) } }
+pub fn load(file: Path) -> Holder {
+  claim if succeeds {
+    last snapshot.read(file) returned cluster and result.current.source == cluster
+  }
+
+  Holder { current: Frozen.of(read_checked(file).replay()) }
+}
 
 // Runs until it's canceled. A reload fails if the file changes during its read, so the replay comes
 // after that. Otherwise a queue that takes longer to replay than to export would never be taken up.

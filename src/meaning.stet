@@ -1,6 +1,7 @@
 // What a snapshot says, for claims to use. It's written from README.md and NOTES.md, and calls none
 // of the code that reads a snapshot into a schedule.
 import time { Timestamp }
+import ./request { Request }
 import ./schedule { Closure, Layout, memory_used, processors_used }
 import ./snapshot { Machine, Maintenance, RunningJob, Snapshot }
 import ./timeline { end_of_time }
@@ -53,6 +54,20 @@ pub spec fn covers(period: Maintenance, machine: Machine) -> Bool {
 
 pub spec fn end_of_period(period: Maintenance) -> Int {
   if period.until is some(until) { rounded_up(until) } else { end_of_time }
+}
+
+// Whether a job could have this machine from `start`, if there were no queue.
+pub spec fn is_available(cluster: Snapshot, machine: Machine, job: Request, start: Int) -> Bool {
+  every second in start..start + job.minutes * 60 {
+    processors_running(cluster.running, cluster.taken_at, machine, second) + job.processors
+        <= machine.processors
+      and memory_running(cluster.running, cluster.taken_at, machine, second) + job.memory_mib
+        <= machine.memory_mib
+      and every period in cluster.maintenance {
+        not (covers(period, machine)
+          and rounded_down(period.from) <= second < end_of_period(period))
+      }
+  }
 }
 
 pub spec fn has_machines(plan: Layout, machines: [Machine]) -> Bool {
