@@ -52,6 +52,10 @@ pub spec fn covers(period: Maintenance, machine: Machine) -> Bool {
   names.has(machine.name)
 }
 
+pub spec fn is_large_enough(machine: Machine, job: Request) -> Bool {
+  job.processors <= machine.processors and job.memory_mib <= machine.memory_mib
+}
+
 pub spec fn end_of_period(period: Maintenance) -> Int {
   if period.until is some(until) { rounded_up(until) } else { end_of_time }
 }

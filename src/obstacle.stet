@@ -1,9 +1,12 @@
 // Says what a job mainly waits for. It's tried against the running jobs alone, then with the
 // maintenance too, and then with the queue. Whichever adds most to its wait is the obstacle. But of
 // the time that the queue adds, any at which maintenance shuts the job out counts for maintenance.
+part proofs/obstacle
+
 import json { Json }
 import time { Timestamp }
 import ./forecast { Forecast }
+import ./meaning { is_large_enough }
 import ./request { Request }
 import ./schedule { Booking, Closure, Schedule, need_of }
 import ./shutout { seconds_shut_out }
@@ -23,8 +26,20 @@ pub data Period { name: MaintenanceName, until: Timestamp? }
 
 pub Obstacle is Json { tag = :member("type") }
 
+// Whether enough machines are open and have the job's processors to spare, leaving memory aside.
+spec fn has_processors_for(plan: Schedule, job: Request, start: Int) -> Bool {
+  need = Room { processors: job.processors, memory_mib: 0 }
+  range_list(0, plan.capacities.size)
+      .count(machine => plan.layout().is_free(machine, need, start, job.minutes * 60))
+    >= job.machines
+}
+
 // Why the job can't start at `moment`. It's memory if the processors alone could be found.
 fn shortage(plan: Schedule, job: Request, moment: Second) -> Shortage {
+  claim if moment < end_of_time {
+    (result.short_of == :memory) == has_processors_for(plan, job, moment)
+  }
+
   only_processors = Room { processors: job.processors, memory_mib: 0 }
   free = plan.count_free(only_processors, moment, job.minutes * 60)
   Shortage { short_of: if free >= job.machines { :memory } else { :processors } }
@@ -70,6 +85,7 @@ fn period_closing_longest(plan: Schedule, job: Request, runs: [Span]) -> Period 
 
 // Returns none if the job would start at `earliest`.
 pub fn main_obstacle(latest: Forecast, job: Request, earliest: Second) -> Obstacle? {
+  spec large_enough = latest.source.machines.count(machine => is_large_enough(machine, job))
   spec queue_from = latest.with_maintenance.start_of(job, earliest)
   spec start = latest.with_queue.start_of(job, earliest)
   spec moved = seconds_shut_out(latest.with_queue, job, queue_from, start)
@@ -83,8 +99,31 @@ pub fn main_obstacle(latest: Forecast, job: Request, earliest: Second) -> Obstac
     some(:running_jobs(_)) => running_part >= max(maintenance_part, queue_part)
     some(:maintenance(_)) => maintenance_part > running_part and maintenance_part >= queue_part
     some(:queued_jobs(_)) => queue_part > max(running_part, maintenance_part)
-    some(:too_large(size)) => size.machines_large_enough < job.machines
+    some(:too_large(size)) => size.machines_large_enough == large_enough
     none => start == earliest
+  }
+
+  claim (result is some(:too_large(_))) == (large_enough < job.machines)
+  claim if result is some(:too_large(_)) {
+    every moment: Second { not latest.with_queue.could_start(job, moment) }
+  }
+
+  claim if start == earliest and start < end_of_time { result is none }
+
+  // Memory is blamed just when the processors are there, at the first start that those jobs rule
+  // out.
+  claim if result is some(:running_jobs(cause)) {
+    (cause.short_of == :memory) == has_processors_for(latest.with_running, job, earliest)
+  }
+
+  claim if result is some(:queued_jobs(cause)) {
+    (cause.short_of == :memory) == has_processors_for(latest.with_queue, job, queue_from)
+  }
+
+  prove every moment: Second {
+    if latest.with_queue.could_start(job, moment) { large_enough >= job.machines }
+  } by {
+    too_large_never_starts(latest, job, moment)
   }
 
   machines_large_enough = latest.with_queue.capacities.count(room => room.holds(need_of(job)))

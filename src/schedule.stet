@@ -169,6 +169,7 @@ fn Schedule.search(self, job: Request, earliest: Second) -> (Second, List<Second
   var start: Second = earliest
   var fits = @timelines.map(line => line.first_fit(need, earliest, length))
   loop {
+    decreases end_of_time - start
     invariant start >= earliest and are_first_fits(@timelines, need, length, start, fits)
     invariant every other in earliest..start { not @could_start(job, other) }
 
@@ -236,12 +237,26 @@ pub fn Schedule.find_place(self, job: Request, earliest: Second) -> Booking? {
 // Returns `end_of_time` if the job would never start.
 pub fn Schedule.start_of(self, job: Request, earliest: Second) -> Second {
   claim @is_first_start(job, earliest, result)
+  claim never panics
+  claim terminates
 
   @search(job, earliest).0
 }
 
 pub fn Schedule.count_free(self, need: Room, start: Second, length: Size) -> Size {
   require length > 0
+  claim if need.processors > 0 and start < end_of_time {
+    result == range_list(0, @capacities.size)
+      .count(machine => @layout().is_free(machine, need, start, length))
+  }
+
+  prove every machine, line in @timelines {
+    if need.processors > 0 {
+      line.fits(need, start, length) == @layout().is_free(machine, need, start, length)
+    }
+  } by {
+    fits_if_free(self, machine, need, start, length)
+  }
 
   @timelines.count(line => line.first_fit(need, start, length) == start)
 }
