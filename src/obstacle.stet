@@ -10,7 +10,7 @@ import ./meaning { is_large_enough }
 import ./request { Request }
 import ./schedule { Booking, Closure, Schedule, need_of }
 import ./shutout { seconds_shut_out }
-import ./snapshot { MaintenanceName }
+import ./snapshot { MaintenanceName, Snapshot }
 import ./timeline { Room, Second, Span, end_of_time, timestamp_of }
 
 pub type Obstacle =
@@ -32,6 +32,19 @@ spec fn has_processors_for(plan: Schedule, job: Request, start: Int) -> Bool {
   range_list(0, plan.capacities.size)
       .count(machine => plan.layout().is_free(machine, need, start, job.minutes * 60))
     >= job.machines
+}
+
+// Whether this is one of the snapshot's periods, with its own name and end, that's on a machine
+// large enough for the job and isn't over by `earliest`.
+spec fn could_hinder(named: Period, cluster: Snapshot, job: Request, earliest: Int) -> Bool {
+  end = if named.until is some(until) { meaning.rounded_down(until) } else { end_of_time }
+  end > earliest and any period in cluster.maintenance {
+    period.name == named.name
+      and meaning.end_of_period(period) == end
+      and any machine in cluster.machines {
+        meaning.covers(period, machine) and is_large_enough(machine, job)
+      }
+  }
 }
 
 // Why the job can't start at `moment`. It's memory if the processors alone could be found.
@@ -69,18 +82,29 @@ fn closure_ending(plan: Schedule, job: Request, moment: Second) -> read Closure?
 // The period that the job waits out, or else the first that keeps it from the place that it would
 // have had with no maintenance.
 fn period_in_the_way(latest: Forecast, job: Request, earliest: Second, start: Second) -> Period {
+  claim if start > earliest { could_hinder(result, latest.source, job, earliest) }
+
   plan = latest.with_maintenance
   wanted = latest.with_running.find_place(job, earliest) else panic("maintenance delayed the job")
   closure = closure_ending(plan, job, start)
     else plan.closures.first_where(each => clashes(each, wanted))
     else panic("only a closure can take that place away")
+  proof placed_machines_are_large_enough(latest.with_running, job, earliest, wanted)
+  proof closure_could_hinder(latest, closure, job, earliest, period_of(closure))
   period_of(closure)
 }
 
 // The period whose end closes the longest run, or the earliest of the longest.
-fn period_closing_longest(plan: Schedule, job: Request, runs: [Span]) -> Period {
+fn period_closing_longest(latest: Forecast, job: Request, runs: [Span]) -> Period {
+  claim every earliest: Second {
+    if runs.all(run => run.until > earliest) { could_hinder(result, latest.source, job, earliest) }
+  }
+
   longest = runs.max_by(run => run.length()) else panic("maintenance shut the job out")
-  period_of(closure_ending(plan, job, longest.until) else panic("a run ends when a closure does"))
+  closure = closure_ending(latest.with_maintenance, job, longest.until)
+    else panic("a run ends when a closure does")
+  proof closure_could_hinder(latest, closure, job, longest.until - 1, period_of(closure))
+  period_of(closure)
 }
 
 // Returns none if the job would start at `earliest`.
@@ -120,6 +144,8 @@ pub fn main_obstacle(latest: Forecast, job: Request, earliest: Second) -> Obstac
     (cause.short_of == :memory) == has_processors_for(latest.with_queue, job, queue_from)
   }
 
+  claim if result is some(:maintenance(named)) { could_hinder(named, latest.source, job, earliest) }
+
   prove every moment: Second {
     if latest.with_queue.could_start(job, moment) { large_enough >= job.machines }
   } by {
@@ -150,6 +176,6 @@ pub fn main_obstacle(latest: Forecast, job: Request, earliest: Second) -> Obstac
     // Maintenance would be the obstacle even without the runs.
     :maintenance(period_in_the_way(latest, job, earliest, after_maintenance))
   } else {
-    :maintenance(period_closing_longest(latest.with_queue, job, runs))
+    :maintenance(period_closing_longest(latest, job, runs))
   }
 }

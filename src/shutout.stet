@@ -91,11 +91,13 @@ fn changes_within(closures: [Closure], job: Request, span: Span) -> List<Change>
 // Returns the unbroken runs of seconds within `span` at which the job is shut out, in order.
 pub fn runs_within(plan: Schedule, job: Request, span: Span) -> List<Span> {
   claim result.sum(run => run.length()) == seconds_shut_out(plan, job, span.from, span.until)
+  claim every run in result { run.until > span.from }
 
   changes = changes_within(plan.closures, job, span)
   var runs = List<Span>(), tally = Tally(plan, job), now = span.from, done = 0
   while now < span.until {
     invariant span.from <= now <= max(span.from, span.until)
+    invariant every run in runs { run.until > span.from }
     invariant runs.sum(run => run.length()) == seconds_shut_out(plan, job, span.from, now)
     invariant 0 <= done <= changes.size and every i in 0..done { changes[i].at <= now }
 

@@ -14,3 +14,41 @@ proof fn too_large_never_starts(latest: Forecast, job: Request, start: Int) {
     prove meaning.memory_running(latest.source.running, latest.source.taken_at, machine, start) >= 0
   }
 }
+
+proof fn placed_machines_are_large_enough(
+  plan: Schedule,
+  job: Request,
+  earliest: Int,
+  place: Booking,
+) {
+  require plan.layout().is_first_place(job, earliest, place)
+  claim every machine in place.machines {
+    machine < plan.capacities.size and plan.capacities[machine].holds(need_of(job))
+  }
+
+  prove every machine in place.machines {
+    schedule.processors_used(plan.bookings, machine, place.span.from) >= 0
+      and schedule.memory_used(plan.bookings, machine, place.span.from) >= 0
+  }
+}
+
+proof fn closure_could_hinder(
+  latest: Forecast,
+  closure: Closure,
+  job: Request,
+  earliest: Int,
+  named: Period,
+) {
+  spec plan = latest.with_maintenance
+
+  require any each in plan.closures { each == closure }
+  require any machine in closure.machines {
+    machine < plan.capacities.size and plan.capacities[machine].holds(need_of(job))
+  }
+
+  require named.name == closure.name
+  require closure.span.until
+    == if named.until is some(until) { meaning.rounded_down(until) } else { end_of_time }
+
+  claim if closure.span.until > earliest { could_hinder(named, latest.source, job, earliest) }
+}
