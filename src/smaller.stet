@@ -1,4 +1,6 @@
 // Finds smaller requests that would start sooner.
+part proofs/smaller
+
 import ./request { Amount, Request, max_amount }
 import ./schedule { Schedule }
 import ./timeline { Second, end_of_time }
@@ -12,6 +14,62 @@ pub spec fn is_within(smaller: Request, job: Request) -> Bool {
     and smaller.processors <= job.processors
     and smaller.memory_mib <= job.memory_mib
     and smaller.minutes <= job.minutes
+}
+
+// Whether `smaller` is the job with no other parts cut than these.
+spec fn cuts_only(smaller: Request, job: Request, parts: [Part]) -> Bool {
+  is_within(smaller, job)
+    and (parts.has(:minutes) or smaller.minutes == job.minutes)
+    and (parts.has(:machines) or smaller.machines == job.machines)
+    and (parts.has(:processors) or smaller.processors == job.processors)
+    and (parts.has(:memory) or smaller.memory_mib == job.memory_mib)
+}
+
+// Whether `other` has twice as much of each part as `smaller`, or else all that the job asked for.
+spec fn is_double(other: Request, smaller: Request, job: Request) -> Bool {
+  other.minutes == min(2 * smaller.minutes, job.minutes)
+    and other.machines == min(2 * smaller.machines, job.machines)
+    and other.processors == min(2 * smaller.processors, job.processors)
+    and other.memory_mib == min(2 * smaller.memory_mib, job.memory_mib)
+}
+
+spec fn starts_after(plan: Schedule, job: Request, earliest: Int, deadline: Int) -> Bool {
+  every start in earliest..=deadline { not plan.could_start(job, start) }
+}
+
+// Whether no more of the job could be kept without a later start.
+spec fn is_fully_raised(plan: Schedule, found: Suggestion, job: Request, earliest: Int) -> Bool {
+  every larger: Request {
+    if is_within(found.job, larger) and is_within(larger, job) and larger != found.job {
+      starts_after(plan, larger, earliest, found.start)
+    }
+  }
+}
+
+// Whether it wasn't halved once more than it had to be, to start by `deadline`.
+spec fn is_halved_no_further(
+  plan: Schedule,
+  smaller: Request,
+  job: Request,
+  earliest: Int,
+  deadline: Int,
+) -> Bool {
+  every double: Request {
+    if is_double(double, smaller, job) { starts_after(plan, double, earliest, deadline) }
+  }
+}
+
+// Whether the job starts after `deadline` however far these parts are cut.
+spec fn is_no_use_to_cut(
+  plan: Schedule,
+  job: Request,
+  parts: [Part],
+  earliest: Int,
+  deadline: Int,
+) -> Bool {
+  every smaller: Request {
+    if cuts_only(smaller, job, parts) { starts_after(plan, smaller, earliest, deadline) }
+  }
 }
 
 fn amount_of(job: Request, which: Part) -> Amount {
@@ -35,10 +93,18 @@ fn with_amount(job: Request, which: Part, amount: Amount) -> Request {
 // Rounds up, so no part goes below 1.
 fn divided(job: Request, parts: [Part], divisor: Int) -> Request {
   require divisor >= 1
-  claim is_within(result, job)
+  claim cuts_only(result, job, parts)
+  claim every which in parts {
+    amount_of(result, which) == amount_of(job, which).ceil_div(divisor)
+  }
 
   var smaller = job
-  for which in parts {
+  for done, which in parts {
+    invariant cuts_only(smaller, job, parts[..done])
+    invariant every cut in parts[..done] {
+      amount_of(smaller, cut) == amount_of(job, cut).ceil_div(divisor)
+    }
+
     smaller = with_amount(smaller, which, amount_of(job, which).ceil_div(divisor))
   }
 
@@ -61,14 +127,23 @@ fn regrow(
 ) -> Suggestion {
   proved require is_within(found.job, job) and plan.is_first_start(found.job, earliest, found.start)
   claim is_within(result.job, job) and plan.is_first_start(result.job, earliest, result.start)
-  claim result.start <= found.start
+  claim result.start <= found.start and cuts_only(found.job, result.job, [which])
+  claim has_most_of(plan, result.job, which, job, earliest, found.start)
 
   var best = found, most: Int = amount_of(job, which)
   while amount_of(best.job, which) < most {
     invariant is_within(best.job, job) and most <= amount_of(job, which)
+    invariant cuts_only(found.job, best.job, [which]) and amount_of(best.job, which) <= most
+    invariant best.start <= found.start and plan.is_first_start(best.job, earliest, best.start)
+    invariant every other: Request {
+      if is_within(found.job, other) and is_within(other, job) and amount_of(other, which) > most {
+        starts_after(plan, other, earliest, found.start)
+      }
+    }
 
     amount = (amount_of(best.job, which) + most).ceil_div(2)
     larger = try_out(plan, with_amount(best.job, which, amount), earliest)
+    proof more_is_never_sooner(plan, larger.job, earliest, found.start)
     if larger.start <= found.start { best = larger } else { most = amount - 1 }
   }
 
@@ -84,22 +159,48 @@ fn shrink(
   earliest: Second,
   deadline: Int,
 ) -> Suggestion? {
+  proved require starts_after(plan, job, earliest, deadline) and deadline < end_of_time
   claim if result is some(found) {
-    is_within(found.job, job)
+    cuts_only(found.job, job, parts)
       and plan.is_first_start(found.job, earliest, found.start)
       and found.start <= deadline
+      and is_halved_no_further(plan, found.job, job, earliest, deadline)
+      and is_fully_raised(plan, found, job, earliest)
+  } else {
+    is_no_use_to_cut(plan, job, parts, earliest, deadline)
   }
 
   // Asking for less never delays a job, so the least that can be asked says whether any cut helps.
-  if plan.start_of(divided(job, parts, max_amount), earliest) > deadline { return none }
-  var divisor = 2, found = try_out(plan, divided(job, parts, 2), earliest)
+  least = divided(job, parts, max_amount)
+  proof more_is_never_sooner(plan, least, earliest, deadline)
+  if plan.start_of(least, earliest) > deadline { return none }
+  spec var too_late = job
+  var found = try_out(plan, divided(job, parts, 2), earliest)
   while found.start > deadline {
-    divisor *= 2
-    found = try_out(plan, divided(job, parts, divisor), earliest)
+    invariant cuts_only(too_late, job, parts) and cuts_only(found.job, too_late, parts)
+    invariant starts_after(plan, too_late, earliest, deadline)
+    invariant every which in parts {
+      amount_of(too_late, which) <= 2 * amount_of(found.job, which)
+    }
+
+    invariant plan.is_first_start(found.job, earliest, found.start)
+
+    spec too_late = found.job
+    found = try_out(plan, divided(found.job, parts, 2), earliest)
   }
 
-  for which in parts { found = regrow(plan, found, which, job, earliest) }
+  spec halved = found
+  for done, which in parts {
+    invariant cuts_only(found.job, job, parts) and is_within(halved.job, found.job)
+    invariant found.start <= halved.start and plan.is_first_start(found.job, earliest, found.start)
+    invariant every raised in parts[..done] {
+      has_most_of(plan, found.job, raised, job, earliest, found.start)
+    }
 
+    found = regrow(plan, found, which, job, earliest)
+  }
+
+  proof more_is_never_sooner(plan, too_late, earliest, deadline)
   found
 }
 
