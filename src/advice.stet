@@ -31,6 +31,13 @@ pub fn estimate(latest: Forecast, job: Request, now: Second) -> Estimate {
       and second_of(other.start) < told
   }
 
+  // They're all of the suggestions for this job and this time, so what's claimed of those holds
+  // here.
+  spec suggested = smaller.suggestions(plan, job, from)
+  claim result.alternatives.size == suggested.size and every i, other in result.alternatives {
+    other.job == suggested[i].job and second_of(other.start) == suggested[i].start
+  }
+
   // The obstacle is the one for this job and this time, so all that's claimed of it holds here.
   claim result.obstacle == obstacle.main_obstacle(latest, job, from)
 

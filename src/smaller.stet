@@ -207,6 +207,9 @@ fn shrink(
 // Returns a suggestion for each part that's worth cutting by itself, with the soonest first. If
 // none is, it tries cutting them all together.
 pub fn suggestions(plan: Schedule, job: Request, earliest: Second) -> List<Suggestion> {
+  spec wait = plan.start_of(job, earliest) - earliest
+  spec last_worthwhile = earliest + 9 * wait / 10
+
   claim every found in result {
     is_within(found.job, job)
       and plan.is_first_start(found.job, earliest, found.start)
@@ -214,11 +217,54 @@ pub fn suggestions(plan: Schedule, job: Request, earliest: Second) -> List<Sugge
       and every start in earliest..=found.start { not plan.could_start(job, start) }
   }
 
+  // Each saves a tenth of the wait, and is no smaller than it has to be.
+  claim every found in result {
+    found.start <= last_worthwhile
+      and is_halved_no_further(plan, found.job, job, earliest, last_worthwhile)
+      and is_fully_raised(plan, found, job, earliest)
+  }
+
+  // There's one for each part that's enough by itself, and there's one if any cut at all is enough.
+  claim every which: Part {
+    wait == 0
+      or result.count(found => cuts_only(found.job, job, [which]))
+        == Int(not is_no_use_to_cut(plan, job, [which], earliest, last_worthwhile))
+  }
+
+  claim result.is_empty()
+    == (wait == 0 or is_no_use_to_cut(plan, job, Part.all, earliest, last_worthwhile))
+
+  // Several parts are cut only if no one is enough.
+  claim every found in result {
+    (any which: Part { cuts_only(found.job, job, [which]) })
+      or (result.size == 1 and every which: Part {
+        is_no_use_to_cut(plan, job, [which], earliest, last_worthwhile)
+      })
+  }
+
+  claim result.size <= 4 and every i in 1..result.size { result[i - 1].start <= result[i].start }
+
   start = plan.start_of(job, earliest)
   if start == earliest { return [] }
   deadline = start - (start - earliest).ceil_div(10)  // A smaller gain isn't worth a smaller job.
   var all = List<Suggestion>()
-  for which in Part.all {
+  prove deadline == last_worthwhile
+  for done, which in Part.all {
+    invariant all.size <= done
+    invariant every found in all {
+      is_within(found.job, job)
+        and plan.is_first_start(found.job, earliest, found.start)
+        and found.start <= deadline
+        and is_halved_no_further(plan, found.job, job, earliest, deadline)
+        and is_fully_raised(plan, found, job, earliest)
+        and any cut: Part { cuts_only(found.job, job, [cut]) }
+    }
+
+    invariant every cut: Part {
+      all.count(found => cuts_only(found.job, job, [cut]))
+        == Int(Int(cut) < done and not is_no_use_to_cut(plan, job, [cut], earliest, deadline))
+    }
+
     if shrink(plan, job, [which], earliest, deadline) is some(found) { all.push(found) }
   }
 
