@@ -10,6 +10,10 @@ import ./latest { Latest }
 import ./report
 import ./server
 
+// A new way to answer questions would need the same claims as the one that there is.
+claim never uses Udp.reply except [server.handle_datagram]
+claim never uses Latest.set except [latest.follow]
+
 // Estimates when a job would start on a cluster.
 type Command =
   | ask(Ask)      // ask a server when a job would start

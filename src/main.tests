@@ -127,6 +127,38 @@ test "researchers who ask at once all get the same place, and the snapshot is le
   })
 }
 
+test "researchers who ask during a reload each get their own answer, from one snapshot" {
+  with_server(running_on_a, () => {
+    write_file(
+      "cluster.json",
+      snapshot_with(running_on_a.replace("T10:00", "T09:00")).replace("T08:00", "T07:59"),
+    )
+    var histories = simulate(only: [], () => tasks.map_index(4, i => {
+      job = Request { ..one_hour, minutes: 60 + i }
+      List.filled_by(5, _ => {
+        _ = tasks.sleep(1s)  // A file that is written in place is read at the second check.
+        told = estimate_for(job, "client-{i}")
+        expect told.alternatives.map(other => other.job.minutes) == [job.minutes, job.minutes]
+        (told.snapshot_at, told.start)
+      })
+    }))
+
+    for edit history in histories {
+      history.dedup()
+      expect history == [(at("08:00"), at("10:00")), (at("07:59"), at("09:00"))]
+    }
+  })
+}
+
+test "a job is never told to start before the snapshot's time" {
+  with_server("", () => {
+    write_file("cluster.json", snapshot_with("").replace("T08:00", "T09:00"))
+    wait(5s)
+    told = estimate_for(one_hour)
+    expect told.start == at("09:00") and told.obstacle is none
+  })
+}
+
 test "a bad job is refused with the reason" {
   with_server("", () => {
     question = `{"id":3,"job":{"machines":0,"processors":1,"memory_mib":1,"minutes":1}}`

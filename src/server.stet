@@ -16,6 +16,17 @@ const max_in_progress = 256
 data Datagram { sender: net.Peer, bytes: List<u8> }
 
 fn answer(question: Question, sender: net.Peer) -> Answer {
+  // An estimate is for the job that was sent, on the forecast that's in use, at the clock's time.
+  claim if result is :estimate(told) {
+    any advice.estimate returned made { identical(made, told) }
+  }
+
+  claim before advice.estimate(used, asked, second) {
+    (json.decode_strict<Request>(question.job.text()) returns sent and asked == sent)
+      and (last Latest.get() returned held and identical(used, held.value))
+      and (last Clock.now() returned moment and second == timeline.second_of(Timestamp.of(moment)))
+  }
+
   // An estimate that ignored a part of the job, such as its GPUs, would mislead.
   job = json.decode_strict<Request>(question.job.text()) catch e {
     return :refused(Refusal { reason: "{e}" })
@@ -33,6 +44,10 @@ fn handle_datagram(socket: net.Socket, datagram: Datagram) {
   // Asking changes neither the forecast nor the snapshot.
   claim never uses Latest except [Latest.get]
   claim never uses files
+
+  // A forged sender is never sent more than was received.
+  claim Udp.reply.calls.size <= 1
+  claim before Udp.reply(_, _, bytes) { bytes.size <= datagram.bytes.size }
 
   // Reply only to questions. Two servers that refused each other's replies would never stop.
   question = json.decode<Question>(datagram.bytes) catch _ { return }

@@ -10,6 +10,7 @@ pub shared port Turns = Counts { begin, end }
 pub unique type Turn { address: Addr } cleanup Turns.end(address)
 
 pub type Counts { in_progress: Map<Addr, Int> = Map() }
+  claim every _, count in @in_progress { 1 <= count <= max_per_address }
 
 pub fn new() -> Counts { Counts {} }
 
