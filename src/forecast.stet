@@ -149,6 +149,7 @@ fn closure_of(period: Maintenance, directory: Directory, entry: LogLine) -> Clos
 fn book_running(edit plan: Schedule, cluster: Snapshot, directory: Directory) {
   proved require directory.lists(cluster.machines) and has_machines(plan.layout(), cluster.machines)
   proved require plan.bookings.is_empty() and plan.closures.is_empty()
+  proved require rounded_down(cluster.taken_at) <= end_of_time - overdue_grace
   claim plan.capacities == old plan.capacities and plan.closures == old plan.closures
   claim succeeds == meaning.is_sound_running(cluster)
   claim if succeeds { has_running(plan.layout(), cluster, cluster.running) }
@@ -200,6 +201,7 @@ fn book_running(edit plan: Schedule, cluster: Snapshot, directory: Directory) {
 
 fn close_for_maintenance(edit plan: Schedule, cluster: Snapshot, directory: Directory) {
   proved require directory.lists(cluster.machines) and plan.closures.is_empty()
+  proved require plan.capacities.size == cluster.machines.size
   claim plan.capacities == old plan.capacities and plan.bookings == old plan.bookings
   claim succeeds
     == every period in cluster.maintenance { meaning.is_sound_period(period, cluster.machines) }
@@ -256,6 +258,7 @@ fn book_queue(edit plan: Schedule, queue: [Request], now: Second) {
 pub fn check(cluster: Snapshot) -> Checked fails Flaw {
   claim succeeds == meaning.is_sound(cluster)
   claim if succeeds { result.source == cluster }
+  claim never panics  // A panic during a reload would end the server.
 
   taken_at = second_of(cluster.taken_at)
   if taken_at > end_of_time - overdue_grace { fail :too_late }
@@ -279,6 +282,8 @@ pub fn check(cluster: Snapshot) -> Checked fails Flaw {
 
 pub fn Checked.replay(self) -> Forecast {
   claim result.source == @source
+  claim never panics
+  claim terminates
 
   var with_queue = @with_maintenance
   book_queue(edit with_queue, @queued, @taken_at)
