@@ -6,6 +6,7 @@ import server/scenarios {
   checkpoint, move_clock, run_command, send_sigterm, start_command, udp_connect_to, udp_listen_at,
   wait, write_bytes, write_file,
 }
+import ./obstacle { Period }
 import ./protocol { Answer, Estimate, Question, Refusal, Reply }
 import ./request { Request }
 
@@ -179,6 +180,11 @@ test "a reply is never larger than its question" {
     expect send("client", protocol.encode_question(1, one_hour).trim())
       == `{"id":1,"answer":{"type":"refused","reason":"pad to 1200 bytes"}}`
     expect send("client", `{"id":1,"job":0}`) == ""
+
+    question = protocol.encode_question(1, one_hour)
+    reply = send("client", question)
+    expect send("client", question[..reply.size]) == reply
+    expect send("client", question[..reply.size - 1]).contains("pad to 1200 bytes")
   })
 }
 
@@ -212,6 +218,22 @@ test "the server doesn't start without a good snapshot" {
       }
     },
   )
+}
+
+fn maintenance_named(name: Str) -> Text {
+  `, "maintenance": [{"name": "` + name + `", "from": "2030-03-01T08:00:00Z"}]`
+}
+
+test "maintenance has a name of 1 to 100 printable bytes" {
+  longest = "é".repeat(50)
+  with_server(maintenance_named(longest), () => {
+    expect estimate_for(one_hour).obstacle == :maintenance(Period { name: longest, until: none })
+    for name in ["", longest + "x", `a\nb`, `\u001b[2J`] {
+      write_file("bad.json", snapshot_with(maintenance_named(name)))
+      ended = run_command("serve --listen 127.0.0.1:8091 --snapshot bad.json")
+      expect ended.exit_code == 2 and ended.stderr.contains("must be 1 to 100 bytes")
+    }
+  })
 }
 
 test "SIGTERM stops the server cleanly" {
@@ -289,6 +311,26 @@ test "the command asks again after a loss, a stray reply or a busy one" {
 
     _ = write_bytes("server", json.encode(Reply { id: first.id, answer: refused }), 100ms)
     expect command.wait_for_exit(100ms) == 1
+  })
+}
+
+test "the command asks for 1 machine, 1 processor and 1G, unless it's told otherwise" {
+  (option, memory_mib) = each(("", 1024), (" --memory 3G", 3072), (" --memory 1025k", 2))
+  scenarios.run(main, autostart: false, () => {
+    udp_listen_at("server", 8090)
+    _command = start_command("ask --server 127.0.0.1:8090 --time 1h{option}")
+    expect next_question("").job.decode<Request>()
+      == Request { machines: 1, processors: 1, memory_mib, minutes: 60 }
+  })
+}
+
+test "the command says so if the server was only ever busy" {
+  scenarios.run(main, autostart: false, () => {
+    udp_listen_at("server", 8090)
+    command = start_command(ask_command)
+    _ = next_question(json.encode(Reply { id: next_question("").id, answer: :busy }))
+    expect command.wait_for_exit(12s) == 1
+    expect command.stderr() == "whenstart: the server is too busy, so try again later\n"
   })
 }
 

@@ -1,4 +1,4 @@
-import ./clusters { job, minute }
+import ./clusters { job, minute, second }
 import ./obstacle { Period, TooLarge }
 import ./protocol { Alternative }
 import ./request { Amount }
@@ -42,6 +42,17 @@ test "a job that's too large never starts" {
 
   expect text(job(4, 600), told)
     .starts_with("Start:     never\nObstacle:  the cluster has 1 machine of that size\n")
+}
+
+test obstacle_text {
+  :running_jobs(Shortage { short_of: :memory })          => "running jobs (there are processors to spare, but too little memory beside them)"
+  :queued_jobs(Shortage { short_of: :processors })       => "jobs ahead in the queue (too few processors are free)"
+  :maintenance(Period { name: "bad disk", until: none }) => "maintenance (bad disk, with no planned end)"
+}
+
+test "a wait is rounded up to a minute" {
+  expect [0, 1, 60, 61].map(n => wait_text(second(n), second(0)))
+    == ["now", "in 1m", "in 1m", "in 2m"]
 }
 
 test "a snapshot that's over 15 minutes from now comes with a warning" {

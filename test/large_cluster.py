@@ -17,13 +17,15 @@ MACHINES, QUEUED = map(int, sys.argv[1:] or [1000, 5000])
 NOW = datetime.now(timezone.utc).replace(microsecond=0)
 WIDE = {"machines": MACHINES // 2, "processors": 64, "memory_mib": 200_000, "minutes": 2880}
 LARGEST = dict.fromkeys(WIDE, 1_000_000_000)
+MAX_FILE_SIZE = 64 << 20
+SERVE = [PROGRAM, "serve", "--listen", f"127.0.0.1:{PORT}", "--snapshot", "cluster.json"]
 
 
 def stamp(minutes):
     return (NOW + timedelta(minutes=minutes)).strftime("%Y-%m-%dT%H:%M:%SZ")
 
 
-def save_snapshot(minute, **replaced):
+def save_snapshot(minute, file_size=0, **replaced):
     rng = random.Random(1)
     names = [f"node{i}" for i in range(MACHINES)]
 
@@ -50,7 +52,7 @@ def save_snapshot(minute, **replaced):
         ],
     }
     with open("next.json", "w") as file:
-        json.dump(cluster | replaced, file)
+        file.write(json.dumps(cluster | replaced).ljust(file_size))
     os.replace("next.json", "cluster.json")
 
 
@@ -133,11 +135,14 @@ def check_shutdown():
     assert told["obstacle"] == {"type": "maintenance", "name": "power work", "until": stamp(13_000)}
 
 
-save_snapshot(0)
-server = subprocess.Popen(
-    [PROGRAM, "serve", "--listen", f"127.0.0.1:{PORT}", "--snapshot", "cluster.json"],
-    stdout=subprocess.PIPE,
-)
+def check_too_large_file():
+    save_snapshot(0, file_size=MAX_FILE_SIZE + 1)
+    assert subprocess.run(SERVE, capture_output=True, timeout=60).returncode == 2
+
+
+check_too_large_file()
+save_snapshot(0, file_size=MAX_FILE_SIZE)
+server = subprocess.Popen(SERVE, stdout=subprocess.PIPE)
 try:
     assert timed("starting", server.stdout.readline).startswith(b"listening")
     before = ask(WIDE)["start"]
