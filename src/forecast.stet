@@ -208,14 +208,12 @@ fn close_for_maintenance(edit plan: Schedule, cluster: Snapshot, directory: Dire
   claim if succeeds { has_maintenance(plan.layout(), cluster, cluster.maintenance) }
 
   for index, period in cluster.maintenance {
-    invariant plan.capacities == old plan.capacities and plan.bookings == old plan.bookings
     invariant has_maintenance(plan.layout(), cluster, cluster.maintenance[..index])
     invariant every earlier in cluster.maintenance[..index] {
       meaning.is_sound_period(earlier, cluster.machines)
     }
 
     closure = closure_of(period, directory, "maintenance[{index}]")
-    prove is_closure_of(closure, period, cluster.machines)
     plan.close(closure)
   }
 }

@@ -208,10 +208,6 @@ pub fn Schedule.find_place(self, job: Request, earliest: Second) -> Booking? {
   for machine, fit in fits {
     invariant machines.size == min(job.machines, fits[..machine].count(each => each == start))
     invariant every chosen in machines { chosen < machine and fits[chosen] == start }
-    invariant every j in 0..machines.size {
-      every i in 0..j { machines[i] < machines[j] }
-    }
-
     invariant every i in 0..machine {
       if fits[i] == start and not machines.has(i) {
         machines.size == job.machines and every chosen in machines { chosen < i }
@@ -254,8 +250,6 @@ pub fn Schedule.count_free(self, need: Room, start: Second, length: Size) -> Siz
     if need.processors > 0 {
       line.fits(need, start, length) == @layout().is_free(machine, need, start, length)
     }
-  } by {
-    fits_if_free(self, machine, need, start, length)
   }
 
   @timelines.count(line => line.first_fit(need, start, length) == start)

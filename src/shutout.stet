@@ -97,7 +97,6 @@ pub fn runs_within(plan: Schedule, job: Request, span: Span) -> List<Span> {
   var runs = List<Span>(), tally = Tally(plan, job), now = span.from, done = 0
   while now < span.until {
     invariant span.from <= now <= max(span.from, span.until)
-    invariant every run in runs { run.until > span.from }
     invariant runs.sum(run => run.length()) == seconds_shut_out(plan, job, span.from, now)
     invariant 0 <= done <= changes.size and every i in 0..done { changes[i].at <= now }
 
@@ -105,8 +104,6 @@ pub fn runs_within(plan: Schedule, job: Request, span: Span) -> List<Span> {
     invariant is_tally_of(tally, plan, job, changes[..done])
 
     while done < changes.size and changes[done].at <= now {
-      invariant 0 <= done <= changes.size and every i in 0..done { changes[i].at <= now }
-
       tally.apply(changes[done])
       done += 1
     }

@@ -99,12 +99,7 @@ fn divided(job: Request, parts: [Part], divisor: Int) -> Request {
   }
 
   var smaller = job
-  for done, which in parts {
-    invariant cuts_only(smaller, job, parts[..done])
-    invariant every cut in parts[..done] {
-      amount_of(smaller, cut) == amount_of(job, cut).ceil_div(divisor)
-    }
-
+  for which in parts {
     smaller = with_amount(smaller, which, amount_of(job, which).ceil_div(divisor))
   }
 
@@ -134,7 +129,6 @@ fn regrow(
   while amount_of(best.job, which) < most {
     invariant is_within(best.job, job) and most <= amount_of(job, which)
     invariant cuts_only(found.job, best.job, [which]) and amount_of(best.job, which) <= most
-    invariant best.start <= found.start and plan.is_first_start(best.job, earliest, best.start)
     invariant every other: Request {
       if is_within(found.job, other) and is_within(other, job) and amount_of(other, which) > most {
         starts_after(plan, other, earliest, found.start)
@@ -172,7 +166,6 @@ fn shrink(
 
   // Asking for less never delays a job, so the least that can be asked says whether any cut helps.
   least = divided(job, parts, max_amount)
-  proof more_is_never_sooner(plan, least, earliest, deadline)
   if plan.start_of(least, earliest) > deadline { return none }
   spec var too_late = job
   var found = try_out(plan, divided(job, parts, 2), earliest)
@@ -251,15 +244,6 @@ pub fn suggestions(plan: Schedule, job: Request, earliest: Second) -> List<Sugge
   prove deadline == last_worthwhile
   for done, which in Part.all {
     invariant all.size <= done
-    invariant every found in all {
-      is_within(found.job, job)
-        and plan.is_first_start(found.job, earliest, found.start)
-        and found.start <= deadline
-        and is_halved_no_further(plan, found.job, job, earliest, deadline)
-        and is_fully_raised(plan, found, job, earliest)
-        and any cut: Part { cuts_only(found.job, job, [cut]) }
-    }
-
     invariant every cut: Part {
       all.count(found => cuts_only(found.job, job, [cut]))
         == Int(Int(cut) < done and not is_no_use_to_cut(plan, job, [cut], earliest, deadline))

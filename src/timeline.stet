@@ -68,8 +68,10 @@ pub fn Timeline.first_fit(self, need: Room, earliest: Second, length: Size) -> S
 
   var start: Second = earliest
   for i in @find_step(earliest)..@steps.size {
-    // There's room from `start` up to this step, and every earlier start has been ruled out.
+    // There's room from `start` up to this step.
     invariant every second in start..step_start(@steps, i) { @free_at(second).holds(need) }
+
+    // Every earlier start has been ruled out.
     invariant every other in earliest..start { not @fits(need, other, length) }
 
     step = @steps[i]

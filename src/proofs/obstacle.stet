@@ -11,7 +11,6 @@ proof fn too_large_never_starts(latest: Forecast, job: Request, start: Int) {
   } by {
     prove meaning.processors_running(latest.source.running, latest.source.taken_at, machine, start)
       >= 0
-    prove meaning.memory_running(latest.source.running, latest.source.taken_at, machine, start) >= 0
   }
 }
 

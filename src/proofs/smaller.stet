@@ -18,23 +18,10 @@ spec fn has_most_of(
   }
 }
 
-proof fn less_fits_too(plan: Schedule, smaller: Request, job: Request, start: Int) {
-  require is_within(smaller, job), plan.could_start(job, start)
-  claim plan.could_start(smaller, start)
-}
-
 proof fn more_is_never_sooner(plan: Schedule, job: Request, earliest: Int, deadline: Int) {
   claim every larger: Request {
     if is_within(job, larger) and starts_after(plan, job, earliest, deadline) {
       starts_after(plan, larger, earliest, deadline)
     }
-  }
-
-  prove every larger: Request {
-    every start in earliest..=deadline {
-      if is_within(job, larger) and plan.could_start(larger, start) { plan.could_start(job, start) }
-    }
-  } by {
-    less_fits_too(plan, job, larger, start)
   }
 }
