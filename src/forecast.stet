@@ -3,8 +3,7 @@ part proofs/forecast
 
 import time { Timestamp }
 import ./meaning {
-  end_of_run, has_machines, has_maintenance, has_running, is_before_queue, is_closure_of,
-  rounded_down,
+  end_of_run, has_machines, has_maintenance, has_running, is_before_queue, rounded_down,
 }
 import ./request { Request }
 import ./schedule { Closure, Layout, Schedule }
@@ -22,6 +21,7 @@ pub type Forecast {
   pub readonly with_maintenance: Schedule,
   pub readonly with_queue: Schedule,
 }
+  // It has all of its snapshot's machines, running jobs, maintenance and queue, and nothing else.
   claim are_read_from(@source, @taken_at, @with_running, @with_maintenance)
   claim is_replay(@with_maintenance.layout(), @source.queued, @taken_at, @with_queue.layout())
 
@@ -168,31 +168,11 @@ fn book_running(edit plan: Schedule, cluster: Snapshot, directory: Directory) {
     spec before = plan.bookings
     for done, machine in machines {
       invariant plan.capacities == old plan.capacities and plan.closures == old plan.closures
-      invariant every i in 0..cluster.machines.size {
-        every second: Int {
-          is_added = machines[..done].has(i) and span.from <= second < span.until
-          schedule.processors_used(plan.bookings, i, second)
-              == schedule.processors_used(before, i, second)
-                + (if is_added { need.processors } else { 0 })
-            and schedule.memory_used(plan.bookings, i, second)
-              == schedule.memory_used(before, i, second)
-                + (if is_added { need.memory_mib } else { 0 })
-        }
-      }
+      invariant adds_use(before, plan.bookings, machines[..done], need, span)
 
       if not plan.try_book(machine, need, span) {
         prove not machines[..done].has(machine) and job.machines.has(cluster.machines[machine].name)
-        prove every second in span.from..span.until {
-          if meaning.is_sound_running(cluster) {
-            schedule.processors_used(plan.bookings, machine, second) + need.processors
-                <= cluster.machines[machine].processors
-              and schedule.memory_used(plan.bookings, machine, second) + need.memory_mib
-                <= cluster.machines[machine].memory_mib
-          }
-        } by {
-          load_is_highest_at_first(cluster, index + 1, cluster.machines[machine], second)
-        }
-
+        proof no_room_is_a_flaw(cluster, index, plan.layout(), machine, need, span)
         fail Flaw.overloaded(cluster.machines[machine].name)
       }
     }

@@ -210,7 +210,8 @@ pub fn suggestions(plan: Schedule, job: Request, earliest: Second) -> List<Sugge
       and every start in earliest..=found.start { not plan.could_start(job, start) }
   }
 
-  // Each saves a tenth of the wait, and is no smaller than it has to be.
+  // Each saves a tenth of the wait, wasn't halved again once it did, and keeps all that it can with
+  // that start.
   claim every found in result {
     found.start <= last_worthwhile
       and is_halved_no_further(plan, found.job, job, earliest, last_worthwhile)

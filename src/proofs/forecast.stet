@@ -1,5 +1,68 @@
 part of forecast
 
+// Whether `after` uses `need` more than `before` on these machines during `span`, and else the
+// same.
+spec fn adds_use(
+  before: [schedule.Booking],
+  after: [schedule.Booking],
+  machines: [Size],
+  need: Room,
+  span: Span,
+) -> Bool {
+  every machine: Size {
+    every second: Int {
+      is_added = machines.has(machine) and span.from <= second < span.until
+      added = if is_added { need } else { timeline.no_room }
+      schedule.processors_used(after, machine, second)
+          == schedule.processors_used(before, machine, second) + added.processors
+        and schedule.memory_used(after, machine, second)
+          == schedule.memory_used(before, machine, second) + added.memory_mib
+    }
+  }
+}
+
+// If a machine has just the earlier running jobs, and no room for the one at `index`, then the
+// snapshot overloads it.
+proof fn no_room_is_a_flaw(
+  cluster: Snapshot,
+  index: Int,
+  plan: Layout,
+  at: Size,
+  need: Room,
+  span: Span,
+) {
+  require 0 <= index < cluster.running.size, at < cluster.machines.size
+
+  spec job = cluster.running[index]
+  spec machine = cluster.machines[at]
+  spec earlier = cluster.running[..index]
+
+  require has_machines(plan, cluster.machines), plan.closures.is_empty()
+  require job.machines.has(machine.name)
+  require need.processors == job.processors, need.memory_mib == job.memory_mib
+  require span.from == rounded_down(cluster.taken_at),
+    span.until == end_of_run(job, cluster.taken_at)
+  require every second: Int {
+    schedule.processors_used(plan.bookings, at, second)
+        == meaning.processors_running(earlier, cluster.taken_at, machine, second)
+      and schedule.memory_used(plan.bookings, at, second)
+        == meaning.memory_running(earlier, cluster.taken_at, machine, second)
+  }
+
+  claim if meaning.is_sound_running(cluster) {
+    plan.is_free(at, need, span.from, span.until - span.from)
+  }
+
+  prove every second in span.from..span.until {
+    if meaning.is_sound_running(cluster) {
+      schedule.processors_used(plan.bookings, at, second) + need.processors <= machine.processors
+        and schedule.memory_used(plan.bookings, at, second) + need.memory_mib <= machine.memory_mib
+    }
+  } by {
+    load_is_highest_at_first(cluster, index + 1, machine, second)
+  }
+}
+
 // What some of the running jobs use at any second is no more than all of them use at first.
 proof fn load_is_highest_at_first(cluster: Snapshot, count: Int, machine: Machine, second: Int) {
   spec jobs = cluster.running
