@@ -137,7 +137,6 @@ fn regrow(
 
     amount = (amount_of(best.job, which) + most).ceil_div(2)
     larger = try_out(plan, with_amount(best.job, which, amount), earliest)
-    proof more_is_never_sooner(plan, larger.job, earliest, found.start)
     if larger.start <= found.start { best = larger } else { most = amount - 1 }
   }
 

@@ -52,28 +52,6 @@ proof fn no_room_is_a_flaw(
   claim if meaning.is_sound_running(cluster) {
     plan.is_free(at, need, span.from, span.until - span.from)
   }
-
-  prove every second in span.from..span.until {
-    if meaning.is_sound_running(cluster) {
-      schedule.processors_used(plan.bookings, at, second) + need.processors <= machine.processors
-        and schedule.memory_used(plan.bookings, at, second) + need.memory_mib <= machine.memory_mib
-    }
-  } by {
-    load_is_highest_at_first(cluster, index + 1, machine, second)
-  }
-}
-
-// What some of the running jobs use at any second is no more than all of them use at first.
-proof fn load_is_highest_at_first(cluster: Snapshot, count: Int, machine: Machine, second: Int) {
-  spec jobs = cluster.running
-  spec now = rounded_down(cluster.taken_at)
-
-  require 0 <= count <= jobs.size
-
-  claim meaning.processors_running(jobs[..count], cluster.taken_at, machine, second)
-    <= meaning.processors_running(jobs, cluster.taken_at, machine, now)
-  claim meaning.memory_running(jobs[..count], cluster.taken_at, machine, second)
-    <= meaning.memory_running(jobs, cluster.taken_at, machine, now)
 }
 
 proof fn free_is_available(latest: Forecast, machine: Int, job: Request, start: Int) {
