@@ -4,6 +4,9 @@
 - **Should a period be passed over if the job would wait just as long without it?** It isn't today.
   If "bad disk" on one machine is listed before "power work" on all of them, and they end together
   or both have no end, "bad disk" is named, so long as that machine is large enough for the job.
+- **What's the obstacle for a job that's too long to end within the year 9999?** No type of obstacle
+  says that, so running jobs are blamed even if there are none. It takes a snapshot or a clock
+  that's past the year 8098.
 
 ## What must always hold
 1. My proposed job never pushes back a job that's ahead of it.
@@ -32,8 +35,8 @@
 - A job that couldn't end within the year 9999 never starts.
 - A snapshot is refused whole if it has an unknown key, an unknown or repeated machine, running jobs
   that overload a machine, maintenance that doesn't end after it begins, or a name for maintenance
-  that isn't 1 to 100 printable bytes. So is one that's taken in the last minute of the year 9999, or
-  has maintenance that begins in its last second. At startup that's exit code 2.
+  that isn't 1 to 100 printable bytes. So is one that's taken in the last minute of the year 9999,
+  or has maintenance that begins in its last second. At startup that's exit code 2.
 - A running job or maintenance whose `machines` is an empty list is on no machine.
 - The obstacle is what adds most to the wait, as running jobs, then maintenance, then the queue are
   counted in. In the queue's part, each second at which maintenance would keep the job from starting

@@ -83,28 +83,56 @@ An obstacle's `type` is `too_large` (with `machines_large_enough`), `maintenance
 
 ## What's proved, and what's tested
 
-Proved, for every projected schedule and every proposed job:
+The proofs begin once a snapshot or a question has been read from JSON, and end at the estimate,
+before it's written as JSON. They go by src/meaning.stet for what a snapshot means.
 
+**Proved of the schedule,** for every snapshot:
+
+- A snapshot is refused just when it has one of the flaws in NOTES.md that concern its machines,
+  running jobs and times. Checking it never panics, and its replay always ends without a panic.
+- The schedule has the snapshot's machines, running jobs and maintenance. Then each queued job in
+  turn has its earliest start, on the first machines that are free, and is left out only if it has
+  none. It has nothing else.
+- Replaying the queue never moves a job that has its place, or places one in maintenance.
 - The schedule never uses more processors or memory than a machine has.
+
+**Proved of every estimate:**
+
 - At the estimated start, enough machines have room for the job's whole time limit, with every
   other job left where it is, and none of them is in maintenance during that time.
 - No earlier start from now on (or from the snapshot's time, if that's later) would do, and
   "never" means that no start would.
-- The same holds for each alternative, which asks for no more of anything and starts sooner.
+- The same holds for each alternative, which asks for no more of anything and saves at least a tenth
+  of the wait. It couldn't keep any more of the job without a later start, and doubling what was cut
+  (up to what was asked for) wouldn't save a tenth.
+- There's one alternative for each part that's enough by itself, and the soonest is first. Several
+  parts are cut only if no one is enough, and there's no alternative only if no cut would be.
+- A job is called too large just when too few of the snapshot's machines are large enough, and it's
+  told how many are. Any other job has an obstacle just when it has to wait.
 - Time in which maintenance alone would keep the job from starting is never counted against the
   queue. When running jobs, maintenance or the queue is blamed, its part of the wait is the largest.
-- Replaying the queue never moves a job that has its place, or places one in maintenance.
+- Memory is blamed, and not processors, just when enough machines have the processors free.
+- A period that's named is one of the snapshot's, with its own end. It isn't over, and it's on a
+  machine that's large enough for the job.
+
+**Proved of the server:**
+
+- An estimate is for the job that was sent, on the schedule that's in use, at the clock's time.
 - Answering a question can't replace the schedule or touch a file.
-- A reply is encoded in no more bytes than the size that's given for its question.
+- A datagram gets at most one reply, which is no larger than it was.
 
-Only tested:
+**Only tested:**
 
-- That the schedule has all the snapshot's machines, jobs and maintenance, with the queue in order.
-  Starts are compared with a slow, separate scheduler's on generated clusters.
-- That the wait is measured against the right schedules: running jobs alone, and then with the
-  maintenance. Also when a job is called too large, which period is named, and whether processors or
-  memory are blamed. Obstacles are compared with the slow scheduler's too.
-- The choice of the alternatives.
-- The JSON, the command's wording and retries, reloading, and the limit on each address.
+- That a good question gets a reply at all, with its own id. Working out the obstacle or the
+  alternatives isn't proved to end without a panic.
+- Which period is named if several could be, and the exact amounts of an alternative within the
+  limits above. Starts, obstacles and alternatives are all compared, to the second, with a slow,
+  separate scheduler's on generated clusters.
+- The JSON, with its limits on names, amounts and size.
+- That a new snapshot is taken up, and a bad one leaves the last good one in use.
+- The command's options, wording and retries, and the limit on each address.
+
+**Checked at run time:** that there's a period to name when maintenance is blamed. If there weren't,
+that one question would get no reply.
 
 An estimate assumes that every job uses its whole time limit, and that no new job is put ahead.
