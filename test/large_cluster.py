@@ -101,6 +101,16 @@ def check_flood():
         assert {receive(greedy)["type"] for _ in range(50)} == {"estimate", "busy"}
 
 
+def check_resending():
+    """A question that's sent again and again doesn't shut out a neighbor on the same machine."""
+    with connect("127.0.0.3") as impatient, connect("127.0.0.3") as neighbor:
+        for _ in range(8):
+            send(impatient, LARGEST)
+        send(neighbor, WIDE)
+        assert receive(neighbor)["type"] == "estimate", "the copies took every turn"
+        assert receive(impatient)["type"] == "estimate"
+
+
 def check_many_commands():
     command = [PROGRAM, "ask", "--server", f"127.0.0.1:{PORT}", "--machines", "8", "--time", "2d"]
     running = [subprocess.Popen(command, stdout=subprocess.PIPE, text=True) for _ in range(30)]
@@ -149,6 +159,7 @@ try:
     check_alternatives(WIDE)
     check_alternatives(LARGEST)
     check_flood()
+    check_resending()
     timed("30 commands at once", check_many_commands)
     assert ask(WIDE)["start"] == before, "asking changed the queue"
     timed("reloading", lambda: check_reload(1))
