@@ -3,6 +3,7 @@
 
 To measure another size, pass the numbers of machines and of queued jobs.
 """
+import itertools
 import json
 import os
 import random
@@ -64,8 +65,8 @@ def connect(address):
     return client
 
 
-def send(client, job):
-    client.send(json.dumps({"id": 1, "job": job}).ljust(1200).encode())
+def send(client, job, id=1):
+    client.send(json.dumps({"id": id, "job": job}).ljust(1200).encode())
 
 
 def receive(client):
@@ -109,6 +110,31 @@ def check_resending():
         send(neighbor, WIDE)
         assert receive(neighbor)["type"] == "estimate", "the copies took every turn"
         assert receive(impatient)["type"] == "estimate"
+
+
+def check_any_copies(seed):
+    """Any 8 questions from one address each get their own estimate, however often they're sent.
+
+    They may differ in nothing but the socket, the id or the job.
+    """
+    rng = random.Random(seed)
+    address = f"127.0.1.{seed}"
+    jobs = {"too_large": LARGEST, "queued_jobs": WIDE}  # By the obstacle that each is told.
+    with connect(address) as first, connect(address) as second:
+        questions = rng.sample(list(itertools.product([first, second], [1, 2, 3], jobs)), 8)
+        copies = [each for each in questions for _ in range(rng.randint(1, 5))]
+        rng.shuffle(copies)
+        for client, id, obstacle in copies:
+            send(client, jobs[obstacle], id)
+
+        waiting = set(questions)
+        while waiting:
+            client = next(iter(waiting))[0]
+            reply = json.loads(client.recv(2000))
+            assert reply["answer"]["type"] == "estimate", (seed, reply)
+            answered = (client, reply["id"], reply["answer"]["obstacle"]["type"])
+            assert answered in questions, (seed, reply)
+            waiting.discard(answered)
 
 
 def check_many_commands():
@@ -160,6 +186,8 @@ try:
     check_alternatives(LARGEST)
     check_flood()
     check_resending()
+    for seed in range(1, 11):
+        check_any_copies(seed)
     timed("30 commands at once", check_many_commands)
     assert ask(WIDE)["start"] == before, "asking changed the queue"
     timed("reloading", lambda: check_reload(1))
