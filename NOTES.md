@@ -55,6 +55,7 @@
 - The command asks for 1 machine, 1 processor and 1G unless told otherwise. Memory needs a unit, in
   powers of 1,024, and is rounded up to a MiB. Time is rounded up to a minute.
 - A proposed job with a member that the server doesn't know is refused.
-- One address may have 8 questions in progress, and any more are answered `busy`.
+- One address may have 8 questions in progress, and any more are answered `busy`. A copy of one of
+  them, with the same port, id and job, doesn't count, and gets no reply of its own.
 - A datagram that isn't a question, or is over 1,200 bytes, gets no reply. A question that's shorter
   than its reply is told to pad, if even that fits.

@@ -9,15 +9,16 @@ import ./latest { Latest }
 import ./protocol { Answer, Question, Refusal, Reply }
 import ./request { Request }
 import ./timeline
-import ./turns { Turns }
+import ./turns { Asked, Turns }
 
 const max_in_progress = 256
 
 data Datagram { sender: net.Peer, bytes: List<u8> }
 
-fn answer(question: Question, sender: net.Peer) -> Answer {
+// Returns none for a copy of a question that's in progress, since one reply will do for both.
+fn answer(question: Question, sender: net.Peer) -> Answer? {
   // An estimate is for the job that was sent, on the forecast that's in use, at the clock's time.
-  claim if result is :estimate(told) {
+  claim if result is some(:estimate(told)) {
     any advice.estimate returned made { identical(made, told) }
   }
 
@@ -33,7 +34,12 @@ fn answer(question: Question, sender: net.Peer) -> Answer {
   }
 
   endpoint = sender.endpoint() else panic("a UDP sender has an address")
-  _turn = Turns.begin(endpoint.address) else return :busy
+  _turn = match Turns.begin(Asked { sender: endpoint, id: question.id, job }) {
+    :granted(turn) => turn
+    :already_begun => return none
+    :all_taken => return :busy
+  }
+
   current = Latest.get()
   now = timeline.second_of(Timestamp.of(Clock.now()))
   estimate = cores.compute(() => advice.estimate(current.value, job, now)) else return :busy
@@ -51,7 +57,8 @@ fn handle_datagram(socket: net.Socket, datagram: Datagram) {
 
   // Reply only to questions. Two servers that refused each other's replies would never stop.
   question = json.decode<Question>(datagram.bytes) catch _ { return }
-  reply = Reply { id: question.id, answer: answer(question, datagram.sender) }
+  told = answer(question, datagram.sender) else return
+  reply = Reply { id: question.id, answer: told }
   text = protocol.encode_reply(reply, datagram.bytes.size) else return
   _ = Udp.reply(socket, datagram.sender, text)  // If it's lost, the client asks again.
 }

@@ -96,8 +96,8 @@ def check_alternatives(job):
 
 def check_flood():
     with connect("127.0.0.2") as greedy:
-        for _ in range(50):
-            send(greedy, LARGEST)
+        for id in range(50):
+            send(greedy, LARGEST, id)
         assert timed("asking during a flood", lambda: ask(WIDE))["type"] == "estimate"
         assert {receive(greedy)["type"] for _ in range(50)} == {"estimate", "busy"}
 
