@@ -19,6 +19,7 @@ NOW = datetime.now(timezone.utc).replace(microsecond=0)
 WIDE = {"machines": MACHINES // 2, "processors": 64, "memory_mib": 200_000, "minutes": 2880}
 LARGEST = dict.fromkeys(WIDE, 1_000_000_000)
 MAX_FILE_SIZE = 64 << 20
+PATIENCE = 10  # The seconds after which the command gives up.
 SERVE = [PROGRAM, "serve", "--listen", f"127.0.0.1:{PORT}", "--snapshot", "cluster.json"]
 
 
@@ -84,6 +85,13 @@ def timed(what, work):
     result = work()
     print(f"{what}: {time.monotonic() - began:.2f} s")
     return result
+
+
+def ask_in_time(job):
+    began = time.monotonic()
+    told = timed(f"asking for {job}", lambda: ask(job))
+    assert time.monotonic() - began < PATIENCE and told["type"] == "estimate", (job, told)
+    return told
 
 
 def check_alternatives(job):
@@ -171,6 +179,22 @@ def check_shutdown():
     assert told["obstacle"] == {"type": "maintenance", "name": "power work", "until": stamp(13_000)}
 
 
+def check_rolling_reboots():
+    """The machines go down one after another, so a wide job's start moves in many small steps."""
+    reboots = [
+        {
+            "name": "reboot",
+            "machines": [f"node{i % MACHINES}"],
+            "from": stamp(5 * i),
+            "until": stamp(5 * i + 10),
+        }
+        for i in range(60_000)
+    ]
+    check_reload(3, running=[], queued=[], maintenance=reboots)
+    told = ask_in_time({**WIDE, "machines": MACHINES - 9, "minutes": 60})
+    assert told["start"] == stamp(5 * (60_000 - 10) + 10), told  # Just nine reboots are left.
+
+
 def check_too_large_file():
     save_snapshot(0, file_size=MAX_FILE_SIZE + 1)
     assert subprocess.run(SERVE, capture_output=True, timeout=60).returncode == 2
@@ -192,6 +216,7 @@ try:
     assert ask(WIDE)["start"] == before, "asking changed the queue"
     timed("reloading", lambda: check_reload(1))
     check_shutdown()
+    check_rolling_reboots()
     server.terminate()
     assert timed("stopping", lambda: server.wait(10)) == 0
 finally:
