@@ -94,6 +94,15 @@ def ask_in_time(job):
     return told
 
 
+def check_any_job(seed):
+    """Whatever is asked for, from the least to the most, the estimate comes in time."""
+    rng = random.Random(seed)
+    for machines in [1, rng.randint(1, MACHINES), MACHINES - rng.randrange(20), MACHINES, 10**9]:
+        job = {part: rng.choice([1, rng.randint(1, WIDE[part]), WIDE[part]]) for part in WIDE}
+        ask_in_time(job | {"machines": machines})
+    ask_in_time(LARGEST)
+
+
 def check_alternatives(job):
     told = timed(f"asking for {job}", lambda: ask(job))
     assert told["alternatives"], told
@@ -215,8 +224,11 @@ try:
     timed("30 commands at once", check_many_commands)
     assert ask(WIDE)["start"] == before, "asking changed the queue"
     timed("reloading", lambda: check_reload(1))
+    check_any_job(1)
     check_shutdown()
+    check_any_job(2)
     check_rolling_reboots()
+    check_any_job(3)
     server.terminate()
     assert timed("stopping", lambda: server.wait(10)) == 0
 finally:
