@@ -153,6 +153,19 @@ fn nth_earliest(starts: [Second], n: Int) -> Second {
   in_order[n - 1]
 }
 
+// The first moment, from `start` on, by which this many machines have had their fit. Often nearly
+// all of them fit at `start`, so only the others are sorted.
+fn next_chance(fits: [Second], start: Second, machines: Int) -> Second {
+  require 1 <= machines <= fits.size
+  proved require every fit in fits { fit >= start }
+  claim result >= start
+  claim fits.count(fit => fit < result) < machines <= fits.count(fit => fit <= result)
+
+  later = fits.filter(fit => fit > start)
+  missing = machines - (fits.size - later.size)
+  if missing <= 0 { start } else { nth_earliest(later, missing) }
+}
+
 // Returns when the job would start, behind all that's booked, and each machine's first fit from
 // then on. The start is `end_of_time` if there's none.
 fn Schedule.search(self, job: Request, earliest: Second) -> (Second, List<Second>) {
@@ -167,14 +180,16 @@ fn Schedule.search(self, job: Request, earliest: Second) -> (Second, List<Second
   need = need_of(job)
   length = job.minutes * 60
   var start: Second = earliest
-  var fits = @timelines.map(line => line.first_fit(need, earliest, length))
+  var gaps = @timelines.map(line => line.first_gap(need, earliest, length))
+  var fits = gaps.map(gap => gap.from)
   loop {
     decreases end_of_time - start
     invariant start >= earliest and are_first_fits(@timelines, need, length, start, fits)
     invariant every other in earliest..start { not @could_start(job, other) }
+    invariant are_in_gaps(@timelines, need, fits, gaps)
 
     // Too few machines are free before `next`. But by then, some of those may be taken again.
-    next = nth_earliest(fits, job.machines)
+    next = next_chance(fits, start, job.machines)
     prove every other in start..next { not @could_start(job, other) } by {
       too_few_are_free(self, job, start, fits, other)
     }
@@ -185,10 +200,16 @@ fn Schedule.search(self, job: Request, earliest: Second) -> (Second, List<Second
     for machine in 0..fits.size {
       invariant fits.size == before.size and every i in machine..fits.size { fits[i] == before[i] }
       invariant every i in 0..machine { is_first_fit(@timelines[i], need, length, start, fits[i]) }
+      invariant are_in_gaps(@timelines, need, fits, gaps)
 
-      if fits[machine] < start {
-        fits[machine] = @timelines[machine].first_fit(need, start, length)
+      if fits[machine] >= start { continue }
+
+      // The start may move in many small steps, through which most machines keep the same gap.
+      if start + length > gaps[machine].until {
+        gaps[machine] = @timelines[machine].first_gap(need, start, length)
       }
+
+      fits[machine] = max(gaps[machine].from, start)
     }
   }
 }

@@ -47,6 +47,10 @@ pub spec fn Timeline.fits(self, need: Room, start: Second, length: Int) -> Bool 
     and every second in start..start + length { @free_at(second).holds(need) }
 }
 
+pub spec fn Timeline.is_free_throughout(self, need: Room, span: Span) -> Bool {
+  every second in span.from..span.until { @free_at(second).holds(need) }
+}
+
 pub fn Timeline.new(capacity: Room) -> Timeline {
   claim every second: Second { result.free_at(second) == capacity }
 
@@ -59,12 +63,14 @@ fn Timeline.find_step(self, second: Second) -> Size {
   @steps.partition_point(step => step.from <= second) - 1
 }
 
-// Returns the first start, from `earliest` on, at which `need` is free for `length` seconds.
-pub fn Timeline.first_fit(self, need: Room, earliest: Second, length: Size) -> Second {
+// Returns a span in which `need` is free. It begins at the first start, from `earliest` on, that
+// leaves `length` seconds, and ends with the step that has the last of them. If there's no such
+// start, it's an empty span at `end_of_time`.
+pub fn Timeline.first_gap(self, need: Room, earliest: Second, length: Size) -> Span {
   require length > 0
-  claim result >= earliest
-  claim result == end_of_time or @fits(need, result, length)
-  claim every start in earliest..result { not @fits(need, start, length) }
+  claim result.from >= earliest and @is_free_throughout(need, result)
+  claim result.from == end_of_time or @fits(need, result.from, length)
+  claim every start in earliest..result.from { not @fits(need, start, length) }
 
   var start: Second = earliest
   for i in @find_step(earliest)..@steps.size {
@@ -75,7 +81,7 @@ pub fn Timeline.first_fit(self, need: Room, earliest: Second, length: Size) -> S
     invariant every other in earliest..start { not @fits(need, other, length) }
 
     step = @steps[i]
-    if step.from >= start + length { break }
+    if step.from >= start + length { return Span { from: start, until: step.from } }
     if not step.free.holds(need) {
       // Each start that's skipped would have the job running during this step.
       prove every other in start..step_start(@steps, i + 1) { not @fits(need, other, length) } by {
@@ -86,7 +92,17 @@ pub fn Timeline.first_fit(self, need: Room, earliest: Second, length: Size) -> S
     }
   }
 
-  if start + length <= end_of_time { start } else { end_of_time }
+  Span { from: if start + length <= end_of_time { start } else { end_of_time }, until: end_of_time }
+}
+
+// Returns the first start, from `earliest` on, at which `need` is free for `length` seconds.
+pub fn Timeline.first_fit(self, need: Room, earliest: Second, length: Size) -> Second {
+  require length > 0
+  claim result >= earliest
+  claim result == end_of_time or @fits(need, result, length)
+  claim every start in earliest..result { not @fits(need, start, length) }
+
+  @first_gap(need, earliest, length).from
 }
 
 // Makes a step begin at `second`, and returns its index.

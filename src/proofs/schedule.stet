@@ -35,6 +35,13 @@ spec fn are_first_fits(
     and every i in 0..fits.size { is_first_fit(lines[i], need, length, from, fits[i]) }
 }
 
+// Whether each machine has room throughout its gap, which begins no later than its fit.
+spec fn are_in_gaps(lines: [Timeline], need: Room, fits: [Second], gaps: [Span]) -> Bool {
+  gaps.size == lines.size and fits.size == lines.size and every i, gap in gaps {
+    gap.from <= fits[i] and lines[i].is_free_throughout(need, gap)
+  }
+}
+
 proof fn fits_if_free(schedule: Schedule, machine: Int, need: Room, start: Second, length: Int) {
   require 0 <= machine < schedule.timelines.size, need.processors > 0
   claim schedule.timelines[machine].fits(need, start, length)
