@@ -204,6 +204,21 @@ def check_rolling_reboots():
     assert told["start"] == stamp(5 * (60_000 - 10) + 10), told  # Just nine reboots are left.
 
 
+def check_backlog():
+    """Once the senders of a burst of slow questions have given up, the server is free again."""
+    for host in range(1, 31):
+        with connect(f"127.0.2.{host}") as client:
+            for id in range(8):
+                send(client, LARGEST, id)
+        time.sleep(0.01)
+
+    time.sleep(PATIENCE + 2)
+    for host in range(1, 31):
+        with connect(f"127.0.2.{host}") as client:
+            send(client, dict.fromkeys(WIDE, 1))
+            assert receive(client)["type"] == "estimate", "old questions still have the turns"
+
+
 def check_too_large_file():
     save_snapshot(0, file_size=MAX_FILE_SIZE + 1)
     assert subprocess.run(SERVE, capture_output=True, timeout=60).returncode == 2
@@ -229,6 +244,7 @@ try:
     check_any_job(2)
     check_rolling_reboots()
     check_any_job(3)
+    check_backlog()
     server.terminate()
     assert timed("stopping", lambda: server.wait(10)) == 0
 finally:
