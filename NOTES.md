@@ -57,5 +57,6 @@
 - A proposed job with a member that the server doesn't know is refused.
 - One address may have 8 questions in progress, and any more are answered `busy`. A copy of one of
   them, with the same port, id and job, doesn't count, and gets no reply of its own.
+- A question whose estimate isn't ready in ten seconds is answered `busy`, and its work is dropped.
 - A datagram that isn't a question, or is over 1,200 bytes, gets no reply. A question that's shorter
   than its reply is told to pad, if even that fits.

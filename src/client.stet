@@ -8,7 +8,6 @@ import tasks
 import ./protocol { Answer, Estimate, Reply }
 import ./request { Amount, Request }
 
-const patience = 10s
 const resend_after = 1s
 const pause_when_busy = 200ms
 
@@ -73,7 +72,7 @@ pub fn ask(server: settings.Peer, job: Request) -> Estimate fails Failure {
   :ok(socket) = Udp.connect(server.host, server.port) else fail :unreachable
   id = u32(Random.below(1 << 32))
   question = protocol.encode_question(id, job)
-  deadline = Clock.monotonic() + patience
+  deadline = Clock.monotonic() + protocol.patience
   var failure = Failure.no_answer
   while Clock.monotonic() < deadline and not tasks.is_canceled() {
     if Udp.write(socket, question) is :closed { fail :unreachable }

@@ -7,6 +7,9 @@ import ./request { Request }
 // This fits in one packet on any usual network.
 pub const datagram_size = 1200
 
+// The command waits this long for an estimate, so the server works on one for no longer.
+pub const patience = 10s
+
 // The reply repeats `id`. The job is decoded later, so that a bad one can be refused by its id.
 pub data Question { id: u32, job: RawJson }
 pub data Reply { id: u32, answer: Answer }

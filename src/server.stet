@@ -42,7 +42,12 @@ fn answer(question: Question, sender: net.Peer) -> Answer? {
 
   current = Latest.get()
   now = timeline.second_of(Timestamp.of(Clock.now()))
-  estimate = cores.compute(() => advice.estimate(current.value, job, now)) else return :busy
+
+  // The pool's limit is only for each time slice, so it would never stop this.
+  estimate = tasks.limit_waits(protocol.patience, () => {
+    cores.compute(() => advice.estimate(current.value, job, now))
+  }) else return :busy
+
   :estimate(estimate)
 }
 
