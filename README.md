@@ -107,6 +107,7 @@ before it's written as JSON. They go by src/meaning.stet for what a snapshot mea
   (up to what was asked for) wouldn't save a tenth.
 - There's one alternative for each part that's enough by itself, and the soonest is first. Several
   parts are cut only if no one is enough, and there's no alternative only if no cut would be.
+- Working out the start and the alternatives always ends without a panic.
 - A job is called too large just when too few of the snapshot's machines are large enough, and it's
   told how many are. Any other job has an obstacle just when it has to wait.
 - Time in which maintenance alone would keep the job from starting is never counted against the
@@ -123,8 +124,8 @@ before it's written as JSON. They go by src/meaning.stet for what a snapshot mea
 
 **Only tested:**
 
-- That a good question gets a reply at all, with its own id. Working out the obstacle or the
-  alternatives isn't proved to end without a panic.
+- That a good question gets a reply at all, with its own id. Working out the obstacle isn't proved
+  to end without a panic.
 - Which period is named if several could be, and the exact amounts of an alternative within the
   limits above. Starts, obstacles and alternatives are all compared, to the second, with a slow,
   separate scheduler's on generated clusters.

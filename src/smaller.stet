@@ -169,6 +169,7 @@ fn shrink(
   spec var too_late = job
   var found = try_out(plan, divided(job, parts, 2), earliest)
   while found.start > deadline {
+    decreases found.job.minutes + found.job.machines + found.job.processors + found.job.memory_mib
     invariant cuts_only(too_late, job, parts) and cuts_only(found.job, too_late, parts)
     invariant starts_after(plan, too_late, earliest, deadline)
     invariant every which in parts {
@@ -236,6 +237,9 @@ pub fn suggestions(plan: Schedule, job: Request, earliest: Second) -> List<Sugge
   }
 
   claim result.size <= 4 and every i in 1..result.size { result[i - 1].start <= result[i].start }
+
+  claim never panics
+  claim terminates
 
   start = plan.start_of(job, earliest)
   if start == earliest { return [] }
