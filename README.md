@@ -108,6 +108,7 @@ before it's written as JSON. They go by src/meaning.stet for what a snapshot mea
 - There's one alternative for each part that's enough by itself, and the soonest is first. Several
   parts are cut only if no one is enough, and there's no alternative only if no cut would be.
 - Working out the start and the alternatives always ends without a panic.
+- It gives the time of the question and that of the snapshot, to the second.
 - A job is called too large just when too few of the snapshot's machines are large enough, and it's
   told how many are. Any other job has an obstacle just when it has to wait.
 - Time in which maintenance alone would keep the job from starting is never counted against the

@@ -17,6 +17,10 @@ pub fn estimate(latest: Forecast, job: Request, now: Second) -> Estimate {
   // The start is the first at which enough machines are open and have room beside every other job.
   claim plan.is_first_start(job, from, told)
 
+  // The command works out the wait, and warns of an old snapshot, from these two.
+  claim second_of(result.now) == now
+    and second_of(result.snapshot_at) == meaning.rounded_down(cluster.taken_at)
+
   // Going by the snapshot itself, nobody is told a start that would overload a machine beside its
   // running jobs, or run into its maintenance.
   claim if told < end_of_time {
