@@ -93,6 +93,19 @@ test "alternatives are smaller and sooner, and there's one if any job would save
   expect told.alternatives.is_empty() == not could_save
 }
 
+test "the largest jobs get an estimate, even at the end of the calendar" (seed: u64) {
+  var rng = random.new(seed)
+  for _ in 0..10 {
+    checked = forecast.check(drawn.extreme_cluster(edit rng)) catch _ { continue }
+    latest = checked.replay()
+    for _ in 0..6 {
+      told = estimate(latest, drawn.extreme_job(edit rng), 0)
+      expect (told.obstacle is none) == (told.start == second(max(latest.taken_at, 0)))
+      for other in told.alternatives { expect estimate(latest, other.job, 0).start == other.start }
+    }
+  }
+}
+
 const hour = 60
 const processors = Shortage { short_of: :processors }
 

@@ -5,6 +5,7 @@ import ./clusters { minute }
 import ./model
 import ./request { Request }
 import ./snapshot { Machine, Maintenance, RunningJob, Snapshot }
+import ./timeline
 
 // The amounts are small, so that jobs often compete and often tie.
 type Few = Int where 1 <= it <= 4
@@ -179,4 +180,55 @@ pub fn uneven_cluster(edit rng: Rng) -> Snapshot {
 // The second at which a question is asked, which is before the snapshot's time as often as after.
 pub fn now(edit rng: Rng, cluster: Snapshot) -> Int {
   moment(edit rng, cluster.taken_at.to_parts().0, -5, 5).to_parts().0
+}
+
+// A moment that's near the start of 1970, or near the end of the calendar. An export may well write
+// the last day of 9999 for "no limit".
+fn far_moment(edit rng: Rng) -> Timestamp {
+  last = timeline.end_of_time
+  if rng.below(2) == 0 { return moment(edit rng, 0, 0, 10) }
+  clusters.second(last - [0, 1, 59, 60, 61, 600, 86_399, 60 * request.max_amount][rng.below(8)])
+}
+
+// A job whose parts are often the most that can be asked for.
+pub fn extreme_job(edit rng: Rng) -> Request {
+  amounts = List.filled_by(4, _ => [1, 1, 2, 3, request.max_amount][rng.below(5)])
+  Request {
+    machines: amounts[0],
+    processors: amounts[1],
+    memory_mib: amounts[2],
+    minutes: amounts[3],
+  }
+}
+
+// Its work and its maintenance often run into the end of the calendar. It may have a flaw.
+pub fn extreme_cluster(edit rng: Rng) -> Snapshot {
+  names = clusters.names("abc")
+  var cluster = Snapshot {
+    taken_at: far_moment(edit rng),
+    machines: names.map(name => {
+      size = [2, 3, request.max_amount][rng.below(3)]
+      Machine { name, processors: size, memory_mib: size }
+    }),
+    running: List.filled_by(rng.below(3), _ => RunningJob {
+      machines: rng.sample(names, rng.between(1, 3)),
+      processors: 1,
+      memory_mib: 1,
+      ends_at: far_moment(edit rng),
+    }),
+    queued: List.filled_by(rng.below(10), _ => extreme_job(edit rng)),
+  }
+
+  for i in 0..rng.below(5) {
+    from = far_moment(edit rng)
+    until = far_moment(edit rng)
+    cluster.maintenance.push(Maintenance {
+      name: "stop {i}",
+      machines: rng.sample(names, rng.between(0, 3)),
+      from,
+      until: if until > from { until } else { none },
+    })
+  }
+
+  cluster
 }
