@@ -4,6 +4,15 @@
 - **Should a period be passed over if the job would wait just as long without it?** It isn't today.
   If "bad disk" on one machine is listed before "power work" on all of them, and they end together
   or both have no end, "bad disk" is named, so long as that machine is large enough for the job.
+  So is ten minutes' work on a machine that's busy all week, if it happens to end just as the job
+  could start on another.
+- **Should processors or memory be blamed by which holds the job up for longer?** Today it goes by
+  one moment. If processors are short for the first minute and memory for a week, I'm told that too
+  few processors are free, though only less memory would help.
+- **Does the server need to tell researchers apart?** It knows only addresses. So a script that keeps
+  8 slow questions in progress turns away others on its login machine, and a steady flood from a few
+  dozen addresses, which can be forged, leaves everybody without an answer while it lasts. The
+  alternatives are credentials, or a firewall in front.
 - **What's the obstacle for a job that's too long to end within the year 9999?** No type of obstacle
   says that, so running jobs are blamed even if there are none. It takes a snapshot or a clock
   that's past the year 8098.
@@ -36,13 +45,15 @@
 - A snapshot is refused whole if it has an unknown key, an unknown or repeated machine, running jobs
   that overload a machine, maintenance that doesn't end after it begins, or a name for maintenance
   that isn't 1 to 100 printable bytes. So is one that's taken in the last minute of the year 9999,
-  or has maintenance that begins in its last second. At startup that's exit code 2.
+  or has maintenance that begins in its last second. At startup that's exit code 2. If the server is
+  started with STET_UNKNOWN_KEYS=warn, an unknown key is only logged, and what's in it is left out.
 - A running job or maintenance whose `machines` is an empty list is on no machine.
 - The obstacle is what adds most to the wait, as running jobs, then maintenance, then the queue are
   counted in. In the queue's part, each second at which maintenance would keep the job from starting
   on a cluster with no other jobs counts for maintenance instead, even if the job only couldn't
   finish before it. A tie goes to the earlier part, and "never" is a wait until the year 9999 ends.
-  Memory is blamed only if enough machines have the processors free.
+  Memory is blamed only if enough machines have the processors free, at the first start that the
+  blamed jobs rule out.
 - If maintenance would be the obstacle without those seconds, the period that's named is the one
   that the job waits out when there's no queue, or else the first that takes the place it would have
   had. Otherwise it's the one that ends with the longest unbroken run of those seconds (the earliest

@@ -59,12 +59,16 @@ two seconds. If a new file is bad, it logs why and keeps the last good one.
 - Amounts are from 1 to 1,000,000,000, and the file may have 64 MiB.
 
 The queue is replayed once for each snapshot. That took 1.5 s for 1,000 machines and 5,000 queued
-jobs, and 21 s and 55 MB for 2,000 machines and 20,000 jobs. The slowest question took 0.14 s.
+jobs, and 21 s and 55 MB for 2,000 machines and 20,000 jobs. The slowest question took 0.3 s.
+Each period of maintenance costs time and memory for each of its machines. On 1,000 machines, 100,000
+periods of one machine each made a question take up to 4 s, and 5,000 for the whole cluster took 7 s
+and 940 MB. So leave out those that are years away.
 
 ## The protocol
 
 A question is one datagram of JSON, padded with spaces to 1,200 bytes. The reply is never larger
-than the question, and repeats its `id`. Send it again if no reply comes.
+than the question, and repeats its `id`. Send it again if no reply comes. Copies that arrive while
+it's being worked on share its one reply.
 
 ```json
 {"id": 7, "job": {"machines": 2, "processors": 32, "memory_mib": 65536, "minutes": 960}}
@@ -84,7 +88,8 @@ An obstacle's `type` is `too_large` (with `machines_large_enough`), `maintenance
 ## What's proved, and what's tested
 
 The proofs begin once a snapshot or a question has been read from JSON, and end at the estimate,
-before it's written as JSON. They go by src/meaning.stet for what a snapshot means.
+before it's written as JSON. They go by src/meaning.stet for what a snapshot means, and assume that
+the server's memory doesn't run out.
 
 **Proved of the schedule,** for every snapshot:
 
@@ -113,7 +118,8 @@ before it's written as JSON. They go by src/meaning.stet for what a snapshot mea
   told how many are. Any other job has an obstacle just when it has to wait.
 - Time in which maintenance alone would keep the job from starting is never counted against the
   queue. When running jobs, maintenance or the queue is blamed, its part of the wait is the largest.
-- Memory is blamed, and not processors, just when enough machines have the processors free.
+- Memory is blamed, and not processors, just when enough machines have the processors free at the
+  first start that the blamed jobs rule out. The rest of the wait may be for the other one.
 - A period that's named is one of the snapshot's, with its own end. It isn't over, and it's on a
   machine that's large enough for the job.
 
@@ -133,6 +139,8 @@ before it's written as JSON. They go by src/meaning.stet for what a snapshot mea
 - The JSON, with its limits on names, amounts and size.
 - That a new snapshot is taken up, and a bad one leaves the last good one in use.
 - The command's options, wording and retries, and the limit on each address.
+- That a question that's sent again takes no second turn, that an estimate comes within ten seconds
+  on large snapshots, and that its work is dropped if it doesn't.
 
 **Checked at run time:** that there's a period to name when maintenance is blamed. If there weren't,
 that one question would get no reply.

@@ -1,5 +1,5 @@
 // Limits how many questions one address has in progress, so that a script in a tight loop can't
-// put everybody else behind its backlog.
+// put every other address behind its backlog.
 import addr { Addr, Endpoint }
 import ./request { Request }
 
