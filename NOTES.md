@@ -9,9 +9,9 @@
 - **Should processors or memory be blamed by which holds the job up for longer?** Today it goes by
   one moment. If processors are short for the first minute and memory for a week, I'm told that too
   few processors are free, though only less memory would help.
-- **Does the server need to tell researchers apart?** It knows only addresses. So a script that keeps
-  8 slow questions in progress turns away others on its login machine, and a steady flood from a few
-  dozen addresses, which can be forged, leaves everybody without an answer while it lasts. The
+- **Does the server need to tell researchers apart?** It knows only addresses. So a script that
+  keeps 8 slow questions in progress turns away others on its login machine, and a steady flood from
+  a few dozen addresses, which can be forged, leaves everybody without an answer while it lasts. The
   alternatives are credentials, or a firewall in front.
 - **What's the obstacle for a job that's too long to end within the year 9999?** No type of obstacle
   says that, so running jobs are blamed even if there are none. It takes a snapshot or a clock

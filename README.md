@@ -60,9 +60,9 @@ two seconds. If a new file is bad, it logs why and keeps the last good one.
 
 The queue is replayed once for each snapshot. That took 1.5 s for 1,000 machines and 5,000 queued
 jobs, and 21 s and 55 MB for 2,000 machines and 20,000 jobs. The slowest question took 0.3 s.
-Each period of maintenance costs time and memory for each of its machines. On 1,000 machines, 100,000
-periods of one machine each made a question take up to 4 s, and 5,000 for the whole cluster took 7 s
-and 940 MB. So leave out those that are years away.
+Each period of maintenance costs time and memory for each of its machines. On 1,000 machines,
+100,000 periods of one machine each made a question take up to 4 s. With 5,000 for the whole cluster
+it took 7 s, and the server used 940 MB. So leave out those that are years away.
 
 ## The protocol
 
