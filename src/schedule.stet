@@ -184,6 +184,8 @@ fn Schedule.search(self, job: Request, earliest: Second) -> (Second, List<Second
   var fits = gaps.map(gap => gap.from)
   loop {
     decreases end_of_time - start
+
+    // Each fit is its machine's first from `start` on, and every earlier start has been ruled out.
     invariant start >= earliest and are_first_fits(@timelines, need, length, start, fits)
     invariant every other in earliest..start { not @could_start(job, other) }
     invariant are_in_gaps(@timelines, need, fits, gaps)
@@ -195,12 +197,9 @@ fn Schedule.search(self, job: Request, earliest: Second) -> (Second, List<Second
     }
 
     if next == start or next == end_of_time { return (next, fits) }
-    spec before = fits
     start = next
     for machine in 0..fits.size {
-      invariant fits.size == before.size and every i in machine..fits.size { fits[i] == before[i] }
       invariant every i in 0..machine { is_first_fit(@timelines[i], need, length, start, fits[i]) }
-      invariant are_in_gaps(@timelines, need, fits, gaps)
 
       if fits[machine] >= start { continue }
 
