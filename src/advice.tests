@@ -3,7 +3,7 @@ import ./clusters { maintenance, minute, names, running, second }
 import ./drawn { Minute, SmallJob, World }
 import ./model { Model }
 import ./obstacle { Obstacle, Period, Shortage }
-import ./snapshot { Machine, Maintenance, Snapshot }
+import ./snapshot { Machine, Maintenance, RunningJob, Snapshot }
 
 test "the start is the one that a plain scheduler finds" (
   world: World,
@@ -108,6 +108,7 @@ test "the largest jobs get an estimate, even at the end of the calendar" (seed: 
 
 const hour = 60
 const processors = Shortage { short_of: :processors }
+const memory = Shortage { short_of: :memory }
 
 fn job_of(minutes: Int) -> Request { clusters.job(1, minutes, memory_mib: 1024) }
 
@@ -129,9 +130,11 @@ fn cluster_with(queue: [Int], periods: [Maintenance], letters: Str = "a") -> Sna
   }
 }
 
-fn ask(cluster: Snapshot, minutes: Int) -> Estimate {
-  estimate(forecast.check(cluster).replay(), job_of(minutes), 0)
+fn ask_for(job: Request, cluster: Snapshot) -> Estimate {
+  estimate(forecast.check(cluster).replay(), job, 0)
 }
+
+fn ask(cluster: Snapshot, minutes: Int) -> Estimate { ask_for(job_of(minutes), cluster) }
 
 test "a shutdown is blamed, and not the short job that takes the last gap before it" {
   until = each<Int?>(170 * hour, none)
@@ -180,4 +183,87 @@ test "a running job is blamed for all of its time, even during a shutdown" {
   told = ask(cluster, hour)
   expect told.start == minute(10 * hour)
   expect told.obstacle == :running_jobs(processors)
+}
+
+const half_machine = Request { machines: 1, processors: 4, memory_mib: 4096, minutes: hour }
+
+// Two jobs fill machine a. One has most of its processors, and the other most of its memory.
+fn filling_a(processors_until: Int, memory_until: Int) -> List<RunningJob> {
+  [
+    running("a", processors_until, processors: 7, memory_mib: 1024),
+    running("a", memory_until, processors: 1, memory_mib: 7168),
+  ]
+}
+
+test "a week's wait for memory is blamed on memory, though processors are short for a minute" {
+  told =
+    ask_for(half_machine, Snapshot { ..cluster_with([], []), running: filling_a(1, 168 * hour) })
+  expect told.start == minute(168 * hour)
+  expect told.alternatives
+    == [Alternative { job: Request { ..half_machine, memory_mib: 1024 }, start: minute(1) }]
+  expect told.obstacle == :running_jobs(memory)
+}
+
+test "a week's wait for processors is blamed on them, though memory is short for a minute" {
+  told =
+    ask_for(half_machine, Snapshot { ..cluster_with([], []), running: filling_a(168 * hour, 1) })
+  expect told.start == minute(168 * hour)
+  expect told.obstacle == :running_jobs(processors)
+}
+
+test "a tie goes to processors, and one second more to memory" {
+  (ends_at, named) = each((minute(4 * hour), processors), (second(4 * hour * 60 + 1), memory))
+  var cluster = Snapshot { ..cluster_with([], []), running: filling_a(2 * hour, 4 * hour) }
+  cluster.running[1].ends_at = ends_at
+  told = ask_for(half_machine, cluster)
+  expect told.start == ends_at
+  expect told.obstacle == :running_jobs(named)
+}
+
+test "memory is blamed if a machine with too little of it is free much sooner" {
+  var cluster = Snapshot {
+    ..cluster_with([], [], "ab"),
+    running: [running("a", hour, memory_mib: 1024), running("b", 10 * hour, memory_mib: 1024)],
+  }
+
+  cluster.machines[1].memory_mib = 65_536
+  told = ask_for(Request { ..half_machine, memory_mib: 32_768 }, cluster)
+  expect told.start == minute(10 * hour)
+  expect told.obstacle == :running_jobs(memory)
+}
+
+test "time counts for processors until they're free on enough machines" {
+  cluster = Snapshot {
+    ..cluster_with([], [], "ab"),
+    running: filling_a(hour, 10 * hour) + [running("b", 6 * hour, memory_mib: 1024)],
+  }
+
+  told = ask_for(Request { ..half_machine, machines: 2 }, cluster)
+  expect told.start == minute(10 * hour)
+  expect told.obstacle == :running_jobs(processors)
+}
+
+fn memory_job(minutes: Int) -> Request { clusters.job(1, minutes, processors: 1, memory_mib: 7168) }
+
+test "the queue is short of memory if it holds that for longer than the processors" {
+  queued = [Request { ..job_of(hour), processors: 7 }, memory_job(10 * hour)]
+  told = ask_for(half_machine, Snapshot { ..cluster_with([], []), queued })
+  expect told.start == minute(10 * hour)
+  expect told.obstacle == :queued_jobs(memory)
+}
+
+test "a shutdown in the queue's part doesn't count for processors" {
+  var cluster = cluster_with([2 * hour], [power_work(2 * hour, 5 * hour)])
+  cluster.queued.push(memory_job(4 * hour))
+  told = ask_for(half_machine, cluster)
+  expect told.start == minute(9 * hour)
+  expect told.obstacle == :queued_jobs(memory)
+}
+
+test "a shutdown in the queue's part doesn't count for memory" {
+  var cluster = cluster_with([3 * hour], [power_work(5 * hour, 7 * hour)])
+  cluster.queued.push(memory_job(2 * hour))
+  told = ask_for(half_machine, cluster)
+  expect told.start == minute(7 * hour)
+  expect told.obstacle == :queued_jobs(processors)
 }
