@@ -73,12 +73,6 @@ fn is_large_enough(machine: Machine, job: Request) -> Bool {
   machine.processors >= job.processors and machine.memory_mib >= job.memory_mib
 }
 
-fn Model.shortage(self, job: Request, from: Int) -> Shortage {
-  no_memory_used = Model { ..self, uses: @uses.map(use => Use { ..use, memory_mib: 0 }) }
-  enough = no_memory_used.free_uses(Request { ..job, memory_mib: 1 }, from).size >= job.machines
-  Shortage { short_of: if enough { :memory } else { :processors } }
-}
-
 // The unbroken runs of seconds, from one start to the other, at which maintenance keeps the job
 // from starting with no other jobs about.
 fn Model.runs_kept_out(self, job: Request, from: Int, until: Int) -> List<(Int, Int)> {
@@ -107,6 +101,22 @@ fn Model.runs_kept_out(self, job: Request, from: Int, until: Int) -> List<(Int, 
   runs
 }
 
+// What's short in the part of the wait from one start to the other.
+fn Model.shortage(self, job: Request, from: Int, until: Int) -> Shortage {
+  // Every machine has 1 MiB, so with none of it used that's the same as needing none.
+  no_memory_used = Model { ..self, uses: @uses.map(use => Use { ..use, memory_mib: 0 }) }
+  first = no_memory_used.start(Request { ..job, memory_mib: 1 }, from) else never_starts
+  turn = min(first, until)
+
+  var for_processors = turn - from, for_memory = until - turn
+  for (begins, ends) in @runs_kept_out(job, from, until) {
+    for_processors -= max(min(ends, turn) - begins, 0)
+    for_memory -= max(ends - max(begins, turn), 0)
+  }
+
+  Shortage { short_of: if for_memory > for_processors { :memory } else { :processors } }
+}
+
 // The first stop that ends at this second, on a machine that's large enough for the job.
 fn Model.stop_ending(self, job: Request, end: Int) -> Int? {
   @stops.find_where(stop => {
@@ -132,8 +142,13 @@ pub fn Model.obstacle(self, job: Request, now: Int) -> Obstacle? {
   plain_parts = [after_running - earliest, after_stops - after_running, after_queue - after_stops]
   parts = [plain_parts[0], plain_parts[1] + moved, plain_parts[2] - moved]
   largest = position_of_largest(parts)
-  if largest == 0 { return :running_jobs(only_running.shortage(job, earliest)) }
-  if largest == 2 { return :queued_jobs(@shortage(job, after_stops)) }
+  if largest == 0 {
+    return :running_jobs(only_running.shortage(job, earliest, after_running))
+  }
+
+  if largest == 2 {
+    return :queued_jobs(@shortage(job, after_stops, after_queue))
+  }
 
   found = if position_of_largest(plain_parts) == 1 {
     wanted = only_running.place(job, now) else panic("running jobs end")

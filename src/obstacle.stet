@@ -34,6 +34,16 @@ spec fn has_processors_for(plan: Schedule, job: Request, start: Int) -> Bool {
     >= job.machines
 }
 
+// Whether needing no memory would let the job start within this part of its wait, and spare it more
+// than half of the seconds there at which maintenance doesn't shut it out.
+spec fn is_mostly_for_memory(plan: Schedule, job: Request, from: Int, until: Int) -> Bool {
+  any sooner in from..until {
+    has_processors_for(plan, job, sooner)
+      and 2 * (until - sooner - seconds_shut_out(plan, job, sooner, until))
+        > until - from - seconds_shut_out(plan, job, from, until)
+  }
+}
+
 // Whether this is one of the snapshot's periods, with its own name and end, that's on a machine
 // large enough for the job and isn't over by `earliest`.
 spec fn could_hinder(named: Period, cluster: Snapshot, job: Request, earliest: Int) -> Bool {
@@ -134,14 +144,14 @@ pub fn main_obstacle(latest: Forecast, job: Request, earliest: Second) -> Obstac
 
   claim if start == earliest and start < end_of_time { result is none }
 
-  // Memory is blamed just when the processors are there, at the first start that those jobs rule
-  // out.
+  // Memory is named just when needing none would spare more than half of the blamed jobs' part.
   claim if result is some(:running_jobs(cause)) {
-    (cause.short_of == :memory) == has_processors_for(latest.with_running, job, earliest)
+    (cause.short_of == :memory)
+      == is_mostly_for_memory(latest.with_running, job, earliest, earliest + running_part)
   }
 
   claim if result is some(:queued_jobs(cause)) {
-    (cause.short_of == :memory) == has_processors_for(latest.with_queue, job, queue_from)
+    (cause.short_of == :memory) == is_mostly_for_memory(latest.with_queue, job, queue_from, start)
   }
 
   claim if result is some(:maintenance(named)) { could_hinder(named, latest.source, job, earliest) }
