@@ -11,7 +11,7 @@ import ./request { Request }
 import ./schedule { Booking, Closure, Schedule, need_of }
 import ./shutout { seconds_shut_out }
 import ./snapshot { MaintenanceName, Snapshot }
-import ./timeline { Room, Second, Span, end_of_time, timestamp_of }
+import ./timeline { Second, Span, end_of_time, timestamp_of }
 
 pub type Obstacle =
   | too_large(TooLarge)
@@ -26,19 +26,11 @@ pub data Period { name: MaintenanceName, until: Timestamp? }
 
 pub Obstacle is Json { tag = :member("type") }
 
-// Whether enough machines are open and have the job's processors to spare, leaving memory aside.
-spec fn has_processors_for(plan: Schedule, job: Request, start: Int) -> Bool {
-  need = Room { processors: job.processors, memory_mib: 0 }
-  range_list(0, plan.capacities.size)
-      .count(machine => plan.layout().is_free(machine, need, start, job.minutes * 60))
-    >= job.machines
-}
-
 // Whether needing no memory would let the job start within this part of its wait, and spare it more
 // than half of the seconds there at which maintenance doesn't shut it out.
 spec fn is_mostly_for_memory(plan: Schedule, job: Request, from: Int, until: Int) -> Bool {
   any sooner in from..until {
-    has_processors_for(plan, job, sooner)
+    plan.could_start_without_memory(job, sooner)
       and 2 * (until - sooner - seconds_shut_out(plan, job, sooner, until))
         > until - from - seconds_shut_out(plan, job, from, until)
   }
@@ -57,15 +49,24 @@ spec fn could_hinder(named: Period, cluster: Snapshot, job: Request, earliest: I
   }
 }
 
-// Why the job can't start at `moment`. It's memory if the processors alone could be found.
-fn shortage(plan: Schedule, job: Request, moment: Second) -> Shortage {
-  claim if moment < end_of_time {
-    (result.short_of == :memory) == has_processors_for(plan, job, moment)
-  }
+// The seconds of `span` that count against other jobs, since maintenance doesn't shut the job out.
+fn seconds_counted(plan: Schedule, job: Request, span: Span) -> Int {
+  claim result == span.length() - seconds_shut_out(plan, job, span.from, span.until)
 
-  only_processors = Room { processors: job.processors, memory_mib: 0 }
-  free = plan.count_free(only_processors, moment, job.minutes * 60)
-  Shortage { short_of: if free >= job.machines { :memory } else { :processors } }
+  span.length() - shutout.runs_within(plan, job, span).sum(run => run.length())
+}
+
+// A part of the wait counts for processors until the job could start if it needed no memory, and
+// for memory from then on. The part has to end with the job's start in `plan`.
+fn shortage(plan: Schedule, job: Request, wait: Span) -> Shortage {
+  proved require wait.from <= wait.until
+  proved require wait.until == end_of_time or plan.could_start(job, wait.until)
+  claim (result.short_of == :memory) == is_mostly_for_memory(plan, job, wait.from, wait.until)
+
+  sooner = plan.start_without_memory(job, wait.from)
+  for_processors = seconds_counted(plan, job, Span { from: wait.from, until: sooner })
+  for_memory = seconds_counted(plan, job, Span { from: sooner, until: wait.until })
+  Shortage { short_of: if for_memory > for_processors { :memory } else { :processors } }
 }
 
 fn clashes(closure: Closure, place: Booking) -> Bool {
@@ -179,9 +180,9 @@ pub fn main_obstacle(latest: Forecast, job: Request, earliest: Second) -> Obstac
   for_maintenance = before_queue + shut_out
   for_queue = queue_wait.length() - shut_out
   if for_running >= max(for_maintenance, for_queue) {
-    :running_jobs(shortage(latest.with_running, job, earliest))
+    :running_jobs(shortage(latest.with_running, job, Span { from: earliest, until: after_running }))
   } else if for_queue > for_maintenance {
-    :queued_jobs(shortage(latest.with_queue, job, after_maintenance))
+    :queued_jobs(shortage(latest.with_queue, job, queue_wait))
   } else if before_queue > for_running and before_queue >= queue_wait.length() {
     // Maintenance would be the obstacle even without the runs.
     :maintenance(period_in_the_way(latest, job, earliest, after_maintenance))

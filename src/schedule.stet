@@ -80,10 +80,14 @@ pub spec fn Layout.has_room_for(self, job: Booking) -> Bool {
     }
 }
 
-pub spec fn Layout.could_start(self, job: Request, start: Int) -> Bool {
-  need = Room { processors: job.processors, memory_mib: job.memory_mib }
+// Whether the job could start if it took `need` on each of its machines.
+pub spec fn Layout.could_start_with(self, job: Request, need: Room, start: Int) -> Bool {
   range_list(0, @capacities.size).count(machine => @is_free(machine, need, start, job.minutes * 60))
     >= job.machines
+}
+
+pub spec fn Layout.could_start(self, job: Request, start: Int) -> Bool {
+  @could_start_with(job, Room { processors: job.processors, memory_mib: job.memory_mib }, start)
 }
 
 // Whether the job is given its earliest start from `earliest` on, and the first machines that are
@@ -104,6 +108,10 @@ pub spec fn Layout.is_first_place(self, job: Request, earliest: Int, found: Book
 
 pub spec fn Schedule.could_start(self, job: Request, start: Int) -> Bool {
   @layout().could_start(job, start)
+}
+
+pub spec fn Schedule.could_start_without_memory(self, job: Request, start: Int) -> Bool {
+  @layout().could_start_with(job, Room { processors: job.processors, memory_mib: 0 }, start)
 }
 
 // Whether `start` is the first, from `earliest` on, at which the job could start.
@@ -166,18 +174,18 @@ fn next_chance(fits: [Second], start: Second, machines: Int) -> Second {
   if missing <= 0 { start } else { nth_earliest(later, missing) }
 }
 
-// Returns when the job would start, behind all that's booked, and each machine's first fit from
-// then on. The start is `end_of_time` if there's none.
-fn Schedule.search(self, job: Request, earliest: Second) -> (Second, List<Second>) {
+// Returns when the job would start, behind all that's booked, if it took `need` on each of its
+// machines, and each machine's first fit from then on. The start is `end_of_time` if there's none.
+fn Schedule.search(self, job: Request, need: Room, earliest: Second) -> (Second, List<Second>) {
+  proved require need.processors > 0  // That's what keeps it off a machine that's closed.
   claim result.0 >= earliest
-  claim every start in earliest..result.0 { not @could_start(job, start) }
+  claim every start in earliest..result.0 { not @layout().could_start_with(job, need, start) }
   claim if result.0 < end_of_time {
-    are_first_fits(@timelines, need_of(job), job.minutes * 60, result.0, result.1)
+    are_first_fits(@timelines, need, job.minutes * 60, result.0, result.1)
       and result.1.count(fit => fit == result.0) >= job.machines
   }
 
   if job.machines > @timelines.size { return (end_of_time, []) }
-  need = need_of(job)
   length = job.minutes * 60
   var start: Second = earliest
   var gaps = @timelines.map(line => line.first_gap(need, earliest, length))
@@ -187,13 +195,13 @@ fn Schedule.search(self, job: Request, earliest: Second) -> (Second, List<Second
 
     // Each fit is its machine's first from `start` on, and every earlier start has been ruled out.
     invariant start >= earliest and are_first_fits(@timelines, need, length, start, fits)
-    invariant every other in earliest..start { not @could_start(job, other) }
+    invariant every other in earliest..start { not @layout().could_start_with(job, need, other) }
     invariant are_in_gaps(@timelines, need, fits, gaps)
 
     // Too few machines are free before `next`. But by then, some of those may be taken again.
     next = next_chance(fits, start, job.machines)
-    prove every other in start..next { not @could_start(job, other) } by {
-      too_few_are_free(self, job, start, fits, other)
+    prove every other in start..next { not @layout().could_start_with(job, need, other) } by {
+      too_few_are_free(self, job, need, start, fits, other)
     }
 
     if next == start or next == end_of_time { return (next, fits) }
@@ -222,7 +230,7 @@ pub fn Schedule.find_place(self, job: Request, earliest: Second) -> Booking? {
     every closure in @closures { not overlaps(place, closure) }
   }
 
-  (start, fits) = @search(job, earliest)
+  (start, fits) = @search(job, need_of(job), earliest)
   if start == end_of_time { return none }
   var machines = List<Size>()
   for machine, fit in fits {
@@ -256,23 +264,16 @@ pub fn Schedule.start_of(self, job: Request, earliest: Second) -> Second {
   claim never panics
   claim terminates
 
-  @search(job, earliest).0
+  @search(job, need_of(job), earliest).0
 }
 
-pub fn Schedule.count_free(self, need: Room, start: Second, length: Size) -> Size {
-  require length > 0
-  claim if need.processors > 0 and start < end_of_time {
-    result == range_list(0, @capacities.size)
-      .count(machine => @layout().is_free(machine, need, start, length))
-  }
+// The same, if the job needed no memory at all.
+pub fn Schedule.start_without_memory(self, job: Request, earliest: Second) -> Second {
+  claim result >= earliest
+  claim result == end_of_time or @could_start_without_memory(job, result)
+  claim every sooner in earliest..result { not @could_start_without_memory(job, sooner) }
 
-  prove every machine, line in @timelines {
-    if need.processors > 0 {
-      line.fits(need, start, length) == @layout().is_free(machine, need, start, length)
-    }
-  }
-
-  @timelines.count(line => line.first_fit(need, start, length) == start)
+  @search(job, Room { processors: job.processors, memory_mib: 0 }, earliest).0
 }
 
 // Books a job that already has its machine and its time. Returns false if there's no room for it.

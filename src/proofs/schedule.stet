@@ -52,19 +52,18 @@ proof fn fits_if_free(schedule: Schedule, machine: Int, need: Room, start: Secon
 proof fn too_few_are_free(
   schedule: Schedule,
   job: Request,
+  need: Room,
   from: Second,
   fits: [Second],
   start: Second,
 ) {
-  require are_first_fits(schedule.timelines, need_of(job), job.minutes * 60, from, fits)
-  require from <= start, fits.count(fit => fit <= start) < job.machines
-  claim not schedule.could_start(job, start)
+  require are_first_fits(schedule.timelines, need, job.minutes * 60, from, fits)
+  require need.processors > 0, from <= start, fits.count(fit => fit <= start) < job.machines
+  claim not schedule.layout().could_start_with(job, need, start)
 
   prove every machine in 0..fits.size {
-    if schedule.layout().is_free(machine, need_of(job), start, job.minutes * 60) {
-      fits[machine] <= start
-    }
+    if schedule.layout().is_free(machine, need, start, job.minutes * 60) { fits[machine] <= start }
   } by {
-    fits_if_free(schedule, machine, need_of(job), start, job.minutes * 60)
+    fits_if_free(schedule, machine, need, start, job.minutes * 60)
   }
 }
