@@ -38,6 +38,19 @@ test "other jobs may hold the processors, or only the memory" {
   expect obstacle_on(queued, job(1, 1, processors: 4)) == :queued_jobs(memory)
 }
 
+test "only the queue's own part of the wait is searched for a start with no memory" {
+  // With no memory the job would start at once. The queue's part begins at 60, and it has every
+  // processor from then on.
+  cluster = Snapshot {
+    ..cluster_of("a"),
+    running: [running("a", 60, processors: 1, memory_mib: 7000)],
+    queued: [job(1, 600)],
+  }
+
+  expect obstacle_on(cluster, job(1, 60, processors: 4, memory_mib: 4000))
+    == :queued_jobs(processors)
+}
+
 // The job waits for each of the three in turn, for these many minutes.
 fn obstacle_of_waits(for_running: Int, for_maintenance: Int, for_queue: Amount) -> Obstacle? {
   cluster = Snapshot {
@@ -160,6 +173,12 @@ test "the end of the calendar isn't taken for maintenance" {
   longest = job(1, request.max_amount)
   cluster = Snapshot { ..cluster_of("a"), queued: List.filled(4, longest) }
   expect obstacle_on(cluster, longest) == :queued_jobs(processors)
+}
+
+test "a job that couldn't end within the year 9999 is told of running jobs, even with none" {
+  late = Snapshot { ..cluster_of("a"), taken_at: clusters.second(end_of_time - 60) }
+  latest = forecast.check(late).replay()
+  expect main_obstacle(latest, job(1, 2), latest.taken_at) == :running_jobs(processors)
 }
 
 test "the obstacle is the one that a plain scheduler finds" (seed: u64) {
