@@ -6,9 +6,11 @@
   or both have no end, "bad disk" is named, so long as that machine is large enough for the job.
   So is ten minutes' work on a machine that's busy all week, if it happens to end just as the job
   could start on another.
-- **Should processors or memory be blamed by which holds the job up for longer?** Today it goes by
-  one moment. If processors are short for the first minute and memory for a week, I'm told that too
-  few processors are free, though only less memory would help.
+- **Should memory be named if a job with none would start before the queue's part begins?** It isn't
+  for that reason today, since the ticket's rule looks only within the part. Say a running job has
+  the memory for 1h, and then a queued job has every processor for 10h. I'm told that the queue
+  leaves too few processors, though with less memory I'd start at once, as an alternative shows. The
+  ticket's "needing no memory would spare me more than half" could be read as naming memory there.
 - **Does the server need to tell researchers apart?** It knows only addresses. So a script that
   keeps 8 slow questions in progress turns away others on its login machine, and a steady flood from
   a few dozen addresses, which can be forged, leaves everybody without an answer while it lasts. The
@@ -25,7 +27,9 @@
 5. I'm told the earliest start at which all that I asked for is free.
 6. A suggestion never asks for more than I did, and it really does start sooner.
 7. Time in which maintenance alone would keep my job from starting is never counted against the
-   queue.
+   queue, whether for processors or for memory.
+8. Memory is named just when needing no memory would spare me more than half of the wait that's
+   counted against the blamed jobs, by a start within their part of it.
 
 ## Other rules
 - Every queued job holds its place (conservative backfilling).
@@ -52,8 +56,12 @@
   counted in. In the queue's part, each second at which maintenance would keep the job from starting
   on a cluster with no other jobs counts for maintenance instead, even if the job only couldn't
   finish before it. A tie goes to the earlier part, and "never" is a wait until the year 9999 ends.
-  Memory is blamed only if enough machines have the processors free, at the first start that the
-  blamed jobs rule out.
+- The running jobs' part ends when the job could start among them alone. The queue's runs from when
+  it could start with no queue until its real start. The blamed part counts for processors until the
+  first second in it at which the job could start if it needed no memory at all, even on a machine
+  with too little for the real job. The rest, if any, counts for memory. In the queue's part, the
+  seconds that count for maintenance, for the job as it was asked, count for neither. The larger is
+  named, and a tie goes to processors.
 - If maintenance would be the obstacle without those seconds, the period that's named is the one
   that the job waits out when there's no queue, or else the first that takes the place it would have
   had. Otherwise it's the one that ends with the longest unbroken run of those seconds (the earliest

@@ -48,6 +48,10 @@ The obstacle is the largest of three parts of the wait: running jobs, maintenanc
 the queue pushes a job into maintenance, or too close to it to finish, that time counts for the
 maintenance. Only one cause is named, and the job might still wait without it.
 
+Running jobs and the queue are said to be short of memory if needing none would spare the job more
+than half of their part of the wait, and otherwise of processors. Only one of the two is named, and
+the other may be short too.
+
 ## The snapshot
 
 Have the scheduler's export write a new file and rename it over the old one. The server looks every
@@ -118,8 +122,9 @@ the server's memory doesn't run out.
   told how many are. Any other job has an obstacle just when it has to wait.
 - Time in which maintenance alone would keep the job from starting is never counted against the
   queue. When running jobs, maintenance or the queue is blamed, its part of the wait is the largest.
-- Memory is blamed, and not processors, just when enough machines have the processors free at the
-  first start that the blamed jobs rule out. The rest of the wait may be for the other one.
+- Memory is named, and not processors, just when needing no memory would let the job start within
+  the blamed part of its wait, and spare it more than half of that part. Time in which maintenance
+  alone would keep the job from starting is left out of the queue's part, and of what's spared.
 - A period that's named is one of the snapshot's, with its own end. It isn't over, and it's on a
   machine that's large enough for the job.
 
