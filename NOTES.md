@@ -1,23 +1,11 @@
 # Notes
 
 ## Open questions
-- **Should a period be passed over if the job would wait just as long without it?** It isn't today.
-  If "bad disk" on one machine is listed before "power work" on all of them, and they end together
-  or both have no end, "bad disk" is named, so long as that machine is large enough for the job.
-  So is ten minutes' work on a machine that's busy all week, if it happens to end just as the job
-  could start on another.
 - **Should memory be named if a job with none would start before the queue's part begins?** It isn't
   for that reason today, since the ticket's rule looks only within the part. Say a running job has
   the memory for 1h, and then a queued job has every processor for 10h. I'm told that the queue
   leaves too few processors, though with less memory I'd start at once, as an alternative shows. The
   ticket's "needing no memory would spare me more than half" could be read as naming memory there.
-- **Does the server need to tell researchers apart?** It knows only addresses. So a script that
-  keeps 8 slow questions in progress turns away others on its login machine, and a steady flood from
-  a few dozen addresses, which can be forged, leaves everybody without an answer while it lasts. The
-  alternatives are credentials, or a firewall in front.
-- **What's the obstacle for a job that's too long to end within the year 9999?** No type of obstacle
-  says that, so running jobs are blamed even if there are none. It takes a snapshot or a clock
-  that's past the year 8098.
 
 ## What must always hold
 1. My proposed job never pushes back a job that's ahead of it.
@@ -34,7 +22,7 @@
 ## Other rules
 - Every queued job holds its place (conservative backfilling).
 - The snapshot is a JSON file of our own, with no partitions, GPUs, dependencies or fair-share.
-- Anyone who can reach the port may ask. Replies name no job and no user.
+- Anyone who can reach the port may ask, with no credentials. Replies name no job and no user.
 - The queue is replayed from the snapshot's time. A proposed job goes last, and starts no earlier
   than now or that time. An old snapshot is still used, and the command warns if it's over 15
   minutes from now, either way.
@@ -45,7 +33,8 @@
 - A running job may overlap maintenance, and keeps its share until its own limit.
 - A queued job that can never start holds nobody up.
 - A job may end at the very second that maintenance or another job begins.
-- A job that couldn't end within the year 9999 never starts.
+- A job that couldn't end within the year 9999 never starts. If that's so even on an empty cluster,
+  it's told that running jobs leave too few processors free, whether or not any are running.
 - A snapshot is refused whole if it has an unknown key, an unknown or repeated machine, running jobs
   that overload a machine, maintenance that doesn't end after it begins, or a name for maintenance
   that isn't 1 to 100 printable bytes. So is one that's taken in the last minute of the year 9999,
@@ -66,7 +55,8 @@
   that the job waits out when there's no queue, or else the first that takes the place it would have
   had. Otherwise it's the one that ends with the longest unbroken run of those seconds (the earliest
   run in a tie), or one with no end if that run has none. Of several that end together, or that have
-  no end, it's the first in the snapshot that's on a machine large enough for the job.
+  no end, it's the first in the snapshot that's on a machine large enough for the job. A period
+  may be named even if the job would wait just as long without it.
 - An alternative cuts one of time, machines, processors and memory. That's halved until it saves at
   least a tenth of the wait, and then raised as far as keeps that start. Several are cut together
   only if no one of them is enough, and are raised in that order. The soonest alternative is first,

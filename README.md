@@ -52,6 +52,12 @@ Running jobs and the queue are said to be short of memory if needing none would 
 than half of their part of the wait, and otherwise of processors. Only one of the two is named, and
 the other may be short too.
 
+Keep the server on the cluster's own network, behind a firewall. It takes no credentials, and knows
+only addresses, which can be forged. So anyone who can reach it can learn how busy the cluster is
+and what maintenance is planned, and a steady flood from a few dozen addresses leaves everybody
+without an answer while it lasts. Nor does it tell researchers apart: a script that keeps 8 slow
+questions in progress turns away others on its login machine.
+
 ## The snapshot
 
 Have the scheduler's export write a new file and rename it over the old one. The server looks every
@@ -60,6 +66,8 @@ two seconds. If a new file is bad, it logs why and keeps the last good one.
 - `queued` is in order of priority, and `minutes` and `ends_at` are time limits.
 - A job takes the first free machines in `machines`, so list the scarce ones last.
 - Maintenance without `machines` is for the whole cluster, and without `until` it has no end.
+- List the periods that close the most machines first. Of several that end together or have no end,
+  the first is named, so one machine's "bad disk" could otherwise hide the cluster's "power work".
 - Amounts are from 1 to 1,000,000,000, and the file may have 64 MiB.
 
 The queue is replayed once for each snapshot. That took 1.5 s for 1,000 machines and 5,000 queued
