@@ -193,10 +193,12 @@ fn Schedule.search(self, job: Request, need: Room, earliest: Second) -> (Second,
   loop {
     decreases end_of_time - start
 
-    // Each fit is its machine's first from `start` on, and every earlier start has been ruled out.
+    // Each fit is its machine's first from `start` on.
     invariant start >= earliest and are_first_fits(@timelines, need, length, start, fits)
-    invariant every other in earliest..start { not @layout().could_start_with(job, need, other) }
     invariant are_in_gaps(@timelines, need, fits, gaps)
+
+    // Every earlier start has been ruled out.
+    invariant every other in earliest..start { not @layout().could_start_with(job, need, other) }
 
     // Too few machines are free before `next`. But by then, some of those may be taken again.
     next = next_chance(fits, start, job.machines)
