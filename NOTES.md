@@ -1,27 +1,34 @@
 # Notes
 
 ## Open questions
-- **Should memory be named if a job with none would start before the queue's part begins?** It isn't
-  for that reason today, since the ticket's rule looks only within the part. Say a running job has
-  the memory for 1h, and then a queued job has every processor for 10h. I'm told that the queue
-  leaves too few processors, though with less memory I'd start at once, as an alternative shows. The
-  ticket's "needing no memory would spare me more than half" could be read as naming memory there.
+- **Should a partition's name that can't be one be a bad option?** `ask --partition "my gpus"` exits
+  with 2 and sends nothing, as `--machines 0` does. Any name of the right form is sent, and exits
+  with 1 if the server doesn't know it. The server itself refuses any unknown name, by that name.
 
 ## What must always hold
-1. My proposed job never pushes back a job that's ahead of it.
+1. My proposed job never pushes back a job that's ahead of it, even from another partition on the
+   same machines.
 2. My job is never planned on a machine while that machine is in maintenance.
-3. No machine is ever planned to use more processors or memory than it has.
+3. No machine is ever planned to use more processors, memory or GPUs than it has.
 4. Asking never changes the queue, or anybody else's answer.
-5. I'm told the earliest start at which all that I asked for is free.
+5. I'm told the earliest start at which all that I asked for is free in my job's partition.
 6. A suggestion never asks for more than I did, and it really does start sooner.
 7. Time in which maintenance alone would keep my job from starting is never counted against the
-   queue, whether for processors or for memory.
+   queue, whether for processors, for memory or for GPUs.
 8. Memory is named just when needing no memory would spare me more than half of the wait that's
    counted against the blamed jobs, by a start within their part of it.
+9. No job is ever planned outside its partition, or for longer than that allows.
+10. With no partitions or GPUs, a reply has nothing about them.
 
 ## Other rules
 - Every queued job holds its place (conservative backfilling).
-- The snapshot is a JSON file of our own, with no partitions, GPUs, dependencies or fair-share.
+- The snapshot is a JSON file of our own, with no dependencies or fair-share.
+- GPUs are shared out like processors, and a machine or a job has none unless it says so.
+- There's one queue for all partitions. A job that names no partition is in the first. It takes the
+  first free machines of its partition, in the order of the snapshot's own `machines`. One that's
+  longer than the partition's `max_minutes` never starts. Running jobs have no partition.
+- With no partitions, or an empty list of them, a job may use any machine, and any partition that it
+  names is unknown. A partition whose `machines` is an empty list has none.
 - Anyone who can reach the port may ask, with no credentials. Replies name no job and no user.
 - The queue is replayed from the snapshot's time. A proposed job goes last, and starts no earlier
   than now or that time. An old snapshot is still used, and the command warns if it's over 15
@@ -34,13 +41,19 @@
 - A queued job that can never start holds nobody up.
 - A job may end at the very second that maintenance or another job begins.
 - A job that couldn't end within the year 9999 never starts. If that's so even on an empty cluster,
-  it's told that running jobs leave too few processors free, whether or not any are running.
+  it's told that running jobs leave too few processors free (or GPUs, if it has any), whether or not
+  any are running.
 - A snapshot is refused whole if it has an unknown key, an unknown or repeated machine, running jobs
   that overload a machine, maintenance that doesn't end after it begins, or a name for maintenance
   that isn't 1 to 100 printable bytes. So is one that's taken in the last minute of the year 9999,
-  or has maintenance that begins in its last second. At startup that's exit code 2. If the server is
-  started with STET_UNKNOWN_KEYS=warn, an unknown key is only logged, and what's in it is left out.
+  or has maintenance that begins in its last second. So is one with a queued job in an unknown
+  partition, or a name for a partition that's repeated or isn't 1 to 24 ASCII letters, digits, - or
+  _. At startup that's exit code 2. If the server is started with STET_UNKNOWN_KEYS=warn, an unknown
+  key is only logged, and what's in it is left out.
 - A running job or maintenance whose `machines` is an empty list is on no machine.
+- A job is too large if too few machines in its partition have the processors, memory and GPUs for
+  it. If it isn't, but is over the partition's limit, it's too long. The rules below are for any
+  other job, and count only the machines in its partition.
 - The obstacle is what adds most to the wait, as running jobs, then maintenance, then the queue are
   counted in. In the queue's part, each second at which maintenance would keep the job from starting
   on a cluster with no other jobs counts for maintenance instead, even if the job only couldn't
@@ -51,19 +64,30 @@
   with too little for the real job. The rest, if any, counts for memory. In the queue's part, the
   seconds that count for maintenance, for the job as it was asked, count for neither. The larger is
   named, and a tie goes to processors.
+- GPUs are named before either of those, if the job has any, and would still wait through at least
+  half of the blamed part if it needed only them, even on a machine with too few processors or too
+  little memory for the real job. The seconds are counted as for memory, and again only a start
+  within the blamed part counts.
 - If maintenance would be the obstacle without those seconds, the period that's named is the one
   that the job waits out when there's no queue, or else the first that takes the place it would have
   had. Otherwise it's the one that ends with the longest unbroken run of those seconds (the earliest
   run in a tie), or one with no end if that run has none. Of several that end together, or that have
   no end, it's the first in the snapshot that's on a machine large enough for the job. A period
   may be named even if the job would wait just as long without it.
-- An alternative cuts one of time, machines, processors and memory. That's halved until it saves at
-  least a tenth of the wait, and then raised as far as keeps that start. Several are cut together
-  only if no one of them is enough, and are raised in that order. The soonest alternative is first,
-  and a tie goes by that order too.
-- The command asks for 1 machine, 1 processor and 1G unless told otherwise. Memory needs a unit, in
-  powers of 1,024, and is rounded up to a MiB. Time is rounded up to a minute.
-- A proposed job with a member that the server doesn't know is refused.
+- A cut stays in the job's partition, and is of one of time, machines, processors, memory and GPUs
+  (if it has any). That's halved, but never below 1, until it saves at least a tenth of the wait,
+  and then raised as far as keeps that start. Several are cut together only if no one of them is
+  enough, and are raised in that order.
+- There may also be one move: the same job in the other partition where it starts soonest (the first
+  listed, in a tie), if that saves at least a tenth of the wait. A partition whose `suggest` is false
+  is never offered, though anyone may ask for it. A move doesn't change which cuts are found.
+- The four soonest alternatives are given, with the soonest first. In a tie the move goes first, and
+  then the cuts in the order above. An alternative's job leaves out `gpus` if it has none, and has
+  `partition` only if I named one or it's the move.
+- The command asks for 1 machine, 1 processor, 1G and no GPUs unless told otherwise. Memory needs a
+  unit, in powers of 1,024, and is rounded up to a MiB. Time is rounded up to a minute.
+- A proposed job with a member that the server doesn't know is refused. So is one in an unknown
+  partition, with a reason that names it. Names are compared exactly, so case matters.
 - One address may have 8 questions in progress, and any more are answered `busy`. A copy of one of
   them, with the same port, id and job, doesn't count, and gets no reply of its own.
 - A question whose estimate isn't ready in ten seconds is answered `busy`, and its work is dropped.
