@@ -34,6 +34,21 @@ test "an estimate is the plain scheduler's, to the second" (seed: u64) {
   }
 }
 
+test "a start with GPUs is the plain scheduler's" (seed: u64) {
+  var rng = random.new(seed)
+  for _ in 0..10 {
+    cluster = drawn.with_gpus(edit rng, drawn.uneven_cluster(edit rng))
+    plain = Model(cluster)
+    latest = forecast.check(cluster).replay()
+    for _ in 0..6 {
+      job = Request { ..drawn.job(edit rng), gpus: rng.below(4) }
+      now = drawn.now(edit rng, cluster)
+      told = estimate(latest, job, now)
+      expect told.start == plain.start(job, now).map(second)
+    }
+  }
+}
+
 test "the alternatives are the ones that a plain scheduler finds" (seed: u64) {
   var rng = random.new(seed)
   for _ in 0..5 {

@@ -6,7 +6,7 @@ import net
 import settings { SizeBase }
 import tasks
 import ./protocol { Answer, Estimate, Reply }
-import ./request { Amount, Request }
+import ./request { Amount, Gpus, Request }
 
 const resend_after = 1s
 const pause_when_busy = 200ms
@@ -16,6 +16,7 @@ pub data Ask {
   machines: Amount = 1,    // how many machines
   processors: Amount = 1,  // processors on each machine
   memory: Text = "1G",     // memory on each machine, such as 500M or 64G
+  gpus: Gpus = 0,          // GPUs on each machine
   time: Duration,          // the time limit, such as 90m, 12h or 2d
 }
 
@@ -46,7 +47,7 @@ pub fn Ask.request(self) -> Request {
     else fail cli.invalid("whenstart", "--memory has to be a size with a unit, such as 500M or 64G")
   minutes = Amount.of(@time.micros().ceil_div(1m.micros()))
     else fail cli.invalid("whenstart", "--time has to be above zero, and under 1,900 years")
-  Request { machines: @machines, processors: @processors, memory_mib, minutes }
+  Request { machines: @machines, processors: @processors, memory_mib, minutes, gpus: @gpus }
 }
 
 // Skips whatever isn't a reply to this question, including the network's word that nothing is

@@ -1,15 +1,15 @@
 // Builds small snapshots for tests. Times are in minutes after the snapshot.
 import time { Timestamp }
-import ./request { Amount, Request }
+import ./request { Amount, Gpus, Request }
 import ./snapshot { Machine, Maintenance, RunningJob, Snapshot }
 
 pub fn second(n: Int) -> Timestamp { Timestamp.of(Moment.from_seconds(n)) }
 
 pub fn minute(n: Int) -> Timestamp { second(n * 60) }
 
-// Each letter names a machine, which has 8 processors and 8,000 MiB.
-pub fn cluster_of(letters: Str) -> Snapshot {
-  machines = names(letters).map(name => Machine { name, processors: 8, memory_mib: 8000 })
+// Each letter names a machine, which has 8 processors, 8,000 MiB and this many GPUs.
+pub fn cluster_of(letters: Str, gpus: Gpus = 0) -> Snapshot {
+  machines = names(letters).map(name => Machine { name, processors: 8, memory_mib: 8000, gpus })
   Snapshot { taken_at: minute(0), machines }
 }
 
@@ -20,8 +20,9 @@ pub fn running(
   until: Int,
   processors: Amount = 8,
   memory_mib: Amount = 1000,
+  gpus: Gpus = 0,
 ) -> RunningJob {
-  RunningJob { machines: names(letters), processors, memory_mib, ends_at: minute(until) }
+  RunningJob { machines: names(letters), processors, memory_mib, gpus, ends_at: minute(until) }
 }
 
 pub fn maintenance(letters: Str, from: Int, until: Int?) -> Maintenance {
@@ -38,6 +39,7 @@ pub fn job(
   minutes: Amount,
   processors: Amount = 8,
   memory_mib: Amount = 1000,
+  gpus: Gpus = 0,
 ) -> Request {
-  Request { machines, processors, memory_mib, minutes }
+  Request { machines, processors, memory_mib, minutes, gpus }
 }

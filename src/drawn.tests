@@ -232,3 +232,17 @@ pub fn extreme_cluster(edit rng: Rng) -> Snapshot {
 
   cluster
 }
+
+// Gives GPUs to most of a cluster's machines, and to many of its jobs.
+pub fn with_gpus(edit rng: Rng, cluster: Snapshot) -> Snapshot {
+  var equipped = Snapshot { ..cluster, running: [] }
+  for edit machine in equipped.machines { machine.gpus = [0, 1, 2, 2, 3, 4][rng.below(6)] }
+
+  for edit queued in equipped.queued { queued.gpus = rng.below(3) }
+
+  for run in cluster.running {
+    run_if_it_fits(edit equipped, RunningJob { ..run, gpus: rng.below(3) })
+  }
+
+  equipped
+}

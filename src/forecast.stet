@@ -61,7 +61,8 @@ pub Flaw is Shown {
       :too_late => "taken_at is at the very end of the calendar"
       :repeated_machine(entry, name) => "{entry} has the machine {name} twice"
       :unknown_machine(entry, name) => "{entry} names the unknown machine {name}"
-      :overloaded(name) => "the jobs running on {name} use more processors or memory than it has"
+      :overloaded(name) =>
+        "the jobs running on {name} use more processors, memory or GPUs than it has"
       :ends_too_soon(entry) => "{entry} has to end after it begins"
     }
   }
@@ -161,7 +162,7 @@ fn book_running(edit plan: Schedule, cluster: Snapshot, directory: Directory) {
       meaning.are_machines(earlier.machines, cluster.machines)
     }
 
-    need = Room { processors: job.processors, memory_mib: job.memory_mib }
+    need = Room { processors: job.processors, memory_mib: job.memory_mib, gpus: job.gpus }
     span = remaining_span(job, cluster.taken_at)
     machines = directory.look_up(job.machines, "running[{index}]")
     prove every i, machine in cluster.machines { machines.has(i) == job.machines.has(machine.name) }
@@ -244,6 +245,7 @@ pub fn check(cluster: Snapshot) -> Checked fails Flaw {
   var plan = Schedule.new(cluster.machines.map(each => Room {
     processors: each.processors,
     memory_mib: each.memory_mib,
+    gpus: each.gpus,
   }))
 
   book_running(edit plan, cluster, directory)

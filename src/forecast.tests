@@ -13,6 +13,20 @@ test "a running job holds its share of each machine until its limit" {
   expect start_on(cluster, job(2, 60, processors: 3)) == 600
 }
 
+test "running and queued jobs hold their GPUs, which other jobs may do without" {
+  cluster = Snapshot {
+    ..cluster_of("a", gpus: 3),
+    running: [running("a", until: 10, processors: 1, gpus: 1)],
+    queued: [job(1, 20, processors: 1, gpus: 1)],
+  }
+
+  for gpus, minute in [0, 0, 10, 20] {
+    expect start_on(cluster, job(1, 60, processors: 1, gpus: gpus)) == minute * 60
+  }
+
+  expect start_on(cluster, job(1, 60, processors: 1, gpus: 4)) is none
+}
+
 test "a job that's past its limit is given one more minute" {
   cluster = Snapshot { ..cluster_of("a"), running: [running("a", until: each(-5, 0))] }
   expect start_on(cluster, job(1, 1)) == 60
@@ -113,6 +127,10 @@ test "a snapshot that can't be right is refused" {
   expect check(Snapshot { ..two, running: too_many_processors }) fails :overloaded("b")
   too_much_memory = [running("a", 1, memory_mib: 8001)]
   expect check(Snapshot { ..two, running: too_much_memory }) fails :overloaded("a")
+  too_many_gpus = List.filled(2, running("a", 1, processors: 1, gpus: 1))
+  expect check(Snapshot { ..cluster_of("a", gpus: 1), running: too_many_gpus }) fails :overloaded(
+    "a"
+  )
 
   stray = [maintenance("z", 1, 2)]
   expect check(Snapshot { ..two, maintenance: stray }) fails :unknown_machine(_, "z")

@@ -1,5 +1,6 @@
 // whenstart serve --listen HOST:PORT --snapshot FILE
 // whenstart ask --server HOST:PORT --time LIMIT [--machines N] [--processors N] [--memory SIZE]
+//   [--gpus N]
 import cli
 import io
 import net

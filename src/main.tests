@@ -170,7 +170,7 @@ test "a bad job is refused with the reason" {
 
 test "a job that asks for something unknown is refused" {
   with_server("", () => {
-    question = `{"id":3,"job":{"machines":1,"processors":1,"memory_mib":1,"minutes":1,"gpus":4}}`
+    question = `{"id":3,"job":{"machines":1,"processors":1,"memory_mib":1,"minutes":1,"disks":4}}`
     expect send("client", question.pad_end(1200)).starts_with(`{"id":3,"answer":{"type":"refused"`)
   })
 }
@@ -279,7 +279,10 @@ test "the command names a shutdown that the queue pushes the job into" {
 
 test "the command refuses an amount that makes no sense" {
   scenarios.run(main, autostart: false, () => {
-    for option in ["--memory 64", "--memory 0G", "--memory 9P", "--time 0s", "--machines 0"] {
+    for option in [
+      "--memory 64", "--memory 0G", "--memory 9P", "--time 0s", "--machines 0", "--gpus -1",
+      "--gpus 1000000001",
+    ] {
       ended = run_command("{ask_command} {option}")
       expect ended.exit_code == 2 and ended.stderr.contains(option.cut(' ').0)
     }
@@ -321,6 +324,16 @@ test "the command asks for 1 machine, 1 processor and 1G, unless it's told other
     _command = start_command("ask --server 127.0.0.1:8090 --time 1h{option}")
     expect next_question("").job.decode<Request>()
       == Request { machines: 1, processors: 1, memory_mib, minutes: 60 }
+  })
+}
+
+test "the command sends its GPUs, unless there are none" {
+  (option, member) = each(("", ""), (" --gpus 0", ""), (" --gpus 2", `,"gpus":2`))
+  scenarios.run(main, autostart: false, () => {
+    udp_listen_at("server", 8090)
+    _command = start_command(ask_command + option)
+    expect next_question("").job.text()
+      == `{"machines":2,"processors":8,"memory_mib":1024,"minutes":60` + member + "}"
   })
 }
 

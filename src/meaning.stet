@@ -2,7 +2,7 @@
 // of the code that reads a snapshot into a schedule.
 import time { Timestamp }
 import ./request { Request }
-import ./schedule { Closure, Layout, memory_used, processors_used }
+import ./schedule { Closure, Layout, gpus_used, memory_used, processors_used }
 import ./snapshot { Machine, Maintenance, RunningJob, Snapshot }
 import ./timeline { end_of_time }
 
@@ -47,13 +47,24 @@ pub spec fn memory_running(
   jobs.sum(job => if runs_on(job, taken_at, machine, second) { job.memory_mib } else { 0 })
 }
 
+pub spec fn gpus_running(
+  jobs: [RunningJob],
+  taken_at: Timestamp,
+  machine: Machine,
+  second: Int,
+) -> Int {
+  jobs.sum(job => if runs_on(job, taken_at, machine, second) { job.gpus } else { 0 })
+}
+
 pub spec fn covers(period: Maintenance, machine: Machine) -> Bool {
   names = period.machines else return true
   names.has(machine.name)
 }
 
 pub spec fn is_large_enough(machine: Machine, job: Request) -> Bool {
-  job.processors <= machine.processors and job.memory_mib <= machine.memory_mib
+  job.processors <= machine.processors
+    and job.memory_mib <= machine.memory_mib
+    and job.gpus <= machine.gpus
 }
 
 pub spec fn end_of_period(period: Maintenance) -> Int {
@@ -67,6 +78,8 @@ pub spec fn is_available(cluster: Snapshot, machine: Machine, job: Request, star
         <= machine.processors
       and memory_running(cluster.running, cluster.taken_at, machine, second) + job.memory_mib
         <= machine.memory_mib
+      and gpus_running(cluster.running, cluster.taken_at, machine, second) + job.gpus
+        <= machine.gpus
       and every period in cluster.maintenance {
         not (covers(period, machine)
           and rounded_down(period.from) <= second < end_of_period(period))
@@ -78,6 +91,7 @@ pub spec fn has_machines(plan: Layout, machines: [Machine]) -> Bool {
   plan.capacities.size == machines.size and every i, machine in machines {
     plan.capacities[i].processors == machine.processors
       and plan.capacities[i].memory_mib == machine.memory_mib
+      and plan.capacities[i].gpus == machine.gpus
   }
 }
 
@@ -89,6 +103,8 @@ pub spec fn has_running(plan: Layout, cluster: Snapshot, jobs: [RunningJob]) -> 
           == processors_running(jobs, cluster.taken_at, machine, second)
         and memory_used(plan.bookings, i, second)
           == memory_running(jobs, cluster.taken_at, machine, second)
+        and gpus_used(plan.bookings, i, second)
+          == gpus_running(jobs, cluster.taken_at, machine, second)
     }
   }
 }
@@ -133,6 +149,7 @@ pub spec fn is_sound_running(cluster: Snapshot) -> Bool {
     and every machine in cluster.machines {
       processors_running(cluster.running, cluster.taken_at, machine, now) <= machine.processors
         and memory_running(cluster.running, cluster.taken_at, machine, now) <= machine.memory_mib
+        and gpus_running(cluster.running, cluster.taken_at, machine, now) <= machine.gpus
     }
 }
 

@@ -10,7 +10,7 @@ import ./snapshot { Machine, Maintenance, RunningJob, Snapshot }
 
 const never_starts = 253_402_300_799  // The second at which the year 9999 ends.
 
-data Use { machine: Text, from: Int, until: Int, processors: Int, memory_mib: Int }
+data Use { machine: Text, from: Int, until: Int, processors: Int, memory_mib: Int, gpus: Int }
 data Stop { period: Maintenance, from: Int, until: Int }
 
 pub type Model {
@@ -42,15 +42,16 @@ fn Model.has_room(self, use: Use) -> Bool {
     active = all.filter(each => each.from <= now < each.until)
     active.sum(each => each.processors) <= machine.processors
       and active.sum(each => each.memory_mib) <= machine.memory_mib
+      and active.sum(each => each.gpus) <= machine.gpus
   })
 }
 
 // What the job would use on each machine that's free for it, if it started at `from`.
 fn Model.free_uses(self, job: Request, from: Int) -> List<Use> {
-  Request { processors, memory_mib, .. } = job
+  Request { processors, memory_mib, gpus, .. } = job
   until = from + job.minutes * 60
   @machines
-    .map(each => Use { machine: each.name, from, until, processors, memory_mib })
+    .map(each => Use { machine: each.name, from, until, processors, memory_mib, gpus })
     .filter(use => not @stops.any(stop => stop.meets(use)) and @has_room(use))
 }
 
@@ -70,7 +71,9 @@ fn Model.place(self, job: Request, now: Int) -> List<Use>? {
 pub fn Model.start(self, job: Request, now: Int) -> Int? { (try @place(job, now))[0].from }
 
 fn is_large_enough(machine: Machine, job: Request) -> Bool {
-  machine.processors >= job.processors and machine.memory_mib >= job.memory_mib
+  machine.processors >= job.processors
+    and machine.memory_mib >= job.memory_mib
+    and machine.gpus >= job.gpus
 }
 
 // The unbroken runs of seconds, from one start to the other, at which maintenance keeps the job
@@ -223,10 +226,10 @@ pub fn plan(cluster: Snapshot) -> Model? {
   })
 
   var model = Model { taken_at, machines: cluster.machines, stops }
-  for RunningJob { machines, processors, memory_mib, ends_at } in cluster.running {
+  for RunningJob { machines, processors, memory_mib, gpus, ends_at } in cluster.running {
     until = if ends_at <= cluster.taken_at { taken_at + 60 } else { rounded_up(ends_at) }
     for machine in machines {
-      use = Use { machine, from: taken_at, until, processors, memory_mib }
+      use = Use { machine, from: taken_at, until, processors, memory_mib, gpus }
       if not model.has_room(use) { return none }
       model.uses.push(use)
     }

@@ -22,6 +22,8 @@ test "a job that's too large is told how many machines would do" {
     is some(:too_large(TooLarge { machines_large_enough: 2 }))
   expect obstacle_on(cluster_of("ab"), job(1, 1, memory_mib: 8001))
     is some(:too_large(TooLarge { machines_large_enough: 0 }))
+  expect obstacle_on(cluster_of("ab", gpus: 1), job(1, 1, gpus: 2))
+    is some(:too_large(TooLarge { machines_large_enough: 0 }))
 }
 
 test "other jobs may hold the processors, or only the memory" {

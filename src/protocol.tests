@@ -8,6 +8,7 @@ test "the longest estimate fits in a datagram" {
     processors: max_amount,
     memory_mib: max_amount,
     minutes: max_amount,
+    gpus: max_amount,
   }
 
   estimate = Estimate {

@@ -4,9 +4,16 @@ import json { Json }
 pub const max_amount = 1_000_000_000
 
 pub type Amount = Int where 1 <= it <= max_amount
+pub type Gpus = Int where 0 <= it <= max_amount
 
-// A job runs on `machines` different machines at once, and takes `processors` and `memory_mib` on
-// each of them. `minutes` is its time limit.
-pub data Request { machines: Amount, processors: Amount, memory_mib: Amount, minutes: Amount }
+// A job runs on `machines` different machines at once, and takes `processors`, `memory_mib` and
+// `gpus` on each of them. `minutes` is its time limit.
+pub data Request {
+  machines: Amount,
+  processors: Amount,
+  memory_mib: Amount,
+  minutes: Amount,
+  gpus: Gpus = 0,
+}
 
-pub Request is Json
+pub Request is Json { omits_defaults = true }

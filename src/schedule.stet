@@ -17,11 +17,12 @@ pub type Schedule {
   pub readonly closures: List<Closure>,
   timelines: List<Timeline>,
 }
-  // No machine ever uses more processors or memory than it has.
+  // No machine ever uses more processors, memory or GPUs than it has.
   claim every machine, capacity in @capacities {
     every second: Second {
       processors_used(@bookings, machine, second) <= capacity.processors
         and memory_used(@bookings, machine, second) <= capacity.memory_mib
+        and gpus_used(@bookings, machine, second) <= capacity.gpus
     }
   }
   claim every closure in @closures { closure.span.from < closure.span.until }
@@ -41,6 +42,10 @@ pub spec fn processors_used(bookings: [Booking], machine: Int, second: Int) -> I
 
 pub spec fn memory_used(bookings: [Booking], machine: Int, second: Int) -> Int {
   bookings.sum(job => if job.holds(machine, second) { job.need.memory_mib } else { 0 })
+}
+
+pub spec fn gpus_used(bookings: [Booking], machine: Int, second: Int) -> Int {
+  bookings.sum(job => if job.holds(machine, second) { job.need.gpus } else { 0 })
 }
 
 pub spec fn is_closed(closures: [Closure], machine: Int, second: Int) -> Bool {
@@ -66,6 +71,7 @@ pub spec fn Layout.is_free(self, machine: Int, need: Room, start: Int, length: I
           <= @capacities[machine].processors
         and memory_used(@bookings, machine, second) + need.memory_mib
           <= @capacities[machine].memory_mib
+        and gpus_used(@bookings, machine, second) + need.gpus <= @capacities[machine].gpus
     }
 }
 
@@ -87,7 +93,8 @@ pub spec fn Layout.could_start_with(self, job: Request, need: Room, start: Int) 
 }
 
 pub spec fn Layout.could_start(self, job: Request, start: Int) -> Bool {
-  @could_start_with(job, Room { processors: job.processors, memory_mib: job.memory_mib }, start)
+  need = Room { processors: job.processors, memory_mib: job.memory_mib, gpus: job.gpus }
+  @could_start_with(job, need, start)
 }
 
 // Whether the job is given its earliest start from `earliest` on, and the first machines that are
@@ -111,7 +118,8 @@ pub spec fn Schedule.could_start(self, job: Request, start: Int) -> Bool {
 }
 
 pub spec fn Schedule.could_start_without_memory(self, job: Request, start: Int) -> Bool {
-  @layout().could_start_with(job, Room { processors: job.processors, memory_mib: 0 }, start)
+  need = Room { processors: job.processors, memory_mib: 0, gpus: job.gpus }
+  @layout().could_start_with(job, need, start)
 }
 
 // Whether `start` is the first, from `earliest` on, at which the job could start.
@@ -131,6 +139,7 @@ pub spec fn Booking.grants(self, job: Request) -> Bool {
   @machines.size == job.machines
     and @need.processors == job.processors
     and @need.memory_mib == job.memory_mib
+    and @need.gpus == job.gpus
     and @span.until - @span.from == job.minutes * 60
 }
 
@@ -148,7 +157,7 @@ pub fn Schedule.new(capacities: [Room]) -> Schedule {
 }
 
 pub fn need_of(job: Request) -> Room {
-  Room { processors: job.processors, memory_mib: job.memory_mib }
+  Room { processors: job.processors, memory_mib: job.memory_mib, gpus: job.gpus }
 }
 
 // Counts from 1.
@@ -275,7 +284,7 @@ pub fn Schedule.start_without_memory(self, job: Request, earliest: Second) -> Se
   claim result == end_of_time or @could_start_without_memory(job, result)
   claim every sooner in earliest..result { not @could_start_without_memory(job, sooner) }
 
-  @search(job, Room { processors: job.processors, memory_mib: 0 }, earliest).0
+  @search(job, Room { ..need_of(job), memory_mib: 0 }, earliest).0
 }
 
 // Books a job that already has its machine and its time. Returns false if there's no room for it.

@@ -1,7 +1,7 @@
 import ./request { Amount }
 
 fn cluster_of(machines: Size) -> Schedule {
-  Schedule.new(List.filled(machines, Room { processors: 4, memory_mib: 100 }))
+  Schedule.new(List.filled(machines, Room { processors: 4, memory_mib: 100, gpus: 0 }))
 }
 
 fn whole(machines: Amount, minutes: Amount) -> Request {

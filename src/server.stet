@@ -28,7 +28,7 @@ fn answer(question: Question, sender: net.Peer) -> Answer? {
       and (last Clock.now() returned moment and second == timeline.second_of(Timestamp.of(moment)))
   }
 
-  // An estimate that ignored a part of the job, such as its GPUs, would mislead.
+  // An estimate that ignored a part of the job, such as its licenses, would mislead.
   job = json.decode_strict<Request>(question.job.text()) catch e {
     return :refused(Refusal { reason: "{e}" })
   }

@@ -14,6 +14,7 @@ pub spec fn is_within(smaller: Request, job: Request) -> Bool {
     and smaller.processors <= job.processors
     and smaller.memory_mib <= job.memory_mib
     and smaller.minutes <= job.minutes
+    and smaller.gpus == job.gpus
 }
 
 // Whether `smaller` is the job with no other parts cut than these.

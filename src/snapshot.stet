@@ -2,17 +2,18 @@
 import json { Json }
 import settings
 import time { Timestamp }
-import ./request { Amount, Request }
+import ./request { Amount, Gpus, Request }
 
 const max_file_size = 64 << 20
 
-pub data Machine { name: Text, processors: Amount, memory_mib: Amount }
+pub data Machine { name: Text, processors: Amount, memory_mib: Amount, gpus: Gpus = 0 }
 
-// `processors` and `memory_mib` are for each machine. `ends_at` is when its time limit runs out.
+// The amounts are for each machine. `ends_at` is when its time limit runs out.
 pub data RunningJob {
   machines: List<Text>,
   processors: Amount,
   memory_mib: Amount,
+  gpus: Gpus = 0,
   ends_at: Timestamp,
 }
 

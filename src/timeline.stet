@@ -11,9 +11,9 @@ pub type Second = Int where start_of_time <= it <= end_of_time
 
 // A span has the second `from`, and not the second `until`. So one can begin as another ends.
 pub data Span { from: Second, until: Second }
-pub data Room { processors: Size, memory_mib: Size }
+pub data Room { processors: Size, memory_mib: Size, gpus: Size }
 
-pub const no_room = Room { processors: 0, memory_mib: 0 }
+pub const no_room = Room { processors: 0, memory_mib: 0, gpus: 0 }
 
 // A step lasts until the next one begins.
 data Step { from: Second, free: Room }
@@ -36,7 +36,7 @@ pub fn Span.has(self, second: Second) -> Bool { @from <= second < @until }
 pub fn Span.length(self) -> Int { @until - @from }
 
 pub fn Room.holds(self, need: Room) -> Bool {
-  need.processors <= @processors and need.memory_mib <= @memory_mib
+  need.processors <= @processors and need.memory_mib <= @memory_mib and need.gpus <= @gpus
 }
 
 pub spec fn Timeline.free_at(self, second: Second) -> Room { @steps[step_at(@steps, second)].free }
@@ -141,6 +141,7 @@ pub fn Timeline.reserve(edit self, need: Room, span: Span) {
     if span.has(second) {
       after.processors == before.processors - need.processors
         and after.memory_mib == before.memory_mib - need.memory_mib
+        and after.gpus == before.gpus - need.gpus
     } else {
       after == before
     }
@@ -152,5 +153,6 @@ pub fn Timeline.reserve(edit self, need: Room, span: Span) {
     edit free = @steps[i].free
     free.processors -= need.processors
     free.memory_mib -= need.memory_mib
+    free.gpus -= need.gpus
   }
 }

@@ -1,5 +1,5 @@
-const whole = Room { processors: 4, memory_mib: 100 }
-const half = Room { processors: 2, memory_mib: 50 }
+const whole = Room { processors: 4, memory_mib: 100, gpus: 2 }
+const half = Room { processors: 2, memory_mib: 50, gpus: 1 }
 
 test "a job takes a gap that's exactly as long as it is, and skips a shorter one" {
   var line = Timeline.new(whole)
@@ -20,8 +20,15 @@ test "reservations that overlap add up" {
 
 test "memory alone can hold a job up" {
   var line = Timeline.new(whole)
-  line.reserve(Room { processors: 1, memory_mib: 51 }, Span { from: 0, until: 10 })
+  line.reserve(Room { processors: 1, memory_mib: 51, gpus: 0 }, Span { from: 0, until: 10 })
   expect line.first_fit(half, 0, 1) == 10
+}
+
+test "GPUs alone can hold a job up" {
+  var line = Timeline.new(whole)
+  line.reserve(Room { processors: 1, memory_mib: 1, gpus: 2 }, Span { from: 0, until: 10 })
+  expect line.first_fit(half, 0, 1) == 10
+  expect line.first_fit(Room { ..half, gpus: 0 }, 0, 1) == 0
 }
 
 test "a job never starts if it's too large, or couldn't end before time does" {

@@ -17,6 +17,8 @@ spec fn adds_use(
           == schedule.processors_used(before, machine, second) + added.processors
         and schedule.memory_used(after, machine, second)
           == schedule.memory_used(before, machine, second) + added.memory_mib
+        and schedule.gpus_used(after, machine, second)
+          == schedule.gpus_used(before, machine, second) + added.gpus
     }
   }
 }
@@ -39,7 +41,9 @@ proof fn no_room_is_a_flaw(
 
   require has_machines(plan, cluster.machines), plan.closures.is_empty()
   require job.machines.has(machine.name)
-  require need.processors == job.processors, need.memory_mib == job.memory_mib
+  require need.processors == job.processors,
+    need.memory_mib == job.memory_mib,
+    need.gpus == job.gpus
   require span.from == rounded_down(cluster.taken_at),
     span.until == end_of_run(job, cluster.taken_at)
   require every second: Int {
@@ -47,6 +51,8 @@ proof fn no_room_is_a_flaw(
         == meaning.processors_running(earlier, cluster.taken_at, machine, second)
       and schedule.memory_used(plan.bookings, at, second)
         == meaning.memory_running(earlier, cluster.taken_at, machine, second)
+      and schedule.gpus_used(plan.bookings, at, second)
+        == meaning.gpus_running(earlier, cluster.taken_at, machine, second)
   }
 
   claim if meaning.is_sound_running(cluster) {
@@ -56,7 +62,7 @@ proof fn no_room_is_a_flaw(
 
 proof fn free_is_available(latest: Forecast, machine: Int, job: Request, start: Int) {
   spec cluster = latest.source
-  spec need = Room { processors: job.processors, memory_mib: job.memory_mib }
+  spec need = Room { processors: job.processors, memory_mib: job.memory_mib, gpus: job.gpus }
 
   require latest.with_queue.layout().is_free(machine, need, start, job.minutes * 60)
 
@@ -71,7 +77,7 @@ pub proof fn start_is_available(latest: Forecast, job: Request, start: Int) {
       >= job.machines
   }
 
-  spec need = Room { processors: job.processors, memory_mib: job.memory_mib }
+  spec need = Room { processors: job.processors, memory_mib: job.memory_mib, gpus: job.gpus }
   prove every i, machine in cluster.machines {
     if latest.with_queue.layout().is_free(i, need, start, job.minutes * 60) {
       meaning.is_available(cluster, machine, job, start)

@@ -14,6 +14,7 @@ spec fn is_index_of(
     } else {
       free.processors == capacity.processors - processors_used(bookings, machine, second)
         and free.memory_mib == capacity.memory_mib - memory_used(bookings, machine, second)
+        and free.gpus == capacity.gpus - gpus_used(bookings, machine, second)
     }
   }
 }
