@@ -34,7 +34,7 @@ test "an estimate is the plain scheduler's, to the second" (seed: u64) {
   }
 }
 
-test "a start with GPUs is the plain scheduler's" (seed: u64) {
+test "an estimate with GPUs is the plain scheduler's" (seed: u64) {
   var rng = random.new(seed)
   for _ in 0..10 {
     cluster = drawn.with_gpus(edit rng, drawn.uneven_cluster(edit rng))
@@ -45,6 +45,7 @@ test "a start with GPUs is the plain scheduler's" (seed: u64) {
       now = drawn.now(edit rng, cluster)
       told = estimate(latest, job, now)
       expect told.start == plain.start(job, now).map(second)
+      expect told.obstacle == plain.obstacle(job, now)
     }
   }
 }

@@ -104,9 +104,26 @@ fn Model.runs_kept_out(self, job: Request, from: Int, until: Int) -> List<(Int, 
   runs
 }
 
+// The seconds from one start to the other that count against other jobs.
+fn Model.seconds_counted(self, job: Request, from: Int, until: Int) -> Int {
+  until - from - @runs_kept_out(job, from, until).sum(run => run.1 - run.0)
+}
+
 // What's short in the part of the wait from one start to the other.
 fn Model.shortage(self, job: Request, from: Int, until: Int) -> Shortage {
-  // Every machine has 1 MiB, so with none of it used that's the same as needing none.
+  // Every machine has 1 processor and 1 MiB, so with none used that's the same as needing none.
+  only_gpus_used = Model {
+    ..self,
+    uses: @uses.map(use => Use { ..use, processors: 0, memory_mib: 0 }),
+  }
+
+  gpus_free =
+    only_gpus_used.start(Request { ..job, processors: 1, memory_mib: 1 }, from) else never_starts
+  for_gpus = @seconds_counted(job, from, min(gpus_free, until))
+  if job.gpus > 0 and 2 * for_gpus >= @seconds_counted(job, from, until) {
+    return Shortage { short_of: :gpus }
+  }
+
   no_memory_used = Model { ..self, uses: @uses.map(use => Use { ..use, memory_mib: 0 }) }
   first = no_memory_used.start(Request { ..job, memory_mib: 1 }, from) else never_starts
   turn = min(first, until)

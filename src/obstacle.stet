@@ -21,7 +21,7 @@ pub type Obstacle =
 
 pub data TooLarge { machines_large_enough: Size }
 pub data Shortage { short_of: Resource }
-pub type Resource = processors | memory
+pub type Resource = processors | memory | gpus
 pub data Period { name: MaintenanceName, until: Timestamp? }
 
 pub Obstacle is Json { tag = :member("type") }
@@ -34,6 +34,23 @@ spec fn is_mostly_for_memory(plan: Schedule, job: Request, from: Int, until: Int
       and 2 * (until - sooner - seconds_shut_out(plan, job, sooner, until))
         > until - from - seconds_shut_out(plan, job, from, until)
   }
+}
+
+// Whether a job with GPUs, if it needed nothing else, would still wait through at least half of the
+// seconds in this part of its wait at which maintenance doesn't shut it out.
+spec fn is_half_for_gpus(plan: Schedule, job: Request, from: Int, until: Int) -> Bool {
+  job.gpus > 0 and every sooner in from..until {
+    if plan.could_start_with_only_gpus(job, sooner) {
+      2 * (sooner - from - seconds_shut_out(plan, job, from, sooner))
+        >= until - from - seconds_shut_out(plan, job, from, until)
+    }
+  }
+}
+
+// Whether GPUs and memory are each named just when this part of the wait calls for it.
+spec fn explains(cause: Shortage, plan: Schedule, job: Request, from: Int, until: Int) -> Bool {
+  (cause.short_of == :gpus) == is_half_for_gpus(plan, job, from, until)
+    and (cause.short_of == :memory) == is_mostly_for_memory(plan, job, from, until)
 }
 
 // Whether this is one of the snapshot's periods, with its own name and end, that's on a machine
@@ -56,17 +73,26 @@ fn seconds_counted(plan: Schedule, job: Request, span: Span) -> Int {
   span.length() - shutout.runs_within(plan, job, span).sum(run => run.length())
 }
 
-// A part of the wait counts for processors until the job could start if it needed no memory, and
-// for memory from then on. The part has to end with the job's start in `plan`.
+// Whether starting at `sooner` would spare the job more than half of what counts of `wait`.
+fn spares_most(plan: Schedule, job: Request, wait: Span, sooner: Second) -> Bool {
+  seconds_counted(plan, job, Span { from: sooner, until: wait.until })
+    > seconds_counted(plan, job, Span { from: wait.from, until: sooner })
+}
+
+// GPUs are short if needing only them wouldn't spare the job most of this part of its wait, and
+// memory is if needing none would. The part has to end with the job's start in `plan`.
 fn shortage(plan: Schedule, job: Request, wait: Span) -> Shortage {
   proved require wait.from <= wait.until
   proved require wait.until == end_of_time or plan.could_start(job, wait.until)
-  claim (result.short_of == :memory) == is_mostly_for_memory(plan, job, wait.from, wait.until)
+  claim explains(result, plan, job, wait.from, wait.until)
 
-  sooner = plan.start_without_memory(job, wait.from)
-  for_processors = seconds_counted(plan, job, Span { from: wait.from, until: sooner })
-  for_memory = seconds_counted(plan, job, Span { from: sooner, until: wait.until })
-  Shortage { short_of: if for_memory > for_processors { :memory } else { :processors } }
+  if job.gpus > 0 and not spares_most(plan, job, wait, plan.start_with_only_gpus(job, wait.from)) {
+    Shortage { short_of: :gpus }
+  } else if spares_most(plan, job, wait, plan.start_without_memory(job, wait.from)) {
+    Shortage { short_of: :memory }
+  } else {
+    Shortage { short_of: :processors }
+  }
 }
 
 fn clashes(closure: Closure, place: Booking) -> Bool {
@@ -145,14 +171,14 @@ pub fn main_obstacle(latest: Forecast, job: Request, earliest: Second) -> Obstac
 
   claim if start == earliest and start < end_of_time { result is none }
 
-  // Memory is named just when needing none would spare more than half of the blamed jobs' part.
+  // Memory is named just when needing none would spare more than half of the blamed jobs' part, and
+  // GPUs just when needing only them would leave at least half of it.
   claim if result is some(:running_jobs(cause)) {
-    (cause.short_of == :memory)
-      == is_mostly_for_memory(latest.with_running, job, earliest, earliest + running_part)
+    explains(cause, latest.with_running, job, earliest, earliest + running_part)
   }
 
   claim if result is some(:queued_jobs(cause)) {
-    (cause.short_of == :memory) == is_mostly_for_memory(latest.with_queue, job, queue_from, start)
+    explains(cause, latest.with_queue, job, queue_from, start)
   }
 
   claim if result is some(:maintenance(named)) { could_hinder(named, latest.source, job, earliest) }

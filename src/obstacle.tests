@@ -7,6 +7,7 @@ import ./snapshot { Machine, Maintenance, Snapshot }
 
 const processors = Shortage { short_of: :processors }
 const memory = Shortage { short_of: :memory }
+const gpus = Shortage { short_of: :gpus }
 
 fn obstacle_on(cluster: Snapshot, proposed: Request) -> Obstacle? {
   main_obstacle(forecast.check(cluster).replay(), proposed, 0)
@@ -51,6 +52,74 @@ test "only the queue's own part of the wait is searched for a start with no memo
 
   expect obstacle_on(cluster, job(1, 60, processors: 4, memory_mib: 4000))
     == :queued_jobs(processors)
+}
+
+test "GPUs are named for half of the wait or more, whether processors or memory have the rest" {
+  (other, named) = each(
+    (running("a", 60, processors: 7), processors),
+    (running("a", 60, processors: 1, memory_mib: 7000), memory),
+  )
+
+  for (gpus_until, expected) in [(29, named), (30, gpus), (60, gpus)] {
+    cluster = Snapshot {
+      ..cluster_of("a", gpus: 1),
+      running: [running("a", gpus_until, processors: 1, gpus: 1), other],
+    }
+
+    expect obstacle_on(cluster, job(1, 5, processors: 4, memory_mib: 4000, gpus: 1))
+      == :running_jobs(expected)
+  }
+}
+
+test "GPUs aren't short if they're free on a machine that's otherwise full, or too small" {
+  var cluster = Snapshot { ..cluster_of("a", gpus: 1), running: [running("a", 60, gpus: 1)] }
+  cluster.machines.push(Machine { name: "b", processors: each(1, 8), memory_mib: 1000, gpus: 1 })
+  cluster.running.push(running("b", 60, processors: 1))
+  expect obstacle_on(cluster, job(1, 5, gpus: 1)) == :running_jobs(processors)
+}
+
+test "GPUs aren't free on a machine that's in maintenance" {
+  cluster = Snapshot {
+    ..cluster_of("ab", gpus: 1),
+    maintenance: [maintenance("b", 0, 90)],
+    queued: [job(1, 60, processors: 1, gpus: 1)],
+  }
+
+  expect obstacle_on(cluster, job(1, 5, processors: 1, gpus: 1)) == :queued_jobs(gpus)
+}
+
+test "a shutdown in the queue's part counts neither for GPUs nor against them" {
+  gpu_job = job(1, 60, processors: 1, gpus: 1)
+  proposed = job(1, 10, gpus: 1)
+  cluster = cluster_of("a", gpus: 1)
+
+  // The GPUs are taken for 60 minutes, and come free as the shutdown ends.
+  shut_first = Snapshot {
+    ..cluster,
+    maintenance: [maintenance("a", 60, 120)],
+    queued: [gpu_job, job(1, 80)],
+  }
+
+  expect obstacle_on(shut_first, proposed) == :queued_jobs(processors)
+
+  shut_later = Snapshot {
+    ..cluster,
+    maintenance: [maintenance("a", 100, 160)],
+    queued: [gpu_job, job(1, 40)],
+  }
+
+  expect obstacle_on(shut_later, proposed) == :queued_jobs(gpus)
+}
+
+test "only the queue's own part of the wait is searched for a start with only GPUs" {
+  // With only its GPU the job would start at once. The queue has that from 60 on.
+  cluster = Snapshot {
+    ..cluster_of("a", gpus: 1),
+    running: [running("a", 60)],
+    queued: [job(1, 600, processors: 1, gpus: 1)],
+  }
+
+  expect obstacle_on(cluster, job(1, 60, processors: 1, gpus: 1)) == :queued_jobs(gpus)
 }
 
 // The job waits for each of the three in turn, for these many minutes.
@@ -178,9 +247,10 @@ test "the end of the calendar isn't taken for maintenance" {
 }
 
 test "a job that couldn't end within the year 9999 is told of running jobs, even with none" {
-  late = Snapshot { ..cluster_of("a"), taken_at: clusters.second(end_of_time - 60) }
+  late = Snapshot { ..cluster_of("a", gpus: 1), taken_at: clusters.second(end_of_time - 60) }
   latest = forecast.check(late).replay()
   expect main_obstacle(latest, job(1, 2), latest.taken_at) == :running_jobs(processors)
+  expect main_obstacle(latest, job(1, 2, gpus: 1), latest.taken_at) == :running_jobs(gpus)
 }
 
 test "the obstacle is the one that a plain scheduler finds" (seed: u64) {

@@ -36,6 +36,7 @@ fn shortage_text(shortage: Shortage) -> Str {
   match shortage.short_of {
     :processors => "too few processors are free"
     :memory => "there are processors to spare, but too little memory beside them"
+    :gpus => "too few GPUs are free"
   }
 }
 

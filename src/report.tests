@@ -47,6 +47,7 @@ test "a job that's too large never starts" {
 test obstacle_text {
   :running_jobs(Shortage { short_of: :memory })          => "running jobs (there are processors to spare, but too little memory beside them)"
   :queued_jobs(Shortage { short_of: :processors })       => "jobs ahead in the queue (too few processors are free)"
+  :queued_jobs(Shortage { short_of: :gpus })             => "jobs ahead in the queue (too few GPUs are free)"
   :maintenance(Period { name: "bad disk", until: none }) => "maintenance (bad disk, with no planned end)"
 }
 

@@ -3,7 +3,7 @@
 part proofs/schedule
 
 import ./request { Request }
-import ./timeline { Room, Second, Span, Timeline, end_of_time }
+import ./timeline { Room, Second, Span, Timeline, end_of_time, no_room }
 
 // A job holds `need` on each of its machines, throughout `span`.
 pub data Booking { machines: List<Size>, need: Room, span: Span }
@@ -122,6 +122,10 @@ pub spec fn Schedule.could_start_without_memory(self, job: Request, start: Int) 
   @layout().could_start_with(job, need, start)
 }
 
+pub spec fn Schedule.could_start_with_only_gpus(self, job: Request, start: Int) -> Bool {
+  @layout().could_start_with(job, Room { processors: 0, memory_mib: 0, gpus: job.gpus }, start)
+}
+
 // Whether `start` is the first, from `earliest` on, at which the job could start.
 pub spec fn Schedule.is_first_start(self, job: Request, earliest: Int, start: Int) -> Bool {
   start >= earliest
@@ -186,7 +190,7 @@ fn next_chance(fits: [Second], start: Second, machines: Int) -> Second {
 // Returns when the job would start, behind all that's booked, if it took `need` on each of its
 // machines, and each machine's first fit from then on. The start is `end_of_time` if there's none.
 fn Schedule.search(self, job: Request, need: Room, earliest: Second) -> (Second, List<Second>) {
-  proved require need.processors > 0  // That's what keeps it off a machine that's closed.
+  proved require need != no_room  // That's what keeps it off a machine that's closed.
   claim result.0 >= earliest
   claim every start in earliest..result.0 { not @layout().could_start_with(job, need, start) }
   claim if result.0 < end_of_time {
@@ -285,6 +289,16 @@ pub fn Schedule.start_without_memory(self, job: Request, earliest: Second) -> Se
   claim every sooner in earliest..result { not @could_start_without_memory(job, sooner) }
 
   @search(job, Room { ..need_of(job), memory_mib: 0 }, earliest).0
+}
+
+// The same, if the job needed its GPUs and nothing else.
+pub fn Schedule.start_with_only_gpus(self, job: Request, earliest: Second) -> Second {
+  require job.gpus > 0
+  claim result >= earliest
+  claim result == end_of_time or @could_start_with_only_gpus(job, result)
+  claim every sooner in earliest..result { not @could_start_with_only_gpus(job, sooner) }
+
+  @search(job, Room { ..no_room, gpus: job.gpus }, earliest).0
 }
 
 // Books a job that already has its machine and its time. Returns false if there's no room for it.

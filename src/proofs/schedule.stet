@@ -10,7 +10,7 @@ spec fn is_index_of(
   every second: Second {
     free = line.free_at(second)
     if is_closed(closures, machine, second) {
-      free.processors == 0
+      free == no_room
     } else {
       free.processors == capacity.processors - processors_used(bookings, machine, second)
         and free.memory_mib == capacity.memory_mib - memory_used(bookings, machine, second)
@@ -44,7 +44,7 @@ spec fn are_in_gaps(lines: [Timeline], need: Room, fits: [Second], gaps: [Span])
 }
 
 proof fn fits_if_free(schedule: Schedule, machine: Int, need: Room, start: Second, length: Int) {
-  require 0 <= machine < schedule.timelines.size, need.processors > 0
+  require 0 <= machine < schedule.timelines.size, need != no_room
   claim schedule.timelines[machine].fits(need, start, length)
     == schedule.layout().is_free(machine, need, start, length)
 }
@@ -59,7 +59,7 @@ proof fn too_few_are_free(
   start: Second,
 ) {
   require are_first_fits(schedule.timelines, need, job.minutes * 60, from, fits)
-  require need.processors > 0, from <= start, fits.count(fit => fit <= start) < job.machines
+  require need != no_room, from <= start, fits.count(fit => fit <= start) < job.machines
   claim not schedule.layout().could_start_with(job, need, start)
 
   prove every machine in 0..fits.size {
