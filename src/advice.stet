@@ -2,7 +2,7 @@
 import ./forecast { Forecast }
 import ./meaning
 import ./obstacle
-import ./protocol { Alternative, Estimate }
+import ./protocol { Alternative, Estimate, max_alternatives }
 import ./request { Request }
 import ./shutout { seconds_shut_out }
 import ./smaller
@@ -35,12 +35,13 @@ pub fn estimate(latest: Forecast, job: Request, now: Second) -> Estimate {
       and second_of(other.start) < told
   }
 
-  // They're all of the suggestions for this job and this time, so what's claimed of those holds
+  // They're the first four suggestions for this job and this time, so what's claimed of those holds
   // here.
   spec suggested = smaller.suggestions(plan, job, from)
-  claim result.alternatives.size == suggested.size and every i, other in result.alternatives {
-    other.job == suggested[i].job and second_of(other.start) == suggested[i].start
-  }
+  claim result.alternatives.size == min(suggested.size, 4)
+    and every i, other in result.alternatives {
+      other.job == suggested[i].job and second_of(other.start) == suggested[i].start
+    }
 
   // The obstacle is the one for this job and this time, so all that's claimed of it holds here.
   claim result.obstacle == obstacle.main_obstacle(latest, job, from)
@@ -64,6 +65,7 @@ pub fn estimate(latest: Forecast, job: Request, now: Second) -> Estimate {
     start: if start < end_of_time { timestamp_of(start) } else { none },
     obstacle: obstacle.main_obstacle(latest, job, earliest),
     alternatives: smaller.suggestions(latest.with_queue, job, earliest)
+      .first_items(max_alternatives)
       .map(each => Alternative { job: each.job, start: timestamp_of(each.start) }),
   }
 }

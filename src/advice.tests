@@ -46,6 +46,7 @@ test "an estimate with GPUs is the plain scheduler's" (seed: u64) {
       told = estimate(latest, job, now)
       expect told.start == plain.start(job, now).map(second)
       expect told.obstacle == plain.obstacle(job, now)
+      expect told.alternatives == plain.alternatives(job, now)
     }
   }
 }
@@ -282,4 +283,24 @@ test "a shutdown in the queue's part doesn't count for memory" {
   told = ask_for(half_machine, cluster)
   expect told.start == minute(7 * hour)
   expect told.obstacle == :queued_jobs(processors)
+}
+
+test "of five cuts, only the four soonest are given" {
+  // The job fits a. Each other machine would do with one part cut, and b only until its shutdown.
+  job = clusters.job(2, hour, memory_mib: 8000, gpus: 2)
+  var cluster = Snapshot {
+    ..clusters.cluster_of("abcde", gpus: 2),
+    running: [running("c", 1, processors: 4)],
+    maintenance: [maintenance("b", 30, none)],
+  }
+
+  cluster.machines[2].processors = 4
+  cluster.machines[3].memory_mib = 4000
+  cluster.machines[4].gpus = 1
+  expect ask_for(job, cluster).alternatives.map(other => other.job) == [
+    Request { ..job, minutes: 30 },
+    Request { ..job, machines: 1 },
+    Request { ..job, memory_mib: 4000 },
+    Request { ..job, gpus: 1 },
+  ]
 }

@@ -190,13 +190,14 @@ fn position_of_largest(amounts: [Int]) -> Int {
   amounts.find_where(amount => amounts.all(other => other <= amount)) else panic("there are none")
 }
 
-// The amounts are a job's time, machines, processors and memory, in that order.
+// The amounts are a job's time, machines, processors, memory and GPUs, in that order.
 fn request_of(amounts: [Int]) -> Request {
   Request {
     minutes: amounts[0],
     machines: amounts[1],
     processors: amounts[2],
     memory_mib: amounts[3],
+    gpus: amounts[4],
   }
 }
 
@@ -205,10 +206,10 @@ fn request_of(amounts: [Int]) -> Request {
 fn Model.cut(self, job: Request, positions: [Int], now: Int) -> Alternative? {
   first_start = @start(job, now) else never_starts
   wait = first_start - max(now, @taken_at)
-  asked: List<Int> = [job.minutes, job.machines, job.processors, job.memory_mib]
+  asked: List<Int> = [job.minutes, job.machines, job.processors, job.memory_mib, job.gpus]
   var amounts = copy asked, start = first_start
   while start == first_start or 10 * (first_start - start) < wait {
-    if positions.all(at => amounts[at] == 1) { return none }
+    if positions.all(at => amounts[at] <= 1) { return none }
     for at in positions { amounts[at] = (amounts[at] + 1) / 2 }
 
     start = @start(request_of(amounts), now) else never_starts
@@ -228,9 +229,10 @@ fn Model.cut(self, job: Request, positions: [Int], now: Int) -> Alternative? {
 }
 
 pub fn Model.alternatives(self, job: Request, now: Int) -> List<Alternative> {
-  single = [0, 1, 2, 3].filter_map(at => @cut(job, [at], now))
-  if single.is_empty() and @cut(job, [0, 1, 2, 3], now) is some(several) { return [several] }
-  single.sorted_by(each => each.start)
+  parts: List<Int> = if job.gpus > 0 { [0, 1, 2, 3, 4] } else { [0, 1, 2, 3] }
+  single = parts.filter_map(at => @cut(job, [at], now))
+  if single.is_empty() and @cut(job, parts, now) is some(several) { return [several] }
+  single.sorted_by(each => each.start).first_items(4)
 }
 
 // Returns none if the running jobs overload a machine.

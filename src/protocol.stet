@@ -7,6 +7,9 @@ import ./request { Request }
 // This fits in one packet on any usual network.
 pub const datagram_size = 1200
 
+// An estimate has room for this many.
+pub const max_alternatives = 4
+
 // The command waits this long for an estimate, so the server works on one for no longer.
 pub const patience = 10s
 

@@ -16,7 +16,7 @@ test "the longest estimate fits in a datagram" {
     snapshot_at: late,
     start: late,
     obstacle: :maintenance(Period { name: `"`.repeat(100), until: late }),
-    alternatives: List.filled(4, Alternative { job, start: late }),
+    alternatives: List.filled(max_alternatives, Alternative { job, start: late }),
   }
 
   reply = Reply { id: u32.max_value(), answer: :estimate(estimate) }

@@ -65,6 +65,7 @@ fn changes(job: Request, other: Request) -> Text {
   if other.machines != job.machines { options.push("--machines {other.machines}") }
   if other.processors != job.processors { options.push("--processors {other.processors}") }
   if other.memory_mib != job.memory_mib { options.push("--memory {memory_text(other.memory_mib)}") }
+  if other.gpus != job.gpus { options.push("--gpus {other.gpus}") }
   if other.minutes != job.minutes { options.push("--time {length_text(other.minutes)}") }
   options.join(" ")
 }

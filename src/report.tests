@@ -67,4 +67,5 @@ test "a suggested time limit reads back as a duration" (minutes: Amount) {
   expect time.parse_duration(length_text(minutes)) == 1m * minutes
 }
 
+expect changes(job(1, 60, gpus: 2), job(1, 60, gpus: 1)) == "--gpus 1"
 expect memory_text(2048) == "2G" and memory_text(2049) == "2049M"

@@ -1,20 +1,21 @@
 // Finds smaller requests that would start sooner.
 part proofs/smaller
 
-import ./request { Amount, Request, max_amount }
+import ./request { Request, max_amount }
 import ./schedule { Schedule }
 import ./timeline { Second, end_of_time }
 
 pub data Suggestion { job: Request, start: Second }
 
-type Part = minutes | machines | processors | memory
+type Part = minutes | machines | processors | memory | gpus
 
+// A job that has GPUs keeps at least one.
 pub spec fn is_within(smaller: Request, job: Request) -> Bool {
   smaller.machines <= job.machines
     and smaller.processors <= job.processors
     and smaller.memory_mib <= job.memory_mib
     and smaller.minutes <= job.minutes
-    and smaller.gpus == job.gpus
+    and min(job.gpus, 1) <= smaller.gpus <= job.gpus
 }
 
 // Whether `smaller` is the job with no other parts cut than these.
@@ -24,6 +25,7 @@ spec fn cuts_only(smaller: Request, job: Request, parts: [Part]) -> Bool {
     and (parts.has(:machines) or smaller.machines == job.machines)
     and (parts.has(:processors) or smaller.processors == job.processors)
     and (parts.has(:memory) or smaller.memory_mib == job.memory_mib)
+    and (parts.has(:gpus) or smaller.gpus == job.gpus)
 }
 
 // Whether `other` has twice as much of each part as `smaller`, or else all that the job asked for.
@@ -32,6 +34,7 @@ spec fn is_double(other: Request, smaller: Request, job: Request) -> Bool {
     and other.machines == min(2 * smaller.machines, job.machines)
     and other.processors == min(2 * smaller.processors, job.processors)
     and other.memory_mib == min(2 * smaller.memory_mib, job.memory_mib)
+    and other.gpus == min(2 * smaller.gpus, job.gpus)
 }
 
 spec fn starts_after(plan: Schedule, job: Request, earliest: Int, deadline: Int) -> Bool {
@@ -73,25 +76,27 @@ spec fn is_no_use_to_cut(
   }
 }
 
-fn amount_of(job: Request, which: Part) -> Amount {
+fn amount_of(job: Request, which: Part) -> Size {
   match which {
     :minutes => job.minutes
     :machines => job.machines
     :processors => job.processors
     :memory => job.memory_mib
+    :gpus => job.gpus
   }
 }
 
-fn with_amount(job: Request, which: Part, amount: Amount) -> Request {
+fn with_amount(job: Request, which: Part, amount: Size) -> Request {
   match which {
     :minutes => Request { ..job, minutes: amount }
     :machines => Request { ..job, machines: amount }
     :processors => Request { ..job, processors: amount }
     :memory => Request { ..job, memory_mib: amount }
+    :gpus => Request { ..job, gpus: amount }
   }
 }
 
-// Rounds up, so no part goes below 1.
+// Rounds up, so no part goes below 1, and a job with no GPUs still has none.
 fn divided(job: Request, parts: [Part], divisor: Int) -> Request {
   require divisor >= 1
   claim cuts_only(result, job, parts)
@@ -166,11 +171,15 @@ fn shrink(
 
   // Asking for less never delays a job, so the least that can be asked says whether any cut helps.
   least = divided(job, parts, max_amount)
-  if plan.start_of(least, earliest) > deadline { return none }
+  if least == job or plan.start_of(least, earliest) > deadline { return none }
   spec var too_late = job
   var found = try_out(plan, divided(job, parts, 2), earliest)
   while found.start > deadline {
-    decreases found.job.minutes + found.job.machines + found.job.processors + found.job.memory_mib
+    decreases found.job.minutes
+      + found.job.machines
+      + found.job.processors
+      + found.job.memory_mib
+      + found.job.gpus
     invariant cuts_only(too_late, job, parts) and cuts_only(found.job, too_late, parts)
     invariant starts_after(plan, too_late, earliest, deadline)
     invariant every which in parts {
@@ -237,7 +246,7 @@ pub fn suggestions(plan: Schedule, job: Request, earliest: Second) -> List<Sugge
       })
   }
 
-  claim result.size <= 4 and every i in 1..result.size { result[i - 1].start <= result[i].start }
+  claim result.size <= 5 and every i in 1..result.size { result[i - 1].start <= result[i].start }
 
   claim never panics
   claim terminates

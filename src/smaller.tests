@@ -43,3 +43,20 @@ test "a suggestion has to save a tenth of the wait" {
   too_little = Snapshot { ..cluster_of("ab"), running: [running("a", 91), running("b", 100)] }
   expect suggested(too_little, job(2, 60)).is_empty()
 }
+
+test "GPUs are cut, but never to none" {
+  for (taken, count) in [(1, 1), (4, 0)] {
+    cluster = Snapshot {
+      ..cluster_of("a", gpus: 4),
+      running: [running("a", 100, processors: 1, gpus: taken)],
+    }
+
+    expect suggested(cluster, job(1, 60, processors: 1, gpus: 4))
+      == List.filled(count, (job(1, 60, processors: 1, gpus: 3), 0))
+  }
+}
+
+test "GPUs are among the parts that are cut together" {
+  expect suggested(cluster_of("abc", gpus: 3), job(10, 60, gpus: request.max_amount))
+    == [(job(3, 60, gpus: 3), 0)]
+}
