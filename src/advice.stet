@@ -21,12 +21,9 @@ pub fn estimate(latest: Forecast, job: Request, now: Second) -> Estimate {
   claim second_of(result.now) == now
     and second_of(result.snapshot_at) == meaning.rounded_down(cluster.taken_at)
 
-  // Going by the snapshot itself, nobody is told a start that would overload a machine beside its
-  // running jobs, or run into its maintenance.
-  claim if told < end_of_time {
-    cluster.machines.count(machine => meaning.is_available(cluster, machine, job, told))
-      >= job.machines
-  }
+  // Going by the snapshot itself, nobody is told a start that their partition doesn't allow, that
+  // would overload a machine beside its running jobs, or that would run into its maintenance.
+  claim if told < end_of_time { meaning.is_possible(cluster, job, told) }
 
   // Each alternative has its own first start too. It asks for no more, and starts sooner.
   claim every other in result.alternatives {

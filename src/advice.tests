@@ -51,6 +51,21 @@ test "an estimate with GPUs is the plain scheduler's" (seed: u64) {
   }
 }
 
+test "a start in a partition is the plain scheduler's" (seed: u64) {
+  var rng = random.new(seed)
+  for _ in 0..10 {
+    cluster = drawn.split_cluster(edit rng)
+    plain = Model(cluster)
+    latest = forecast.check(cluster).replay()
+    for _ in 0..6 {
+      job = drawn.job_on(edit rng, cluster)
+      now = drawn.now(edit rng, cluster)
+      place = latest.with_queue.find_place(job, max(now, latest.taken_at))
+      expect place?.span.from == plain.start(job, now)
+    }
+  }
+}
+
 test "the alternatives are the ones that a plain scheduler finds" (seed: u64) {
   var rng = random.new(seed)
   for _ in 0..5 {
@@ -71,8 +86,9 @@ test "the alternatives are the ones that a plain scheduler finds" (seed: u64) {
 
 test "a job that joins the queue gets the start that it was told, and moves nobody" (seed: u64) {
   var rng = random.new(seed)
-  cluster = drawn.uneven_cluster(edit rng)
-  job = drawn.job(edit rng)
+  is_split = each(false, true)
+  cluster = if is_split { drawn.split_cluster(edit rng) } else { drawn.uneven_cluster(edit rng) }
+  job = if is_split { drawn.job_on(edit rng, cluster) } else { drawn.job(edit rng) }
   before = forecast.check(cluster).replay()
   after = forecast.check(Snapshot { ..cluster, queued: cluster.queued + [job] }).replay()
   ahead = before.with_queue.bookings

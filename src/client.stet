@@ -7,20 +7,25 @@ import settings { SizeBase }
 import tasks
 import ./protocol { Answer, Estimate, Reply }
 import ./request { Amount, Gpus, Request }
+import ./snapshot { PartitionName }
 
 const resend_after = 1s
 const pause_when_busy = 200ms
 
 pub data Ask {
-  server: settings.Peer,   // the cluster's whenstart server
-  machines: Amount = 1,    // how many machines
-  processors: Amount = 1,  // processors on each machine
-  memory: Text = "1G",     // memory on each machine, such as 500M or 64G
-  gpus: Gpus = 0,          // GPUs on each machine
-  time: Duration,          // the time limit, such as 90m, 12h or 2d
+  server: settings.Peer,      // the cluster's whenstart server
+  machines: Amount = 1,       // how many machines
+  processors: Amount = 1,     // processors on each machine
+  memory: Text = "1G",        // memory on each machine, such as 500M or 64G
+  gpus: Gpus = 0,             // GPUs on each machine
+  partition: PartitionName?,  // the partition, if it isn't the cluster's first
+  time: Duration,             // the time limit, such as 90m, 12h or 2d
 }
 
-pub Ask is cli.Cli { memory as "--memory SIZE" }
+pub Ask is cli.Cli {
+  memory as "--memory SIZE"
+  partition as "--partition NAME"
+}
 
 pub type Failure = unreachable | no_answer | too_busy | refused(Text)
 
@@ -47,7 +52,14 @@ pub fn Ask.request(self) -> Request {
     else fail cli.invalid("whenstart", "--memory has to be a size with a unit, such as 500M or 64G")
   minutes = Amount.of(@time.micros().ceil_div(1m.micros()))
     else fail cli.invalid("whenstart", "--time has to be above zero, and under 1,900 years")
-  Request { machines: @machines, processors: @processors, memory_mib, minutes, gpus: @gpus }
+  Request {
+    machines: @machines,
+    processors: @processors,
+    memory_mib,
+    minutes,
+    gpus: @gpus,
+    partition: @partition,
+  }
 }
 
 // Skips whatever isn't a reply to this question, including the network's word that nothing is

@@ -1,7 +1,7 @@
 // Builds small snapshots for tests. Times are in minutes after the snapshot.
 import time { Timestamp }
 import ./request { Amount, Gpus, Request }
-import ./snapshot { Machine, Maintenance, RunningJob, Snapshot }
+import ./snapshot { Machine, Maintenance, Partition, RunningJob, Snapshot }
 
 pub fn second(n: Int) -> Timestamp { Timestamp.of(Moment.from_seconds(n)) }
 
@@ -14,6 +14,10 @@ pub fn cluster_of(letters: Str, gpus: Gpus = 0) -> Snapshot {
 }
 
 pub fn names(letters: Str) -> List<Text> { letters.char_list().map(letter => "{letter}") }
+
+pub fn partition(name: Str, letters: Str, max_minutes: Amount? = none) -> Partition {
+  Partition { name, machines: names(letters), max_minutes }
+}
 
 pub fn running(
   letters: Str,
@@ -40,6 +44,7 @@ pub fn job(
   processors: Amount = 8,
   memory_mib: Amount = 1000,
   gpus: Gpus = 0,
+  in_partition: Text? = none,
 ) -> Request {
-  Request { machines, processors, memory_mib, minutes, gpus }
+  Request { machines, processors, memory_mib, minutes, gpus, partition: in_partition }
 }

@@ -4,7 +4,7 @@ import time { Timestamp }
 import ./clusters { minute }
 import ./model
 import ./request { Request }
-import ./snapshot { Machine, Maintenance, RunningJob, Snapshot }
+import ./snapshot { Machine, Maintenance, Partition, RunningJob, Snapshot }
 import ./timeline
 
 // The amounts are small, so that jobs often compete and often tie.
@@ -245,4 +245,41 @@ pub fn with_gpus(edit rng: Rng, cluster: Snapshot) -> Snapshot {
   }
 
   equipped
+}
+
+// Splits a cluster into partitions, which may share machines or have none, and spreads its queue
+// over them.
+pub fn with_partitions(edit rng: Rng, cluster: Snapshot) -> Snapshot {
+  var split = cluster, names = cluster.machines.map(machine => machine.name)
+  for i in 0..rng.between(1, 4) {
+    rng.shuffle(edit names)
+    split.partitions.push(Partition {
+      name: "p{i}",
+      machines: names.filter(_ => rng.below(4) > 0),
+      max_minutes: if rng.below(3) == 0 { rng.between(1, 8) } else { none },
+      suggest: rng.below(4) > 0,
+    })
+  }
+
+  split.queued = cluster.queued.map(queued => in_any_partition(edit rng, split, queued))
+  split
+}
+
+// The same job, in one of the cluster's partitions or naming none.
+pub fn in_any_partition(edit rng: Rng, cluster: Snapshot, asked: Request) -> Request {
+  chosen = cluster.partitions.get(rng.below(cluster.partitions.size + 1))
+  Request { ..asked, partition: chosen?.name }
+}
+
+// Any kind of cluster above that has no flaw, with partitions and often with GPUs.
+pub fn split_cluster(edit rng: Rng) -> Snapshot {
+  var cluster = if rng.below(2) == 0 { even_cluster(edit rng) } else { uneven_cluster(edit rng) }
+  if rng.below(3) > 0 { cluster = with_gpus(edit rng, cluster) }
+  with_partitions(edit rng, cluster)
+}
+
+pub fn job_on(edit rng: Rng, cluster: Snapshot) -> Request {
+  var asked = if rng.below(4) == 0 { large_job(edit rng) } else { job(edit rng) }
+  if cluster.machines.any(machine => machine.gpus > 0) { asked.gpus = rng.below(4) }
+  in_any_partition(edit rng, cluster, asked)
 }

@@ -5,6 +5,7 @@ import time { Timestamp }
 import ./meaning {
   end_of_run, has_machines, has_maintenance, has_running, is_before_queue, rounded_down,
 }
+import ./partition { Partition, Partitions }
 import ./request { Request }
 import ./schedule { Closure, Layout, Schedule }
 import ./snapshot { Machine, Maintenance, RunningJob, Snapshot }
@@ -21,7 +22,8 @@ pub type Forecast {
   pub readonly with_maintenance: Schedule,
   pub readonly with_queue: Schedule,
 }
-  // It has all of its snapshot's machines, running jobs, maintenance and queue, and nothing else.
+  // It has all of its snapshot's machines, partitions, running jobs, maintenance and queue, and
+  // nothing else.
   claim are_read_from(@source, @taken_at, @with_running, @with_maintenance)
   claim is_replay(@with_maintenance.layout(), @source.queued, @taken_at, @with_queue.layout())
 
@@ -52,6 +54,8 @@ pub type Flaw =
   | too_late
   | repeated_machine(entry: LogLine, name: Text)
   | unknown_machine(entry: LogLine, name: Text)
+  | repeated_partition(name: Text)
+  | unknown_partition(entry: LogLine, name: Text)
   | overloaded(name: Text)
   | ends_too_soon(entry: LogLine)
 
@@ -61,6 +65,8 @@ pub Flaw is Shown {
       :too_late => "taken_at is at the very end of the calendar"
       :repeated_machine(entry, name) => "{entry} has the machine {name} twice"
       :unknown_machine(entry, name) => "{entry} names the unknown machine {name}"
+      :repeated_partition(name) => "there are two partitions named {name}"
+      :unknown_partition(entry, name) => "{entry} names the unknown partition {name}"
       :overloaded(name) =>
         "the jobs running on {name} use more processors, memory or GPUs than it has"
       :ends_too_soon(entry) => "{entry} has to end after it begins"
@@ -120,6 +126,43 @@ fn Directory.look_up(self, names: [Text], entry: LogLine) -> List<Size> {
   found.keys()
 }
 
+fn partitions_of(cluster: Snapshot, directory: Directory) -> Partitions {
+  proved require directory.lists(cluster.machines)
+  claim succeeds == meaning.are_sound_partitions(cluster.partitions, cluster.machines)
+  claim if succeeds {
+    meaning.are_partitions_of(result.all, cluster)
+      and every each in result.all { each.is_in_order(cluster.machines.size) }
+  }
+
+  if cluster.partitions.is_empty() { return Partitions.whole_cluster(cluster.machines.size) }
+  var partitions = Partitions.new()
+  for index, listed in cluster.partitions {
+    var machines = directory.look_up(listed.machines, "partitions[{index}]")
+    machines.sort_by_int(machine => machine)
+    added = Partition {
+      name: listed.name,
+      machines,
+      max_minutes: listed.max_minutes,
+      suggest: listed.suggest,
+    }
+
+    if not partitions.try_add(added) { fail Flaw.repeated_partition(listed.name) }
+  }
+
+  partitions
+}
+
+fn check_queue(cluster: Snapshot, partitions: Partitions) {
+  proved require meaning.are_partitions_of(partitions.all, cluster)
+  claim succeeds == every job in cluster.queued { meaning.has_known_partition(cluster, job) }
+
+  for index, job in cluster.queued {
+    if job.partition is some(name) and partitions.find(name) is none {
+      fail Flaw.unknown_partition("queued[{index}]", name)
+    }
+  }
+}
+
 fn remaining_span(job: RunningJob, taken_at: Timestamp) -> Span {
   require second_of(taken_at) <= end_of_time - overdue_grace
   claim result.from == rounded_down(taken_at) and result.until == end_of_run(job, taken_at)
@@ -152,6 +195,7 @@ fn book_running(edit plan: Schedule, cluster: Snapshot, directory: Directory) {
   proved require plan.bookings.is_empty() and plan.closures.is_empty()
   proved require rounded_down(cluster.taken_at) <= end_of_time - overdue_grace
   claim plan.capacities == old plan.capacities and plan.closures == old plan.closures
+  claim plan.partitions.all == old plan.partitions.all
   claim succeeds == meaning.is_sound_running(cluster)
   claim if succeeds { has_running(plan.layout(), cluster, cluster.running) }
 
@@ -184,6 +228,7 @@ fn close_for_maintenance(edit plan: Schedule, cluster: Snapshot, directory: Dire
   proved require directory.lists(cluster.machines) and plan.closures.is_empty()
   proved require plan.capacities.size == cluster.machines.size
   claim plan.capacities == old plan.capacities and plan.bookings == old plan.bookings
+  claim plan.partitions.all == old plan.partitions.all
   claim succeeds
     == every period in cluster.maintenance { meaning.is_sound_period(period, cluster.machines) }
   claim if succeeds { has_maintenance(plan.layout(), cluster, cluster.maintenance) }
@@ -204,6 +249,7 @@ fn close_for_maintenance(edit plan: Schedule, cluster: Snapshot, directory: Dire
 pub spec fn is_replay(before: Layout, queue: [Request], now: Int, after: Layout) -> Bool {
   claim if result {
     after.capacities == before.capacities
+      and after.partitions == before.partitions
       and after.closures == before.closures
       and before.bookings.is_prefix_of(after.bookings)
   }
@@ -242,12 +288,15 @@ pub fn check(cluster: Snapshot) -> Checked fails Flaw {
   taken_at = second_of(cluster.taken_at)
   if taken_at > end_of_time - overdue_grace { fail :too_late }
   directory = Directory.new(cluster.machines)
-  var plan = Schedule.new(cluster.machines.map(each => Room {
+  partitions = partitions_of(cluster, directory)
+  check_queue(cluster, partitions)
+  capacities = cluster.machines.map(each => Room {
     processors: each.processors,
     memory_mib: each.memory_mib,
     gpus: each.gpus,
-  }))
+  })
 
+  var plan = Schedule.new(capacities, partitions)
   book_running(edit plan, cluster, directory)
   with_running = plan
   close_for_maintenance(edit plan, cluster, directory)
@@ -274,4 +323,11 @@ pub fn Checked.replay(self) -> Forecast {
     with_maintenance: @with_maintenance,
     with_queue,
   }
+}
+
+// The partition that a job names, if the snapshot doesn't have it.
+pub fn Forecast.unknown_partition(self, job: Request) -> Text? {
+  claim result == if meaning.has_known_partition(@source, job) { none } else { job.partition }
+
+  if @with_queue.partition_of(job) is none { job.partition } else { none }
 }

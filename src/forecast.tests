@@ -1,5 +1,5 @@
 import time { Timestamp }
-import ./clusters { cluster_of, job, maintenance, running }
+import ./clusters { cluster_of, job, maintenance, partition, running }
 import ./request { Request }
 
 // In seconds after the snapshot.
@@ -115,6 +115,74 @@ test "a job that's deep in the queue isn't pushed back either" {
 test "a queued job that can never start holds nobody up" {
   expect start_on(Snapshot { ..cluster_of("a"), queued: [job(2, 60), job(1, 5)] }, job(1, 1))
     == 5 * 60
+}
+
+test "a job keeps to its partition, which is the first if it names none" {
+  cluster = Snapshot {
+    ..cluster_of("ab"),
+    partitions: [partition("x", "b"), partition("y", "ab"), partition("empty", "")],
+    running: [running("b", until: 10)],
+  }
+
+  expect start_on(cluster, job(1, 5)) == 600
+  expect start_on(cluster, job(1, 5, in_partition: "y")) == 0
+  expect start_on(cluster, job(2, 5, in_partition: "x")) is none
+  expect start_on(cluster, job(1, 5, in_partition: "empty")) is none
+}
+
+test "a job takes machines in the snapshot's order, and not its partition's" {
+  cluster = Snapshot {
+    ..cluster_of("abcd"),
+    partitions: [partition("x", "dcb")],
+    queued: [job(2, 5)],
+  }
+
+  expect check(cluster).replay().with_queue.bookings.map(each => each.machines) == [[1, 2]]
+}
+
+test "a job that's longer than its partition allows never starts, and holds nobody up" {
+  cluster = Snapshot {
+    ..cluster_of("a"),
+    partitions: [partition("x", "a", max_minutes: 30)],
+    queued: [job(1, 31), job(1, 30)],
+  }
+
+  expect start_on(cluster, job(1, 30)) == 30 * 60
+  expect start_on(cluster, job(1, 31)) is none
+}
+
+test "a job doesn't push back one that's queued in another partition on the same machines" {
+  cluster = Snapshot {
+    ..cluster_of("ab"),
+    partitions: [partition("x", "b"), partition("y", "ab")],
+    running: [running("a", until: 30)],
+    queued: [job(2, 60, in_partition: "y")],
+  }
+
+  expect start_on(cluster, job(1, 30)) == 0
+  expect start_on(cluster, job(1, 31)) == 90 * 60
+}
+
+test "a snapshot whose partitions can't be right is refused" {
+  two = cluster_of("ab")
+  x = partition("x", "a")
+  expect check(Snapshot {
+    ..two,
+    partitions: [x, partition("y", "a"), partition("x", "b")],
+  }) fails :repeated_partition("x")
+
+  expect check(Snapshot { ..two, partitions: [partition("x", "az")] }) fails :unknown_machine(
+    _,
+    "z",
+  )
+  expect check(Snapshot { ..two, partitions: [partition("x", "aba")] }) fails :repeated_machine(
+    _,
+    "a",
+  )
+
+  stray = Snapshot { ..two, queued: [job(1, 1), job(1, 1, in_partition: "X")] }
+  expect check(stray) fails :unknown_partition(_, "X")
+  expect check(Snapshot { ..stray, partitions: [x] }) fails :unknown_partition(_, "X")
 }
 
 test "a snapshot that can't be right is refused" {

@@ -1,6 +1,6 @@
 // whenstart serve --listen HOST:PORT --snapshot FILE
 // whenstart ask --server HOST:PORT --time LIMIT [--machines N] [--processors N] [--memory SIZE]
-//   [--gpus N]
+//   [--gpus N] [--partition NAME]
 import cli
 import io
 import net

@@ -175,6 +175,33 @@ test "a job that asks for something unknown is refused" {
   })
 }
 
+fn partition_named(name: Str) -> Text {
+  `, "partitions": [{"name": "` + name + `", "machines": ["b"]}]`
+}
+
+test "a job in an unknown partition is refused by that name, whatever it is" {
+  with_server(each("", `, "partitions": []`, partition_named("batch")), () => {
+    for name in ["gpus", "Batch", "", "two words", "x".repeat(1100)] {
+      reply = send("client", protocol.encode_question(7, Request { ..one_hour, partition: name }))
+      expect json.decode<Reply>(reply).answer
+        == :refused(Refusal { reason: "there's no partition named {name}" })
+    }
+  })
+}
+
+test "a partition has a name of 1 to 24 ASCII letters, digits, - or _" {
+  longest = "aZ09-_".repeat(4)
+  with_server(running_on_a + partition_named(longest), () => {
+    expect estimate_for(Request { ..one_hour, machines: 1, partition: longest }).start
+      == at("08:00")
+    for name in ["", longest + "x", "a b", "a.b", "é"] {
+      write_file("bad.json", snapshot_with(partition_named(name)))
+      ended = run_command("serve --listen 127.0.0.1:8091 --snapshot bad.json")
+      expect ended.exit_code == 2 and ended.stderr.contains("must be 1 to 24 ASCII letters")
+    }
+  })
+}
+
 test "a reply is never larger than its question" {
   with_server("", () => {
     expect send("client", protocol.encode_question(1, one_hour).trim())
@@ -281,7 +308,7 @@ test "the command refuses an amount that makes no sense" {
   scenarios.run(main, autostart: false, () => {
     for option in [
       "--memory 64", "--memory 0G", "--memory 9P", "--time 0s", "--machines 0", "--gpus -1",
-      "--gpus 1000000001",
+      "--gpus 1000000001", "--partition a.b",
     ] {
       ended = run_command("{ask_command} {option}")
       expect ended.exit_code == 2 and ended.stderr.contains(option.cut(' ').0)
@@ -327,8 +354,13 @@ test "the command asks for 1 machine, 1 processor and 1G, unless it's told other
   })
 }
 
-test "the command sends its GPUs, unless there are none" {
-  (option, member) = each(("", ""), (" --gpus 0", ""), (" --gpus 2", `,"gpus":2`))
+test "the command sends its GPUs and its partition, unless there are none" {
+  (option, member) = each(
+    ("", ""),
+    (" --gpus 0", ""),
+    (" --gpus 2", `,"gpus":2`),
+    (" --partition short", `,"partition":"short"`),
+  )
   scenarios.run(main, autostart: false, () => {
     udp_listen_at("server", 8090)
     _command = start_command(ask_command + option)

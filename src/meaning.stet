@@ -1,9 +1,10 @@
 // What a snapshot says, for claims to use. It's written from README.md and NOTES.md, and calls none
 // of the code that reads a snapshot into a schedule.
 import time { Timestamp }
+import ./partition
 import ./request { Request }
 import ./schedule { Closure, Layout, gpus_used, memory_used, processors_used }
-import ./snapshot { Machine, Maintenance, RunningJob, Snapshot }
+import ./snapshot { Machine, Maintenance, Partition, RunningJob, Snapshot }
 import ./timeline { end_of_time }
 
 pub spec fn rounded_down(moment: Timestamp) -> Int { moment.to_parts().0 }
@@ -67,6 +68,32 @@ pub spec fn is_large_enough(machine: Machine, job: Request) -> Bool {
     and job.gpus <= machine.gpus
 }
 
+// Whether a job that gives this name, or none, is in the partition at position `i`.
+pub spec fn is_chosen(listed: Partition, i: Int, name: Text?) -> Bool {
+  if name is some(given) { listed.name == given } else { i == 0 }
+}
+
+pub spec fn has_known_partition(cluster: Snapshot, job: Request) -> Bool {
+  name = job.partition else return true
+  any listed in cluster.partitions { listed.name == name }
+}
+
+// With no partitions, a job may use any machine.
+pub spec fn is_in_partition(cluster: Snapshot, job: Request, machine: Machine) -> Bool {
+  if cluster.partitions.is_empty() { return job.partition is none }
+  any i, listed in cluster.partitions {
+    is_chosen(listed, i, job.partition) and listed.machines.has(machine.name)
+  }
+}
+
+pub spec fn is_too_long(cluster: Snapshot, job: Request) -> Bool {
+  any i, listed in cluster.partitions {
+    is_chosen(listed, i, job.partition)
+      and listed.max_minutes is some(limit)
+      and job.minutes > limit
+  }
+}
+
 pub spec fn end_of_period(period: Maintenance) -> Int {
   if period.until is some(until) { rounded_up(until) } else { end_of_time }
 }
@@ -87,11 +114,47 @@ pub spec fn is_available(cluster: Snapshot, machine: Machine, job: Request, star
   }
 }
 
+// Whether the job's partition allows it, and would have enough machines from `start` if there were
+// no queue.
+pub spec fn is_possible(cluster: Snapshot, job: Request, start: Int) -> Bool {
+  not is_too_long(cluster, job)
+    and cluster.machines.count(machine => {
+      is_in_partition(cluster, job, machine) and is_available(cluster, machine, job, start)
+    }) >= job.machines
+}
+
 pub spec fn has_machines(plan: Layout, machines: [Machine]) -> Bool {
   plan.capacities.size == machines.size and every i, machine in machines {
     plan.capacities[i].processors == machine.processors
       and plan.capacities[i].memory_mib == machine.memory_mib
       and plan.capacities[i].gpus == machine.gpus
+  }
+}
+
+pub spec fn is_read_from(
+  planned: partition.Partition,
+  listed: Partition,
+  machines: [Machine],
+) -> Bool {
+  planned.name == listed.name
+    and planned.max_minutes == listed.max_minutes
+    and planned.suggest == listed.suggest
+    and every i, machine in machines {
+      planned.machines.has(i) == listed.machines.has(machine.name)
+    }
+}
+
+// With no partitions, there's one with no name and no limit, which has every machine.
+pub spec fn are_partitions_of(planned: [partition.Partition], cluster: Snapshot) -> Bool {
+  if cluster.partitions.is_empty() {
+    planned.size == 1
+      and planned[0].name is none
+      and planned[0].max_minutes is none
+      and every i in 0..cluster.machines.size { planned[0].machines.has(i) }
+  } else {
+    planned.size == cluster.partitions.size and every i, listed in cluster.partitions {
+      is_read_from(planned[i], listed, cluster.machines)
+    }
   }
 }
 
@@ -122,9 +185,11 @@ pub spec fn has_maintenance(plan: Layout, cluster: Snapshot, periods: [Maintenan
     and every i, period in periods { is_closure_of(plan.closures[i], period, cluster.machines) }
 }
 
-// Whether a plan has the snapshot's machines, its running jobs and these periods, and nothing else.
+// Whether a plan has the snapshot's machines, partitions and running jobs, and these periods, and
+// nothing else.
 pub spec fn is_before_queue(plan: Layout, cluster: Snapshot, periods: [Maintenance]) -> Bool {
   has_machines(plan, cluster.machines)
+    and are_partitions_of(plan.partitions, cluster)
     and has_running(plan, cluster, cluster.running)
     and has_maintenance(plan, cluster, periods)
 }
@@ -159,10 +224,19 @@ pub spec fn is_sound_period(period: Maintenance, machines: [Machine]) -> Bool {
     and if period.machines is some(names) { are_machines(names, machines) } else { true }
 }
 
+pub spec fn are_sound_partitions(partitions: [Partition], machines: [Machine]) -> Bool {
+  every j, listed in partitions {
+    are_machines(listed.machines, machines)
+      and every i in 0..j { partitions[i].name != listed.name }
+  }
+}
+
 // Whether a snapshot has none of the flaws for which it's refused.
 pub spec fn is_sound(cluster: Snapshot) -> Bool {
   rounded_down(cluster.taken_at) + 60 <= end_of_time
     and has_no_repeats(cluster.machines)
+    and are_sound_partitions(cluster.partitions, cluster.machines)
+    and (every job in cluster.queued { has_known_partition(cluster, job) })
     and is_sound_running(cluster)
     and every period in cluster.maintenance { is_sound_period(period, cluster.machines) }
 }

@@ -6,7 +6,7 @@ import ./clusters { second }
 import ./obstacle { Obstacle, Period, Shortage, TooLarge }
 import ./protocol { Alternative }
 import ./request { Request }
-import ./snapshot { Machine, Maintenance, RunningJob, Snapshot }
+import ./snapshot { Machine, Maintenance, Partition, RunningJob, Snapshot }
 
 const never_starts = 253_402_300_799  // The second at which the year 9999 ends.
 
@@ -16,6 +16,7 @@ data Stop { period: Maintenance, from: Int, until: Int }
 pub type Model {
   taken_at: Int,
   machines: List<Machine>,
+  partitions: List<Partition>,
   stops: List<Stop>,
   uses: List<Use> = [],
   running_uses: Size = 0,  // These come first in `uses`.
@@ -46,17 +47,33 @@ fn Model.has_room(self, use: Use) -> Bool {
   })
 }
 
+// Returns none if the snapshot has no partitions.
+fn Model.partition_of(self, job: Request) -> read Partition? {
+  name = job.partition else return @partitions.first()
+  @partitions.first_where(each => each.name == name)
+}
+
+fn Model.machines_of(self, job: Request) -> List<Machine> {
+  own = @partition_of(job) else return @machines
+  @machines.filter(machine => own.machines.has(machine.name))
+}
+
+fn Model.is_too_long(self, job: Request) -> Bool {
+  @partition_of(job)?.max_minutes is some(limit) and job.minutes > limit
+}
+
 // What the job would use on each machine that's free for it, if it started at `from`.
 fn Model.free_uses(self, job: Request, from: Int) -> List<Use> {
   Request { processors, memory_mib, gpus, .. } = job
   until = from + job.minutes * 60
-  @machines
+  @machines_of(job)
     .map(each => Use { machine: each.name, from, until, processors, memory_mib, gpus })
     .filter(use => not @stops.any(stop => stop.meets(use)) and @has_room(use))
 }
 
 // A job that can't start at once starts when something else ends.
 fn Model.place(self, job: Request, now: Int) -> List<Use>? {
+  if @is_too_long(job) { return none }
   earliest = max(now, @taken_at)
   ends = @uses.map(use => use.until) + @stops.map(stop => stop.until)
   for from in [earliest] + ends.filter(end => earliest < end < never_starts).sorted() {
@@ -244,7 +261,7 @@ pub fn plan(cluster: Snapshot) -> Model? {
     until: period.until.map(rounded_up) else never_starts,
   })
 
-  var model = Model { taken_at, machines: cluster.machines, stops }
+  var model = Model { taken_at, machines: cluster.machines, partitions: cluster.partitions, stops }
   for RunningJob { machines, processors, memory_mib, gpus, ends_at } in cluster.running {
     until = if ends_at <= cluster.taken_at { taken_at + 60 } else { rounded_up(ends_at) }
     for machine in machines {

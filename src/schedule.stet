@@ -2,6 +2,7 @@
 // Machines are known by their positions in the snapshot.
 part proofs/schedule
 
+import ./partition { Partition, Partitions }
 import ./request { Request }
 import ./timeline { Room, Second, Span, Timeline, end_of_time, no_room }
 
@@ -13,6 +14,7 @@ pub data Closure { name: Text, machines: List<Size>, span: Span }
 
 pub type Schedule {
   pub readonly capacities: List<Room>,
+  pub readonly partitions: Partitions,
   pub readonly bookings: List<Booking>,
   pub readonly closures: List<Closure>,
   timelines: List<Timeline>,
@@ -26,6 +28,7 @@ pub type Schedule {
     }
   }
   claim every closure in @closures { closure.span.from < closure.span.until }
+  claim every each in @partitions.all { each.is_in_order(@capacities.size) }
   // The timelines are only an index, which says what the bookings and closures leave free.
   claim @timelines.size == @capacities.size
   claim every machine, line in @timelines {
@@ -54,10 +57,36 @@ pub spec fn is_closed(closures: [Closure], machine: Int, second: Int) -> Bool {
 
 // What a schedule says, without its index. Claims use this to speak of a schedule as it was before
 // some of its jobs were booked.
-pub data Layout { capacities: List<Room>, bookings: List<Booking>, closures: List<Closure> }
+pub data Layout {
+  capacities: List<Room>,
+  partitions: List<Partition>,
+  bookings: List<Booking>,
+  closures: List<Closure>,
+}
 
 pub spec fn Schedule.layout(self) -> Layout {
-  Layout { capacities: @capacities, bookings: @bookings, closures: @closures }
+  Layout {
+    capacities: @capacities,
+    partitions: @partitions.all,
+    bookings: @bookings,
+    closures: @closures,
+  }
+}
+
+// Whether a job that gives this name, or none, has the machine in its partition.
+pub spec fn Layout.is_in_partition(self, name: Text?, machine: Int) -> Bool {
+  any i, each in @partitions { each.is_chosen_by(name, i) and each.machines.has(machine) }
+}
+
+pub spec fn Layout.is_too_long(self, name: Text?, minutes: Int) -> Bool {
+  any i, each in @partitions {
+    each.is_chosen_by(name, i) and each.max_minutes is some(limit) and minutes > limit
+  }
+}
+
+// Whether the job's partition has this machine, and allows a job so long.
+pub spec fn Layout.may_use(self, job: Request, machine: Int) -> Bool {
+  @is_in_partition(job.partition, machine) and not @is_too_long(job.partition, job.minutes)
 }
 
 // Whether a machine is open and has `need` to spare for `length` seconds, with every booking left
@@ -88,8 +117,9 @@ pub spec fn Layout.has_room_for(self, job: Booking) -> Bool {
 
 // Whether the job could start if it took `need` on each of its machines.
 pub spec fn Layout.could_start_with(self, job: Request, need: Room, start: Int) -> Bool {
-  range_list(0, @capacities.size).count(machine => @is_free(machine, need, start, job.minutes * 60))
-    >= job.machines
+  range_list(0, @capacities.size).count(machine => {
+    @may_use(job, machine) and @is_free(machine, need, start, job.minutes * 60)
+  }) >= job.machines
 }
 
 pub spec fn Layout.could_start(self, job: Request, start: Int) -> Bool {
@@ -97,8 +127,8 @@ pub spec fn Layout.could_start(self, job: Request, start: Int) -> Bool {
   @could_start_with(job, need, start)
 }
 
-// Whether the job is given its earliest start from `earliest` on, and the first machines that are
-// free then. With no place, it has to have no start at all.
+// Whether the job is given its earliest start from `earliest` on, and the first machines of its
+// partition that are free then. With no place, it has to have no start at all.
 pub spec fn Layout.is_first_place(self, job: Request, earliest: Int, found: Booking?) -> Bool {
   place = found else return every start in earliest..end_of_time { not @could_start(job, start) }
   place.grants(job)
@@ -106,8 +136,9 @@ pub spec fn Layout.is_first_place(self, job: Request, earliest: Int, found: Book
     and @has_room_for(place)
     and (every sooner in earliest..place.span.from { not @could_start(job, sooner) })
     and every taken in place.machines {
-      every machine in 0..taken {
+      @may_use(job, taken) and every machine in 0..taken {
         place.machines.has(machine)
+          or not @may_use(job, machine)
           or not @is_free(machine, place.need, place.span.from, job.minutes * 60)
       }
     }
@@ -147,13 +178,16 @@ pub spec fn Booking.grants(self, job: Request) -> Bool {
     and @span.until - @span.from == job.minutes * 60
 }
 
-pub fn Schedule.new(capacities: [Room]) -> Schedule {
+pub fn Schedule.new(capacities: [Room], take partitions: Partitions) -> Schedule {
+  proved require every each in partitions.all { each.is_in_order(capacities.size) }
   claim result.capacities == capacities
+    and result.partitions.all == partitions.all
     and result.bookings.is_empty()
     and result.closures.is_empty()
 
   Schedule {
     capacities,
+    partitions,
     bookings: [],
     closures: [],
     timelines: capacities.map(room => Timeline.new(room)),
@@ -162,6 +196,18 @@ pub fn Schedule.new(capacities: [Room]) -> Schedule {
 
 pub fn need_of(job: Request) -> Room {
   Room { processors: job.processors, memory_mib: job.memory_mib, gpus: job.gpus }
+}
+
+// Returns none if the job names a partition that there isn't.
+pub fn Schedule.partition_of(self, job: Request) -> read Partition? {
+  @partitions.all[try @partitions.find(job.partition)]
+}
+
+// The machines that the job may use, in order.
+fn Schedule.machines_for(self, job: Request) -> [Size] {
+  claim @layout().are_machines_for(job, result)
+
+  if @partition_of(job) is some(own) and own.allows(job.minutes) { own.machines } else { [] }
 }
 
 // Counts from 1.
@@ -188,27 +234,29 @@ fn next_chance(fits: [Second], start: Second, machines: Int) -> Second {
 }
 
 // Returns when the job would start, behind all that's booked, if it took `need` on each of its
-// machines, and each machine's first fit from then on. The start is `end_of_time` if there's none.
+// machines, and the first fit from then on of each that it may use. The start is `end_of_time` if
+// there's none.
 fn Schedule.search(self, job: Request, need: Room, earliest: Second) -> (Second, List<Second>) {
   proved require need != no_room  // That's what keeps it off a machine that's closed.
   claim result.0 >= earliest
   claim every start in earliest..result.0 { not @layout().could_start_with(job, need, start) }
   claim if result.0 < end_of_time {
-    are_first_fits(@timelines, need, job.minutes * 60, result.0, result.1)
+    are_first_fits(@timelines, @machines_for(job), need, job.minutes * 60, result.0, result.1)
       and result.1.count(fit => fit == result.0) >= job.machines
   }
 
-  if job.machines > @timelines.size { return (end_of_time, []) }
+  machines = @machines_for(job)
+  if job.machines > machines.size { return (end_of_time, []) }
   length = job.minutes * 60
   var start: Second = earliest
-  var gaps = @timelines.map(line => line.first_gap(need, earliest, length))
+  var gaps = machines.map(machine => @timelines[machine].first_gap(need, earliest, length))
   var fits = gaps.map(gap => gap.from)
   loop {
     decreases end_of_time - start
 
     // Each fit is its machine's first from `start` on.
-    invariant start >= earliest and are_first_fits(@timelines, need, length, start, fits)
-    invariant are_in_gaps(@timelines, need, fits, gaps)
+    invariant start >= earliest and are_first_fits(@timelines, machines, need, length, start, fits)
+    invariant are_in_gaps(@timelines, machines, need, fits, gaps)
 
     // Every earlier start has been ruled out.
     invariant every other in earliest..start { not @layout().could_start_with(job, need, other) }
@@ -216,22 +264,24 @@ fn Schedule.search(self, job: Request, need: Room, earliest: Second) -> (Second,
     // Too few machines are free before `next`. But by then, some of those may be taken again.
     next = next_chance(fits, start, job.machines)
     prove every other in start..next { not @layout().could_start_with(job, need, other) } by {
-      too_few_are_free(self, job, need, start, fits, other)
+      too_few_are_free(self, job, machines, need, start, fits, other)
     }
 
     if next == start or next == end_of_time { return (next, fits) }
     start = next
-    for machine in 0..fits.size {
-      invariant every i in 0..machine { is_first_fit(@timelines[i], need, length, start, fits[i]) }
-
-      if fits[machine] >= start { continue }
-
-      // The start may move in many small steps, through which most machines keep the same gap.
-      if start + length > gaps[machine].until {
-        gaps[machine] = @timelines[machine].first_gap(need, start, length)
+    for at in 0..fits.size {
+      invariant every i in 0..at {
+        is_first_fit(@timelines[machines[i]], need, length, start, fits[i])
       }
 
-      fits[machine] = max(gaps[machine].from, start)
+      if fits[at] >= start { continue }
+
+      // The start may move in many small steps, through which most machines keep the same gap.
+      if start + length > gaps[at].until {
+        gaps[at] = @timelines[machines[at]].first_gap(need, start, length)
+      }
+
+      fits[at] = max(gaps[at].from, start)
     }
   }
 }
@@ -247,21 +297,25 @@ pub fn Schedule.find_place(self, job: Request, earliest: Second) -> Booking? {
 
   (start, fits) = @search(job, need_of(job), earliest)
   if start == end_of_time { return none }
+  allowed = @machines_for(job)
   var machines = List<Size>()
-  for machine, fit in fits {
-    invariant machines.size == min(job.machines, fits[..machine].count(each => each == start))
-    invariant every chosen in machines { chosen < machine and fits[chosen] == start }
-    invariant every i in 0..machine {
-      if fits[i] == start and not machines.has(i) {
-        machines.size == job.machines and every chosen in machines { chosen < i }
+  for at, fit in fits {
+    invariant machines.size == min(job.machines, fits[..at].count(each => each == start))
+    invariant every chosen in machines {
+      any i in 0..at { allowed[i] == chosen and fits[i] == start }
+    }
+
+    invariant every i in 0..at {
+      if fits[i] == start and not machines.has(allowed[i]) {
+        machines.size == job.machines and every chosen in machines { chosen < allowed[i] }
       }
     }
 
-    if fit == start and machines.size < job.machines { machines.push(machine) }
+    if fit == start and machines.size < job.machines { machines.push(allowed[at]) }
   }
 
-  prove every machine in 0..fits.size {
-    @layout().is_free(machine, need_of(job), start, job.minutes * 60) == (fits[machine] == start)
+  prove every i, machine in allowed {
+    @layout().is_free(machine, need_of(job), start, job.minutes * 60) == (fits[i] == start)
   } by {
     fits_if_free(self, machine, need_of(job), start, job.minutes * 60)
   }
@@ -306,6 +360,7 @@ pub fn Schedule.try_book(edit self, machine: Size, need: Room, span: Span) -> Bo
   require machine < @capacities.size, span.from < span.until, need.processors > 0
   claim result == (old self).layout().is_free(machine, need, span.from, span.until - span.from)
   claim @capacities == old @capacities and @closures == old @closures
+  claim @partitions.all == old @partitions.all
   claim if result {
     @bookings == old @bookings + [Booking { machines: [machine], need, span }]
   } else {
@@ -322,7 +377,7 @@ pub fn Schedule.try_book(edit self, machine: Size, need: Room, span: Span) -> Bo
 pub fn Schedule.book(edit self, take job: Booking) {
   proved require @layout().has_room_for(job)
   claim @bookings == old @bookings + [job] and @capacities == old @capacities
-  claim @closures == old @closures
+  claim @closures == old @closures and @partitions.all == old @partitions.all
 
   spec lines = @timelines
   prove every machine in job.machines {
@@ -352,7 +407,7 @@ pub fn Schedule.close(edit self, take closure: Closure) {
   require closure.span.from < closure.span.until
   require every machine in closure.machines { machine < @capacities.size }
   claim @closures == old @closures + [closure] and @capacities == old @capacities
-  claim @bookings == old @bookings
+  claim @bookings == old @bookings and @partitions.all == old @partitions.all
 
   spec lines = @timelines
   for done, machine in closure.machines {

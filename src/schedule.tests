@@ -1,7 +1,10 @@
 import ./request { Amount }
 
 fn cluster_of(machines: Size) -> Schedule {
-  Schedule.new(List.filled(machines, Room { processors: 4, memory_mib: 100, gpus: 0 }))
+  Schedule.new(
+    List.filled(machines, Room { processors: 4, memory_mib: 100, gpus: 0 }),
+    Partitions.whole_cluster(machines),
+  )
 }
 
 fn whole(machines: Amount, minutes: Amount) -> Request {

@@ -6,6 +6,7 @@ import tasks
 import time { Timestamp }
 import ./advice
 import ./latest { Latest }
+import ./meaning
 import ./protocol { Answer, Question, Refusal, Reply }
 import ./request { Request }
 import ./timeline
@@ -24,6 +25,7 @@ fn answer(question: Question, sender: net.Peer) -> Answer? {
 
   claim before advice.estimate(used, asked, second) {
     (json.decode_strict<Request>(question.job.text()) returns sent and asked == sent)
+      and meaning.has_known_partition(used.source, asked)
       and (last Latest.get() returned held and identical(used, held.value))
       and (last Clock.now() returned moment and second == timeline.second_of(Timestamp.of(moment)))
   }
@@ -33,6 +35,11 @@ fn answer(question: Question, sender: net.Peer) -> Answer? {
     return :refused(Refusal { reason: "{e}" })
   }
 
+  current = Latest.get()
+  if current.unknown_partition(job) is some(name) {
+    return :refused(Refusal { reason: "there's no partition named {name}" })
+  }
+
   endpoint = sender.endpoint() else panic("a UDP sender has an address")
   _turn = match Turns.begin(Asked { sender: endpoint, id: question.id, job }) {
     :granted(turn) => turn
@@ -40,7 +47,6 @@ fn answer(question: Question, sender: net.Peer) -> Answer? {
     :all_taken => return :busy
   }
 
-  current = Latest.get()
   now = timeline.second_of(Timestamp.of(Clock.now()))
 
   // The pool's limit is only for each time slice, so it would never stop this.

@@ -9,13 +9,14 @@ pub data Suggestion { job: Request, start: Second }
 
 type Part = minutes | machines | processors | memory | gpus
 
-// A job that has GPUs keeps at least one.
+// A job that has GPUs keeps at least one, and a cut stays in the job's partition.
 pub spec fn is_within(smaller: Request, job: Request) -> Bool {
   smaller.machines <= job.machines
     and smaller.processors <= job.processors
     and smaller.memory_mib <= job.memory_mib
     and smaller.minutes <= job.minutes
     and min(job.gpus, 1) <= smaller.gpus <= job.gpus
+    and smaller.partition == job.partition
 }
 
 // Whether `smaller` is the job with no other parts cut than these.
@@ -35,6 +36,7 @@ spec fn is_double(other: Request, smaller: Request, job: Request) -> Bool {
     and other.processors == min(2 * smaller.processors, job.processors)
     and other.memory_mib == min(2 * smaller.memory_mib, job.memory_mib)
     and other.gpus == min(2 * smaller.gpus, job.gpus)
+    and other.partition == job.partition
 }
 
 spec fn starts_after(plan: Schedule, job: Request, earliest: Int, deadline: Int) -> Bool {

@@ -30,9 +30,23 @@ pub data Maintenance {
   until: Timestamp?,
 }
 
+// A reply may have this five times, and has to fit in a datagram.
+pub type PartitionName = Text
+  where 1 <= it.size <= 24 and it.bytes.all(c => c.is_letter() or c.is_digit() or c is '-' | '_'),
+    "must be 1 to 24 ASCII letters, digits, - or _"
+
+// `suggest` says whether a job in another partition may be told to move to this one.
+pub data Partition {
+  name: PartitionName,
+  machines: List<Text>,
+  max_minutes: Amount? = none,
+  suggest: Bool = true,
+}
+
 pub data Snapshot {
   taken_at: Timestamp,
   machines: List<Machine>,
+  partitions: List<Partition> = [],
   running: List<RunningJob> = [],
   maintenance: List<Maintenance> = [],
   queued: List<Request> = [],  // The job with the highest priority is first.

@@ -72,10 +72,7 @@ proof fn free_is_available(latest: Forecast, machine: Int, job: Request, start: 
 
 pub proof fn start_is_available(latest: Forecast, job: Request, start: Int) {
   spec cluster = latest.source
-  claim if latest.with_queue.could_start(job, start) {
-    cluster.machines.count(machine => meaning.is_available(cluster, machine, job, start))
-      >= job.machines
-  }
+  claim if latest.with_queue.could_start(job, start) { meaning.is_possible(cluster, job, start) }
 
   spec need = Room { processors: job.processors, memory_mib: job.memory_mib, gpus: job.gpus }
   prove every i, machine in cluster.machines {

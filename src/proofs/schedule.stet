@@ -25,21 +25,39 @@ spec fn is_first_fit(line: Timeline, need: Room, length: Int, from: Second, fit:
     and every start in from..fit { not line.fits(need, start, length) }
 }
 
+// Whether these are just the machines that the job may use, once each and in order.
+spec fn Layout.are_machines_for(self, job: Request, machines: [Size]) -> Bool {
+  (every machine in 0..@capacities.size { machines.has(machine) == @may_use(job, machine) })
+    and every j, machine in machines {
+      machine < @capacities.size and every i in 0..j { machines[i] < machine }
+    }
+}
+
 spec fn are_first_fits(
   lines: [Timeline],
+  machines: [Size],
   need: Room,
   length: Int,
   from: Second,
   fits: [Second],
 ) -> Bool {
-  fits.size == lines.size
-    and every i in 0..fits.size { is_first_fit(lines[i], need, length, from, fits[i]) }
+  fits.size == machines.size and every i, machine in machines {
+    machine < lines.size and is_first_fit(lines[machine], need, length, from, fits[i])
+  }
 }
 
 // Whether each machine has room throughout its gap, which begins no later than its fit.
-spec fn are_in_gaps(lines: [Timeline], need: Room, fits: [Second], gaps: [Span]) -> Bool {
-  gaps.size == lines.size and fits.size == lines.size and every i, gap in gaps {
-    gap.from <= fits[i] and lines[i].is_free_throughout(need, gap)
+spec fn are_in_gaps(
+  lines: [Timeline],
+  machines: [Size],
+  need: Room,
+  fits: [Second],
+  gaps: [Span],
+) -> Bool {
+  gaps.size == machines.size and fits.size == machines.size and every i, machine in machines {
+    machine < lines.size
+      and gaps[i].from <= fits[i]
+      and lines[machine].is_free_throughout(need, gaps[i])
   }
 }
 
@@ -53,17 +71,19 @@ proof fn fits_if_free(schedule: Schedule, machine: Int, need: Room, start: Secon
 proof fn too_few_are_free(
   schedule: Schedule,
   job: Request,
+  machines: [Size],
   need: Room,
   from: Second,
   fits: [Second],
   start: Second,
 ) {
-  require are_first_fits(schedule.timelines, need, job.minutes * 60, from, fits)
+  require schedule.layout().are_machines_for(job, machines)
+  require are_first_fits(schedule.timelines, machines, need, job.minutes * 60, from, fits)
   require need != no_room, from <= start, fits.count(fit => fit <= start) < job.machines
   claim not schedule.layout().could_start_with(job, need, start)
 
-  prove every machine in 0..fits.size {
-    if schedule.layout().is_free(machine, need, start, job.minutes * 60) { fits[machine] <= start }
+  prove every i, machine in machines {
+    if schedule.layout().is_free(machine, need, start, job.minutes * 60) { fits[i] <= start }
   } by {
     fits_if_free(schedule, machine, need, start, job.minutes * 60)
   }
