@@ -44,9 +44,9 @@ pub fn estimate(latest: Forecast, job: Request, now: Second) -> Estimate {
   claim result.obstacle == obstacle.main_obstacle(latest, job, from)
 
   // A job that starts at once has no obstacle, and one that waits always has. One that's called too
-  // large is never given a start.
+  // large or too long is never given a start.
   claim if from < end_of_time { (result.obstacle is none) == (told == from) }
-  claim if result.obstacle is some(:too_large(_)) { result.start is none }
+  claim if result.obstacle is some(:too_large(_) | :too_long(_)) { result.start is none }
 
   // The queue is never blamed if maintenance alone shuts the job out for two thirds of its wait.
   claim if result.obstacle is some(:queued_jobs(_)) {

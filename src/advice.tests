@@ -51,7 +51,7 @@ test "an estimate with GPUs is the plain scheduler's" (seed: u64) {
   }
 }
 
-test "a start in a partition is the plain scheduler's" (seed: u64) {
+test "an estimate in a partition is the plain scheduler's" (seed: u64) {
   var rng = random.new(seed)
   for _ in 0..10 {
     cluster = drawn.split_cluster(edit rng)
@@ -60,8 +60,9 @@ test "a start in a partition is the plain scheduler's" (seed: u64) {
     for _ in 0..6 {
       job = drawn.job_on(edit rng, cluster)
       now = drawn.now(edit rng, cluster)
-      place = latest.with_queue.find_place(job, max(now, latest.taken_at))
-      expect place?.span.from == plain.start(job, now)
+      told = estimate(latest, job, now)
+      expect told.start == plain.start(job, now).map(second)
+      expect told.obstacle == plain.obstacle(job, now)
     }
   }
 }

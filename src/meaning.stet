@@ -86,6 +86,10 @@ pub spec fn is_in_partition(cluster: Snapshot, job: Request, machine: Machine) -
   }
 }
 
+pub spec fn is_suitable(cluster: Snapshot, job: Request, machine: Machine) -> Bool {
+  is_in_partition(cluster, job, machine) and is_large_enough(machine, job)
+}
+
 pub spec fn is_too_long(cluster: Snapshot, job: Request) -> Bool {
   any i, listed in cluster.partitions {
     is_chosen(listed, i, job.partition)

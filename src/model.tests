@@ -3,7 +3,7 @@
 // code. Times are in seconds, and machines are known by their names.
 import time { Timestamp }
 import ./clusters { second }
-import ./obstacle { Obstacle, Period, Shortage, TooLarge }
+import ./obstacle { Obstacle, Period, Shortage, TooLarge, TooLong }
 import ./protocol { Alternative }
 import ./request { Request }
 import ./snapshot { Machine, Maintenance, Partition, RunningJob, Snapshot }
@@ -154,17 +154,30 @@ fn Model.shortage(self, job: Request, from: Int, until: Int) -> Shortage {
   Shortage { short_of: if for_memory > for_processors { :memory } else { :processors } }
 }
 
-// The first stop that ends at this second, on a machine that's large enough for the job.
+// The first stop that ends at this second, on a large enough machine in the job's partition.
 fn Model.stop_ending(self, job: Request, end: Int) -> Int? {
   @stops.find_where(stop => {
     stop.until == end
-      and @machines.any(machine => stop.covers(machine.name) and is_large_enough(machine, job))
+      and @machines_of(job)
+        .any(machine => stop.covers(machine.name) and is_large_enough(machine, job))
   })
 }
 
 pub fn Model.obstacle(self, job: Request, now: Int) -> Obstacle? {
-  large = @machines.count(machine => is_large_enough(machine, job))
-  if large < job.machines { return :too_large(TooLarge { machines_large_enough: large }) }
+  large = @machines_of(job).count(machine => is_large_enough(machine, job))
+  if large < job.machines {
+    return :too_large(TooLarge {
+      machines_large_enough: large,
+      partition: @partition_of(job)?.name,
+    })
+  }
+
+  if @is_too_long(job) {
+    own = @partition_of(job) else panic("there's no partition")
+    max_minutes = own.max_minutes else panic("there's no limit")
+    return :too_long(TooLong { partition: own.name, max_minutes })
+  }
+
   earliest = max(now, @taken_at)
   if @start(job, now) == earliest { return none }
 

@@ -1,25 +1,28 @@
 // Says what a job mainly waits for. It's tried against the running jobs alone, then with the
 // maintenance too, and then with the queue. Whichever adds most to its wait is the obstacle. But of
 // the time that the queue adds, any at which maintenance shuts the job out counts for maintenance.
+// Only the machines in the job's partition count.
 part proofs/obstacle
 
 import json { Json }
 import time { Timestamp }
 import ./forecast { Forecast }
-import ./meaning { is_large_enough }
-import ./request { Request }
-import ./schedule { Booking, Closure, Schedule, need_of }
+import ./meaning { is_suitable }
+import ./request { Amount, Request }
+import ./schedule { Booking, Closure, Schedule }
 import ./shutout { seconds_shut_out }
 import ./snapshot { MaintenanceName, Snapshot }
 import ./timeline { Second, Span, end_of_time, timestamp_of }
 
 pub type Obstacle =
   | too_large(TooLarge)
+  | too_long(TooLong)
   | running_jobs(Shortage)
   | maintenance(Period)
   | queued_jobs(Shortage)
 
-pub data TooLarge { machines_large_enough: Size }
+pub data TooLarge { machines_large_enough: Size, partition: Text? = none }
+pub data TooLong { partition: Text, max_minutes: Amount }
 pub data Shortage { short_of: Resource }
 pub type Resource = processors | memory | gpus
 pub data Period { name: MaintenanceName, until: Timestamp? }
@@ -54,15 +57,31 @@ spec fn explains(cause: Shortage, plan: Schedule, job: Request, from: Int, until
 }
 
 // Whether this is one of the snapshot's periods, with its own name and end, that's on a machine
-// large enough for the job and isn't over by `earliest`.
+// that suits the job and isn't over by `earliest`.
 spec fn could_hinder(named: Period, cluster: Snapshot, job: Request, earliest: Int) -> Bool {
   end = if named.until is some(until) { meaning.rounded_down(until) } else { end_of_time }
   end > earliest and any period in cluster.maintenance {
     period.name == named.name
       and meaning.end_of_period(period) == end
       and any machine in cluster.machines {
-        meaning.covers(period, machine) and is_large_enough(machine, job)
+        meaning.covers(period, machine) and is_suitable(cluster, job, machine)
       }
+  }
+}
+
+// Whether this is the name of the job's partition, or none if the snapshot has no partitions.
+spec fn is_name_of(name: Text?, cluster: Snapshot, job: Request) -> Bool {
+  if cluster.partitions.is_empty() { return name is none }
+  any i, listed in cluster.partitions {
+    meaning.is_chosen(listed, i, job.partition) and name == listed.name
+  }
+}
+
+spec fn is_limit_of(limit: TooLong, cluster: Snapshot, job: Request) -> Bool {
+  any i, listed in cluster.partitions {
+    meaning.is_chosen(listed, i, job.partition)
+      and limit.partition == listed.name
+      and listed.max_minutes == limit.max_minutes
   }
 }
 
@@ -107,12 +126,12 @@ fn period_of(closure: Closure) -> Period {
   Period { name: closure.name, until: if until < end_of_time { timestamp_of(until) } else { none } }
 }
 
-// The first closure that ends at `moment` on a machine that's large enough for the job. At
-// `end_of_time`, that's one with no end.
+// The first closure that ends at `moment` on a machine that suits the job. At `end_of_time`, that's
+// one with no end.
 fn closure_ending(plan: Schedule, job: Request, moment: Second) -> read Closure? {
+  suitable = plan.suitable_for(job)
   plan.closures.first_where(each => {
-    each.span.until == moment
-      and each.machines.any(machine => plan.capacities[machine].holds(need_of(job)))
+    each.span.until == moment and each.machines.any(machine => suitable[machine])
   })
 }
 
@@ -126,7 +145,7 @@ fn period_in_the_way(latest: Forecast, job: Request, earliest: Second, start: Se
   closure = closure_ending(plan, job, start)
     else plan.closures.first_where(each => clashes(each, wanted))
     else panic("only a closure can take that place away")
-  proof placed_machines_are_large_enough(latest.with_running, job, earliest, wanted)
+  proof placed_machines_are_suitable(latest.with_running, job, earliest, wanted)
   proof closure_could_hinder(latest, closure, job, earliest, period_of(closure))
   period_of(closure)
 }
@@ -146,7 +165,8 @@ fn period_closing_longest(latest: Forecast, job: Request, runs: [Span]) -> Perio
 
 // Returns none if the job would start at `earliest`.
 pub fn main_obstacle(latest: Forecast, job: Request, earliest: Second) -> Obstacle? {
-  spec large_enough = latest.source.machines.count(machine => is_large_enough(machine, job))
+  spec cluster = latest.source
+  spec large_enough = cluster.machines.count(machine => is_suitable(cluster, job, machine))
   spec queue_from = latest.with_maintenance.start_of(job, earliest)
   spec start = latest.with_queue.start_of(job, earliest)
   spec moved = seconds_shut_out(latest.with_queue, job, queue_from, start)
@@ -160,12 +180,16 @@ pub fn main_obstacle(latest: Forecast, job: Request, earliest: Second) -> Obstac
     some(:running_jobs(_)) => running_part >= max(maintenance_part, queue_part)
     some(:maintenance(_)) => maintenance_part > running_part and maintenance_part >= queue_part
     some(:queued_jobs(_)) => queue_part > max(running_part, maintenance_part)
-    some(:too_large(size)) => size.machines_large_enough == large_enough
+    some(:too_large(size)) =>
+      size.machines_large_enough == large_enough and is_name_of(size.partition, cluster, job)
+    some(:too_long(limit)) => is_limit_of(limit, cluster, job)
     none => start == earliest
   }
 
   claim (result is some(:too_large(_))) == (large_enough < job.machines)
-  claim if result is some(:too_large(_)) {
+  claim (result is some(:too_long(_)))
+    == (large_enough >= job.machines and meaning.is_too_long(cluster, job))
+  claim if result is some(:too_large(_) | :too_long(_)) {
     every moment: Second { not latest.with_queue.could_start(job, moment) }
   }
 
@@ -181,16 +205,26 @@ pub fn main_obstacle(latest: Forecast, job: Request, earliest: Second) -> Obstac
     explains(cause, latest.with_queue, job, queue_from, start)
   }
 
-  claim if result is some(:maintenance(named)) { could_hinder(named, latest.source, job, earliest) }
+  claim if result is some(:maintenance(named)) { could_hinder(named, cluster, job, earliest) }
 
   prove every moment: Second {
-    if latest.with_queue.could_start(job, moment) { large_enough >= job.machines }
+    if latest.with_queue.could_start(job, moment) {
+      large_enough >= job.machines and not meaning.is_too_long(cluster, job)
+    }
   } by {
     too_large_never_starts(latest, job, moment)
   }
 
-  machines_large_enough = latest.with_queue.capacities.count(room => room.holds(need_of(job)))
-  if machines_large_enough < job.machines { return :too_large(TooLarge { machines_large_enough }) }
+  own = latest.with_queue.partition_of(job) else panic("the server refuses an unknown partition")
+  machines_large_enough = latest.with_queue.suitable_for(job).count(each => each)
+  if machines_large_enough < job.machines {
+    return :too_large(TooLarge { machines_large_enough, partition: own.name })
+  }
+
+  if own.max_minutes is some(max_minutes) and job.minutes > max_minutes {
+    partition = own.name else panic("only a partition with a name has a limit")
+    return :too_long(TooLong { partition, max_minutes })
+  }
 
   after_running = latest.with_running.start_of(job, earliest)
   after_maintenance = latest.with_maintenance.start_of(job, earliest)

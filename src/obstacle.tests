@@ -1,5 +1,5 @@
 import random
-import ./clusters { cluster_of, job, maintenance, minute, running }
+import ./clusters { cluster_of, job, maintenance, minute, partition, running }
 import ./drawn
 import ./model { Model }
 import ./request { Amount }
@@ -20,11 +20,19 @@ test "a job that starts at once has no obstacle" {
 
 test "a job that's too large is told how many machines would do" {
   expect obstacle_on(cluster_of("ab"), job(3, 1))
-    is some(:too_large(TooLarge { machines_large_enough: 2 }))
+    is some(:too_large(TooLarge { machines_large_enough: 2, partition: none }))
   expect obstacle_on(cluster_of("ab"), job(1, 1, memory_mib: 8001))
-    is some(:too_large(TooLarge { machines_large_enough: 0 }))
+    is some(:too_large(TooLarge { machines_large_enough: 0, partition: none }))
   expect obstacle_on(cluster_of("ab", gpus: 1), job(1, 1, gpus: 2))
-    is some(:too_large(TooLarge { machines_large_enough: 0 }))
+    is some(:too_large(TooLarge { machines_large_enough: 0, partition: none }))
+}
+
+test "a job may be too large for its partition, or else too long" {
+  cluster = Snapshot { ..cluster_of("abc"), partitions: [partition("x", "bc", max_minutes: 60)] }
+  expect obstacle_on(cluster, job(2, 60)) is none
+  expect obstacle_on(cluster, job(2, 61)) == :too_long(TooLong { partition: "x", max_minutes: 60 })
+  expect obstacle_on(cluster, job(3, each(60, 61)))
+    == :too_large(TooLarge { machines_large_enough: 2, partition: "x" })
 }
 
 test "other jobs may hold the processors, or only the memory" {
@@ -198,6 +206,19 @@ test "of the periods that end a run, the first on a large enough machine is name
   ]
 
   expect obstacle_behind_queue(periods, cluster) == work_on_a(until)
+}
+
+test "a machine that's outside the partition, or has no GPUs, neither helps nor gives the name" {
+  var cluster = Snapshot { ..cluster_of("as", gpus: 1), queued: [job(1, 5)] }
+  if each(true, false) {
+    cluster.partitions = [partition("x", "a")]
+  } else {
+    cluster.machines[1].gpus = 0
+  }
+
+  // Machine s is open while the queue pushes the job into a's maintenance.
+  cluster.maintenance = [maintenance("s", 80, 90), maintenance("a", 10, 90)]
+  expect obstacle_on(cluster, job(1, 10, gpus: 1)) == work_on_a(90)
 }
 
 test "maintenance that's the longest part before any runs are counted keeps its name" {

@@ -43,7 +43,11 @@ fn shortage_text(shortage: Shortage) -> Str {
 fn obstacle_text(cause: Obstacle) -> Text {
   match cause {
     :too_large(size) => {
-      "the cluster has {size.machines_large_enough.with_noun("machine", "machines")} of that size"
+      place = if size.partition is some(name) { "partition {name}" } else { "the cluster" }
+      "{place} has {size.machines_large_enough.with_noun("machine", "machines")} of that size"
+    }
+    :too_long(limit) => {
+      "partition {limit.partition} allows at most {length_text(limit.max_minutes)}"
     }
     :running_jobs(shortage) => "running jobs ({shortage_text(shortage)})"
     :queued_jobs(shortage) => "jobs ahead in the queue ({shortage_text(shortage)})"

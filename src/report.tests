@@ -1,5 +1,5 @@
 import ./clusters { job, minute, second }
-import ./obstacle { Period, TooLarge }
+import ./obstacle { Period, TooLarge, TooLong }
 import ./protocol { Alternative }
 import ./request { Amount }
 
@@ -45,10 +45,12 @@ test "a job that's too large never starts" {
 }
 
 test obstacle_text {
-  :running_jobs(Shortage { short_of: :memory })          => "running jobs (there are processors to spare, but too little memory beside them)"
-  :queued_jobs(Shortage { short_of: :processors })       => "jobs ahead in the queue (too few processors are free)"
-  :queued_jobs(Shortage { short_of: :gpus })             => "jobs ahead in the queue (too few GPUs are free)"
-  :maintenance(Period { name: "bad disk", until: none }) => "maintenance (bad disk, with no planned end)"
+  :running_jobs(Shortage { short_of: :memory })                     => "running jobs (there are processors to spare, but too little memory beside them)"
+  :queued_jobs(Shortage { short_of: :processors })                  => "jobs ahead in the queue (too few processors are free)"
+  :queued_jobs(Shortage { short_of: :gpus })                        => "jobs ahead in the queue (too few GPUs are free)"
+  :too_large(TooLarge { machines_large_enough: 2, partition: "x" }) => "partition x has 2 machines of that size"
+  :too_long(TooLong { partition: "x", max_minutes: 90 })            => "partition x allows at most 1h30m"
+  :maintenance(Period { name: "bad disk", until: none })            => "maintenance (bad disk, with no planned end)"
 }
 
 test "a wait is rounded up to a minute" {

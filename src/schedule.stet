@@ -89,6 +89,13 @@ pub spec fn Layout.may_use(self, job: Request, machine: Int) -> Bool {
   @is_in_partition(job.partition, machine) and not @is_too_long(job.partition, job.minutes)
 }
 
+// Whether the machine is in the job's partition, and large enough for it.
+pub spec fn Layout.suits(self, job: Request, machine: Int) -> Bool {
+  0 <= machine < @capacities.size
+    and @is_in_partition(job.partition, machine)
+    and @capacities[machine].holds(need_of(job))
+}
+
 // Whether a machine is open and has `need` to spare for `length` seconds, with every booking left
 // where it is.
 pub spec fn Layout.is_free(self, machine: Int, need: Room, start: Int, length: Int) -> Bool {
@@ -208,6 +215,18 @@ fn Schedule.machines_for(self, job: Request) -> [Size] {
   claim @layout().are_machines_for(job, result)
 
   if @partition_of(job) is some(own) and own.allows(job.minutes) { own.machines } else { [] }
+}
+
+// Says of each machine whether it's in the job's partition, and large enough for it.
+pub fn Schedule.suitable_for(self, job: Request) -> List<Bool> {
+  claim result.size == @capacities.size
+  claim every machine, is_suitable in result { is_suitable == @layout().suits(job, machine) }
+
+  var suitable = List.filled(@capacities.size, false)
+  own = @partition_of(job) else return suitable
+  for machine in own.machines { suitable[machine] = @capacities[machine].holds(need_of(job)) }
+
+  suitable
 }
 
 // Counts from 1.

@@ -3,7 +3,7 @@
 part proofs/shutout
 
 import ./request { Request }
-import ./schedule { Closure, Schedule, is_closed, need_of }
+import ./schedule { Closure, Schedule, is_closed }
 import ./timeline { Second, Span }
 
 // For a job that starts from `at` on, a closure is in the way on these machines, or no longer is.
@@ -13,13 +13,11 @@ data Change { at: Second, begins: Bool, machines: [Size] }
 type Tally { hindrances: List<Int>, usable: Int }
   claim @usable == @hindrances.count(each => each == 0)
 
-// Whether a machine is large enough for the job, and has no maintenance before the job would end.
+// Whether a machine suits the job, and has no maintenance before the job would end.
 spec fn is_usable(plan: Schedule, machine: Int, job: Request, start: Int) -> Bool {
-  0 <= machine < plan.capacities.size
-    and plan.capacities[machine].holds(need_of(job))
-    and every second in start..start + job.minutes * 60 {
-      not is_closed(plan.closures, machine, second)
-    }
+  plan.layout().suits(job, machine) and every second in start..start + job.minutes * 60 {
+    not is_closed(plan.closures, machine, second)
+  }
 }
 
 spec fn is_shut_out(plan: Schedule, job: Request, start: Int) -> Bool {
@@ -31,9 +29,9 @@ pub spec fn seconds_shut_out(plan: Schedule, job: Request, from: Int, until: Int
   range_list(from, until).count(start => is_shut_out(plan, job, start))
 }
 
-// A machine that's too small has one hindrance, which never goes away.
+// A machine that's too small, or outside the partition, has one hindrance that never goes away.
 fn Tally.new(plan: Schedule, job: Request) -> Tally {
-  hindrances = plan.capacities.map(room => Int(not room.holds(need_of(job))))
+  hindrances = plan.suitable_for(job).map(is_suitable => Int(not is_suitable))
   Tally { hindrances, usable: hindrances.count(each => each == 0) }
 }
 

@@ -20,17 +20,17 @@ spec fn is_clear(closures: [Closure], machine: Size, job: Request, start: Int) -
 }
 
 spec fn is_tally_of(tally: Tally, plan: Schedule, job: Request, changes: [Change]) -> Bool {
-  tally.hindrances.size == plan.capacities.size and every machine, room in plan.capacities {
+  tally.hindrances.size == plan.capacities.size and every machine in 0..plan.capacities.size {
     tally.hindrances[machine]
-      == Int(not room.holds(need_of(job))) + changes.sum(change => change.effect_on(machine))
+      == Int(not plan.layout().suits(job, machine))
+        + changes.sum(change => change.effect_on(machine))
   }
 }
 
 proof fn usable_if_clear(plan: Schedule, machine: Int, job: Request, start: Int) {
   require 0 <= machine < plan.capacities.size
   claim is_usable(plan, machine, job, start)
-    == (plan.capacities[machine].holds(need_of(job))
-      and is_clear(plan.closures, machine, job, start))
+    == (plan.layout().suits(job, machine) and is_clear(plan.closures, machine, job, start))
 }
 
 proof fn effects_so_far(changes: [Change], done: Int, start: Int, machine: Int) {
