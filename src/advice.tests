@@ -63,6 +63,7 @@ test "an estimate in a partition is the plain scheduler's" (seed: u64) {
       told = estimate(latest, job, now)
       expect told.start == plain.start(job, now).map(second)
       expect told.obstacle == plain.obstacle(job, now)
+      expect told.alternatives == plain.alternatives(job, now)
     }
   }
 }

@@ -221,13 +221,14 @@ fn position_of_largest(amounts: [Int]) -> Int {
 }
 
 // The amounts are a job's time, machines, processors, memory and GPUs, in that order.
-fn request_of(amounts: [Int]) -> Request {
+fn request_of(amounts: [Int], partition: Text?) -> Request {
   Request {
     minutes: amounts[0],
     machines: amounts[1],
     processors: amounts[2],
     memory_mib: amounts[3],
     gpus: amounts[4],
+    partition,
   }
 }
 
@@ -242,27 +243,46 @@ fn Model.cut(self, job: Request, positions: [Int], now: Int) -> Alternative? {
     if positions.all(at => amounts[at] <= 1) { return none }
     for at in positions { amounts[at] = (amounts[at] + 1) / 2 }
 
-    start = @start(request_of(amounts), now) else never_starts
+    start = @start(request_of(amounts, job.partition), now) else never_starts
   }
 
   for at in positions {
     while amounts[at] < asked[at] {
       amounts[at] += 1
-      if @start(request_of(amounts), now) != start {
+      if @start(request_of(amounts, job.partition), now) != start {
         amounts[at] -= 1
         break
       }
     }
   }
 
-  Alternative { job: request_of(amounts), start: second(start) }
+  Alternative { job: request_of(amounts, job.partition), start: second(start) }
 }
 
-pub fn Model.alternatives(self, job: Request, now: Int) -> List<Alternative> {
+fn Model.cuts(self, job: Request, now: Int) -> List<Alternative> {
   parts: List<Int> = if job.gpus > 0 { [0, 1, 2, 3, 4] } else { [0, 1, 2, 3] }
   single = parts.filter_map(at => @cut(job, [at], now))
   if single.is_empty() and @cut(job, parts, now) is some(several) { return [several] }
-  single.sorted_by(each => each.start).first_items(4)
+  single
+}
+
+// The job in each other partition that may be offered, if that saves a tenth of the wait.
+fn Model.moves(self, job: Request, now: Int) -> List<Alternative> {
+  first_start = @start(job, now) else never_starts
+  wait = first_start - max(now, @taken_at)
+  @partitions
+    .filter(other => other.suggest and other.name != @partition_of(job)?.name)
+    .filter_map(other => {
+      moved = Request { ..job, partition: other.name }
+      start = try @start(moved, now)
+      if start == first_start or 10 * (first_start - start) < wait { return none }
+      Alternative { job: moved, start: second(start) }
+    })
+}
+
+pub fn Model.alternatives(self, job: Request, now: Int) -> List<Alternative> {
+  moves = @moves(job, now).sorted_by(each => each.start)
+  (moves.first_items(1) + @cuts(job, now)).sorted_by(each => each.start).first_items(4)
 }
 
 // Returns none if the running jobs overload a machine.

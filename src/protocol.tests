@@ -9,6 +9,7 @@ test "the longest estimate fits in a datagram" {
     memory_mib: max_amount,
     minutes: max_amount,
     gpus: max_amount,
+    partition: "x".repeat(24),
   }
 
   estimate = Estimate {

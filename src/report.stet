@@ -71,6 +71,10 @@ fn changes(job: Request, other: Request) -> Text {
   if other.memory_mib != job.memory_mib { options.push("--memory {memory_text(other.memory_mib)}") }
   if other.gpus != job.gpus { options.push("--gpus {other.gpus}") }
   if other.minutes != job.minutes { options.push("--time {length_text(other.minutes)}") }
+  if other.partition != job.partition and other.partition is some(name) {
+    options.push("--partition {name}")
+  }
+
   options.join(" ")
 }
 

@@ -39,7 +39,7 @@ spec fn is_double(other: Request, smaller: Request, job: Request) -> Bool {
     and other.partition == job.partition
 }
 
-spec fn starts_after(plan: Schedule, job: Request, earliest: Int, deadline: Int) -> Bool {
+pub spec fn starts_after(plan: Schedule, job: Request, earliest: Int, deadline: Int) -> Bool {
   every start in earliest..=deadline { not plan.could_start(job, start) }
 }
 
@@ -114,10 +114,15 @@ fn divided(job: Request, parts: [Part], divisor: Int) -> Request {
   smaller
 }
 
-fn try_out(plan: Schedule, job: Request, earliest: Second) -> Suggestion {
+pub fn try_out(plan: Schedule, job: Request, earliest: Second) -> Suggestion {
   claim result.job == job and plan.is_first_start(job, earliest, result.start)
 
   Suggestion { job, start: plan.start_of(job, earliest) }
+}
+
+// The last start that saves a tenth of the wait. A smaller gain isn't worth changing the job for.
+pub fn deadline_for(start: Second, earliest: Second) -> Int {
+  start - (start - earliest).ceil_div(10)
 }
 
 // Gives back as much of one part as can be had with no later start.
@@ -255,7 +260,7 @@ pub fn suggestions(plan: Schedule, job: Request, earliest: Second) -> List<Sugge
 
   start = plan.start_of(job, earliest)
   if start == earliest { return [] }
-  deadline = start - (start - earliest).ceil_div(10)  // A smaller gain isn't worth a smaller job.
+  deadline = deadline_for(start, earliest)
   var all = List<Suggestion>()
   prove deadline == last_worthwhile
   for done, which in Part.all {
