@@ -141,6 +141,26 @@ test "the largest jobs get an estimate, even at the end of the calendar" (seed: 
   }
 }
 
+test "the largest jobs get an estimate with partitions and GPUs too" (seed: u64) {
+  var rng = random.new(seed)
+  amounts = [0, 1, 2, request.max_amount]
+  for _ in 0..10 {
+    var cluster = drawn.with_partitions(edit rng, drawn.extreme_cluster(edit rng))
+    for edit machine in cluster.machines { machine.gpus = amounts[rng.below(4)] }
+
+    for edit queued in cluster.queued { queued.gpus = amounts[rng.below(4)] }
+
+    checked = forecast.check(cluster) catch _ { continue }
+    latest = checked.replay()
+    for _ in 0..6 {
+      job = Request { ..drawn.extreme_job(edit rng), gpus: amounts[rng.below(4)] }
+      told = estimate(latest, drawn.in_any_partition(edit rng, cluster, job), 0)
+      expect (told.obstacle is none) == (told.start == second(max(latest.taken_at, 0)))
+      for other in told.alternatives { expect estimate(latest, other.job, 0).start == other.start }
+    }
+  }
+}
+
 const hour = 60
 const processors = Shortage { short_of: :processors }
 const memory = Shortage { short_of: :memory }

@@ -6,9 +6,10 @@ import server/scenarios {
   checkpoint, move_clock, run_command, send_sigterm, start_command, udp_connect_to, udp_listen_at,
   wait, write_bytes, write_file,
 }
+import ./clusters
 import ./obstacle { Period }
 import ./protocol { Answer, Estimate, Question, Refusal, Reply }
-import ./request { Request }
+import ./request { Amount, Request }
 
 with scenarios
 
@@ -35,17 +36,19 @@ fn at(clock: Str) -> Timestamp {
 fn snapshot_with(work: Str) -> Text { "\{\"taken_at\": \"{at("08:00")}\", {two_machines}{work}}" }
 
 // Starts the server, and sets the clock to 08:00.
-fn with_server(work: Str, scenario: fn()) {
+fn with_snapshot(snapshot: Str, scenario: fn()) {
   scenarios.run(
     main,
     settings: ["serve", "--listen", "127.0.0.1:8090", "--snapshot", "cluster.json"],
-    files: [("cluster.json", snapshot_with(work))],
+    files: [("cluster.json", snapshot)],
     () => {
       move_clock(at("08:00").moment() - Clock.now().round_down(1ms))  // It moves by whole ms.
       scenario()
     },
   )
 }
+
+fn with_server(work: Str, scenario: fn()) { with_snapshot(snapshot_with(work), scenario) }
 
 // Sends a datagram, and returns the next one that arrives within a second.
 fn send(client: Str, bytes: [u8]) -> Text {
@@ -385,5 +388,231 @@ test "the command gives up after ten seconds with no server" {
     ended = run_command(ask_command)
     expect ended.exit_code == 1 and ended.stderr == "whenstart: the server didn't answer\n"
     expect 10_000 <= checkpoint().at - since.at < 11_100
+  })
+}
+
+const campus = `
+  "taken_at": "2030-03-01T08:00:00Z",
+  "machines": [
+    {"name": "a", "processors": 8, "memory_mib": 8192},
+    {"name": "b", "processors": 8, "memory_mib": 8192},
+    {"name": "g", "processors": 8, "memory_mib": 8192, "gpus": 2}
+  ],
+  "partitions": [
+    {"name": "batch", "machines": ["a", "b"], "max_minutes": 1440},
+    {"name": "short", "machines": ["a", "b", "g"], "max_minutes": 120},
+    {"name": "gpu", "machines": ["g"], "suggest": false}
+  ]
+  `
+
+// `work` has the snapshot's other members, each after a comma.
+fn campus_with(work: Str) -> Text { "\{{campus}{work}}" }
+
+fn running_member(jobs: [Text]) -> Text { `, "running": [` + jobs.join(",") + "]" }
+
+fn run_on(letters: Str, ends_at: Timestamp, processors: Int, gpus: Int = 0) -> Text {
+  json.object()
+    .put("machines", clusters.names(letters))
+    .put("processors", processors)
+    .put("memory_mib", 1024)
+    .put("gpus", gpus)
+    .put("ends_at", ends_at)
+    .finish()
+}
+
+// What the command prints, but for the snapshot's time. It asks for 4 processors for 1h by default.
+fn printed(options: Str) -> List<Text> {
+  ended = run_command("ask --server 127.0.0.1:8090 --processors 4 --time 1h {options}".trim())
+  expect ended.exit_code == 0
+  ended.stdout.lines().filter(line => not line.starts_with("Snapshot:")).map(line => "{line}")
+}
+
+test "a job that waits for a GPU is told so, and offered fewer" {
+  with_snapshot(campus_with(running_member([run_on("g", at("18:00"), 1, gpus: 1)])), () => {
+    expect printed("--gpus 2 --partition gpu --time 3h") == [
+      "Start:     in 10h (2030-03-01 18:00 UTC)",
+      "Obstacle:  running jobs (too few GPUs are free)",
+      "Sooner:    now with --gpus 1",
+    ]
+  })
+}
+
+test "a job is offered another partition, if that allows it and may be suggested" {
+  with_snapshot(campus_with(running_member([run_on("ab", at("18:00"), 8)])), () => {
+    waits: List<Text> = [
+      "Start:     in 10h (2030-03-01 18:00 UTC)",
+      "Obstacle:  running jobs (too few processors are free)",
+    ]
+
+    expect printed("") == waits + ["Sooner:    now with --partition short"]
+    expect printed("--time 3h") == waits
+  })
+}
+
+test "a job that's too long or too large for its partition never starts" {
+  with_snapshot(campus_with(""), () => {
+    expect printed("--time 30h") == [
+      "Start:     never",
+      "Obstacle:  partition batch allows at most 1d",
+      "Sooner:    now with --time 1d",
+    ]
+
+    expect printed("--time 30h --machines 3") == [
+      "Start:     never",
+      "Obstacle:  partition batch has 2 machines of that size",
+      "Sooner:    now with --machines 2 --time 1d",
+    ]
+
+    expect printed("--gpus 1") == [
+      "Start:     never",
+      "Obstacle:  partition batch has 0 machines of that size",
+      "Sooner:    now with --partition short",
+    ]
+  })
+}
+
+fn queued_in(partition: Str, minutes: Amount) -> Text {
+  job = Request { machines: 3, processors: 8, memory_mib: 1024, minutes, partition }
+  `, "queued": [` + json.encode(job) + "]"
+}
+
+test "a job waits for one that's queued in another partition, unless that can never start" {
+  running = running_member([run_on("ab", at("09:00"), 8)])
+  with_snapshot(campus_with(running + queued_in("short", 120)), () => {
+    expect printed("--gpus 1 --partition gpu --time 2h") == [
+      "Start:     in 3h (2030-03-01 11:00 UTC)",
+      "Obstacle:  jobs ahead in the queue (too few processors are free)",
+      "Sooner:    now with --time 1h",
+    ]
+
+    write_file("cluster.json", campus_with(running + queued_in("short", 180)))
+    wait(5s)
+    expect printed("--gpus 1 --partition gpu --time 2h")
+      == ["Start:     now (2030-03-01 08:00 UTC)"]
+  })
+}
+
+test "GPUs are named for just half of the wait, and processors for a second more" {
+  (ends_at, wait_text, short_of) = each(
+    (at("12:00"), "4h", "GPUs"),
+    (Timestamp.of(at("12:00").moment() + 1s), "4h1m", "processors"),
+  )
+
+  jobs = [run_on("g", at("10:00"), 1, gpus: 2), run_on("g", ends_at, 7)]
+  with_snapshot(campus_with(running_member(jobs)), () => {
+    expect printed("--gpus 1 --partition gpu --time 3h") == [
+      "Start:     in {wait_text} (2030-03-01 12:00 UTC)",
+      "Obstacle:  running jobs (too few {short_of} are free)",
+      "Sooner:    in 2h with --processors 1",
+    ]
+  })
+}
+
+test "the maintenance that's named is in the job's partition" {
+  work = `
+    , "maintenance": [
+      {"name": "new disks", "machines": ["a", "b"],
+       "from": "2030-03-01T08:00:00Z", "until": "2030-03-01T13:00:00Z"},
+      {"name": "new drivers", "machines": ["g"],
+       "from": "2030-03-01T08:00:00Z", "until": "2030-03-01T13:00:00Z"}
+    ]
+    `
+  with_snapshot(campus_with(work), () => {
+    expect printed("--partition gpu --time 3h") == [
+      "Start:     in 5h (2030-03-01 13:00 UTC)",
+      "Obstacle:  maintenance (new drivers, until 2030-03-01 13:00 UTC)",
+    ]
+  })
+}
+
+test "the move goes first in a tie, and a fifth alternative is left out" {
+  snapshot = `
+    {
+      "taken_at": "2030-03-01T08:00:00Z",
+      "machines": [
+        {"name": "a", "processors": 8, "memory_mib": 8192, "gpus": 2},
+        {"name": "b", "processors": 4, "memory_mib": 8192, "gpus": 2},
+        {"name": "c", "processors": 8, "memory_mib": 4096, "gpus": 2},
+        {"name": "d", "processors": 8, "memory_mib": 8192, "gpus": 1},
+        {"name": "e", "processors": 8, "memory_mib": 8192, "gpus": 2}
+      ],
+      "partitions": [
+        {"name": "main", "machines": ["a", "b", "c", "d"]},
+        {"name": "spare", "machines": ["a", "e"]}
+      ]
+    }
+    `
+  with_snapshot(snapshot, () => {
+    expect printed("--machines 2 --processors 8 --memory 8G --gpus 2") == [
+      "Start:     never",
+      "Obstacle:  partition main has 1 machine of that size",
+      "Sooner:    now with --partition spare",
+      "Sooner:    now with --machines 1",
+      "Sooner:    now with --processors 4",
+      "Sooner:    now with --memory 4G",
+    ]
+  })
+}
+
+test "an unknown partition refuses a question or a snapshot, as other flaws do" {
+  with_snapshot(campus_with(""), () => {
+    refused = run_command("{ask_command} --partition gpus")
+    expect refused.exit_code == 1 and refused.stderr.contains("no partition named gpus")
+
+    for (bad, reason) in [
+      (campus_with(queued_in("gpus", 60)), "queued[0] names the unknown partition gpus"),
+      (campus_with("").replace("short", "batch"), "there are two partitions named batch"),
+      (campus_with("").replace(`["g"]`, `["z"]`), "partitions[2] names the unknown machine z"),
+      (campus_with(running_member([run_on("a", at("09:00"), 1, gpus: 1)])), "or GPUs than it has"),
+    ] {
+      write_file("bad.json", bad)
+      ended = run_command("serve --listen 127.0.0.1:8091 --snapshot bad.json")
+      expect ended.exit_code == 2 and ended.stderr.contains(reason)
+    }
+  })
+}
+
+test "an alternative has gpus only if it has some, and a partition only if it's named or moved to" {
+  job = Request { machines: 1, processors: 4, memory_mib: 1024, minutes: 1800 }
+  too_long = `{"type":"too_long","partition":"batch","max_minutes":1440}`
+  too_large = `{"type":"too_large","machines_large_enough":0,"partition":"batch"}`
+  with_snapshot(campus_with(""), () => {
+    for (asked, cause, rest) in [
+      (job, too_long, `"minutes":1440`),
+      (Request { ..job, partition: "batch" }, too_long, `"minutes":1440,"partition":"batch"`),
+      (
+        Request { ..job, minutes: 60, gpus: 1 },
+        too_large,
+        `"minutes":60,"gpus":1,"partition":"short"`,
+      ),
+    ] {
+      expect send("client", protocol.encode_question(7, asked)).ends_with(
+        `"obstacle":`
+          + cause
+          + `,"alternatives":[{"job":{"machines":1,"processors":4,"memory_mib":1024,`
+          + rest
+          + `},"start":"2030-03-01T08:00:00Z"}]}}`
+      )
+    }
+  })
+}
+
+test "researchers who ask while their partition is removed are answered, and then refused" {
+  job = Request { ..one_hour, partition: "short" }
+  with_snapshot(campus_with(""), () => {
+    write_file("cluster.json", campus_with("").replace("short", "brief"))
+
+    // Each has what it was told, with none for an estimate.
+    var histories = simulate(only: [], () => tasks.map_index(4, i => List.filled_by(5, _ => {
+      _ = tasks.sleep(1s)
+      reply = json.try_decode<Reply>(send("client-{i}", protocol.encode_question(7, job)))
+      answer = reply?.answer else panic("there was no reply")
+      if answer is :estimate(_) { none } else { copy answer }
+    })))
+
+    for edit history in histories {
+      history.dedup()
+      expect history == [none, :refused(Refusal { reason: "there's no partition named short" })]
+    }
   })
 }
