@@ -206,7 +206,12 @@ fn book_running(edit plan: Schedule, cluster: Snapshot, directory: Directory) {
       meaning.are_machines(earlier.machines, cluster.machines)
     }
 
-    need = Room { processors: job.processors, memory_mib: job.memory_mib, gpus: job.gpus }
+    need = Room {
+      processors: u32(job.processors),
+      memory_mib: u32(job.memory_mib),
+      gpus: u32(job.gpus),
+    }
+
     span = remaining_span(job, cluster.taken_at)
     machines = directory.look_up(job.machines, "running[{index}]")
     prove every i, machine in cluster.machines { machines.has(i) == job.machines.has(machine.name) }
@@ -291,9 +296,9 @@ pub fn check(cluster: Snapshot) -> Checked fails Flaw {
   partitions = partitions_of(cluster, directory)
   check_queue(cluster, partitions)
   capacities = cluster.machines.map(each => Room {
-    processors: each.processors,
-    memory_mib: each.memory_mib,
-    gpus: each.gpus,
+    processors: u32(each.processors),
+    memory_mib: u32(each.memory_mib),
+    gpus: u32(each.gpus),
   })
 
   var plan = Schedule.new(capacities, partitions)

@@ -130,7 +130,12 @@ pub spec fn Layout.could_start_with(self, job: Request, need: Room, start: Int) 
 }
 
 pub spec fn Layout.could_start(self, job: Request, start: Int) -> Bool {
-  need = Room { processors: job.processors, memory_mib: job.memory_mib, gpus: job.gpus }
+  need = Room {
+    processors: u32(job.processors),
+    memory_mib: u32(job.memory_mib),
+    gpus: u32(job.gpus),
+  }
+
   @could_start_with(job, need, start)
 }
 
@@ -156,12 +161,12 @@ pub spec fn Schedule.could_start(self, job: Request, start: Int) -> Bool {
 }
 
 pub spec fn Schedule.could_start_without_memory(self, job: Request, start: Int) -> Bool {
-  need = Room { processors: job.processors, memory_mib: 0, gpus: job.gpus }
+  need = Room { processors: u32(job.processors), memory_mib: 0, gpus: u32(job.gpus) }
   @layout().could_start_with(job, need, start)
 }
 
 pub spec fn Schedule.could_start_with_only_gpus(self, job: Request, start: Int) -> Bool {
-  @layout().could_start_with(job, Room { processors: 0, memory_mib: 0, gpus: job.gpus }, start)
+  @layout().could_start_with(job, Room { processors: 0, memory_mib: 0, gpus: u32(job.gpus) }, start)
 }
 
 // Whether `start` is the first, from `earliest` on, at which the job could start.
@@ -202,7 +207,7 @@ pub fn Schedule.new(capacities: [Room], take partitions: Partitions) -> Schedule
 }
 
 pub fn need_of(job: Request) -> Room {
-  Room { processors: job.processors, memory_mib: job.memory_mib, gpus: job.gpus }
+  Room { processors: u32(job.processors), memory_mib: u32(job.memory_mib), gpus: u32(job.gpus) }
 }
 
 // Returns none if the job names a partition that there isn't.
@@ -371,7 +376,7 @@ pub fn Schedule.start_with_only_gpus(self, job: Request, earliest: Second) -> Se
   claim result == end_of_time or @could_start_with_only_gpus(job, result)
   claim every sooner in earliest..result { not @could_start_with_only_gpus(job, sooner) }
 
-  @search(job, Room { ..no_room, gpus: job.gpus }, earliest).0
+  @search(job, Room { ..no_room, gpus: u32(job.gpus) }, earliest).0
 }
 
 // Books a job that already has its machine and its time. Returns false if there's no room for it.

@@ -11,7 +11,9 @@ pub type Second = Int where start_of_time <= it <= end_of_time
 
 // A span has the second `from`, and not the second `until`. So one can begin as another ends.
 pub data Span { from: Second, until: Second }
-pub data Room { processors: Size, memory_mib: Size, gpus: Size }
+
+// Amounts have 32 bits, since most of the time and memory go on the steps that hold them.
+pub data Room { processors: u32, memory_mib: u32, gpus: u32 }
 
 pub const no_room = Room { processors: 0, memory_mib: 0, gpus: 0 }
 

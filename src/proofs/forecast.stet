@@ -62,7 +62,11 @@ proof fn no_room_is_a_flaw(
 
 proof fn free_is_available(latest: Forecast, machine: Int, job: Request, start: Int) {
   spec cluster = latest.source
-  spec need = Room { processors: job.processors, memory_mib: job.memory_mib, gpus: job.gpus }
+  spec need = Room {
+    processors: u32(job.processors),
+    memory_mib: u32(job.memory_mib),
+    gpus: u32(job.gpus),
+  }
 
   require latest.with_queue.layout().is_free(machine, need, start, job.minutes * 60)
 
@@ -74,7 +78,12 @@ pub proof fn start_is_available(latest: Forecast, job: Request, start: Int) {
   spec cluster = latest.source
   claim if latest.with_queue.could_start(job, start) { meaning.is_possible(cluster, job, start) }
 
-  spec need = Room { processors: job.processors, memory_mib: job.memory_mib, gpus: job.gpus }
+  spec need = Room {
+    processors: u32(job.processors),
+    memory_mib: u32(job.memory_mib),
+    gpus: u32(job.gpus),
+  }
+
   prove every i, machine in cluster.machines {
     if latest.with_queue.layout().is_free(i, need, start, job.minutes * 60) {
       meaning.is_available(cluster, machine, job, start)
