@@ -58,7 +58,17 @@ pub fn best_move(plan: Schedule, job: Request, earliest: Second, start: Second) 
 
   if start == earliest { return none }
   var best: Suggestion? = none, deadline = smaller.deadline_for(start, earliest)
-  for other in plan.partitions.all {
+  for done, other in plan.partitions.all {
+    invariant if best is some(found) {
+      found.start <= last_worthwhile
+        and deadline == found.start - 1
+        and is_soonest_of(plan, plan.partitions.all[..done], job, earliest, found)
+    } else {
+      deadline == last_worthwhile
+    }
+
+    invariant are_no_use(plan, plan.partitions.all[..done], job, earliest, deadline)
+
     if not other.suggest { continue }
     tried = smaller.try_out(plan, Request { ..job, partition: other.name }, earliest)
     if tried.start <= deadline {

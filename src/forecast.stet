@@ -137,7 +137,18 @@ fn partitions_of(cluster: Snapshot, directory: Directory) -> Partitions {
   if cluster.partitions.is_empty() { return Partitions.whole_cluster(cluster.machines.size) }
   var partitions = Partitions.new()
   for index, listed in cluster.partitions {
+    invariant partitions.all.size == index and every i, each in partitions.all {
+      meaning.is_read_from(each, cluster.partitions[i], cluster.machines)
+        and each.is_in_order(cluster.machines.size)
+    }
+
+    invariant meaning.are_sound_partitions(cluster.partitions[..index], cluster.machines)
+
     var machines = directory.look_up(listed.machines, "partitions[{index}]")
+    prove every i, machine in cluster.machines {
+      machines.has(i) == listed.machines.has(machine.name)
+    }
+
     machines.sort_by_int(machine => machine)
     added = Partition {
       name: listed.name,
@@ -146,6 +157,8 @@ fn partitions_of(cluster: Snapshot, directory: Directory) -> Partitions {
       suggest: listed.suggest,
     }
 
+    prove added.is_in_order(cluster.machines.size)
+    prove meaning.is_read_from(added, listed, cluster.machines)
     if not partitions.try_add(added) { fail Flaw.repeated_partition(listed.name) }
   }
 

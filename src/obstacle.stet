@@ -105,13 +105,14 @@ fn shortage(plan: Schedule, job: Request, wait: Span) -> Shortage {
   proved require wait.until == end_of_time or plan.could_start(job, wait.until)
   claim explains(result, plan, job, wait.from, wait.until)
 
-  if job.gpus > 0 and not spares_most(plan, job, wait, plan.start_with_only_gpus(job, wait.from)) {
-    Shortage { short_of: :gpus }
-  } else if spares_most(plan, job, wait, plan.start_without_memory(job, wait.from)) {
-    Shortage { short_of: :memory }
-  } else {
-    Shortage { short_of: :processors }
+  if job.gpus > 0 {
+    sooner = plan.start_with_only_gpus(job, wait.from)
+    proof first_start_decides_gpus(plan, job, wait.from, sooner, wait.until)
+    if not spares_most(plan, job, wait, sooner) { return Shortage { short_of: :gpus } }
   }
+
+  sooner = plan.start_without_memory(job, wait.from)
+  Shortage { short_of: if spares_most(plan, job, wait, sooner) { :memory } else { :processors } }
 }
 
 fn clashes(closure: Closure, place: Booking) -> Bool {
@@ -146,8 +147,9 @@ fn period_in_the_way(latest: Forecast, job: Request, earliest: Second, start: Se
     else plan.closures.first_where(each => clashes(each, wanted))
     else panic("only a closure can take that place away")
   proof placed_machines_are_suitable(latest.with_running, job, earliest, wanted)
-  proof closure_could_hinder(latest, closure, job, earliest, period_of(closure))
-  period_of(closure)
+  named = period_of(closure)
+  proof closure_could_hinder(latest, closure, job, earliest, named)
+  named
 }
 
 // The period whose end closes the longest run, or the earliest of the longest.

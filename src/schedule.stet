@@ -75,7 +75,8 @@ pub spec fn Schedule.layout(self) -> Layout {
 
 // Whether a job that gives this name, or none, has the machine in its partition.
 pub spec fn Layout.is_in_partition(self, name: Text?, machine: Int) -> Bool {
-  any i, each in @partitions { each.is_chosen_by(name, i) and each.machines.has(machine) }
+  0 <= machine < @capacities.size
+    and any i, each in @partitions { each.is_chosen_by(name, i) and each.machines.has(machine) }
 }
 
 pub spec fn Layout.is_too_long(self, name: Text?, minutes: Int) -> Bool {
@@ -91,9 +92,7 @@ pub spec fn Layout.may_use(self, job: Request, machine: Int) -> Bool {
 
 // Whether the machine is in the job's partition, and large enough for it.
 pub spec fn Layout.suits(self, job: Request, machine: Int) -> Bool {
-  0 <= machine < @capacities.size
-    and @is_in_partition(job.partition, machine)
-    and @capacities[machine].holds(need_of(job))
+  @is_in_partition(job.partition, machine) and @capacities[machine].holds(need_of(job))
 }
 
 // Whether a machine is open and has `need` to spare for `length` seconds, with every booking left
@@ -264,12 +263,20 @@ fn Schedule.search(self, job: Request, need: Room, earliest: Second) -> (Second,
   proved require need != no_room  // That's what keeps it off a machine that's closed.
   claim result.0 >= earliest
   claim every start in earliest..result.0 { not @layout().could_start_with(job, need, start) }
+  claim if result.0 < end_of_time { @layout().could_start_with(job, need, result.0) }
+
   claim if result.0 < end_of_time {
     are_first_fits(@timelines, @machines_for(job), need, job.minutes * 60, result.0, result.1)
       and result.1.count(fit => fit == result.0) >= job.machines
   }
 
   machines = @machines_for(job)
+  prove every other: Second {
+    if @layout().could_start_with(job, need, other) { job.machines <= machines.size }
+  } by {
+    counts_only_allowed(@layout(), job, machines, need, other, @capacities.size)
+  }
+
   if job.machines > machines.size { return (end_of_time, []) }
   length = job.minutes * 60
   var start: Second = earliest
@@ -289,6 +296,12 @@ fn Schedule.search(self, job: Request, need: Room, earliest: Second) -> (Second,
     next = next_chance(fits, start, job.machines)
     prove every other in start..next { not @layout().could_start_with(job, need, other) } by {
       too_few_are_free(self, job, machines, need, start, fits, other)
+    }
+
+    prove if next == start and start < end_of_time {
+      @layout().could_start_with(job, need, start)
+    } by {
+      enough_are_free(self, job, machines, need, start, fits)
     }
 
     if next == start or next == end_of_time { return (next, fits) }

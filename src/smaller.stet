@@ -195,6 +195,8 @@ fn shrink(
 
     invariant plan.is_first_start(found.job, earliest, found.start)
 
+    prove is_within(least, found.job) and found.job != least
+    prove any which in parts { amount_of(found.job, which) > 1 }
     spec too_late = found.job
     found = try_out(plan, divided(found.job, parts, 2), earliest)
   }

@@ -46,3 +46,38 @@ proof fn closure_could_hinder(
 
   claim if closure.span.until > earliest { could_hinder(named, latest.source, job, earliest) }
 }
+
+// A job that needs only its GPUs starts no later than one that needs only no memory, so the two
+// rules never both hold.
+proof fn first_start_decides_gpus(
+  plan: Schedule,
+  job: Request,
+  from: Second,
+  first: Second,
+  until: Second,
+) {
+  require job.gpus > 0, from <= first, from <= until
+  require until == end_of_time or plan.could_start(job, until)
+  require first == end_of_time or plan.could_start_with_only_gpus(job, first)
+  require every sooner in from..first { not plan.could_start_with_only_gpus(job, sooner) }
+
+  spec waited = first - from - seconds_shut_out(plan, job, from, first)
+  spec spared = until - first - seconds_shut_out(plan, job, first, until)
+
+  claim is_half_for_gpus(plan, job, from, until) == (waited >= spared)
+  claim if waited >= spared { not is_mostly_for_memory(plan, job, from, until) }
+
+  prove if plan.could_start(job, until) { plan.could_start_with_only_gpus(job, until) }
+  prove every sooner in from..until {
+    if plan.could_start_without_memory(job, sooner) { plan.could_start_with_only_gpus(job, sooner) }
+  }
+
+  shutout.seconds_add_up(plan, job, from, first, until)
+  prove every later in first..=until {
+    later - from - seconds_shut_out(plan, job, from, later) >= waited
+      and until - later - seconds_shut_out(plan, job, later, until) <= spared
+  } by {
+    shutout.seconds_add_up(plan, job, from, first, later)
+    shutout.seconds_add_up(plan, job, first, later, until)
+  }
+}

@@ -67,6 +67,58 @@ proof fn fits_if_free(schedule: Schedule, machine: Int, need: Room, start: Secon
     == schedule.layout().is_free(machine, need, start, length)
 }
 
+// Among the first `size` machines, those that the job may use are the ones in its list.
+proof fn counts_only_allowed(
+  plan: Layout,
+  job: Request,
+  machines: [Size],
+  need: Room,
+  start: Int,
+  size: Size,
+) {
+  require every machine in 0..size { machines.has(machine) == plan.may_use(job, machine) }
+  require every j, machine in machines {
+    machine < size and every i in 0..j { machines[i] < machine }
+  }
+
+  claim range_list(0, size).count(machine => {
+    plan.may_use(job, machine) and plan.is_free(machine, need, start, job.minutes * 60)
+  }) == machines.count(machine => plan.is_free(machine, need, start, job.minutes * 60))
+
+  decreases size
+
+  if size > 0 {
+    if machines.last() == size - 1 {
+      counts_only_allowed(plan, job, machines[..machines.size - 1], need, start, size - 1)
+    } else {
+      counts_only_allowed(plan, job, machines, need, start, size - 1)
+    }
+  }
+}
+
+proof fn enough_are_free(
+  schedule: Schedule,
+  job: Request,
+  machines: [Size],
+  need: Room,
+  start: Second,
+  fits: [Second],
+) {
+  require schedule.layout().are_machines_for(job, machines)
+  require are_first_fits(schedule.timelines, machines, need, job.minutes * 60, start, fits)
+  require need != no_room, start < end_of_time, fits.count(fit => fit <= start) >= job.machines
+  claim schedule.layout().could_start_with(job, need, start)
+
+  counts_only_allowed(schedule.layout(), job, machines, need, start, schedule.capacities.size)
+  prove every i, machine in machines {
+    if fits[i] <= start {
+      schedule.layout().is_free(machine, need, start, job.minutes * 60)
+    }
+  } by {
+    fits_if_free(schedule, machine, need, start, job.minutes * 60)
+  }
+}
+
 // A machine is only free at `start` if its first fit is no later.
 proof fn too_few_are_free(
   schedule: Schedule,
@@ -82,6 +134,7 @@ proof fn too_few_are_free(
   require need != no_room, from <= start, fits.count(fit => fit <= start) < job.machines
   claim not schedule.layout().could_start_with(job, need, start)
 
+  counts_only_allowed(schedule.layout(), job, machines, need, start, schedule.capacities.size)
   prove every i, machine in machines {
     if schedule.layout().is_free(machine, need, start, job.minutes * 60) { fits[i] <= start }
   } by {
