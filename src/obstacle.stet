@@ -195,7 +195,7 @@ pub fn main_obstacle(latest: Forecast, job: Request, earliest: Second) -> Obstac
     every moment: Second { not latest.with_queue.could_start(job, moment) }
   }
 
-  claim if start == earliest and start < end_of_time { result is none }
+  claim if latest.with_queue.could_start(job, earliest) { result is none }
 
   // Memory is named just when needing none would spare more than half of the blamed jobs' part, and
   // GPUs just when needing only them would leave at least half of it.
