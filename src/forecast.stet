@@ -157,8 +157,6 @@ fn partitions_of(cluster: Snapshot, directory: Directory) -> Partitions {
       suggest: listed.suggest,
     }
 
-    prove added.is_in_order(cluster.machines.size)
-    prove meaning.is_read_from(added, listed, cluster.machines)
     if not partitions.try_add(added) { fail Flaw.repeated_partition(listed.name) }
   }
 

@@ -95,6 +95,8 @@ pub fn runs_within(plan: Schedule, job: Request, span: Span) -> List<Span> {
   var runs = List<Span>(), tally = Tally(plan, job), now = span.from, done = 0
   while now < span.until {
     invariant span.from <= now <= max(span.from, span.until)
+
+    // The runs have just the seconds before `now` at which the job is shut out.
     invariant runs.sum(run => run.length()) == seconds_shut_out(plan, job, span.from, now)
     invariant 0 <= done <= changes.size and every i in 0..done { changes[i].at <= now }
 

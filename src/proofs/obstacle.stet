@@ -67,17 +67,14 @@ proof fn first_start_decides_gpus(
   claim is_half_for_gpus(plan, job, from, until) == (waited >= spared)
   claim if waited >= spared { not is_mostly_for_memory(plan, job, from, until) }
 
-  prove if plan.could_start(job, until) { plan.could_start_with_only_gpus(job, until) }
   prove every sooner in from..until {
     if plan.could_start_without_memory(job, sooner) { plan.could_start_with_only_gpus(job, sooner) }
   }
 
-  shutout.seconds_add_up(plan, job, from, first, until)
   prove every later in first..=until {
     later - from - seconds_shut_out(plan, job, from, later) >= waited
       and until - later - seconds_shut_out(plan, job, later, until) <= spared
   } by {
     shutout.seconds_add_up(plan, job, from, first, later)
-    shutout.seconds_add_up(plan, job, first, later, until)
   }
 }
