@@ -204,6 +204,33 @@ def check_rolling_reboots():
     assert told["start"] == stamp(5 * (60_000 - 10) + 10), told  # Just nine reboots are left.
 
 
+def check_partitions():
+    """The last 24 machines have GPUs, and a long queue for them. Many small partitions follow."""
+    names = [f"node{i}" for i in range(MACHINES)]
+    machines = [
+        {"name": name, "processors": 64, "memory_mib": 256_000, "gpus": 4 * (name in names[-24:])}
+        for name in names
+    ]
+    partitions = [
+        {"name": "batch", "machines": names[:-24], "max_minutes": 2880},
+        {"name": "all", "machines": names[::-1]},
+    ] + [{"name": f"p{i}", "machines": [names[i % MACHINES]]} for i in range(100_000)]
+    gpu_job = {"machines": 1, "processors": 1, "memory_mib": 1024, "minutes": 60, "gpus": 4}
+    queued = [gpu_job | {"partition": "all"}] * 24 * 100 + [
+        {"machines": 1, "processors": 1, "memory_mib": 1, "minutes": 1, "partition": f"p{i}"}
+        for i in range(100_000 - QUEUED, 100_000)
+    ]
+    check_reload(
+        4, machines=machines, partitions=partitions, running=[], queued=queued, maintenance=[]
+    )
+    told = ask_in_time(gpu_job | {"partition": "all"})
+    assert told["start"] == stamp(4 + 100 * 60), told
+    assert told["obstacle"] == {"type": "queued_jobs", "short_of": "gpus"}, told
+    move = {"job": gpu_job | {"partition": "all"}, "start": told["start"]}
+    assert ask_in_time(gpu_job)["alternatives"] == [move]
+    check_alternatives(LARGEST | {"gpus": 1_000_000_000, "partition": "all"})
+
+
 def check_backlog():
     """Once the senders of a burst of slow questions have given up, the server is free again."""
     for host in range(1, 31):
@@ -245,6 +272,8 @@ try:
     check_rolling_reboots()
     check_any_job(3)
     check_backlog()
+    check_partitions()
+    check_any_job(4)
     server.terminate()
     assert timed("stopping", lambda: server.wait(10)) == 0
 finally:
