@@ -79,8 +79,8 @@
   and then raised as far as keeps that start. Several are cut together only if no one of them is
   enough, and are raised in that order.
 - There may also be one move: the same job in the other partition where it starts soonest (the first
-  listed, in a tie), if that saves at least a tenth of the wait. A partition whose `suggest` is false
-  is never offered, though anyone may ask for it. A move doesn't change which cuts are found.
+  listed, in a tie), if that saves at least a tenth of the wait. A partition whose `suggest` is
+  false is never offered, though anyone may ask for it. A move doesn't change which cuts are found.
 - The four soonest alternatives are given, with the soonest first. In a tie the move goes first, and
   then the cuts in the order above. An alternative's job leaves out `gpus` if it has none, and has
   `partition` only if I named one or it's the move.
@@ -88,6 +88,7 @@
   unit, in powers of 1,024, and is rounded up to a MiB. Time is rounded up to a minute.
 - A proposed job with a member that the server doesn't know is refused. So is one in an unknown
   partition, with a reason that names it. Names are compared exactly, so case matters.
+- A partition whose name begins with a dash is asked for, and offered, as `--partition=-x`.
 - One address may have 8 questions in progress, and any more are answered `busy`. A copy of one of
   them, with the same port, id and job, doesn't count, and gets no reply of its own.
 - A question whose estimate isn't ready in ten seconds is answered `busy`, and its work is dropped.

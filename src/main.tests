@@ -363,6 +363,7 @@ test "the command sends its GPUs and its partition, unless there are none" {
     (" --gpus 0", ""),
     (" --gpus 2", `,"gpus":2`),
     (" --partition short", `,"partition":"short"`),
+    (" --partition=-x", `,"partition":"-x"`),
   )
   scenarios.run(main, autostart: false, () => {
     udp_listen_at("server", 8090)

@@ -72,7 +72,8 @@ fn changes(job: Request, other: Request) -> Text {
   if other.gpus != job.gpus { options.push("--gpus {other.gpus}") }
   if other.minutes != job.minutes { options.push("--time {length_text(other.minutes)}") }
   if other.partition != job.partition and other.partition is some(name) {
-    options.push("--partition {name}")
+    // A name that begins with a dash would be taken for another option.
+    options.push(if name.starts_with("-") { "--partition={name}" } else { "--partition {name}" })
   }
 
   options.join(" ")

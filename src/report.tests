@@ -72,4 +72,5 @@ test "a suggested time limit reads back as a duration" (minutes: Amount) {
 expect changes(job(1, 60, gpus: 2), job(1, 60, gpus: 1)) == "--gpus 1"
 expect changes(job(1, 60), job(1, 60, in_partition: "short")) == "--partition short"
 expect changes(job(1, 60, in_partition: "x"), job(1, 30, in_partition: "x")) == "--time 30m"
+expect changes(job(1, 60), job(1, 60, in_partition: "-x")) == "--partition=-x"
 expect memory_text(2048) == "2G" and memory_text(2049) == "2049M"
