@@ -1,8 +1,9 @@
 # When Would My Job Start
 
 A UDP server that estimates when a proposed job would start on a cluster. It replays the queue with
-backfilling, and replies with a start, the main obstacle and up to four smaller requests that would
-start sooner. One program is both the server and the researcher's command.
+backfilling, and replies with a start, the main obstacle and up to four alternatives that would
+start sooner: smaller requests, or the same one in another partition. One program is both the server
+and the researcher's command.
 
 ## Running it
 
@@ -41,16 +42,18 @@ Sooner:    in 7h with --machines 1
 Snapshot:  2027-01-07 14:46 UTC
 ```
 
-`--processors` and `--memory` are for each machine. The command exits with 0 if it got an estimate,
-with 1 if it got none in ten seconds, and with 2 for a bad option.
+`--processors`, `--memory` and `--gpus` are for each machine. `--partition NAME` asks about another
+partition than the first. The command exits with 0 if it got an estimate, with 1 if it was refused
+or got none in ten seconds, and with 2 for a bad option.
 
 The obstacle is the largest of three parts of the wait: running jobs, maintenance and the queue. If
 the queue pushes a job into maintenance, or too close to it to finish, that time counts for the
 maintenance. Only one cause is named, and the job might still wait without it.
 
-Running jobs and the queue are said to be short of memory if needing none would spare the job more
-than half of their part of the wait, and otherwise of processors. Only one of the two is named, and
-the other may be short too.
+Running jobs and the queue are said to be short of GPUs if the job has some, and would still wait
+through half of their part of the wait if it needed nothing else. They're short of memory if needing
+none would spare it more than half, and otherwise of processors. Only one of the three is named, and
+the others may be short too.
 
 Keep the server on the cluster's own network, behind a firewall. It takes no credentials, and knows
 only addresses, which can be forged. So anyone who can reach it can learn how busy the cluster is
@@ -63,18 +66,39 @@ questions in progress turns away others on its login machine.
 Have the scheduler's export write a new file and rename it over the old one. The server looks every
 two seconds. If a new file is bad, it logs why and keeps the last good one.
 
-- `queued` is in order of priority, and `minutes` and `ends_at` are time limits.
-- A job takes the first free machines in `machines`, so list the scarce ones last.
+- `queued` is in order of priority, across all partitions, and `minutes` and `ends_at` are time
+  limits.
+- A machine, a running job or a queued job may have `gpus`, for each machine.
+- A job takes the first free machines of its partition, in the order of the snapshot's own
+  `machines`. So list the scarce ones last, such as those with GPUs.
 - Maintenance without `machines` is for the whole cluster, and without `until` it has no end.
 - List the periods that close the most machines first. Of several that end together or have no end,
   the first is named, so one machine's "bad disk" could otherwise hide the cluster's "power work".
-- Amounts are from 1 to 1,000,000,000, and the file may have 64 MiB.
+- Amounts are from 1 to 1,000,000,000 (GPUs from 0), and the file may have 64 MiB.
+
+With no `partitions`, a job may use any machine. Otherwise a queued job may name its `partition`,
+and is in the first if it doesn't:
+
+```json
+"partitions": [
+  {"name": "batch", "machines": ["a", "b"], "max_minutes": 1440},
+  {"name": "short", "machines": ["a", "b", "c"], "max_minutes": 120},
+  {"name": "gpu", "machines": ["c"], "suggest": false}
+]
+```
+
+A name has 1 to 24 ASCII letters, digits, - or _. Partitions may share machines. A job that's longer
+than `max_minutes` never starts. Nobody is told to move to a partition whose `suggest` is false,
+though anyone may ask about it. Running jobs have no partition.
 
 The queue is replayed once for each snapshot. That took 1.5 s for 1,000 machines and 5,000 queued
 jobs, and 21 s and 55 MB for 2,000 machines and 20,000 jobs. The slowest question took 0.3 s.
 Each period of maintenance costs time and memory for each of its machines. On 1,000 machines,
 100,000 periods of one machine each made a question take up to 4 s. With 5,000 for the whole cluster
 it took 7 s, and the server used 940 MB. So leave out those that are years away.
+A job that waits is tried in every partition that may be suggested. With 1,000 partitions of 1,000
+machines a question took 0.3 s. With a file full of partitions it took 2 s, and the server used up
+to 1.4 GB.
 
 ## The protocol
 
@@ -86,6 +110,9 @@ it's being worked on share its one reply.
 {"id": 7, "job": {"machines": 2, "processors": 32, "memory_mib": 65536, "minutes": 960}}
 ```
 
+The job may also have `gpus` and `partition`. It's `refused` if the snapshot has no such
+partition.
+
 The reply is `{"id": 7, "answer": {"type": …}}`, with one of these types:
 
 | Type | Other members |
@@ -94,8 +121,17 @@ The reply is `{"id": 7, "answer": {"type": …}}`, with one of these types:
 | `refused` | `reason` |
 | `busy` | None. Ask again shortly |
 
-An obstacle's `type` is `too_large` (with `machines_large_enough`), `maintenance` (with `name`, and
-`until` if it ends), or `running_jobs` or `queued_jobs` (with `short_of`: `processors` or `memory`).
+An obstacle's `type` is one of these:
+
+| Type | Other members |
+|-|-|
+| `too_large` | `machines_large_enough`, and `partition` if the snapshot has any |
+| `too_long` | `partition` and `max_minutes` |
+| `maintenance` | `name`, and `until` if it ends |
+| `running_jobs`, `queued_jobs` | `short_of`: `processors`, `memory` or `gpus` |
+
+An alternative's job has `gpus` only if it has some, and `partition` only if the question named one
+or it's a move to another.
 
 ## What's proved, and what's tested
 
@@ -106,39 +142,52 @@ the server's memory doesn't run out.
 **Proved of the schedule,** for every snapshot:
 
 - A snapshot is refused just when it has one of the flaws in NOTES.md that concern its machines,
-  running jobs and times. Checking it never panics, and its replay always ends without a panic.
-- The schedule has the snapshot's machines, running jobs and maintenance. Then each queued job in
-  turn has its earliest start, on the first machines that are free, and is left out only if it has
-  none. It has nothing else.
-- Replaying the queue never moves a job that has its place, or places one in maintenance.
-- The schedule never uses more processors or memory than a machine has.
+  partitions, running jobs and times. Checking it never panics, and its replay always ends without a
+  panic.
+- The schedule has the snapshot's machines, partitions, running jobs and maintenance. Then each
+  queued job in turn has its earliest start, on the first machines of its partition that are free,
+  and is left out only if it has none. It has nothing else.
+- Replaying the queue never moves a job that has its place, or places one in maintenance, outside
+  its partition or for longer than that allows.
+- The schedule never uses more processors, memory or GPUs than a machine has.
 
 **Proved of every estimate:**
 
-- At the estimated start, enough machines have room for the job's whole time limit, with every
-  other job left where it is, and none of them is in maintenance during that time.
+- At the estimated start, enough machines in the job's partition have room for its whole time limit,
+  with every other job of every partition left where it is, and none of them is in maintenance
+  during that time. The partition allows a job that long.
 - No earlier start from now on (or from the snapshot's time, if that's later) would do, and
   "never" means that no start would.
 - The same holds for each alternative, which asks for no more of anything and saves at least a tenth
-  of the wait. It couldn't keep any more of the job without a later start, and doubling what was cut
-  (up to what was asked for) wouldn't save a tenth.
-- There's one alternative for each part that's enough by itself, and the soonest is first. Several
-  parts are cut only if no one is enough, and there's no alternative only if no cut would be.
+  of the wait.
+- A cut stays in the job's partition, and keeps at least one GPU if the job has any. It couldn't
+  keep any more of the job without a later start, and doubling what was cut (up to what was asked
+  for) wouldn't save a tenth.
+- One cut is found for each part that's enough by itself. Several parts are cut only if no one is
+  enough, and none is found only if no cut would be.
+- The move is the same job in the partition where it starts soonest, of those that may be suggested,
+  and the first listed in a tie. There's none only if none of them would save a tenth.
+- The alternatives are the four soonest of the cuts and the move, in order, with the move first in a
+  tie.
 - Working out the start and the alternatives always ends without a panic.
 - It gives the time of the question and that of the snapshot, to the second.
-- A job is called too large just when too few of the snapshot's machines are large enough, and it's
-  told how many are. Any other job has an obstacle just when it has to wait.
+- A job is called too large just when too few of its partition's machines are large enough, and it's
+  told how many are, and in which partition. Otherwise it's called too long just when it's over that
+  partition's limit, and it's told the limit. Any other job has an obstacle just when it has to
+  wait.
 - Time in which maintenance alone would keep the job from starting is never counted against the
   queue. When running jobs, maintenance or the queue is blamed, its part of the wait is the largest.
-- Memory is named, and not processors, just when needing no memory would let the job start within
-  the blamed part of its wait, and spare it more than half of that part. Time in which maintenance
-  alone would keep the job from starting is left out of the queue's part, and of what's spared.
+- GPUs are named just when the job has some, and would still wait through at least half of the
+  blamed part of its wait if it needed only them. Memory is named just when needing none would let
+  the job start within that part, and spare it more than half of it. Time in which maintenance alone
+  would keep the job from starting is left out of the queue's part, and of what's waited or spared.
 - A period that's named is one of the snapshot's, with its own end. It isn't over, and it's on a
-  machine that's large enough for the job.
+  machine in the job's partition that's large enough for the job.
 
 **Proved of the server:**
 
 - An estimate is for the job that was sent, on the schedule that's in use, at the clock's time.
+  A job in an unknown partition never gets one.
 - Answering a question can't replace the schedule or touch a file.
 - A datagram gets at most one reply, which is no larger than it was.
 
@@ -146,10 +195,11 @@ the server's memory doesn't run out.
 
 - That a good question gets a reply at all, with its own id. Working out the obstacle isn't proved
   to end without a panic.
-- Which period is named if several could be, and the exact amounts of an alternative within the
-  limits above. Starts, obstacles and alternatives are all compared, to the second, with a slow,
-  separate scheduler's on generated clusters.
-- The JSON, with its limits on names, amounts and size.
+- Which period is named if several could be, the exact amounts of a cut within the limits above, and
+  the order of cuts that tie. Starts, obstacles and alternatives are all compared, to the second,
+  with a slow, separate scheduler's on generated clusters, with and without partitions and GPUs.
+- The JSON, with its limits on names, amounts and size, the members that it leaves out, and the
+  reason that names an unknown partition.
 - That a new snapshot is taken up, and a bad one leaves the last good one in use.
 - The command's options, wording and retries, and the limit on each address.
 - That a question that's sent again takes no second turn, that an estimate comes within ten seconds
