@@ -1,9 +1,12 @@
 # Notes
 
 ## Open questions
-- **Should a partition's name that can't be one be a bad option?** `ask --partition "my gpus"` exits
-  with 2 and sends nothing, as `--machines 0` does. Any name of the right form is sent, and exits
-  with 1 if the server doesn't know it. The server itself refuses any unknown name, by that name.
+- **What should be offered when 15m is too long?** A time that's cut to under 15m is to be raised to
+  15m. But that may be more than I asked for (10m, cut to 5m), or start no sooner than my own job
+  (1h, cut to fit a gap of 10m), and rule 6 forbids both. In just those cases the cut is offered as
+  it was found, to the minute, so that nobody loses an alternative. It could be left out instead.
+- **Should a time that's raised to 15m still have to save a tenth of the wait?** For now it's
+  offered if it starts sooner at all, since cuts are found first and rounded afterwards.
 
 ## What must always hold
 1. My proposed job never pushes back a job that's ahead of it, even from another partition on the
@@ -78,16 +81,22 @@
   (if it has any). That's halved, but never below 1, until it saves at least a tenth of the wait,
   and then raised as far as keeps that start. Several are cut together only if no one of them is
   enough, and are raised in that order.
+- Once the cuts are found, a time that was cut is rounded down to whole quarter hours, with 15m as
+  the least, and the alternative's start is that of the rounded job. Its other parts aren't raised
+  again. If 15m would break rule 6, the cut stays as it was found. A time that isn't cut is never
+  rounded.
 - There may also be one move: the same job in the other partition where it starts soonest (the first
   listed, in a tie), if that saves at least a tenth of the wait. A partition whose `suggest` is
   false is never offered, though anyone may ask for it. A move doesn't change which cuts are found.
-- The four soonest alternatives are given, with the soonest first. In a tie the move goes first, and
-  then the cuts in the order above. An alternative's job leaves out `gpus` if it has none, and has
-  `partition` only if I named one or it's the move.
+- The four soonest alternatives are given, by their starts after rounding, with the soonest first.
+  In a tie the move goes first, and then the cuts in the order above. An alternative's job leaves
+  out `gpus` if it has none, and has `partition` only if I named one or it's the move.
 - The command asks for 1 machine, 1 processor, 1G and no GPUs unless told otherwise. Memory needs a
   unit, in powers of 1,024, and is rounded up to a MiB. Time is rounded up to a minute.
 - A proposed job with a member that the server doesn't know is refused. So is one in an unknown
   partition, with a reason that names it. Names are compared exactly, so case matters.
+- A `--partition` that couldn't be a name, such as "my gpus", is a bad option: the command sends
+  nothing, and exits with 2. An unknown name of the right form is sent, and exits with 1.
 - A partition whose name begins with a dash is asked for, and offered, as `--partition=-x`.
 - One address may have 8 questions in progress, and any more are answered `busy`. A copy of one of
   them, with the same port, id and job, doesn't count, and gets no reply of its own.
