@@ -86,6 +86,27 @@ test "the alternatives are the ones that a plain scheduler finds" (seed: u64) {
   }
 }
 
+test "alternatives of several quarter hours are the plain scheduler's too" (seed: u64) {
+  var rng = random.new(seed)
+  for _ in 0..5 {
+    factor = rng.between(2, 9)
+    brief = if rng.below(2) == 0 {
+      drawn.even_cluster(edit rng)
+    } else {
+      drawn.split_cluster(edit rng)
+    }
+
+    cluster = drawn.stretched(brief, factor)
+    plain = Model(cluster)
+    latest = forecast.check(cluster).replay()
+    for _ in 0..4 {
+      job = Request { ..drawn.job_on(edit rng, cluster), minutes: rng.between(10, 100) }
+      now = drawn.now(edit rng, cluster)
+      expect estimate(latest, job, now).alternatives == plain.alternatives(job, now)
+    }
+  }
+}
+
 test "a job that joins the queue gets the start that it was told, and moves nobody" (seed: u64) {
   var rng = random.new(seed)
   is_split = each(false, true)
@@ -195,7 +216,7 @@ test "a shutdown is blamed, and not the short job that takes the last gap before
   until = each<Int?>(170 * hour, none)
   told = ask(cluster_with([hour], [power_work(2 * hour + 10, until)]), 2 * hour)
   expect told.start == until.map(minute)
-  expect told.alternatives == [Alternative { job: job_of(hour + 10), start: minute(hour) }]
+  expect told.alternatives == [Alternative { job: job_of(hour), start: minute(hour) }]
   expect told.obstacle == power_work_until(until)
 }
 

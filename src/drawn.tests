@@ -283,3 +283,30 @@ pub fn job_on(edit rng: Rng, cluster: Snapshot) -> Request {
   if cluster.machines.any(machine => machine.gpus > 0) { asked.gpus = rng.below(4) }
   in_any_partition(edit rng, cluster, asked)
 }
+
+// The same cluster with everything lasting `factor` times as long. The gaps in those above are
+// seldom as long as a quarter hour.
+pub fn stretched(cluster: Snapshot, factor: Int) -> Snapshot {
+  var slow = cluster
+  for edit run in slow.running { run.ends_at = further(cluster.taken_at, run.ends_at, factor) }
+
+  for edit queued in slow.queued { queued.minutes *= factor }
+
+  for edit each in slow.partitions {
+    if each.max_minutes is some(limit) { each.max_minutes = limit * factor }
+  }
+
+  for edit period in slow.maintenance {
+    period.from = further(cluster.taken_at, period.from, factor)
+    period.until = period.until.map(until => further(cluster.taken_at, until, factor))
+  }
+
+  slow
+}
+
+// The moment that's `factor` times as far from `base`.
+fn further(base: Timestamp, stamp: Timestamp, factor: Int) -> Timestamp {
+  Timestamp.from_nanos(nanos_of(base) + (nanos_of(stamp) - nanos_of(base)) * factor)
+}
+
+fn nanos_of(stamp: Timestamp) -> Int { stamp.to_parts().0 * 1_000_000_000 + stamp.to_parts().1 }

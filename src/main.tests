@@ -301,7 +301,7 @@ test "the command names a shutdown that the queue pushes the job into" {
     expect run_command("ask --server 127.0.0.1:8090 --processors 8 --time 2h").stdout.lines() == [
       "Start:     in 7d2h (2030-03-08 10:00 UTC)",
       "Obstacle:  maintenance (power work, until 2030-03-08 10:00 UTC)",
-      "Sooner:    in 1h with --time 1h10m",
+      "Sooner:    in 1h with --time 1h",
       "Snapshot:  2030-03-01 08:00 UTC",
     ]
   })

@@ -266,6 +266,18 @@ fn Model.cuts(self, job: Request, now: Int) -> List<Alternative> {
   single
 }
 
+// A time that's cut becomes the last quarter hour that's no longer, or else the first. But nothing
+// may ask for more than the job did, or start no sooner.
+fn Model.in_quarter_hours(self, job: Request, cut: Alternative, now: Int) -> Alternative {
+  if cut.job.minutes == job.minutes { return cut }
+  var round = Request { ..cut.job, minutes: 15 }
+  while round.minutes + 15 <= cut.job.minutes { round.minutes += 15 }
+
+  start = @start(round, now) else never_starts
+  if round.minutes > job.minutes or start >= (@start(job, now) else never_starts) { return cut }
+  Alternative { job: round, start: second(start) }
+}
+
 // The job in each other partition that may be offered, if that saves a tenth of the wait.
 fn Model.moves(self, job: Request, now: Int) -> List<Alternative> {
   first_start = @start(job, now) else never_starts
@@ -282,7 +294,8 @@ fn Model.moves(self, job: Request, now: Int) -> List<Alternative> {
 
 pub fn Model.alternatives(self, job: Request, now: Int) -> List<Alternative> {
   moves = @moves(job, now).sorted_by(each => each.start)
-  (moves.first_items(1) + @cuts(job, now)).sorted_by(each => each.start).first_items(4)
+  cuts = @cuts(job, now).map(cut => @in_quarter_hours(job, cut, now))
+  (moves.first_items(1) + cuts).sorted_by(each => each.start).first_items(4)
 }
 
 // Returns none if the running jobs overload a machine.

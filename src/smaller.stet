@@ -5,6 +5,8 @@ import ./request { Request, max_amount }
 import ./schedule { Schedule }
 import ./timeline { Second, end_of_time }
 
+const quarter_hour = 15  // In minutes.
+
 pub data Suggestion { job: Request, start: Second }
 
 type Part = minutes | machines | processors | memory | gpus
@@ -216,17 +218,18 @@ fn shrink(
   found
 }
 
-// Returns a suggestion for each part that's worth cutting by itself, with the soonest first. If
-// none is, it tries cutting them all together.
-pub fn suggestions(plan: Schedule, job: Request, earliest: Second) -> List<Suggestion> {
-  spec wait = plan.start_of(job, earliest) - earliest
+// Returns a cut for each part that's worth cutting by itself, in the order of the parts. If none
+// is, it tries cutting them all together. `start` is the job's own.
+fn find_cuts(plan: Schedule, job: Request, earliest: Second, start: Second) -> List<Suggestion> {
+  proved require plan.is_first_start(job, earliest, start)
+
+  spec wait = start - earliest
   spec last_worthwhile = earliest + 9 * wait / 10
 
   claim every found in result {
     is_within(found.job, job)
       and plan.is_first_start(found.job, earliest, found.start)
-      and found.start < end_of_time
-      and every start in earliest..=found.start { not plan.could_start(job, start) }
+      and found.start < start
   }
 
   // Each saves a tenth of the wait, wasn't halved again once it did, and keeps all that it can with
@@ -255,12 +258,11 @@ pub fn suggestions(plan: Schedule, job: Request, earliest: Second) -> List<Sugge
       })
   }
 
-  claim result.size <= 5 and every i in 1..result.size { result[i - 1].start <= result[i].start }
+  claim result.size <= 5
 
   claim never panics
   claim terminates
 
-  start = plan.start_of(job, earliest)
   if start == earliest { return [] }
   deadline = deadline_for(start, earliest)
   var all = List<Suggestion>()
@@ -279,6 +281,44 @@ pub fn suggestions(plan: Schedule, job: Request, earliest: Second) -> List<Sugge
     all.push(found)
   }
 
+  all
+}
+
+// Rounds a time that was cut down to quarter hours, with one as the least. Raising it to that may
+// ask for more than the job did, or start no sooner than `start`, and then the cut is left as it
+// is.
+fn rounded(
+  plan: Schedule,
+  found: Suggestion,
+  job: Request,
+  earliest: Second,
+  start: Second,
+) -> Suggestion {
+  if found.job.minutes == job.minutes { return found }
+  minutes = max(found.job.minutes / quarter_hour, 1) * quarter_hour
+  if minutes > job.minutes { return found }
+  tried = try_out(plan, Request { ..found.job, minutes }, earliest)
+  if tried.start < start { tried } else { found }
+}
+
+// Returns the cuts with their times rounded, and the soonest first. They're only sorted after
+// rounding, so that those which then tie are in the order of their parts.
+pub fn suggestions(plan: Schedule, job: Request, earliest: Second) -> List<Suggestion> {
+  claim every found in result {
+    is_within(found.job, job)
+      and plan.is_first_start(found.job, earliest, found.start)
+      and found.start < end_of_time
+      and every start in earliest..=found.start { not plan.could_start(job, start) }
+  }
+
+  claim result.size <= 5 and every i in 1..result.size { result[i - 1].start <= result[i].start }
+
+  claim never panics
+  claim terminates
+
+  start = plan.start_of(job, earliest)
+  var all =
+    find_cuts(plan, job, earliest, start).map(found => rounded(plan, found, job, earliest, start))
   all.sort_by_int(found => found.start)
   all
 }
