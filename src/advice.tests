@@ -363,3 +363,22 @@ test "of five cuts, only the four soonest are given" {
     Request { ..job, gpus: 1 },
   ]
 }
+
+test "a time that's rounded is among the four soonest if its new start is" {
+  // As above, but the time that's found only fits b at 2h. Once it's rounded it fits b at once.
+  job = clusters.job(2, 100, memory_mib: 8000, gpus: 2)
+  var cluster = Snapshot {
+    ..clusters.cluster_of("abcde", gpus: 2),
+    maintenance: [maintenance("b", 47, 2 * hour), maintenance("b", 2 * hour + 55, none)],
+  }
+
+  cluster.machines[2].processors = 4
+  cluster.machines[3].memory_mib = 4000
+  cluster.machines[4].gpus = 1
+  expect ask_for(job, cluster).alternatives.map(other => other.job) == [
+    Request { ..job, minutes: 45 },
+    Request { ..job, machines: 1 },
+    Request { ..job, processors: 4 },
+    Request { ..job, memory_mib: 4000 },
+  ]
+}

@@ -8,7 +8,7 @@ import server/scenarios {
 }
 import ./clusters
 import ./obstacle { Period }
-import ./protocol { Answer, Estimate, Question, Refusal, Reply }
+import ./protocol { Alternative, Answer, Estimate, Question, Refusal, Reply }
 import ./request { Amount, Request }
 
 with scenarios
@@ -614,6 +614,127 @@ test "researchers who ask while their partition is removed are answered, and the
     for edit history in histories {
       history.dedup()
       expect history == [none, :refused(Refusal { reason: "there's no partition named short" })]
+    }
+  })
+}
+
+// A snapshot at 08:00 of two machines with 8,192 MiB. `work` has its other members, each after a
+// comma.
+fn pair_with(work: Str) -> Text { snapshot_with(work).replace("8000", "8192") }
+
+fn after(length: Duration) -> Timestamp { Timestamp.of(at("08:00").moment() + length) }
+
+fn maintenance_member(letters: Str, periods: [(Duration, Duration)]) -> Text {
+  listed = periods.map(((from, until)) => {
+    json.object()
+      .put("name", "work")
+      .put("machines", clusters.names(letters))
+      .put("from", after(from))
+      .put("until", after(until))
+      .finish()
+  })
+
+  `, "maintenance": [` + listed.join(",") + "]"
+}
+
+const until_shutdown_ends: List<Text> = [
+  "Start:     in 2d (2030-03-03 08:00 UTC)",
+  "Obstacle:  maintenance (work, until 2030-03-03 08:00 UTC)",
+]
+
+test "a shorter time is rounded down to a quarter hour, in the reply as in the command" {
+  (begins, minutes, time_text) =
+    each((13h + 17m, 795, "13h15m"), (13h + 29m, 795, "13h15m"), (13h + 30m, 810, "13h30m"))
+  with_snapshot(pair_with(maintenance_member("ab", [(begins, 48h)])), () => {
+    expect printed("--processors 8 --time 24h")
+      == until_shutdown_ends + ["Sooner:    now with --time {time_text}"]
+
+    job = Request { machines: 1, processors: 8, memory_mib: 1024, minutes: 24 * 60 }
+    expect estimate_for(job).alternatives
+      == [Alternative { job: Request { ..job, minutes }, start: at("08:00") }]
+  })
+}
+
+test "the job's own time isn't rounded" {
+  with_snapshot(pair_with(maintenance_member("ab", [(13h + 17m, 48h)])), () => {
+    expect printed("--processors 8 --time 13h17m") == ["Start:     now (2030-03-01 08:00 UTC)"]
+    expect printed("--processors 8 --time 13h18m")
+      == until_shutdown_ends + ["Sooner:    now with --time 13h15m"]
+  })
+}
+
+test "a gap of 29m is offered as 15m, and a queued job's time isn't rounded" {
+  queued = `, "queued": [{"machines": 2, "processors": 8, "memory_mib": 1024, "minutes": 67}]`
+  with_snapshot(pair_with(running_member([run_on("a", after(29m), 8)]) + queued), () => {
+    expect printed("--processors 8 --time 1h") == [
+      "Start:     in 1h36m (2030-03-01 09:36 UTC)",
+      "Obstacle:  jobs ahead in the queue (too few processors are free)",
+      "Sooner:    now with --time 15m",
+    ]
+  })
+}
+
+test "a cut in processors keeps the time that was asked for" {
+  with_snapshot(pair_with(running_member([run_on("ab", after(10h), 4)])), () => {
+    expect printed("--processors 8 --time 1h40m") == [
+      "Start:     in 10h (2030-03-01 18:00 UTC)",
+      "Obstacle:  running jobs (too few processors are free)",
+      "Sooner:    now with --processors 4",
+    ]
+  })
+}
+
+test "a move keeps the time that was asked for, and a cut to the partition's limit is rounded" {
+  partitions = `
+    , "partitions": [
+      {"name": "batch", "machines": ["a"], "max_minutes": 100},
+      {"name": "long", "machines": ["b"]}
+    ]
+    `
+  with_snapshot(pair_with(partitions), () => {
+    expect printed("--processors 8 --time 3h10m") == [
+      "Start:     never",
+      "Obstacle:  partition batch allows at most 1h40m",
+      "Sooner:    now with --partition long",
+      "Sooner:    now with --time 1h30m",
+    ]
+  })
+}
+
+test "when several parts are cut, the time is rounded only if it's one of them" {
+  partitions = `, "partitions": [{"name": "batch", "machines": ["a", "b"], "max_minutes": 100}]`
+  with_snapshot(pair_with(partitions), () => {
+    expect printed("--machines 3 --processors 8 --time 3h") == [
+      "Start:     never",
+      "Obstacle:  partition batch has 2 machines of that size",
+      "Sooner:    now with --machines 2 --time 1h30m",
+    ]
+
+    expect printed("--machines 3 --processors 16 --time 1h35m") == [
+      "Start:     never",
+      "Obstacle:  partition batch has 0 machines of that size",
+      "Sooner:    now with --machines 2 --processors 8",
+    ]
+  })
+}
+
+test "the alternatives are ordered by the starts of the rounded jobs" {
+  work = running_member([run_on("b", after(1h), 4)])
+    + maintenance_member("a", [(47m, 2h), (2h + 55m, 10h)])
+  with_snapshot(pair_with(work).replace(`"b", "processors": 8`, `"b", "processors": 4`), () => {
+    expect printed("--processors 8 --time 1h40m") == [
+      "Start:     in 10h (2030-03-01 18:00 UTC)",
+      "Obstacle:  maintenance (work, until 2030-03-01 18:00 UTC)",
+      "Sooner:    now with --time 45m",
+      "Sooner:    in 1h with --processors 4",
+    ]
+  })
+}
+
+test "a gap of under 15m is offered to the minute, if 15m would be more or no sooner" {
+  with_snapshot(pair_with(maintenance_member("ab", [(7m, 48h)])), () => {
+    for asked in ["10m", "15m", "1h"] {
+      expect printed("--time {asked}") == until_shutdown_ends + ["Sooner:    now with --time 7m"]
     }
   })
 }
