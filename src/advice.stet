@@ -62,6 +62,11 @@ pub fn estimate(latest: Forecast, job: Request, now: Second) -> Estimate {
       and second_of(other.start) < told
   }
 
+  // A time that's changed is in quarter hours, unless even one would be more or no sooner.
+  claim every other in result.alternatives {
+    smaller.has_round_time(plan, other.job, job, from, told)
+  }
+
   // They're the soonest of the cuts and the move for this job and this time, so what's claimed of
   // those holds here.
   spec suggested =

@@ -80,6 +80,56 @@ spec fn is_no_use_to_cut(
   }
 }
 
+// Whether 15m would be more than the job asked for, or would keep this cut from starting before
+// `start`.
+spec fn is_15m_too_long(
+  plan: Schedule,
+  smaller: Request,
+  job: Request,
+  earliest: Int,
+  start: Int,
+) -> Bool {
+  job.minutes < 15 or starts_after(plan, Request { ..smaller, minutes: 15 }, earliest, start - 1)
+}
+
+// Whether `given` is the cut that was found, with nothing changed but a time that was cut. Rounding
+// that down never delays the start.
+spec fn is_rounding_of(
+  plan: Schedule,
+  given: Suggestion,
+  found: Suggestion,
+  job: Request,
+  earliest: Int,
+  start: Int,
+) -> Bool {
+  given.job == Request { ..found.job, minutes: given.job.minutes }
+    and if found.job.minutes == job.minutes {
+      given == found
+    } else if found.job.minutes >= 15 {
+      given.job.minutes % 15 == 0
+        and found.job.minutes - 15 < given.job.minutes <= found.job.minutes
+        and given.start <= found.start
+    } else if is_15m_too_long(plan, found.job, job, earliest, start) {
+      given == found
+    } else {
+      given.job.minutes == 15
+    }
+}
+
+// Whether `other` has the job's own time or whole quarter hours, or else less than 15m because that
+// would be too long.
+pub spec fn has_round_time(
+  plan: Schedule,
+  other: Request,
+  job: Request,
+  earliest: Int,
+  start: Int,
+) -> Bool {
+  other.minutes == job.minutes
+    or other.minutes % 15 == 0
+    or (other.minutes < 15 and is_15m_too_long(plan, other, job, earliest, start))
+}
+
 fn amount_of(job: Request, which: Part) -> Size {
   match which {
     :minutes => job.minutes
@@ -294,16 +344,39 @@ fn rounded(
   earliest: Second,
   start: Second,
 ) -> Suggestion {
+  proved require is_within(found.job, job) and plan.is_first_start(found.job, earliest, found.start)
+  proved require found.start < start
+
+  // Rounding never asks for more than the job did, or loses all of the gain.
+  claim is_within(result.job, job) and result.start < start
+  claim plan.is_first_start(result.job, earliest, result.start)
+  claim is_rounding_of(plan, result, found, job, earliest, start)
+
   if found.job.minutes == job.minutes { return found }
   minutes = max(found.job.minutes / quarter_hour, 1) * quarter_hour
   if minutes > job.minutes { return found }
   tried = try_out(plan, Request { ..found.job, minutes }, earliest)
+  proof more_is_never_sooner(plan, tried.job, earliest, found.start)
   if tried.start < start { tried } else { found }
 }
 
 // Returns the cuts with their times rounded, and the soonest first. They're only sorted after
 // rounding, so that those which then tie are in the order of their parts.
 pub fn suggestions(plan: Schedule, job: Request, earliest: Second) -> List<Suggestion> {
+  spec own_start = plan.start_of(job, earliest)
+  spec cuts = find_cuts(plan, job, earliest, own_start)
+
+  // No cut is lost or added, so all that's claimed of finding them holds here.
+  claim result.size == cuts.size
+  claim every found in cuts {
+    any given in result { is_rounding_of(plan, given, found, job, earliest, own_start) }
+  }
+
+  claim every given in result {
+    any found in cuts { is_rounding_of(plan, given, found, job, earliest, own_start) }
+  }
+
+  claim every found in result { has_round_time(plan, found.job, job, earliest, own_start) }
   claim every found in result {
     is_within(found.job, job)
       and plan.is_first_start(found.job, earliest, found.start)
