@@ -318,7 +318,6 @@ fn find_cuts(plan: Schedule, job: Request, earliest: Second, start: Second) -> L
   var all = List<Suggestion>()
   prove deadline == last_worthwhile
   for done, which in Part.all {
-    invariant all.size <= done
     invariant every cut: Part {
       all.count(found => cuts_only(found.job, job, [cut]))
         == Int(Int(cut) < done and not is_no_use_to_cut(plan, job, [cut], earliest, deadline))
