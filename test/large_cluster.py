@@ -186,6 +186,8 @@ def check_shutdown():
     told = timed("asking before a shutdown", lambda: ask(WIDE))
     assert told["start"] == stamp(13_000), told
     assert told["obstacle"] == {"type": "maintenance", "name": "power work", "until": stamp(13_000)}
+    shorter = {"job": WIDE | {"minutes": 2790}, "start": stamp(602)}  # The gap has 2,798 minutes.
+    assert told["alternatives"] == [shorter], told
 
 
 def check_rolling_reboots():
