@@ -46,6 +46,10 @@ Snapshot:  2027-01-07 14:46 UTC
 partition than the first. The command exits with 0 if it got an estimate, with 1 if it was refused
 or got none in ten seconds, and with 2 for a bad option.
 
+A shorter time is suggested in whole quarter hours, rounded down, with 15m as the least. But if 15m
+would be more than you asked for, or wouldn't start any sooner than your own job, you're given the
+shorter time to the minute. A time that isn't cut stays as you asked for it.
+
 The obstacle is the largest of three parts of the wait: running jobs, maintenance and the queue. If
 the queue pushes a job into maintenance, or too close to it to finish, that time counts for the
 maintenance. Only one cause is named, and the job might still wait without it.
@@ -158,17 +162,21 @@ the server's memory doesn't run out.
   during that time. The partition allows a job that long.
 - No earlier start from now on (or from the snapshot's time, if that's later) would do, and
   "never" means that no start would.
-- The same holds for each alternative, which asks for no more of anything and saves at least a tenth
-  of the wait.
-- A cut stays in the job's partition, and keeps at least one GPU if the job has any. It couldn't
-  keep any more of the job without a later start, and doubling what was cut (up to what was asked
-  for) wouldn't save a tenth.
+- The same holds for each alternative, which asks for no more of anything and starts sooner. It
+  saves at least a tenth of the wait, unless its time was raised to 15m.
+- A cut stays in the job's partition, and keeps at least one GPU if the job has any. Before its time
+  is rounded, it couldn't keep any more of the job without a later start, and doubling what was cut
+  (up to what was asked for) wouldn't save a tenth.
 - One cut is found for each part that's enough by itself. Several parts are cut only if no one is
   enough, and none is found only if no cut would be.
+- A time that's cut to 15m or more is rounded down to the quarter hour, which never delays its
+  start. One that's cut to less is raised to 15m, unless that's more than was asked for or would
+  start no sooner than the job itself, and then it's left as it is. Rounding changes no other part
+  of a job, and no time that wasn't cut, and it loses no cut.
 - The move is the same job in the partition where it starts soonest, of those that may be suggested,
   and the first listed in a tie. There's none only if none of them would save a tenth.
-- The alternatives are the four soonest of the cuts and the move, in order, with the move first in a
-  tie.
+- The alternatives are the four soonest of the rounded cuts and the move, in order, with the move
+  first in a tie.
 - Working out the start and the alternatives always ends without a panic.
 - It gives the time of the question and that of the snapshot, to the second.
 - A job is called too large just when too few of its partition's machines are large enough, and it's
