@@ -143,54 +143,68 @@ The proofs begin once a snapshot or a question has been read from JSON, and end 
 before it's written as JSON. They go by src/meaning.stet for what a snapshot means, and assume that
 the server's memory doesn't run out.
 
+They're about the projected schedule, and not what the cluster will really do. The schedule assumes
+that every job uses its whole time limit, that no new job is put ahead, and that a job that's
+already past its limit ends a minute after the snapshot, however long it has been stuck.
+
 **Proved of the schedule,** for every snapshot:
 
 - A snapshot is refused just when it has one of the flaws in NOTES.md that concern its machines,
   partitions, running jobs and times. Checking it never panics, and its replay always ends without a
   panic.
 - The schedule has the snapshot's machines, partitions, running jobs and maintenance. Then each
-  queued job in turn has its earliest start, on the first machines of its partition that are free,
-  and is left out only if it has none. It has nothing else.
+  queued job in turn has its earliest start from the snapshot's time on, on the first machines of
+  its partition that are free. One is left out only if it can never start. Nothing else is added.
 - Replaying the queue never moves a job that has its place, or places one in maintenance, outside
   its partition or for longer than that allows.
 - The schedule never uses more processors, memory or GPUs than a machine has.
 
-**Proved of every estimate:**
+**Proved of the start:**
 
 - At the estimated start, enough machines in the job's partition have room for its whole time limit,
   with every other job of every partition left where it is, and none of them is in maintenance
   during that time. The partition allows a job that long.
 - No earlier start from now on (or from the snapshot's time, if that's later) would do, and
   "never" means that no start would.
-- The same holds for each alternative, which asks for no more of anything and starts sooner. It
-  saves at least a tenth of the wait, unless its time was raised to 15m.
-- A cut stays in the job's partition, and keeps at least one GPU if the job has any. Before its time
-  is rounded, it couldn't keep any more of the job without a later start, and doubling what was cut
-  (up to what was asked for) wouldn't save a tenth.
-- One cut is found for each part that's enough by itself. Several parts are cut only if no one is
-  enough, and none is found only if no cut would be.
-- A time that's cut to 15m or more is rounded down to the quarter hour, which never delays its
-  start. One that's cut to less is raised to 15m, unless that's more than was asked for or would
-  start no sooner than the job itself, and then it's left as it is. Rounding changes no other part
-  of a job, and no time that wasn't cut, and it loses no cut.
-- The move is the same job in the partition where it starts soonest, of those that may be suggested,
-  and the first listed in a tie. There's none only if none of them would save a tenth.
-- The alternatives are the four soonest of the rounded cuts and the move, in order, with the move
-  first in a tie.
+- The estimate gives the time of the question and that of the snapshot, to the second.
 - Working out the start and the alternatives always ends without a panic.
-- It gives the time of the question and that of the snapshot, to the second.
+
+**Proved of the alternatives.** A *cut* asks for less time, or fewer machines, processors or GPUs,
+or less memory. The *move* is the same job in another partition. Either *helps* if it saves at least
+a tenth of the wait.
+
+- Each alternative has its own earliest start, by the rules above. It asks for no more of anything,
+  and starts sooner. It helps, unless its time was raised to 15m.
+- A cut stays in the job's partition, and keeps at least one GPU if the job has any.
+- If cutting just one thing would help, one such cut is found for each thing that would. Otherwise
+  several things are cut together, if that would help.
+- Before its time is rounded, a cut couldn't ask for any more without starting later, and wouldn't
+  help if the amounts that were cut were doubled (up to what was asked for).
+- A time that's cut to 15m or more is rounded down to the quarter hour, which never delays its
+  start. Rounding changes nothing but a time that was cut, and drops no cut.
+- A time that's cut to under 15m is raised to 15m, which may cost nearly all of the gain. But it's
+  left as it is if 15m is more than was asked for, or would start no sooner than the job itself.
+- The move is to the partition where the job starts soonest, of those that may be suggested, and the
+  first listed in a tie. There's no move only if none of them would help.
+- Of the rounded cuts and the move, the four soonest are given, in order, with the move first in a
+  tie.
+
+**Proved of the obstacle:**
+
 - A job is called too large just when too few of its partition's machines are large enough, and it's
   told how many are, and in which partition. Otherwise it's called too long just when it's over that
   partition's limit, and it's told the limit. Any other job has an obstacle just when it has to
   wait.
+- When running jobs, maintenance or the queue is blamed, its part of the wait is the largest.
 - Time in which maintenance alone would keep the job from starting is never counted against the
-  queue. When running jobs, maintenance or the queue is blamed, its part of the wait is the largest.
-- GPUs are named just when the job has some, and would still wait through at least half of the
-  blamed part of its wait if it needed only them. Memory is named just when needing none would let
-  the job start within that part, and spare it more than half of it. Time in which maintenance alone
-  would keep the job from starting is left out of the queue's part, and of what's waited or spared.
-- A period that's named is one of the snapshot's, with its own end. It isn't over, and it's on a
-  machine in the job's partition that's large enough for the job.
+  queue, or for what the queue is short of.
+- When running jobs or the queue is blamed, GPUs are named just when the job has some, and would
+  still wait through at least half of that part of its wait if it needed only them. Memory is named
+  just when needing none would let the job start within that part, and spare it more than half of
+  it. In both, the lighter job may use a machine that's too small for the real one.
+- When maintenance is blamed, the period that's named is one of the snapshot's, with its own end. It
+  isn't over, and it's on a machine in the job's partition that's large enough for the job. The job
+  might wait just as long without it.
 
 **Proved of the server:**
 
@@ -201,8 +215,10 @@ the server's memory doesn't run out.
 
 **Only tested:**
 
-- That a good question gets a reply at all, with its own id. Working out the obstacle isn't proved
-  to end without a panic.
+- That a good question gets a reply at all, and that the reply takes its id and its estimate back to
+  whoever asked.
+- That working out the obstacle ends without a panic. When maintenance is blamed, the server checks
+  each time that there's a period to name. If there weren't, that one question would get no reply.
 - Which period is named if several could be, the exact amounts of a cut within the limits above, and
   the order of cuts that tie. Starts, obstacles and alternatives are all compared, to the second,
   with a slow, separate scheduler's on generated clusters, with and without partitions and GPUs.
@@ -212,8 +228,3 @@ the server's memory doesn't run out.
 - The command's options, wording and retries, and the limit on each address.
 - That a question that's sent again takes no second turn, that an estimate comes within ten seconds
   on large snapshots, and that its work is dropped if it doesn't.
-
-**Checked at run time:** that there's a period to name when maintenance is blamed. If there weren't,
-that one question would get no reply.
-
-An estimate assumes that every job uses its whole time limit, and that no new job is put ahead.
