@@ -69,3 +69,77 @@ MiB unless it says otherwise, and the question is `--time 1h`.
    --time 2m".
 8. **The smaller of two periods is named.** "bad disk" closes a, and "power work", listed after it,
    closes everything, both with no end. The obstacle is "bad disk". README.md warns of this.
+
+## 2027-01-07, second review, at dcd8ec8
+
+One new bug, which stops the server from answering. I found no wrong answer, lost data or panic. The
+code hasn't changed since the review above, so its bug is still open.
+
+### What I tried
+I looked where that review didn't, on the built program and over the loopback address.
+
+- A snapshot that's a pipe, whose folder is removed and made again, or that's reached through a link
+  to a folder that's then swapped. One that's replaced by a pipe, a folder or an older snapshot.
+- SIGHUP, SIGINT, and SIGTERM during a replay. IPv6, and a server that's given by name.
+- Questions during a long replay, and a reload while 16 callers keep asking, on 1, 2 and 4 cores.
+- 400 reloads among 100,000 questions, each from its own address. Memory stayed at about 15 MiB.
+- 60 commands at once, through a relay that lost, repeated, delayed, cut and misdirected datagrams.
+  Each got its own answer.
+- The time of 23,000 questions, on up to 5,000 machines and 100,000 queued jobs, with wide jobs,
+  arrays and rolling reboots. The slowest took 0.6 s. I didn't check their answers.
+- The same maintenance in different orders, names for it in other scripts, and a leap second.
+
+I didn't try a server that listens on every address, or a clock that jumps.
+
+### Bug: the server stops answering while it reads maintenance that's listed newest first
+**Input.** 1,000 idle machines, each with 64 processors and 256,000 MiB. `maintenance` has a half
+hour each night for the whole cluster, as `{"name": "nightly", "from": …, "until": …}`. It begins
+with the next one, in 10 hours, and goes back a day at a time, as an export of a calendar's history
+might. Rename that file over the snapshot of a running server, and keep asking with `--time 1h`.
+
+**Right answer.** "Start: now", throughout. The server should answer from the last good snapshot
+until it has the new one, as it does during a long replay, and should have the new one in seconds.
+README.md asks for no order by date. It says to leave out periods that are years away, but gives
+their cost, with 5,000 of them, as 7 s for a question and 940 MB.
+
+**What it did.** It answered nobody until it had read the file. `ask` gives up after ten seconds,
+with "the server didn't answer" and exit code 1. The longest silence was:
+
+| Machines | Periods | File | Newest first | Oldest first |
+|-|-|-|-|-|
+| 1,000 | 365 | 87 KiB | 0.2 s | 0.1 s |
+| 1,000 | 1,825 | 209 KiB | 7 s | 0.7 s |
+| 1,000 | 3,650 | 363 KiB | 24 s (15 s if shuffled) | 2 s |
+| 1,000 | 5,000 | 476 KiB | 42 s | 2.5 s |
+| 3,000 | 1,825 | 325 KiB | 24 s | 4 s |
+
+So it takes thousands of periods that each close many machines. With 5,000, newest first:
+
+- The server took 41 s to begin listening. Two seconds later it went silent for 40 s more, though
+  the file hadn't changed.
+- With a new export every 30 s, **no new snapshot was taken up** in the four minutes that I watched,
+  and 16 of 21 commands got no answer. Each export was renamed into place, as README.md says, but
+  each reload failed with "a file changed while it was read".
+- In either order the server held 1.4 GiB after a reload, though all but one of the periods were
+  over.
+
+### For the owner to decide
+None of these breaks a rule in NOTES.md, but each could mislead. Machines have 8 processors and
+8,192 MiB, and the question is `--time 1h`.
+
+1. **One odd job keeps an old answer in use.** A snapshot from 10 minutes ago has an idle cluster.
+   The new one has it full for 10h, and also has a queued job with `"memory_mib": 0`, or a job past
+   its limit beside the one that has taken its processors. It's refused whole, and the answer is
+   still "Start: now". Only the log says so, until the old snapshot is 15 minutes old.
+2. **A member that's beside `job` is ignored.** `{"id": 1, "job": {…}, "partition": "big"}` is
+   answered for the first partition, with a start at once, where the wait in big is 10h. An unknown
+   member inside `job` is refused.
+3. **Some ids get no reply at all.** An `id` has to be an integer from 0 to 4,294,967,295, which
+   README.md doesn't say. A script that uses the time in milliseconds, or `"7"`, hears nothing, and
+   README.md tells it to send the question again.
+4. **An older snapshot replaces a newer one,** as when a slow export finishes last. One from 10
+   minutes before turned "in 10h" back into "now", with no warning to the researcher.
+5. **An exporter's fast clock shows as a wait.** With `taken_at` 14 minutes ahead, an idle cluster
+   gives "Start: in 14m", with no obstacle and no warning.
+6. **`"machines": null` closes the whole cluster,** as leaving it out does, while `[]` closes nothing
+   (case 6 above). Some exporters write null for an empty list.
