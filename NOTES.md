@@ -1,12 +1,7 @@
 # Notes
 
 ## Open questions
-- **What should be offered when 15m is too long?** A time that's cut to under 15m is to be raised to
-  15m. But that may be more than I asked for (10m, cut to 5m), or start no sooner than my own job
-  (1h, cut to fit a gap of 10m), and rule 6 forbids both. In just those cases the cut is offered as
-  it was found, to the minute, so that nobody loses an alternative. It could be left out instead.
-- **Should a time that's raised to 15m still have to save a tenth of the wait?** For now it's
-  offered if it starts sooner at all, since cuts are found first and rounded afterwards.
+None.
 
 ## What must always hold
 1. My proposed job never pushes back a job that's ahead of it, even from another partition on the
@@ -83,8 +78,8 @@
   enough, and are raised in that order.
 - Once the cuts are found, a time that was cut is rounded down to whole quarter hours, with 15m as
   the least, and the alternative's start is that of the rounded job. Its other parts aren't raised
-  again. If 15m would break rule 6, the cut stays as it was found. A time that isn't cut is never
-  rounded.
+  again. A time that's raised to 15m is offered if it starts sooner at all. If 15m would break rule
+  6, the cut stays as it was found, to the minute. A time that isn't cut is never rounded.
 - There may also be one move: the same job in the other partition where it starts soonest (the first
   listed, in a tie), if that saves at least a tenth of the wait. A partition whose `suggest` is
   false is never offered, though anyone may ask for it. A move doesn't change which cuts are found.
