@@ -1,4 +1,5 @@
 import random
+import time { Timestamp }
 import ./clusters { maintenance, minute, names, running, second }
 import ./drawn { Minute, SmallJob, World }
 import ./model { Model }
@@ -381,4 +382,73 @@ test "a time that's rounded is among the four soonest if its new start is" {
     Request { ..job, processors: 4 },
     Request { ..job, memory_mib: 4000 },
   ]
+}
+
+fn disk(from: Int, until: Timestamp?) -> Maintenance {
+  Maintenance { name: "disk", machines: names("c"), from: minute(from), until }
+}
+
+// Of machines a, b and c, a job fills the first two until 10h.
+fn busy_but_for_c(periods: [Maintenance]) -> Snapshot {
+  Snapshot {
+    ..cluster_with([], periods, "abc"),
+    running: [running("ab", 10 * hour, memory_mib: 1024)],
+  }
+}
+
+test "running jobs are blamed, and not a machine that's closed until after the start" {
+  until = each<Timestamp?>(none, minute(168 * hour), second(10 * hour * 60 + 1))
+  cluster = busy_but_for_c([disk(0, until)])
+  told = ask(cluster, hour)
+  expect told.start == minute(10 * hour)
+  expect told.obstacle == :running_jobs(processors)
+
+  behind = ask(Snapshot { ..cluster, queued: [Request { ..job_of(2 * hour), machines: 2 }] }, hour)
+  expect behind.start == minute(12 * hour)
+  expect behind.obstacle == :running_jobs(processors)
+}
+
+test "memory is blamed, and not a machine that's closed until after the start" {
+  cluster = Snapshot {
+    ..busy_but_for_c([disk(0, none)]),
+    running: [running("ab", 10 * hour, processors: 1, memory_mib: 8192)],
+  }
+
+  told = ask_for(Request { ..job_of(hour), processors: 1 }, cluster)
+  expect told.start == minute(10 * hour)
+  expect told.obstacle == :running_jobs(memory)
+}
+
+test "a period is blamed if it ends by the start, begins during the wait, or leaves no start" {
+  (period, machines, start) = each<(Maintenance, Int, Int?)>(
+    (disk(0, minute(5 * hour)), 1, 5 * hour),
+    (disk(0, minute(10 * hour)), 1, 10 * hour),
+    (disk(30, none), 1, 10 * hour),
+    (disk(0, none), 3, none),
+  )
+
+  told = ask_for(Request { ..job_of(hour), machines }, busy_but_for_c([period]))
+  expect told.start == start.map(minute)
+  expect told.obstacle == :maintenance(Period { name: "disk", until: period.until })
+}
+
+test "a broken machine adds nothing to a shutdown's part of the wait" {
+  (until, blamed) =
+    each((12 * hour, Obstacle.running_jobs(processors)), (30 * hour, power_work_until(30 * hour)))
+
+  told = ask(busy_but_for_c([disk(0, none), power_work(10 * hour, until)]), hour)
+  expect told.start == minute(until)
+  expect told.obstacle == blamed
+}
+
+test "a machine is left out if it's closed by now, or by the snapshot's time if that's later" {
+  for (closes, now) in [(30, 30), (0, -30)] {
+    latest = forecast.check(busy_but_for_c([disk(closes, none)])).replay()
+    expect estimate(latest, job_of(hour), now * 60).obstacle == :running_jobs(processors)
+  }
+}
+
+test "a machine isn't left out if it takes two periods to close it throughout the wait" {
+  told = ask(busy_but_for_c([disk(0, minute(5 * hour)), disk(5 * hour, none)]), hour)
+  expect told.obstacle == :maintenance(Period { name: "disk", until: minute(5 * hour) })
 }
