@@ -247,6 +247,22 @@ pub fn with_gpus(edit rng: Rng, cluster: Snapshot) -> Snapshot {
   equipped
 }
 
+// Closes one or two machines, each from about the snapshot's time and often for good.
+pub fn with_broken_machines(edit rng: Rng, cluster: Snapshot) -> Snapshot {
+  var broken = cluster
+  base = cluster.taken_at.to_parts().0
+  for i in 0..rng.between(1, 2) {
+    broken.maintenance.insert(rng.below(broken.maintenance.size + 1), Maintenance {
+      name: "disk {i}",
+      machines: [cluster.machines[rng.below(cluster.machines.size)].name],
+      from: moment(edit rng, base, -2, 1),
+      until: if rng.below(2) == 0 { none } else { moment(edit rng, base, 3, 20) },
+    })
+  }
+
+  broken
+}
+
 // Splits a cluster into partitions, which may share machines or have none, and spreads its queue
 // over them.
 pub fn with_partitions(edit rng: Rng, cluster: Snapshot) -> Snapshot {

@@ -102,6 +102,20 @@ pub spec fn end_of_period(period: Maintenance) -> Int {
   if period.until is some(until) { rounded_up(until) } else { end_of_time }
 }
 
+// Whether a single period closes the machine from the beginning of a wait until after its `start`.
+pub spec fn is_out_of_service(
+  cluster: Snapshot,
+  machine: Machine,
+  earliest: Int,
+  start: Int,
+) -> Bool {
+  any period in cluster.maintenance {
+    covers(period, machine)
+      and rounded_down(period.from) <= earliest
+      and start < end_of_period(period)
+  }
+}
+
 // Whether a job could have this machine from `start`, if there were no queue.
 pub spec fn is_available(cluster: Snapshot, machine: Machine, job: Request, start: Int) -> Bool {
   every second in start..start + job.minutes * 60 {

@@ -163,7 +163,16 @@ fn Model.stop_ending(self, job: Request, end: Int) -> Int? {
   })
 }
 
+// A job that starts is treated as if there were no machine that one stop closes from the beginning
+// of its wait until after its start. Other jobs keep their places.
 pub fn Model.obstacle(self, job: Request, now: Int) -> Obstacle? {
+  start = @start(job, now) else return @obstacle_with_every_machine(job, now)
+  lasting = @stops.filter(stop => stop.from <= max(now, @taken_at) and stop.until > start)
+  machines = @machines.filter(machine => not lasting.any(stop => stop.covers(machine.name)))
+  Model { ..self, machines }.obstacle_with_every_machine(job, now)
+}
+
+fn Model.obstacle_with_every_machine(self, job: Request, now: Int) -> Obstacle? {
   large = @machines_of(job).count(machine => is_large_enough(machine, job))
   if large < job.machines {
     return :too_large(TooLarge {

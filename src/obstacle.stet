@@ -69,6 +69,27 @@ spec fn could_hinder(named: Period, cluster: Snapshot, job: Request, earliest: I
   }
 }
 
+// Whether a period with this name and end closes a machine that suits the job, and that isn't out
+// of service for all of its wait.
+spec fn is_on_machine_in_service(
+  named: Period,
+  cluster: Snapshot,
+  job: Request,
+  earliest: Int,
+  start: Int,
+) -> Bool {
+  end = if named.until is some(until) { meaning.rounded_down(until) } else { end_of_time }
+  any period in cluster.maintenance {
+    period.name == named.name
+      and meaning.end_of_period(period) == end
+      and any machine in cluster.machines {
+        meaning.covers(period, machine)
+          and is_suitable(cluster, job, machine)
+          and not meaning.is_out_of_service(cluster, machine, earliest, start)
+      }
+  }
+}
+
 // Whether this is the name of the job's partition, or none if the snapshot has no partitions.
 spec fn is_name_of(name: Text?, cluster: Snapshot, job: Request) -> Bool {
   if cluster.partitions.is_empty() { return name is none }
@@ -208,6 +229,11 @@ pub fn main_obstacle(latest: Forecast, job: Request, earliest: Second) -> Obstac
   }
 
   claim if result is some(:maintenance(named)) { could_hinder(named, cluster, job, earliest) }
+
+  // A machine that's out of service for all of the wait is never the reason that's given.
+  claim if result is some(:maintenance(named)) {
+    is_on_machine_in_service(named, cluster, job, earliest, start)
+  }
 
   prove every moment: Second {
     if latest.with_queue.could_start(job, moment) {

@@ -286,3 +286,37 @@ test "the obstacle is the one that a plain scheduler finds" (seed: u64) {
     }
   }
 }
+
+test "the obstacle is the plain scheduler's when machines are broken" (seed: u64) {
+  var rng = random.new(seed)
+  for _ in 0..10 {
+    cluster = drawn.with_broken_machines(edit rng, drawn.split_cluster(edit rng))
+    plain = Model(cluster)
+    latest = forecast.check(cluster).replay()
+    for _ in 0..6 {
+      proposed = drawn.job_on(edit rng, cluster)
+      now = max(drawn.now(edit rng, cluster), latest.taken_at)
+      expect main_obstacle(latest, proposed, now) == plain.obstacle(proposed, now)
+    }
+  }
+}
+
+test "adding a machine that's always closed never changes why a job that starts has to wait" (
+  seed: u64,
+) {
+  var rng = random.new(seed)
+  for _ in 0..10 {
+    cluster = drawn.even_cluster(edit rng)
+    var larger = copy cluster
+    larger.machines.insert(rng.below(5), cluster_of("z").machines[0])
+    for edit period in larger.maintenance {
+      if edit period.machines is some(names) and rng.below(2) == 0 { names.push("z") }
+    }
+
+    larger.maintenance.insert(rng.below(larger.maintenance.size + 1), maintenance("z", 0, none))
+    proposed = drawn.job(edit rng)
+    if Model(cluster).start(proposed, 0) is not none {
+      expect obstacle_on(larger, proposed) == obstacle_on(cluster, proposed)
+    }
+  }
+}
