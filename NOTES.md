@@ -17,6 +17,8 @@ None.
    counted against the blamed jobs, by a start within their part of it.
 9. No job is ever planned outside its partition, or for longer than that allows.
 10. With no partitions or GPUs, a reply has nothing about them.
+11. A machine that one period closes from the beginning of my wait until after my start is never the
+    reason that I'm given for waiting.
 
 ## Other rules
 - Every queued job holds its place (conservative backfilling).
@@ -51,7 +53,10 @@ None.
 - A running job or maintenance whose `machines` is an empty list is on no machine.
 - A job is too large if too few machines in its partition have the processors, memory and GPUs for
   it. If it isn't, but is over the partition's limit, it's too long. The rules below are for any
-  other job, and count only the machines in its partition.
+  other job, and count only the machines in its partition that aren't out of service.
+- A machine is out of service for a job if a single period closes it from the beginning of the job's
+  wait (or earlier) until after its start, in whole seconds. Periods that only do so together don't
+  count, and no machine is out of service for a job that never starts.
 - The obstacle is what adds most to the wait, as running jobs, then maintenance, then the queue are
   counted in. In the queue's part, each second at which maintenance would keep the job from starting
   on a cluster with no other jobs counts for maintenance instead, even if the job only couldn't

@@ -54,6 +54,11 @@ The obstacle is the largest of three parts of the wait: running jobs, maintenanc
 the queue pushes a job into maintenance, or too close to it to finish, that time counts for the
 maintenance. Only one cause is named, and the job might still wait without it.
 
+If a single period closes a machine from the beginning of your wait (or earlier) until after your
+estimated start, that machine is *out of service*, and the obstacle is worked out as if your job's
+partition didn't have it. Your wait begins now, or at the snapshot's time if that's later. Other
+jobs keep their places. If your job never starts, no machine is left out.
+
 Running jobs and the queue are said to be short of GPUs if the job has some, and would still wait
 through half of their part of the wait if it needed nothing else. They're short of memory if needing
 none would spare it more than half, and otherwise of processors. Only one of the three is named, and
@@ -195,7 +200,9 @@ a tenth of the wait.
   told how many are, and in which partition. Otherwise it's called too long just when it's over that
   partition's limit, and it's told the limit. Any other job has an obstacle just when it has to
   wait.
-- When running jobs, maintenance or the queue is blamed, its part of the wait is the largest.
+- When running jobs, maintenance or the queue is blamed, its part of the wait is the largest. The
+  running jobs' part, and what either kind of job is short of, leave out just the machines that are
+  out of service.
 - Time in which maintenance alone would keep the job from starting is never counted against the
   queue, or for what the queue is short of.
 - When running jobs or the queue is blamed, GPUs are named just when the job has some, and would
@@ -203,8 +210,8 @@ a tenth of the wait.
   just when needing none would let the job start within that part, and spare it more than half of
   it. In both, the lighter job may use a machine that's too small for the real one.
 - When maintenance is blamed, the period that's named is one of the snapshot's, with its own end. It
-  isn't over, and it's on a machine in the job's partition that's large enough for the job. The job
-  might wait just as long without it.
+  isn't over, and it's on a machine in the job's partition that's large enough for the job, and
+  isn't out of service. The job might wait just as long without it.
 
 **Proved of the server:**
 

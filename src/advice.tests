@@ -398,14 +398,16 @@ fn busy_but_for_c(periods: [Maintenance]) -> Snapshot {
 
 test "running jobs are blamed, and not a machine that's closed until after the start" {
   until = each<Timestamp?>(none, minute(168 * hour), second(10 * hour * 60 + 1))
-  cluster = busy_but_for_c([disk(0, until)])
-  told = ask(cluster, hour)
+  told = ask(busy_but_for_c([disk(0, until)]), hour)
   expect told.start == minute(10 * hour)
   expect told.obstacle == :running_jobs(processors)
+}
 
-  behind = ask(Snapshot { ..cluster, queued: [Request { ..job_of(2 * hour), machines: 2 }] }, hour)
-  expect behind.start == minute(12 * hour)
-  expect behind.obstacle == :running_jobs(processors)
+test "running jobs are blamed when a queued job goes first, and not a broken machine" {
+  queued = [Request { ..job_of(2 * hour), machines: 2 }]
+  told = ask(Snapshot { ..busy_but_for_c([disk(0, none)]), queued }, hour)
+  expect told.start == minute(12 * hour)
+  expect told.obstacle == :running_jobs(processors)
 }
 
 test "memory is blamed, and not a machine that's closed until after the start" {

@@ -292,7 +292,7 @@ fn book_queue(edit plan: Schedule, queue: [Request], now: Second) {
   for done, job in queue {
     invariant is_replay((old plan).layout(), queue[..done], now, plan.layout())
 
-    if plan.find_place(job, now) is some(place) { plan.book(place) }
+    if plan.find_place(plan.machines_for(job), job, now) is some(place) { plan.book(place) }
   }
 }
 

@@ -4,7 +4,8 @@ import ./request { Request }
 
 // In seconds after the snapshot.
 fn start_on(cluster: Snapshot, proposed: Request) -> Second? {
-  check(cluster).replay().with_queue.find_place(proposed, 0)?.span.from
+  plan = check(cluster).replay().with_queue
+  plan.find_place(plan.machines_for(proposed), proposed, 0)?.span.from
 }
 
 test "a running job holds its share of each machine until its limit" {

@@ -1,7 +1,8 @@
 // Says what a job mainly waits for. It's tried against the running jobs alone, then with the
 // maintenance too, and then with the queue. Whichever adds most to its wait is the obstacle. But of
 // the time that the queue adds, any at which maintenance shuts the job out counts for maintenance.
-// Only the machines in the job's partition count.
+// Only the machines in the job's partition count, and not one that's out of service: closed by a
+// single period from the beginning of the wait until after the start.
 part proofs/obstacle
 
 import json { Json }
@@ -9,7 +10,7 @@ import time { Timestamp }
 import ./forecast { Forecast }
 import ./meaning { is_suitable }
 import ./request { Amount, Request }
-import ./schedule { Booking, Closure, Schedule }
+import ./schedule { Booking, Closure, Schedule, need_of }
 import ./shutout { seconds_shut_out }
 import ./snapshot { MaintenanceName, Snapshot }
 import ./timeline { Second, Span, end_of_time, timestamp_of }
@@ -31,9 +32,15 @@ pub Obstacle is Json { tag = :member("type") }
 
 // Whether needing no memory would let the job start within this part of its wait, and spare it more
 // than half of the seconds there at which maintenance doesn't shut it out.
-spec fn is_mostly_for_memory(plan: Schedule, job: Request, from: Int, until: Int) -> Bool {
+spec fn is_mostly_for_memory(
+  plan: Schedule,
+  machines: [Size],
+  job: Request,
+  from: Int,
+  until: Int,
+) -> Bool {
   any sooner in from..until {
-    plan.could_start_without_memory(job, sooner)
+    plan.could_start_without_memory(machines, job, sooner)
       and 2 * (until - sooner - seconds_shut_out(plan, job, sooner, until))
         > until - from - seconds_shut_out(plan, job, from, until)
   }
@@ -41,9 +48,15 @@ spec fn is_mostly_for_memory(plan: Schedule, job: Request, from: Int, until: Int
 
 // Whether a job with GPUs, if it needed nothing else, would still wait through at least half of the
 // seconds in this part of its wait at which maintenance doesn't shut it out.
-spec fn is_half_for_gpus(plan: Schedule, job: Request, from: Int, until: Int) -> Bool {
+spec fn is_half_for_gpus(
+  plan: Schedule,
+  machines: [Size],
+  job: Request,
+  from: Int,
+  until: Int,
+) -> Bool {
   job.gpus > 0 and every sooner in from..until {
-    if plan.could_start_with_only_gpus(job, sooner) {
+    if plan.could_start_with_only_gpus(machines, job, sooner) {
       2 * (sooner - from - seconds_shut_out(plan, job, from, sooner))
         >= until - from - seconds_shut_out(plan, job, from, until)
     }
@@ -51,41 +64,56 @@ spec fn is_half_for_gpus(plan: Schedule, job: Request, from: Int, until: Int) ->
 }
 
 // Whether GPUs and memory are each named just when this part of the wait calls for it.
-spec fn explains(cause: Shortage, plan: Schedule, job: Request, from: Int, until: Int) -> Bool {
-  (cause.short_of == :gpus) == is_half_for_gpus(plan, job, from, until)
-    and (cause.short_of == :memory) == is_mostly_for_memory(plan, job, from, until)
+spec fn explains(
+  cause: Shortage,
+  plan: Schedule,
+  machines: [Size],
+  job: Request,
+  from: Int,
+  until: Int,
+) -> Bool {
+  (cause.short_of == :gpus) == is_half_for_gpus(plan, machines, job, from, until)
+    and (cause.short_of == :memory) == is_mostly_for_memory(plan, machines, job, from, until)
 }
 
-// Whether this is one of the snapshot's periods, with its own name and end, that's on a machine
-// that suits the job and isn't over by `earliest`.
-spec fn could_hinder(named: Period, cluster: Snapshot, job: Request, earliest: Int) -> Bool {
-  end = if named.until is some(until) { meaning.rounded_down(until) } else { end_of_time }
-  end > earliest and any period in cluster.maintenance {
+spec fn Period.end(self) -> Int {
+  if @until is some(until) { meaning.rounded_down(until) } else { end_of_time }
+}
+
+// Whether this is one of the snapshot's periods, with its own name and end, that isn't over when
+// the wait begins, and is on a machine that suits the job and is in service.
+spec fn could_hinder(named: Period, cluster: Snapshot, job: Request, wait: Span) -> Bool {
+  named.end() > wait.from and any period in cluster.maintenance {
     period.name == named.name
-      and meaning.end_of_period(period) == end
+      and meaning.end_of_period(period) == named.end()
       and any machine in cluster.machines {
-        meaning.covers(period, machine) and is_suitable(cluster, job, machine)
+        meaning.covers(period, machine)
+          and is_suitable(cluster, job, machine)
+          and not meaning.is_out_of_service(cluster, machine, wait.from, wait.until)
       }
   }
 }
 
-// Whether a period with this name and end closes a machine that suits the job, and that isn't out
-// of service for all of its wait.
-spec fn is_on_machine_in_service(
-  named: Period,
-  cluster: Snapshot,
-  job: Request,
-  earliest: Int,
-  start: Int,
-) -> Bool {
-  end = if named.until is some(until) { meaning.rounded_down(until) } else { end_of_time }
-  any period in cluster.maintenance {
-    period.name == named.name
-      and meaning.end_of_period(period) == end
-      and any machine in cluster.machines {
-        meaning.covers(period, machine)
-          and is_suitable(cluster, job, machine)
-          and not meaning.is_out_of_service(cluster, machine, earliest, start)
+// Whether these are just the machines that the job may use, and that are in service for this wait.
+spec fn are_in_service(machines: [Size], latest: Forecast, job: Request, wait: Span) -> Bool {
+  plan = latest.with_maintenance.layout()
+  plan.are_in_order(machines) and every i, machine in latest.source.machines {
+    machines.has(i)
+      == (plan.may_use(job, i)
+        and not meaning.is_out_of_service(latest.source, machine, wait.from, wait.until))
+  }
+}
+
+// Whether this has the name and end of a closure on one of these machines that's large enough for
+// the job.
+spec fn closes_one_of(named: Period, plan: Schedule, machines: [Size], job: Request) -> Bool {
+  any closure in plan.closures {
+    named.name == closure.name
+      and closure.span.until == named.end()
+      and any machine in closure.machines {
+        machines.has(machine)
+          and machine < plan.capacities.size
+          and plan.capacities[machine].holds(need_of(job))
       }
   }
 }
@@ -106,6 +134,38 @@ spec fn is_limit_of(limit: TooLong, cluster: Snapshot, job: Request) -> Bool {
   }
 }
 
+// The machines that the job may use, but for any that a single period closes from the beginning of
+// its wait until after its start. No period outlasts the wait of a job that never starts.
+fn machines_in_service(latest: Forecast, job: Request, wait: Span) -> List<Size> {
+  claim are_in_service(result, latest, job, wait)
+
+  plan = latest.with_maintenance
+  var is_out = List.filled(plan.capacities.size, false)
+  for done, closure in plan.closures {
+    invariant is_out.size == plan.capacities.size and every machine, out in is_out {
+      out == any each in plan.closures[..done] {
+        each.machines.has(machine) and each.span.from <= wait.from and wait.until < each.span.until
+      }
+    }
+
+    if closure.span.from <= wait.from and wait.until < closure.span.until {
+      spec was_out = is_out
+      for marked, machine in closure.machines {
+        invariant is_out.size == was_out.size
+          and every i, out in is_out { out == (was_out[i] or closure.machines[..marked].has(i)) }
+
+        is_out[machine] = true
+      }
+    }
+  }
+
+  prove every i, machine in latest.source.machines {
+    is_out[i] == meaning.is_out_of_service(latest.source, machine, wait.from, wait.until)
+  }
+
+  plan.machines_for(job).filter(machine => not is_out[machine])
+}
+
 // The seconds of `span` that count against other jobs, since maintenance doesn't shut the job out.
 fn seconds_counted(plan: Schedule, job: Request, span: Span) -> Int {
   claim result == span.length() - seconds_shut_out(plan, job, span.from, span.until)
@@ -120,19 +180,19 @@ fn spares_most(plan: Schedule, job: Request, wait: Span, sooner: Second) -> Bool
 }
 
 // GPUs are short if needing only them wouldn't spare the job most of this part of its wait, and
-// memory is if needing none would. The part has to end with the job's start in `plan`.
-fn shortage(plan: Schedule, job: Request, wait: Span) -> Shortage {
+// memory is if needing none would.
+fn shortage(plan: Schedule, machines: [Size], job: Request, wait: Span) -> Shortage {
   proved require wait.from <= wait.until
-  proved require wait.until == end_of_time or plan.could_start(job, wait.until)
-  claim explains(result, plan, job, wait.from, wait.until)
+  proved require plan.layout().are_in_order(machines)
+  claim explains(result, plan, machines, job, wait.from, wait.until)
 
   if job.gpus > 0 {
-    sooner = plan.start_with_only_gpus(job, wait.from)
-    proof first_start_decides_gpus(plan, job, wait.from, sooner, wait.until)
+    sooner = plan.start_with_only_gpus(machines, job, wait.from)
+    proof first_start_decides_gpus(plan, machines, job, wait.from, sooner, wait.until)
     if not spares_most(plan, job, wait, sooner) { return Shortage { short_of: :gpus } }
   }
 
-  sooner = plan.start_without_memory(job, wait.from)
+  sooner = plan.start_without_memory(machines, job, wait.from)
   Shortage { short_of: if spares_most(plan, job, wait, sooner) { :memory } else { :processors } }
 }
 
@@ -148,42 +208,47 @@ fn period_of(closure: Closure) -> Period {
   Period { name: closure.name, until: if until < end_of_time { timestamp_of(until) } else { none } }
 }
 
-// The first closure that ends at `moment` on a machine that suits the job. At `end_of_time`, that's
-// one with no end.
-fn closure_ending(plan: Schedule, job: Request, moment: Second) -> read Closure? {
-  suitable = plan.suitable_for(job)
+// The first closure that ends at `moment` on one of these machines that suits the job. At
+// `end_of_time`, that's one with no end.
+fn closure_ending(plan: Schedule, machines: [Size], job: Request, moment: Second) -> read Closure? {
+  suitable = Set.of(machines.filter(machine => plan.capacities[machine].holds(need_of(job))))
   plan.closures.first_where(each => {
-    each.span.until == moment and each.machines.any(machine => suitable[machine])
+    each.span.until == moment and each.machines.any(machine => suitable.has(machine))
   })
 }
 
 // The period that the job waits out, or else the first that keeps it from the place that it would
-// have had with no maintenance.
-fn period_in_the_way(latest: Forecast, job: Request, earliest: Second, start: Second) -> Period {
-  claim if start > earliest { could_hinder(result, latest.source, job, earliest) }
+// have had on these machines with no maintenance.
+fn period_in_the_way(
+  latest: Forecast,
+  machines: [Size],
+  job: Request,
+  earliest: Second,
+  start: Second,
+) -> Period {
+  proved require latest.with_running.layout().are_in_order(machines)
+  claim closes_one_of(result, latest.with_maintenance, machines, job)
+  claim if start > earliest { result.end() > earliest }
 
   plan = latest.with_maintenance
-  wanted = latest.with_running.find_place(job, earliest) else panic("maintenance delayed the job")
-  closure = closure_ending(plan, job, start)
+  wanted = latest.with_running.find_place(machines, job, earliest)
+    else panic("maintenance delayed the job")
+  closure = closure_ending(plan, machines, job, start)
     else plan.closures.first_where(each => clashes(each, wanted))
     else panic("only a closure can take that place away")
-  proof placed_machines_are_suitable(latest.with_running, job, earliest, wanted)
-  named = period_of(closure)
-  proof closure_could_hinder(latest, closure, job, earliest, named)
-  named
+  proof placed_machines_are_large_enough(latest.with_running, job, wanted)
+  period_of(closure)
 }
 
 // The period whose end closes the longest run, or the earliest of the longest.
-fn period_closing_longest(latest: Forecast, job: Request, runs: [Span]) -> Period {
-  claim every earliest: Second {
-    if runs.all(run => run.until > earliest) { could_hinder(result, latest.source, job, earliest) }
-  }
+fn period_closing_longest(plan: Schedule, machines: [Size], job: Request, runs: [Span]) -> Period {
+  claim closes_one_of(result, plan, machines, job)
+  claim any run in runs { result.end() == run.until }
 
   longest = runs.max_by(run => run.length()) else panic("maintenance shut the job out")
-  closure = closure_ending(latest.with_maintenance, job, longest.until)
-    else panic("a run ends when a closure does")
-  proof closure_could_hinder(latest, closure, job, longest.until - 1, period_of(closure))
-  period_of(closure)
+  period_of(
+    closure_ending(plan, machines, job, longest.until) else panic("a run ends when a closure does")
+  )
 }
 
 // Returns none if the job would start at `earliest`.
@@ -193,7 +258,9 @@ pub fn main_obstacle(latest: Forecast, job: Request, earliest: Second) -> Obstac
   spec queue_from = latest.with_maintenance.start_of(job, earliest)
   spec start = latest.with_queue.start_of(job, earliest)
   spec moved = seconds_shut_out(latest.with_queue, job, queue_from, start)
-  spec running_part = latest.with_running.start_of(job, earliest) - earliest
+  spec whole_wait = Span { from: earliest, until: start }
+  spec in_service = machines_in_service(latest, job, whole_wait)
+  spec running_part = latest.with_running.start_on(in_service, job, earliest) - earliest
   spec maintenance_part = queue_from - earliest - running_part + moved
   spec queue_part = start - queue_from - moved
 
@@ -221,19 +288,15 @@ pub fn main_obstacle(latest: Forecast, job: Request, earliest: Second) -> Obstac
   // Memory is named just when needing none would spare more than half of the blamed jobs' part, and
   // GPUs just when needing only them would leave at least half of it.
   claim if result is some(:running_jobs(cause)) {
-    explains(cause, latest.with_running, job, earliest, earliest + running_part)
+    explains(cause, latest.with_running, in_service, job, earliest, earliest + running_part)
   }
 
   claim if result is some(:queued_jobs(cause)) {
-    explains(cause, latest.with_queue, job, queue_from, start)
+    explains(cause, latest.with_queue, in_service, job, queue_from, start)
   }
 
-  claim if result is some(:maintenance(named)) { could_hinder(named, cluster, job, earliest) }
-
-  // A machine that's out of service for all of the wait is never the reason that's given.
-  claim if result is some(:maintenance(named)) {
-    is_on_machine_in_service(named, cluster, job, earliest, start)
-  }
+  // A machine that's out of service is never the reason that's given.
+  claim if result is some(:maintenance(named)) { could_hinder(named, cluster, job, whole_wait) }
 
   prove every moment: Second {
     if latest.with_queue.could_start(job, moment) {
@@ -254,10 +317,15 @@ pub fn main_obstacle(latest: Forecast, job: Request, earliest: Second) -> Obstac
     return :too_long(TooLong { partition, max_minutes })
   }
 
-  after_running = latest.with_running.start_of(job, earliest)
-  after_maintenance = latest.with_maintenance.start_of(job, earliest)
   after_queue = latest.with_queue.start_of(job, earliest)
   if after_queue == earliest { return none }
+
+  // Once maintenance is counted in, it keeps the job off the other machines anyway.
+  wait = Span { from: earliest, until: after_queue }
+  machines = machines_in_service(latest, job, wait)
+  after_running = latest.with_running.start_on(machines, job, earliest)
+  after_maintenance = latest.with_maintenance.start_of(job, earliest)
+  proof closures_could_hinder(latest, machines, job, wait)
 
   queue_wait = Span { from: after_maintenance, until: after_queue }
   runs = shutout.runs_within(latest.with_queue, job, queue_wait)
@@ -268,13 +336,16 @@ pub fn main_obstacle(latest: Forecast, job: Request, earliest: Second) -> Obstac
   for_maintenance = before_queue + shut_out
   for_queue = queue_wait.length() - shut_out
   if for_running >= max(for_maintenance, for_queue) {
-    :running_jobs(shortage(latest.with_running, job, Span { from: earliest, until: after_running }))
+    :running_jobs(shortage(latest.with_running, machines, job, Span {
+      from: earliest,
+      until: after_running,
+    }))
   } else if for_queue > for_maintenance {
-    :queued_jobs(shortage(latest.with_queue, job, queue_wait))
+    :queued_jobs(shortage(latest.with_queue, machines, job, queue_wait))
   } else if before_queue > for_running and before_queue >= queue_wait.length() {
     // Maintenance would be the obstacle even without the runs.
-    :maintenance(period_in_the_way(latest, job, earliest, after_maintenance))
+    :maintenance(period_in_the_way(latest, machines, job, earliest, after_maintenance))
   } else {
-    :maintenance(period_closing_longest(latest, job, runs))
+    :maintenance(period_closing_longest(latest.with_maintenance, machines, job, runs))
   }
 }

@@ -160,7 +160,7 @@ test "maintenance is the obstacle when it sends the job to a busy machine" {
   cluster = Snapshot {
     ..cluster_of("ab"),
     running: [running("b", 30)],
-    maintenance: [maintenance("a", 0, 90)],
+    maintenance: [maintenance("a", 1, 90)],
   }
 
   expect obstacle_on(cluster, job(1, 5))

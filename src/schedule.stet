@@ -90,6 +90,19 @@ pub spec fn Layout.may_use(self, job: Request, machine: Int) -> Bool {
   @is_in_partition(job.partition, machine) and not @is_too_long(job.partition, job.minutes)
 }
 
+// Whether each of these is one of the machines, and they're listed once each and in order.
+pub spec fn Layout.are_in_order(self, machines: [Size]) -> Bool {
+  every j, machine in machines {
+    machine < @capacities.size and every i in 0..j { machines[i] < machine }
+  }
+}
+
+// Whether these are just the machines that the job may use.
+pub spec fn Layout.are_machines_for(self, job: Request, machines: [Size]) -> Bool {
+  @are_in_order(machines)
+    and every machine in 0..@capacities.size { machines.has(machine) == @may_use(job, machine) }
+}
+
 // Whether the machine is in the job's partition, and large enough for it.
 pub spec fn Layout.suits(self, job: Request, machine: Int) -> Bool {
   @is_in_partition(job.partition, machine) and @capacities[machine].holds(need_of(job))
@@ -121,11 +134,15 @@ pub spec fn Layout.has_room_for(self, job: Booking) -> Bool {
     }
 }
 
-// Whether the job could start if it took `need` on each of its machines.
-pub spec fn Layout.could_start_with(self, job: Request, need: Room, start: Int) -> Bool {
-  range_list(0, @capacities.size).count(machine => {
-    @may_use(job, machine) and @is_free(machine, need, start, job.minutes * 60)
-  }) >= job.machines
+// Whether the job could start on some of these machines, if it took `need` on each.
+pub spec fn Layout.could_start_on(
+  self,
+  machines: [Size],
+  job: Request,
+  need: Room,
+  start: Int,
+) -> Bool {
+  machines.count(machine => @is_free(machine, need, start, job.minutes * 60)) >= job.machines
 }
 
 pub spec fn Layout.could_start(self, job: Request, start: Int) -> Bool {
@@ -135,7 +152,9 @@ pub spec fn Layout.could_start(self, job: Request, start: Int) -> Bool {
     gpus: u32(job.gpus),
   }
 
-  @could_start_with(job, need, start)
+  range_list(0, @capacities.size).count(machine => {
+    @may_use(job, machine) and @is_free(machine, need, start, job.minutes * 60)
+  }) >= job.machines
 }
 
 // Whether the job is given its earliest start from `earliest` on, and the first machines of its
@@ -159,13 +178,24 @@ pub spec fn Schedule.could_start(self, job: Request, start: Int) -> Bool {
   @layout().could_start(job, start)
 }
 
-pub spec fn Schedule.could_start_without_memory(self, job: Request, start: Int) -> Bool {
+pub spec fn Schedule.could_start_without_memory(
+  self,
+  machines: [Size],
+  job: Request,
+  start: Int,
+) -> Bool {
   need = Room { processors: u32(job.processors), memory_mib: 0, gpus: u32(job.gpus) }
-  @layout().could_start_with(job, need, start)
+  @layout().could_start_on(machines, job, need, start)
 }
 
-pub spec fn Schedule.could_start_with_only_gpus(self, job: Request, start: Int) -> Bool {
-  @layout().could_start_with(job, Room { processors: 0, memory_mib: 0, gpus: u32(job.gpus) }, start)
+pub spec fn Schedule.could_start_with_only_gpus(
+  self,
+  machines: [Size],
+  job: Request,
+  start: Int,
+) -> Bool {
+  need = Room { processors: 0, memory_mib: 0, gpus: u32(job.gpus) }
+  @layout().could_start_on(machines, job, need, start)
 }
 
 // Whether `start` is the first, from `earliest` on, at which the job could start.
@@ -215,7 +245,7 @@ pub fn Schedule.partition_of(self, job: Request) -> read Partition? {
 }
 
 // The machines that the job may use, in order.
-fn Schedule.machines_for(self, job: Request) -> [Size] {
+pub fn Schedule.machines_for(self, job: Request) -> [Size] {
   claim @layout().are_machines_for(job, result)
 
   if @partition_of(job) is some(own) and own.allows(job.minutes) { own.machines } else { [] }
@@ -256,25 +286,28 @@ fn next_chance(fits: [Second], start: Second, machines: Int) -> Second {
   if missing <= 0 { start } else { nth_earliest(later, missing) }
 }
 
-// Returns when the job would start, behind all that's booked, if it took `need` on each of its
-// machines, and the first fit from then on of each that it may use. The start is `end_of_time` if
-// there's none.
-fn Schedule.search(self, job: Request, need: Room, earliest: Second) -> (Second, List<Second>) {
+// Returns when the job would start on some of these machines, behind all that's booked, if it took
+// `need` on each, and each one's first fit from then on. The start is `end_of_time` if there's
+// none.
+fn Schedule.search(
+  self,
+  machines: [Size],
+  job: Request,
+  need: Room,
+  earliest: Second,
+) -> (Second, List<Second>) {
+  proved require @layout().are_in_order(machines)
   proved require need != no_room  // That's what keeps it off a machine that's closed.
   claim result.0 >= earliest
-  claim every start in earliest..result.0 { not @layout().could_start_with(job, need, start) }
-  claim if result.0 < end_of_time { @layout().could_start_with(job, need, result.0) }
-
-  claim if result.0 < end_of_time {
-    are_first_fits(@timelines, @machines_for(job), need, job.minutes * 60, result.0, result.1)
-      and result.1.count(fit => fit == result.0) >= job.machines
+  claim every start in earliest..result.0 {
+    not @layout().could_start_on(machines, job, need, start)
   }
 
-  machines = @machines_for(job)
-  prove every other: Second {
-    if @layout().could_start_with(job, need, other) { job.machines <= machines.size }
-  } by {
-    counts_only_allowed(@layout(), job, machines, need, other, @capacities.size)
+  claim if result.0 < end_of_time { @layout().could_start_on(machines, job, need, result.0) }
+
+  claim if result.0 < end_of_time {
+    are_first_fits(@timelines, machines, need, job.minutes * 60, result.0, result.1)
+      and result.1.count(fit => fit == result.0) >= job.machines
   }
 
   if job.machines > machines.size { return (end_of_time, []) }
@@ -290,16 +323,20 @@ fn Schedule.search(self, job: Request, need: Room, earliest: Second) -> (Second,
     invariant are_in_gaps(@timelines, machines, need, fits, gaps)
 
     // Every earlier start has been ruled out.
-    invariant every other in earliest..start { not @layout().could_start_with(job, need, other) }
+    invariant every other in earliest..start {
+      not @layout().could_start_on(machines, job, need, other)
+    }
 
     // Too few machines are free before `next`. But by then, some of those may be taken again.
     next = next_chance(fits, start, job.machines)
-    prove every other in start..next { not @layout().could_start_with(job, need, other) } by {
+    prove every other in start..next {
+      not @layout().could_start_on(machines, job, need, other)
+    } by {
       too_few_are_free(self, job, machines, need, start, fits, other)
     }
 
     prove if next == start and start < end_of_time {
-      @layout().could_start_with(job, need, start)
+      @layout().could_start_on(machines, job, need, start)
     } by {
       enough_are_free(self, job, machines, need, start, fits)
     }
@@ -323,18 +360,28 @@ fn Schedule.search(self, job: Request, need: Room, earliest: Second) -> (Second,
   }
 }
 
-// Finds the job's earliest place, from `earliest` on, and takes the first machines that are free.
-pub fn Schedule.find_place(self, job: Request, earliest: Second) -> Booking? {
-  claim @layout().is_first_place(job, earliest, result)
+// Finds the job's earliest place among the `allowed` machines, from `earliest` on, and takes the
+// first of them that are free.
+pub fn Schedule.find_place(self, allowed: [Size], job: Request, earliest: Second) -> Booking? {
+  proved require @layout().are_in_order(allowed)
+  claim if @layout().are_machines_for(job, allowed) {
+    @layout().is_first_place(job, earliest, result)
+  }
+
+  claim if result is some(place) {
+    place.grants(job)
+      and @layout().has_room_for(place)
+      and every machine in place.machines { allowed.has(machine) }
+  }
 
   // The job is never on a machine during any of that machine's maintenance.
   claim if result is some(place) {
     every closure in @closures { not overlaps(place, closure) }
   }
 
-  (start, fits) = @search(job, need_of(job), earliest)
+  proof starts_on_its_own_machines(@layout(), job, allowed)
+  (start, fits) = @search(allowed, job, need_of(job), earliest)
   if start == end_of_time { return none }
-  allowed = @machines_for(job)
   var machines = List<Size>()
   for at, fit in fits {
     invariant machines.size == min(job.machines, fits[..at].count(each => each == start))
@@ -370,26 +417,51 @@ pub fn Schedule.start_of(self, job: Request, earliest: Second) -> Second {
   claim never panics
   claim terminates
 
-  @search(job, need_of(job), earliest).0
+  proof starts_on_its_own_machines(@layout(), job, @machines_for(job))
+  @start_on(@machines_for(job), job, earliest)
+}
+
+// The same, if the job's partition had just these machines.
+pub fn Schedule.start_on(self, machines: [Size], job: Request, earliest: Second) -> Second {
+  proved require @layout().are_in_order(machines)
+  claim result >= earliest
+  claim result == end_of_time or @layout().could_start_on(machines, job, need_of(job), result)
+  claim every sooner in earliest..result {
+    not @layout().could_start_on(machines, job, need_of(job), sooner)
+  }
+
+  @search(machines, job, need_of(job), earliest).0
 }
 
 // The same, if the job needed no memory at all.
-pub fn Schedule.start_without_memory(self, job: Request, earliest: Second) -> Second {
+pub fn Schedule.start_without_memory(
+  self,
+  machines: [Size],
+  job: Request,
+  earliest: Second,
+) -> Second {
+  proved require @layout().are_in_order(machines)
   claim result >= earliest
-  claim result == end_of_time or @could_start_without_memory(job, result)
-  claim every sooner in earliest..result { not @could_start_without_memory(job, sooner) }
+  claim result == end_of_time or @could_start_without_memory(machines, job, result)
+  claim every sooner in earliest..result { not @could_start_without_memory(machines, job, sooner) }
 
-  @search(job, Room { ..need_of(job), memory_mib: 0 }, earliest).0
+  @search(machines, job, Room { ..need_of(job), memory_mib: 0 }, earliest).0
 }
 
 // The same, if the job needed its GPUs and nothing else.
-pub fn Schedule.start_with_only_gpus(self, job: Request, earliest: Second) -> Second {
+pub fn Schedule.start_with_only_gpus(
+  self,
+  machines: [Size],
+  job: Request,
+  earliest: Second,
+) -> Second {
   require job.gpus > 0
+  proved require @layout().are_in_order(machines)
   claim result >= earliest
-  claim result == end_of_time or @could_start_with_only_gpus(job, result)
-  claim every sooner in earliest..result { not @could_start_with_only_gpus(job, sooner) }
+  claim result == end_of_time or @could_start_with_only_gpus(machines, job, result)
+  claim every sooner in earliest..result { not @could_start_with_only_gpus(machines, job, sooner) }
 
-  @search(job, Room { ..no_room, gpus: u32(job.gpus) }, earliest).0
+  @search(machines, job, Room { ..no_room, gpus: u32(job.gpus) }, earliest).0
 }
 
 // Books a job that already has its machine and its time. Returns false if there's no room for it.

@@ -13,7 +13,7 @@ fn whole(machines: Amount, minutes: Amount) -> Request {
 
 // Books the job, and returns the minute at which it starts and its machines.
 fn Schedule.submit(edit self, job: Request, earliest: Second = 0) -> (Int, List<Size>) {
-  place = @find_place(job, earliest) else panic("the job never starts")
+  place = @find_place(@machines_for(job), job, earliest) else panic("the job never starts")
   @book(place)
   (place.span.from / 60, place.machines)
 }
@@ -41,7 +41,7 @@ test "a job's machines have to be free at the same time" {
 }
 
 test "a job that's larger than the cluster has no place" {
-  expect cluster_of(0).find_place(whole(1, 1), 0) is none
-  expect cluster_of(2).find_place(whole(3, 1), 0) is none
-  expect cluster_of(2).find_place(Request { ..whole(1, 1), memory_mib: 101 }, 0) is none
+  expect cluster_of(0).find_place([], whole(1, 1), 0) is none
+  expect cluster_of(2).find_place([0, 1], whole(3, 1), 0) is none
+  expect cluster_of(2).find_place([0, 1], Request { ..whole(1, 1), memory_mib: 101 }, 0) is none
 }

@@ -18,9 +18,11 @@ proof fn too_large_never_starts(latest: Forecast, job: Request, start: Int) {
   }
 }
 
-proof fn placed_machines_are_suitable(plan: Schedule, job: Request, earliest: Int, place: Booking) {
-  require plan.layout().is_first_place(job, earliest, place)
-  claim every machine in place.machines { plan.layout().suits(job, machine) }
+proof fn placed_machines_are_large_enough(plan: Schedule, job: Request, place: Booking) {
+  require place.grants(job), plan.layout().has_room_for(place)
+  claim every machine in place.machines {
+    machine < plan.capacities.size and plan.capacities[machine].holds(need_of(job))
+  }
 
   prove every machine in place.machines {
     schedule.processors_used(plan.bookings, machine, place.span.from) >= 0
@@ -28,47 +30,39 @@ proof fn placed_machines_are_suitable(plan: Schedule, job: Request, earliest: In
   }
 }
 
-proof fn closure_could_hinder(
-  latest: Forecast,
-  closure: Closure,
-  job: Request,
-  earliest: Int,
-  named: Period,
-) {
-  spec plan = latest.with_maintenance
-
-  require any each in plan.closures { each == closure }
-  require any machine in closure.machines { plan.layout().suits(job, machine) }
-
-  require named.name == closure.name
-  require closure.span.until
-    == if named.until is some(until) { meaning.rounded_down(until) } else { end_of_time }
-
-  claim if closure.span.until > earliest { could_hinder(named, latest.source, job, earliest) }
+proof fn closures_could_hinder(latest: Forecast, machines: [Size], job: Request, wait: Span) {
+  require are_in_service(machines, latest, job, wait)
+  claim every named: Period {
+    if named.end() > wait.from and closes_one_of(named, latest.with_maintenance, machines, job) {
+      could_hinder(named, latest.source, job, wait)
+    }
+  }
 }
 
 // A job that needs only its GPUs starts no later than one that needs only no memory, so the two
 // rules never both hold.
 proof fn first_start_decides_gpus(
   plan: Schedule,
+  machines: [Size],
   job: Request,
   from: Second,
   first: Second,
   until: Second,
 ) {
   require job.gpus > 0, from <= first, from <= until
-  require until == end_of_time or plan.could_start(job, until)
-  require first == end_of_time or plan.could_start_with_only_gpus(job, first)
-  require every sooner in from..first { not plan.could_start_with_only_gpus(job, sooner) }
+  require first == end_of_time or plan.could_start_with_only_gpus(machines, job, first)
+  require every sooner in from..first { not plan.could_start_with_only_gpus(machines, job, sooner) }
 
   spec waited = first - from - seconds_shut_out(plan, job, from, first)
   spec spared = until - first - seconds_shut_out(plan, job, first, until)
 
-  claim is_half_for_gpus(plan, job, from, until) == (waited >= spared)
-  claim if waited >= spared { not is_mostly_for_memory(plan, job, from, until) }
+  claim is_half_for_gpus(plan, machines, job, from, until) == (waited >= spared)
+  claim if waited >= spared { not is_mostly_for_memory(plan, machines, job, from, until) }
 
   prove every sooner in from..until {
-    if plan.could_start_without_memory(job, sooner) { plan.could_start_with_only_gpus(job, sooner) }
+    if plan.could_start_without_memory(machines, job, sooner) {
+      plan.could_start_with_only_gpus(machines, job, sooner)
+    }
   }
 
   prove every later in first..=until {

@@ -25,14 +25,6 @@ spec fn is_first_fit(line: Timeline, need: Room, length: Int, from: Second, fit:
     and every start in from..fit { not line.fits(need, start, length) }
 }
 
-// Whether these are just the machines that the job may use, once each and in order.
-spec fn Layout.are_machines_for(self, job: Request, machines: [Size]) -> Bool {
-  (every machine in 0..@capacities.size { machines.has(machine) == @may_use(job, machine) })
-    and every j, machine in machines {
-      machine < @capacities.size and every i in 0..j { machines[i] < machine }
-    }
-}
-
 spec fn are_first_fits(
   lines: [Timeline],
   machines: [Size],
@@ -96,6 +88,22 @@ proof fn counts_only_allowed(
   }
 }
 
+proof fn starts_on_its_own_machines(plan: Layout, job: Request, machines: [Size]) {
+  claim if plan.are_machines_for(job, machines) {
+    every start: Int {
+      plan.could_start(job, start) == plan.could_start_on(machines, job, need_of(job), start)
+    }
+  }
+
+  if plan.are_machines_for(job, machines) {
+    prove every start: Int {
+      plan.could_start(job, start) == plan.could_start_on(machines, job, need_of(job), start)
+    } by {
+      counts_only_allowed(plan, job, machines, need_of(job), start, plan.capacities.size)
+    }
+  }
+}
+
 proof fn enough_are_free(
   schedule: Schedule,
   job: Request,
@@ -104,12 +112,10 @@ proof fn enough_are_free(
   start: Second,
   fits: [Second],
 ) {
-  require schedule.layout().are_machines_for(job, machines)
   require are_first_fits(schedule.timelines, machines, need, job.minutes * 60, start, fits)
   require need != no_room, start < end_of_time, fits.count(fit => fit <= start) >= job.machines
-  claim schedule.layout().could_start_with(job, need, start)
+  claim schedule.layout().could_start_on(machines, job, need, start)
 
-  counts_only_allowed(schedule.layout(), job, machines, need, start, schedule.capacities.size)
   prove every i, machine in machines {
     if fits[i] <= start {
       schedule.layout().is_free(machine, need, start, job.minutes * 60)
@@ -129,12 +135,10 @@ proof fn too_few_are_free(
   fits: [Second],
   start: Second,
 ) {
-  require schedule.layout().are_machines_for(job, machines)
   require are_first_fits(schedule.timelines, machines, need, job.minutes * 60, from, fits)
   require need != no_room, from <= start, fits.count(fit => fit <= start) < job.machines
-  claim not schedule.layout().could_start_with(job, need, start)
+  claim not schedule.layout().could_start_on(machines, job, need, start)
 
-  counts_only_allowed(schedule.layout(), job, machines, need, start, schedule.capacities.size)
   prove every i, machine in machines {
     if schedule.layout().is_free(machine, need, start, job.minutes * 60) { fits[i] <= start }
   } by {
