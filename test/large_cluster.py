@@ -3,10 +3,12 @@
 
 To measure another size, pass the numbers of machines and of queued jobs.
 """
+import contextlib
 import itertools
 import json
 import os
 import random
+import select
 import socket
 import subprocess
 import sys
@@ -20,11 +22,14 @@ WIDE = {"machines": MACHINES // 2, "processors": 64, "memory_mib": 200_000, "min
 LARGEST = dict.fromkeys(WIDE, 1_000_000_000)
 MAX_FILE_SIZE = 64 << 20
 PATIENCE = 10  # The seconds after which the command gives up.
+TAKE_UP = 10  # The seconds within which a snapshot has to be in use.
+NODES = [{"name": f"node{i}", "processors": 64, "memory_mib": 256_000} for i in range(1000)]
+TASK = {"machines": 1, "processors": 1, "memory_mib": 2000, "minutes": 240}
 SERVE = [PROGRAM, "serve", "--listen", f"127.0.0.1:{PORT}", "--snapshot", "cluster.json"]
 
 
-def stamp(minutes):
-    return (NOW + timedelta(minutes=minutes)).strftime("%Y-%m-%dT%H:%M:%SZ")
+def stamp(minutes, seconds=0):
+    return (NOW + timedelta(minutes=minutes, seconds=seconds)).strftime("%Y-%m-%dT%H:%M:%SZ")
 
 
 def save_snapshot(minute, file_size=0, **replaced):
@@ -253,6 +258,43 @@ def check_too_large_file():
     assert subprocess.run(SERVE, capture_output=True, timeout=60).returncode == 2
 
 
+@contextlib.contextmanager
+def serving(what):
+    """Runs a server, which has to be listening in time."""
+    with subprocess.Popen(SERVE, stdout=subprocess.PIPE) as started:
+        try:
+            ready = timed(what, lambda: select.select([started.stdout], [], [], TAKE_UP)[0])
+            assert ready and started.stdout.readline().startswith(b"listening"), what
+            yield
+        finally:
+            started.kill()
+
+
+def save_arrays(queued, **replaced):
+    """Every processor has a running job of its own, which ends within four hours."""
+    running = [
+        {
+            "machines": [f"node{k // 64}"],
+            "processors": 1,
+            "memory_mib": 2000,
+            "ends_at": stamp(0, 1 + 7919 * k % 14_400),
+        }
+        for k in range(64_000)
+    ]
+    save_snapshot(0, machines=NODES, running=running, queued=queued, maintenance=[], **replaced)
+
+
+def check_arrays():
+    thirty = [TASK | {"minutes": each} for each in range(120, 411, 10) for _ in range(10_000)]
+    for what, queued, start in [("one array", [TASK] * 300_000, 67_501), ("30", thirty, 69_751)]:
+        save_arrays(queued)
+        with serving(f"starting on {what}"):
+            told = ask_in_time(TASK)
+            assert told["start"] == stamp(0, start), told
+            assert told["obstacle"] == {"type": "queued_jobs", "short_of": "processors"}, told
+
+
+check_arrays()
 check_too_large_file()
 save_snapshot(0, file_size=MAX_FILE_SIZE)
 server = subprocess.Popen(SERVE, stdout=subprocess.PIPE)
