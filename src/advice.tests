@@ -69,6 +69,22 @@ test "an estimate in a partition is the plain scheduler's" (seed: u64) {
   }
 }
 
+test "an estimate behind job arrays is the plain scheduler's" (seed: u64) {
+  var rng = random.new(seed)
+  for _ in 0..3 {
+    cluster = drawn.with_arrays(edit rng, drawn.split_cluster(edit rng))
+    plain = Model(cluster)
+    latest = forecast.check(cluster).replay()
+    for _ in 0..4 {
+      job = drawn.job_on(edit rng, cluster)
+      now = drawn.now(edit rng, cluster)
+      told = estimate(latest, job, now)
+      expect told.start == plain.start(job, now).map(second)
+      expect told.obstacle == plain.obstacle(job, now)
+    }
+  }
+}
+
 test "the alternatives are the ones that a plain scheduler finds" (seed: u64) {
   var rng = random.new(seed)
   for _ in 0..5 {

@@ -263,6 +263,12 @@ pub fn with_broken_machines(edit rng: Rng, cluster: Snapshot) -> Snapshot {
   broken
 }
 
+// Turns the queued jobs into arrays: each is followed by up to five copies of itself.
+pub fn with_arrays(edit rng: Rng, cluster: Snapshot) -> Snapshot {
+  queued = cluster.queued.flat_map(first => List.filled(rng.between(1, 6), first))
+  Snapshot { ..cluster, queued }
+}
+
 // Splits a cluster into partitions, which may share machines or have none, and spreads its queue
 // over them.
 pub fn with_partitions(edit rng: Rng, cluster: Snapshot) -> Snapshot {

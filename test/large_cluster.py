@@ -294,6 +294,31 @@ def check_arrays():
             assert told["obstacle"] == {"type": "queued_jobs", "short_of": "processors"}, told
 
 
+def check_any_arrays(seed):
+    """Arrays of any size and shape are replayed in time, even those that can never start."""
+    rng = random.Random(seed)
+    names = [node["name"] for node in NODES]
+    partitions = [
+        {"name": "all", "machines": names},
+        {"name": "short", "machines": rng.sample(names, 600), "max_minutes": 300},
+    ]
+    queued = []
+    while len(queued) < 300_000:
+        job = {
+            "machines": rng.choice([1, 1, 2, 4]),
+            "processors": rng.choice([1, 1, 3, 8, 64, 65]),
+            "memory_mib": rng.choice([1, 2000, 30_000]),
+            "minutes": rng.randint(1, 480),
+            "partition": rng.choice(["all", "short"]),
+        }
+        queued += [job] * rng.choice([1, 1000, 10_000, 50_000])
+    save_arrays(queued[:300_000], partitions=partitions)
+    with serving(f"starting on the arrays of seed {seed}"):
+        ask_in_time(TASK)
+
+
+for seed in range(1, 4):
+    check_any_arrays(seed)
 check_arrays()
 check_too_large_file()
 save_snapshot(0, file_size=MAX_FILE_SIZE)
