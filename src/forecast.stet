@@ -289,10 +289,14 @@ fn book_queue(edit plan: Schedule, queue: [Request], now: Second) {
     every closure in plan.closures { not schedule.overlaps(plan.bookings[i], closure) }
   }
 
+  var search = plan.search_for(queue.first() else return, now)
   for done, job in queue {
     invariant is_replay((old plan).layout(), queue[..done], now, plan.layout())
+    invariant plan.is_search_for(search, queue[max(done - 1, 0)], now)
 
-    if plan.find_place(plan.machines_for(job), job, now) is some(place) { plan.book(place) }
+    // The jobs of an array share one search.
+    if done > 0 and job != queue[done - 1] { search = plan.search_for(job, now) }
+    search = plan.book_next(search, job)
   }
 }
 

@@ -35,6 +35,10 @@ pub type Schedule {
     is_index_of(line, machine, @capacities[machine], @bookings, @closures)
   }
 
+// How far the search for a job's start has got. Every start from `earliest` up to `start` is ruled
+// out. For each machine that's searched, it has the first fit from then on, and the gap it's in.
+pub type Search { earliest: ProofOnly<Second>, start: Second, fits: List<Second>, gaps: List<Span> }
+
 pub spec fn Booking.holds(self, machine: Int, second: Int) -> Bool {
   @machines.has(machine) and @span.from <= second < @span.until
 }
@@ -174,6 +178,15 @@ pub spec fn Layout.is_first_place(self, job: Request, earliest: Int, found: Book
     }
 }
 
+// Whether `after` is this with the job added at its first place, or left out if it has none.
+pub spec fn Layout.adds_job(self, job: Request, earliest: Int, after: Layout) -> Bool {
+  if after == self { return @is_first_place(job, earliest, none) }
+  place = after.bookings.last() else return false
+  Layout { ..after, bookings: after.bookings[..after.bookings.size - 1] } == self
+    and @is_first_place(job, earliest, place)
+    and every closure in @closures { not overlaps(place, closure) }
+}
+
 pub spec fn Schedule.could_start(self, job: Request, start: Int) -> Bool {
   @layout().could_start(job, start)
 }
@@ -203,6 +216,11 @@ pub spec fn Schedule.is_first_start(self, job: Request, earliest: Int, start: In
   start >= earliest
     and (start == end_of_time or @could_start(job, start))
     and every sooner in earliest..start { not @could_start(job, sooner) }
+}
+
+// Whether this is a search of the job's partition, that's up to date with the schedule.
+pub spec fn Schedule.is_search_for(self, search: Search, job: Request, earliest: Int) -> Bool {
+  search.earliest == earliest and @is_search(search, @machines_for(job), job, need_of(job))
 }
 
 pub spec fn overlaps(job: Booking, closure: Closure) -> Bool {
@@ -286,35 +304,42 @@ fn next_chance(fits: [Second], start: Second, machines: Int) -> Second {
   if missing <= 0 { start } else { nth_earliest(later, missing) }
 }
 
-// Returns when the job would start on some of these machines, behind all that's booked, if it took
-// `need` on each, and each one's first fit from then on. The start is `end_of_time` if there's
-// none.
-fn Schedule.search(
+// Begins to search these machines for the job's start, if it took `need` on each.
+fn Schedule.begin_search(
   self,
   machines: [Size],
   job: Request,
   need: Room,
   earliest: Second,
-) -> (Second, List<Second>) {
+) -> Search {
   proved require @layout().are_in_order(machines)
+  claim result.earliest == earliest and @is_search(result, machines, job, need)
+
+  if job.machines > machines.size {
+    return Search { earliest: proof_only(earliest), start: end_of_time, fits: [], gaps: [] }
+  }
+
+  gaps = machines.map(machine => @timelines[machine].first_gap(need, earliest, job.minutes * 60))
+  Search { earliest: proof_only(earliest), start: earliest, fits: gaps.map(gap => gap.from), gaps }
+}
+
+// Moves a search on to the job's start behind all that's booked, or to `end_of_time` if it has
+// none.
+fn Schedule.advance(
+  self,
+  take search: Search,
+  machines: [Size],
+  job: Request,
+  need: Room,
+) -> Search {
+  proved require @is_search(search, machines, job, need)
   proved require need != no_room  // That's what keeps it off a machine that's closed.
-  claim result.0 >= earliest
-  claim every start in earliest..result.0 {
-    not @layout().could_start_on(machines, job, need, start)
-  }
+  claim result.earliest == old search.earliest and @has_found(result, machines, job, need)
 
-  claim if result.0 < end_of_time { @layout().could_start_on(machines, job, need, result.0) }
-
-  claim if result.0 < end_of_time {
-    are_first_fits(@timelines, machines, need, job.minutes * 60, result.0, result.1)
-      and result.1.count(fit => fit == result.0) >= job.machines
-  }
-
-  if job.machines > machines.size { return (end_of_time, []) }
+  if search.start == end_of_time { return search }
   length = job.minutes * 60
-  var start: Second = earliest
-  var gaps = machines.map(machine => @timelines[machine].first_gap(need, earliest, length))
-  var fits = gaps.map(gap => gap.from)
+  earliest = search.earliest
+  var start = search.start, fits = take search.fits, gaps = take search.gaps
   loop {
     decreases end_of_time - start
 
@@ -341,7 +366,7 @@ fn Schedule.search(
       enough_are_free(self, job, machines, need, start, fits)
     }
 
-    if next == start or next == end_of_time { return (next, fits) }
+    if next == start or next == end_of_time { return Search { earliest, start: next, fits, gaps } }
     start = next
     for at in 0..fits.size {
       invariant every i in 0..at {
@@ -360,16 +385,24 @@ fn Schedule.search(
   }
 }
 
-// Finds the job's earliest place among the `allowed` machines, from `earliest` on, and takes the
-// first of them that are free.
-pub fn Schedule.find_place(self, allowed: [Size], job: Request, earliest: Second) -> Booking? {
+fn Schedule.search(self, machines: [Size], job: Request, need: Room, earliest: Second) -> Search {
+  proved require @layout().are_in_order(machines), need != no_room
+  claim result.earliest == earliest and @has_found(result, machines, job, need)
+
+  @advance(@begin_search(machines, job, need, earliest), machines, job, need)
+}
+
+// The place at the start that was found, on the first of the `allowed` machines that are free then.
+fn Schedule.place_at(self, found: Search, allowed: [Size], job: Request) -> Booking? {
   proved require @layout().are_in_order(allowed)
+  proved require @has_found(found, allowed, job, need_of(job))
   claim if @layout().are_machines_for(job, allowed) {
-    @layout().is_first_place(job, earliest, result)
+    @layout().is_first_place(job, found.earliest, result)
   }
 
   claim if result is some(place) {
-    place.grants(job)
+    found.start < end_of_time
+      and place.grants(job)
       and @layout().has_room_for(place)
       and every machine in place.machines { allowed.has(machine) }
   }
@@ -380,7 +413,7 @@ pub fn Schedule.find_place(self, allowed: [Size], job: Request, earliest: Second
   }
 
   proof starts_on_its_own_machines(@layout(), job, allowed)
-  (start, fits) = @search(allowed, job, need_of(job), earliest)
+  Search { start, fits, .. } = found
   if start == end_of_time { return none }
   var machines = List<Size>()
   for at, fit in fits {
@@ -411,6 +444,13 @@ pub fn Schedule.find_place(self, allowed: [Size], job: Request, earliest: Second
   }
 }
 
+// Finds the job's earliest place among these machines, from `earliest` on.
+pub fn Schedule.find_place(self, machines: [Size], job: Request, earliest: Second) -> Booking? {
+  proved require @layout().are_in_order(machines)
+
+  @place_at(@search(machines, job, need_of(job), earliest), machines, job)
+}
+
 // Returns `end_of_time` if the job would never start.
 pub fn Schedule.start_of(self, job: Request, earliest: Second) -> Second {
   claim @is_first_start(job, earliest, result)
@@ -430,7 +470,7 @@ pub fn Schedule.start_on(self, machines: [Size], job: Request, earliest: Second)
     not @layout().could_start_on(machines, job, need_of(job), sooner)
   }
 
-  @search(machines, job, need_of(job), earliest).0
+  @search(machines, job, need_of(job), earliest).start
 }
 
 // The same, if the job needed no memory at all.
@@ -445,7 +485,7 @@ pub fn Schedule.start_without_memory(
   claim result == end_of_time or @could_start_without_memory(machines, job, result)
   claim every sooner in earliest..result { not @could_start_without_memory(machines, job, sooner) }
 
-  @search(machines, job, Room { ..need_of(job), memory_mib: 0 }, earliest).0
+  @search(machines, job, Room { ..need_of(job), memory_mib: 0 }, earliest).start
 }
 
 // The same, if the job needed its GPUs and nothing else.
@@ -461,7 +501,7 @@ pub fn Schedule.start_with_only_gpus(
   claim result == end_of_time or @could_start_with_only_gpus(machines, job, result)
   claim every sooner in earliest..result { not @could_start_with_only_gpus(machines, job, sooner) }
 
-  @search(machines, job, Room { ..no_room, gpus: u32(job.gpus) }, earliest).0
+  @search(machines, job, Room { ..no_room, gpus: u32(job.gpus) }, earliest).start
 }
 
 // Books a job that already has its machine and its time. Returns false if there's no room for it.
@@ -487,6 +527,9 @@ pub fn Schedule.book(edit self, take job: Booking) {
   proved require @layout().has_room_for(job)
   claim @bookings == old @bookings + [job] and @capacities == old @capacities
   claim @closures == old @closures and @partitions.all == old @partitions.all
+  claim every machine, line in old @timelines {
+    job.machines.has(machine) or identical(@timelines[machine], line)
+  }
 
   spec lines = @timelines
   prove every machine in job.machines {
@@ -509,6 +552,62 @@ pub fn Schedule.book(edit self, take job: Booking) {
   }
 
   @bookings.push(job)
+}
+
+// Begins a search of the job's partition, for `book_next`.
+pub fn Schedule.search_for(self, job: Request, earliest: Second) -> Search {
+  claim @is_search_for(result, job, earliest)
+
+  @begin_search(@machines_for(job), job, need_of(job), earliest)
+}
+
+// Books the job at its earliest place, if it has one. A copy of the job can't start any sooner, and
+// finds only those machines changed, so it can go on with the search that's returned.
+pub fn Schedule.book_next(edit self, take search: Search, job: Request) -> Search {
+  proved require @is_search_for(search, job, search.earliest)
+  claim @is_search_for(result, job, old search.earliest)
+  claim (old self).layout().adds_job(job, old search.earliest, @layout())
+
+  var found = @advance(search, @machines_for(job), job, need_of(job))
+  place = @place_at(found, @machines_for(job), job) else return found
+  spec before = self
+  @book(place)
+  prove @machines_for(job) == before.machines_for(job)
+  proof booking_frees_nothing(before.layout(), place, @layout(), @machines_for(job), job)
+  @refit(edit found, @machines_for(job), job, place.machines)
+  found
+}
+
+// Brings a search of `machines` up to date, when those that are `taken` have changed.
+fn Schedule.refit(self, edit search: Search, machines: [Size], job: Request, taken: [Size]) {
+  proved require @layout().are_in_order(machines), every machine in taken { machines.has(machine) }
+  proved require search.fits.size == machines.size, search.gaps.size == machines.size
+  proved require every at, machine in machines {
+    taken.has(machine) or @is_up_to_date(search, at, machine, job)
+  }
+
+  claim search.earliest == old search.earliest and search.start == old search.start
+  claim are_first_fits(
+    @timelines,
+    machines,
+    need_of(job),
+    job.minutes * 60,
+    search.start,
+    search.fits,
+  )
+  claim are_in_gaps(@timelines, machines, need_of(job), search.fits, search.gaps)
+
+  for done, machine in taken {
+    invariant search.fits.size == machines.size and search.gaps.size == machines.size
+    invariant every at, each in machines {
+      (taken.has(each) and not taken[..done].has(each)) or @is_up_to_date(search, at, each, job)
+    }
+
+    at = machines.partition_point(each => each < machine)
+    prove at < machines.size and machines[at] == machine
+    search.gaps[at] = @timelines[machine].first_gap(need_of(job), search.start, job.minutes * 60)
+    search.fits[at] = search.gaps[at].from
+  }
 }
 
 // What's already booked stays, since a job may be running when its machine's maintenance begins.

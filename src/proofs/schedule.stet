@@ -53,6 +53,54 @@ spec fn are_in_gaps(
   }
 }
 
+// Whether every start that the search has passed is ruled out, and its fits and gaps are up to
+// date.
+spec fn Schedule.is_search(
+  self,
+  search: Search,
+  machines: [Size],
+  job: Request,
+  need: Room,
+) -> Bool {
+  search.start >= search.earliest
+    and (every start in search.earliest..search.start {
+      not @layout().could_start_on(machines, job, need, start)
+    })
+    and (search.start == end_of_time
+      or (job.machines <= machines.size
+        and are_first_fits(@timelines, machines, need, job.minutes * 60, search.start, search.fits)
+        and are_in_gaps(@timelines, machines, need, search.fits, search.gaps)))
+}
+
+// Whether it has also reached a start that would do, or found that there's none.
+spec fn Schedule.has_found(
+  self,
+  search: Search,
+  machines: [Size],
+  job: Request,
+  need: Room,
+) -> Bool {
+  @is_search(search, machines, job, need)
+    and (search.start == end_of_time
+      or (@layout().could_start_on(machines, job, need, search.start)
+        and search.fits.count(fit => fit == search.start) >= job.machines))
+}
+
+// Whether the fit and the gap at this position are right for the machine.
+spec fn Schedule.is_up_to_date(self, search: Search, at: Int, machine: Size, job: Request) -> Bool {
+  0 <= at < min(search.fits.size, search.gaps.size)
+    and machine < @timelines.size
+    and is_first_fit(
+      @timelines[machine],
+      need_of(job),
+      job.minutes * 60,
+      search.start,
+      search.fits[at],
+    )
+    and search.gaps[at].from <= search.fits[at]
+    and @timelines[machine].is_free_throughout(need_of(job), search.gaps[at])
+}
+
 proof fn fits_if_free(schedule: Schedule, machine: Int, need: Room, start: Second, length: Int) {
   require 0 <= machine < schedule.timelines.size, need != no_room
   claim schedule.timelines[machine].fits(need, start, length)
@@ -143,5 +191,29 @@ proof fn too_few_are_free(
     if schedule.layout().is_free(machine, need, start, job.minutes * 60) { fits[i] <= start }
   } by {
     fits_if_free(schedule, machine, need, start, job.minutes * 60)
+  }
+}
+
+proof fn booking_frees_nothing(
+  before: Layout,
+  added: Booking,
+  after: Layout,
+  machines: [Size],
+  job: Request,
+) {
+  require after.bookings == before.bookings + [added]
+  require after.capacities == before.capacities, after.closures == before.closures
+  claim every start: Int {
+    if after.could_start_on(machines, job, need_of(job), start) {
+      before.could_start_on(machines, job, need_of(job), start)
+    }
+  }
+
+  prove every start: Int {
+    every machine in machines {
+      if after.is_free(machine, need_of(job), start, job.minutes * 60) {
+        before.is_free(machine, need_of(job), start, job.minutes * 60)
+      }
+    }
   }
 }
