@@ -470,3 +470,22 @@ test "a machine isn't left out if it takes two periods to close it throughout th
   told = ask(busy_but_for_c([disk(0, minute(5 * hour)), disk(5 * hour, none)]), hour)
   expect told.obstacle == :maintenance(Period { name: "disk", until: minute(5 * hour) })
 }
+
+test "a job waits for the next of 5,000 nightly periods, in whatever order they're listed" {
+  var nights = List.filled_by(5000, days => {
+    from = (10 - 24 * days) * hour
+    Maintenance { ..power_work(from, from + 30), name: "nightly" }
+  })
+
+  var rng = random.new(1)
+  match each("newest first", "oldest first", "shuffled") {
+    "oldest first" => nights.reverse()
+    "shuffled" => rng.shuffle(edit nights)
+    else => {}
+  }
+
+  told = ask(cluster_with([], nights), 11 * hour)
+  expect told.start == minute(10 * hour + 30)
+  expect told.obstacle == :maintenance(Period { name: "nightly", until: told.start })
+  expect told.alternatives == [Alternative { job: job_of(10 * hour), start: minute(0) }]
+}

@@ -317,9 +317,46 @@ def check_any_arrays(seed):
         ask_in_time(TASK)
 
 
+def save_idle(minute, maintenance):
+    save_snapshot(minute, machines=NODES, running=[], queued=[], maintenance=maintenance)
+
+
+def check_quiet_reload(minute, maintenance):
+    """An easy question is answered within a second, all the while until the new file is in use."""
+    save_idle(minute, maintenance)
+    deadline = time.monotonic() + TAKE_UP
+    while True:
+        asked = time.monotonic()
+        told = ask(TASK)
+        assert time.monotonic() - asked < 1, "the server stopped answering"
+        assert time.monotonic() < deadline, "the new snapshot wasn't taken up in time"
+        assert told["start"] == told["now"], told
+        if told["snapshot_at"] == stamp(minute):
+            return
+        time.sleep(0.05)
+
+
+def check_nightly(order):
+    """Half an hour each night closes the whole cluster, and all but the next of those are over."""
+    nights = [
+        {"name": "nightly", "from": stamp(600 - 1440 * days), "until": stamp(630 - 1440 * days)}
+        for days in order
+    ]
+    save_idle(-1, [])
+    with serving("starting idle"):
+        timed("reloading 5,000 nights", lambda: check_quiet_reload(0, nights))
+        told = ask(TASK | {"minutes": 660})
+        assert told["start"] == stamp(630), told
+        assert told["obstacle"] == {"type": "maintenance", "name": "nightly", "until": stamp(630)}
+    with serving("starting on 5,000 nights"):
+        ask_in_time(TASK)
+
+
+for order in [range(5000), range(5000)[::-1], random.Random(1).sample(range(5000), 5000)]:
+    check_nightly(order)
+check_arrays()
 for seed in range(1, 4):
     check_any_arrays(seed)
-check_arrays()
 check_too_large_file()
 save_snapshot(0, file_size=MAX_FILE_SIZE)
 server = subprocess.Popen(SERVE, stdout=subprocess.PIPE)
