@@ -352,6 +352,35 @@ def check_nightly(order):
         ask_in_time(TASK)
 
 
+def check_any_calendar(seed):
+    """Periods may be past or to come, apart, overlapping, nested or endless, and in any order."""
+    rng = random.Random(seed)
+    names = [node["name"] for node in NODES]
+    shapes = {
+        "apart": lambda i: (1000 + 60 * i, 1030 + 60 * i),
+        "overlapping": lambda i: (1000 + i, 7000 + i),
+        "nested": lambda i: (1000 + i, 12_000 - i),
+        "endless": lambda i: (1000 + i, None),
+        "past": lambda i: (-60 * i - rng.randint(11, 10 ** rng.randint(2, 6)), -60 * i - 10),
+    }
+    save_idle(-len(shapes), [])
+    with serving("starting idle"):
+        for minute, (what, shape) in enumerate(shapes.items(), 1 - len(shapes)):
+            order = rng.choice([range(5000), range(5000)[::-1], rng.sample(range(5000), 5000)])
+            periods = [
+                {
+                    "name": what,
+                    "machines": rng.sample(names, 500) if rng.random() < 0.1 else None,
+                    "from": stamp(begins),
+                    "until": ends and stamp(ends),
+                }
+                for begins, ends in map(shape, order)
+            ]
+            timed(f"reloading periods that are {what}", lambda: check_quiet_reload(minute, periods))
+
+
+for seed in range(1, 3):
+    check_any_calendar(seed)
 for order in [range(5000), range(5000)[::-1], random.Random(1).sample(range(5000), 5000)]:
     check_nightly(order)
 check_arrays()
