@@ -73,7 +73,8 @@ questions in progress turns away others on its login machine.
 ## The snapshot
 
 Have the scheduler's export write a new file and rename it over the old one. The server looks every
-two seconds. If a new file is bad, it logs why and keeps the last good one.
+two seconds, and answers from the last good snapshot until it has replayed the new one. If a new
+file is bad, it logs why and keeps the one in use.
 
 - `queued` is in order of priority, across all partitions, and `minutes` and `ends_at` are time
   limits.

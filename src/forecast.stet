@@ -3,7 +3,7 @@ part proofs/forecast
 
 import time { Timestamp }
 import ./meaning {
-  end_of_run, has_machines, has_maintenance, has_running, is_before_queue, rounded_down,
+  are_closures_of, end_of_run, has_machines, has_running, is_before_queue, rounded_down,
 }
 import ./partition { Partition, Partitions }
 import ./request { Request }
@@ -24,30 +24,24 @@ pub type Forecast {
 }
   // It has all of its snapshot's machines, partitions, running jobs, maintenance and queue, and
   // nothing else.
-  claim are_read_from(@source, @taken_at, @with_running, @with_maintenance)
+  claim @taken_at == rounded_down(@source.taken_at)
+  claim is_before_queue(@with_running.layout(), @source, [])
+  claim is_before_queue(@with_maintenance.layout(), @source, @source.maintenance)
   claim is_replay(@with_maintenance.layout(), @source.queued, @taken_at, @with_queue.layout())
 
-// A snapshot that has no flaw, and whose queue is still to be replayed.
+// A snapshot that has no flaw, and whose maintenance and queue are still to be replayed.
 pub type Checked {
   pub readonly source: ProofOnly<Snapshot>,
   taken_at: Second,
   with_running: Schedule,
-  with_maintenance: Schedule,
+  closures: List<Closure>,
   queued: List<Request>,
 }
-  claim are_read_from(@source, @taken_at, @with_running, @with_maintenance)
+  claim @taken_at == rounded_down(@source.taken_at)
+  claim is_before_queue(@with_running.layout(), @source, [])
+  claim are_closures_of(@closures, @source, @source.maintenance)
+  claim schedule.are_closures_on(@closures, @source.machines.size)
   claim @queued == @source.queued
-
-pub spec fn are_read_from(
-  cluster: Snapshot,
-  taken_at: Int,
-  with_running: Schedule,
-  with_maintenance: Schedule,
-) -> Bool {
-  taken_at == rounded_down(cluster.taken_at)
-    and is_before_queue(with_running.layout(), cluster, [])
-    and is_before_queue(with_maintenance.layout(), cluster, cluster.maintenance)
-}
 
 // Why a snapshot can't be right. `entry` says where, as in "running[3]".
 pub type Flaw =
@@ -240,24 +234,23 @@ fn book_running(edit plan: Schedule, cluster: Snapshot, directory: Directory) {
   }
 }
 
-fn close_for_maintenance(edit plan: Schedule, cluster: Snapshot, directory: Directory) {
-  proved require directory.lists(cluster.machines) and plan.closures.is_empty()
-  proved require plan.capacities.size == cluster.machines.size
-  claim plan.capacities == old plan.capacities and plan.bookings == old plan.bookings
-  claim plan.partitions.all == old plan.partitions.all
+fn closures_of(cluster: Snapshot, directory: Directory) -> List<Closure> {
+  proved require directory.lists(cluster.machines)
   claim succeeds
     == every period in cluster.maintenance { meaning.is_sound_period(period, cluster.machines) }
-  claim if succeeds { has_maintenance(plan.layout(), cluster, cluster.maintenance) }
+  claim if succeeds { are_closures_of(result, cluster, cluster.maintenance) }
 
+  var closures = List<Closure>()
   for index, period in cluster.maintenance {
-    invariant has_maintenance(plan.layout(), cluster, cluster.maintenance[..index])
+    invariant are_closures_of(closures, cluster, cluster.maintenance[..index])
     invariant every earlier in cluster.maintenance[..index] {
       meaning.is_sound_period(earlier, cluster.machines)
     }
 
-    closure = closure_of(period, directory, "maintenance[{index}]")
-    plan.close(closure)
+    closures.push(closure_of(period, directory, "maintenance[{index}]"))
   }
+
+  closures
 }
 
 // Whether `after` is `before` with the queue added: each job in turn at its first place behind
@@ -316,15 +309,13 @@ pub fn check(cluster: Snapshot) -> Checked fails Flaw {
     gpus: u32(each.gpus),
   })
 
-  var plan = Schedule.new(capacities, partitions)
-  book_running(edit plan, cluster, directory)
-  with_running = plan
-  close_for_maintenance(edit plan, cluster, directory)
+  var with_running = Schedule.new(capacities, partitions)
+  book_running(edit with_running, cluster, directory)
   Checked {
     source: proof_only(cluster),
     taken_at,
     with_running,
-    with_maintenance: plan,
+    closures: closures_of(cluster, directory),
     queued: cluster.queued,
   }
 }
@@ -334,13 +325,15 @@ pub fn Checked.replay(self) -> Forecast {
   claim never panics
   claim terminates
 
-  var with_queue = @with_maintenance
+  var with_maintenance = @with_running
+  with_maintenance.close(@closures)
+  var with_queue = with_maintenance.duplicate()
   book_queue(edit with_queue, @queued, @taken_at)
   Forecast {
     source: @source,
     taken_at: @taken_at,
     with_running: @with_running,
-    with_maintenance: @with_maintenance,
+    with_maintenance,
     with_queue,
   }
 }

@@ -15,13 +15,18 @@ pub fn Holder.get(self) -> Frozen<Forecast> { @current }
 
 pub fn Holder.set(edit self, take next: Frozen<Forecast>) { @current = next }
 
-fn read_checked(file: Path) -> Checked {
-  claim if succeeds {
-    last snapshot.read(file) returned cluster and result.source == cluster
+fn refusal(reason: LogLine) -> settings.Invalid { settings.invalid("--snapshot", reason) }
+
+// Checks the file on another thread, so that questions are answered meanwhile. Returns none if it's
+// canceled.
+fn read_checked(file: Path) -> Frozen<Checked>? {
+  claim if succeeds and result is some(checked) {
+    last snapshot.read(file) returned cluster and checked.source == cluster
   }
 
-  forecast.check(snapshot.read(file)) catch Flaw(flaw) {
-    fail settings.invalid("--snapshot", "{flaw}")
+  cluster = snapshot.read(file)
+  cores.compute(() => Frozen.of(forecast.check(cluster))) catch Flaw(flaw) {
+    fail refusal("{flaw}")
   }
 }
 
@@ -30,7 +35,8 @@ pub fn load(file: Path) -> Holder {
     last snapshot.read(file) returned cluster and result.current.source == cluster
   }
 
-  Holder { current: Frozen.of(read_checked(file).replay()) }
+  checked = forecast.check(snapshot.read(file)) catch Flaw(flaw) { fail refusal("{flaw}") }
+  Holder { current: Frozen.of(checked.replay()) }
 }
 
 // Runs until it's canceled. A reload fails if the file changes during its read, so the replay comes
@@ -40,7 +46,8 @@ pub fn follow(file: Path) {
     [file],
     check_interval,
     _ => read_checked(file),
-    checked => {
+    found => {
+      checked = found else return
       if cores.compute(() => Frozen.of(checked.replay())) is some(next) { Latest.set(next) }
     },
   )

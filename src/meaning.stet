@@ -198,9 +198,13 @@ pub spec fn is_closure_of(closure: Closure, period: Maintenance, machines: [Mach
     and every i, machine in machines { closure.machines.has(i) == covers(period, machine) }
 }
 
-pub spec fn has_maintenance(plan: Layout, cluster: Snapshot, periods: [Maintenance]) -> Bool {
-  plan.closures.size == periods.size
-    and every i, period in periods { is_closure_of(plan.closures[i], period, cluster.machines) }
+pub spec fn are_closures_of(
+  closures: [Closure],
+  cluster: Snapshot,
+  periods: [Maintenance],
+) -> Bool {
+  closures.size == periods.size
+    and every i, period in periods { is_closure_of(closures[i], period, cluster.machines) }
 }
 
 // Whether a plan has the snapshot's machines, partitions and running jobs, and these periods, and
@@ -209,7 +213,7 @@ pub spec fn is_before_queue(plan: Layout, cluster: Snapshot, periods: [Maintenan
   has_machines(plan, cluster.machines)
     and are_partitions_of(plan.partitions, cluster)
     and has_running(plan, cluster, cluster.running)
-    and has_maintenance(plan, cluster, periods)
+    and are_closures_of(plan.closures, cluster, periods)
 }
 
 pub spec fn has_no_repeats(machines: [Machine]) -> Bool {

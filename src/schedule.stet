@@ -59,6 +59,14 @@ pub spec fn is_closed(closures: [Closure], machine: Int, second: Int) -> Bool {
   closures.any(each => each.machines.has(machine) and each.span.from <= second < each.span.until)
 }
 
+// Whether each of these lasts for some time, and is on machines that a cluster of this size has.
+pub spec fn are_closures_on(closures: [Closure], cluster_size: Int) -> Bool {
+  every closure in closures {
+    closure.span.from < closure.span.until
+      and every machine in closure.machines { machine < cluster_size }
+  }
+}
+
 // What a schedule says, without its index. Claims use this to speak of a schedule as it was before
 // some of its jobs were booked.
 pub data Layout {
@@ -251,6 +259,13 @@ pub fn Schedule.new(capacities: [Room], take partitions: Partitions) -> Schedule
     closures: [],
     timelines: capacities.map(room => Timeline.new(room)),
   }
+}
+
+// Copies one timeline at a time, so that a server with one core can answer questions in between.
+pub fn Schedule.duplicate(self) -> Schedule {
+  claim result.layout() == @layout()
+
+  Schedule { ..self, timelines: @timelines.map(line => copy line) }
 }
 
 pub fn need_of(job: Request) -> Room {
@@ -611,25 +626,39 @@ fn Schedule.refit(self, edit search: Search, machines: [Size], job: Request, tak
 }
 
 // What's already booked stays, since a job may be running when its machine's maintenance begins.
-pub fn Schedule.close(edit self, take closure: Closure) {
-  require closure.span.from < closure.span.until
-  require every machine in closure.machines { machine < @capacities.size }
-  claim @closures == old @closures + [closure] and @capacities == old @capacities
+pub fn Schedule.close(edit self, take closures: List<Closure>) {
+  proved require @closures.is_empty(), are_closures_on(closures, @capacities.size)
+  claim @closures == old closures and @capacities == old @capacities
   claim @bookings == old @bookings and @partitions.all == old @partitions.all
 
-  spec lines = @timelines
-  for done, machine in closure.machines {
-    invariant @timelines.size == lines.size
-    invariant every i in 0..lines.size {
-      if closure.machines[..done].has(i) {
-        is_index_of(@timelines[i], i, @capacities[i], @bookings, @closures + [closure])
-      } else {
-        identical(@timelines[i], lines[i])
-      }
+  // A new step moves all those after it. In the order of their ends, no closure leaves any there.
+  var by_end = copy closures
+  by_end.sort_by_int(closure => closure.span.until)
+  for closed, closure in by_end {
+    invariant @timelines.size == @capacities.size and every i, line in @timelines {
+      is_index_of(line, i, @capacities[i], @bookings, by_end[..closed])
     }
 
-    @timelines[machine].close(closure.span)
+    spec lines = @timelines
+    for done, machine in closure.machines {
+      invariant @timelines.size == lines.size
+      invariant every i in 0..lines.size {
+        if closure.machines[..done].has(i) {
+          is_index_of(@timelines[i], i, @capacities[i], @bookings, by_end[..closed + 1])
+        } else {
+          identical(@timelines[i], lines[i])
+        }
+      }
+
+      @timelines[machine].close(closure.span)
+    }
   }
 
-  @closures.push(closure)
+  prove every machine: Size {
+    every second: Int {
+      is_closed(by_end, machine, second) == is_closed(closures, machine, second)
+    }
+  }
+
+  @closures = closures
 }

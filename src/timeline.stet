@@ -122,7 +122,7 @@ fn Timeline.split_at(edit self, second: Second) -> Size {
   at + 1
 }
 
-// Leaves nothing free throughout `span`.
+// Leaves nothing free throughout `span`, which becomes one step.
 pub fn Timeline.close(edit self, span: Span) {
   require span.from < span.until
   claim every second: Second {
@@ -131,7 +131,8 @@ pub fn Timeline.close(edit self, span: Span) {
 
   first = @split_at(span.from)
   end = @split_at(span.until)
-  for i in first..end { @steps[i].free = no_room }
+  @steps.remove_range(first + 1, end)
+  @steps[first].free = no_room
 }
 
 pub fn Timeline.reserve(edit self, need: Room, span: Span) {
