@@ -738,3 +738,42 @@ test "a gap of under 15m is offered to the minute, if 15m would be more or no so
     }
   })
 }
+
+// Like `pair_with`, but taken this long after 08:00.
+fn pair_taken(offset: Duration, work: Str = "") -> Text {
+  pair_with(work).replace("\"taken_at\": \"{at("08:00")}", "\"taken_at\": \"{after(offset)}")
+}
+
+// Replaces the file, and asks once the server has had time to read it.
+fn estimate_after_export(snapshot: Str) -> Estimate {
+  write_file("cluster.json", snapshot)
+  wait(5s)
+  estimate_for(Request { machines: 1, processors: 8, memory_mib: 1024, minutes: 60 })
+}
+
+test "an older snapshot is logged and left, and one from the same time is taken up" {
+  with_snapshot(pair_taken(-1m, running_member([run_on("ab", after(10h - 1m), 8)])), () => {
+    since = checkpoint()
+    kept = estimate_after_export(pair_taken(-10m))
+    expect kept.start == after(10h - 1m) and kept.snapshot_at == after(-1m)
+    expect since.was_logged("earlier than that of the snapshot in use")
+
+    told = estimate_after_export(pair_taken(-1m))
+    expect told.start == told.now
+  })
+}
+
+test "a snapshot that's dated in the future doesn't lock out a good one" {
+  with_snapshot(pair_taken(24h), () => {
+    told = estimate_after_export(pair_taken(-1m))
+    expect told.start == told.now and told.snapshot_at == after(-1m)
+  })
+}
+
+test "snapshots' times are compared in whole seconds" {
+  (offset, is_taken_up) = each((-1m, true), (-1m - 1ms, false))
+  with_snapshot(pair_taken(-1m + 900ms, running_member([run_on("ab", after(10h), 8)])), () => {
+    told = estimate_after_export(pair_taken(offset))
+    expect told.start == if is_taken_up { told.now } else { after(10h) }
+  })
+}
