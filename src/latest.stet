@@ -1,8 +1,10 @@
 // Holds the forecast for the latest good snapshot, and replaces it when the file changes.
 import cores
 import settings
+import time { Timestamp }
 import ./forecast { Checked, Flaw, Forecast }
 import ./snapshot
+import ./timeline { second_of }
 
 const check_interval = 2s
 
@@ -42,6 +44,13 @@ pub fn load(file: Path) -> Holder {
 // Runs until it's canceled. A reload fails if the file changes during its read, so the replay comes
 // after that. Otherwise a queue that takes longer to replay than to export would never be taken up.
 pub fn follow(file: Path) {
+  // It never goes back to an older snapshot, unless the one in use is dated in the future.
+  claim before Latest.set(next) {
+    last Latest.get() returned held
+      and (next.taken_at >= held.taken_at
+        or (last Clock.now() returned moment and held.taken_at > second_of(Timestamp.of(moment))))
+  }
+
   settings.on_reload(
     [file],
     check_interval,

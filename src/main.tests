@@ -1,10 +1,11 @@
 // These tests run the real main on a simulated network and clock.
 import json
+import random
 import tasks
 import time { Timestamp }
 import server/scenarios {
-  checkpoint, move_clock, run_command, send_sigterm, start_command, udp_connect_to, udp_listen_at,
-  wait, write_bytes, write_file,
+  checkpoint, move_clock, reload_config, run_command, send_sigterm, start_command, udp_connect_to,
+  udp_listen_at, wait, write_bytes, write_file,
 }
 import ./clusters
 import ./obstacle { Period }
@@ -775,5 +776,23 @@ test "snapshots' times are compared in whole seconds" {
   with_snapshot(pair_taken(-1m + 900ms, running_member([run_on("ab", after(10h), 8)])), () => {
     told = estimate_after_export(pair_taken(offset))
     expect told.start == if is_taken_up { told.now } else { after(10h) }
+  })
+}
+
+test "whatever is exported, the server only goes back from a snapshot that's in the future" (
+  seed: u64,
+) {
+  var rng = random.new(seed)
+  with_snapshot(pair_taken(0s), () => {
+    var in_use = at("08:00")
+    for _ in 0..8 {
+      // The clock goes both ways, and its second is often that of a snapshot.
+      clock = after(1s * rng.between(-2, 3))
+      move_clock(clock.moment() - Clock.now().round_down(1ms))
+      offset = 1s * rng.between(-3, 3)
+      reload_config([("cluster.json", pair_taken(offset + 1ms * rng.below(1000)))])
+      if after(offset) >= in_use or in_use > clock { in_use = after(offset) }
+      expect estimate_for(one_hour).snapshot_at == in_use
+    }
   })
 }
