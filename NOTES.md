@@ -19,6 +19,8 @@ None.
 10. With no partitions or GPUs, a reply has nothing about them.
 11. A machine that one period closes from the beginning of my wait until after my start is never the
     reason that I'm given for waiting.
+12. While the server runs, it never goes back to an older snapshot, unless the one in use is dated
+    in the future.
 
 ## Other rules
 - Every queued job holds its place (conservative backfilling).
@@ -50,6 +52,9 @@ None.
   partition, or a name for a partition that's repeated or isn't 1 to 24 ASCII letters, digits, - or
   _. At startup that's exit code 2. If the server is started with STET_UNKNOWN_KEYS=warn, an unknown
   key is only logged, and what's in it is left out.
+- Whether a file is older than the snapshot in use, and whether that's in the future, both go by
+  whole seconds. A file that's refused for being older is tried again, and logged again, like a bad
+  one.
 - A running job or maintenance whose `machines` is an empty list is on no machine.
 - A job is too large if too few machines in its partition have the processors, memory and GPUs for
   it. If it isn't, but is over the partition's limit, it's too long. The rules below are for any

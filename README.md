@@ -74,7 +74,9 @@ questions in progress turns away others on its login machine.
 
 Have the scheduler's export write a new file and rename it over the old one. The server looks every
 two seconds, and answers from the last good snapshot until it has replayed the new one. If a new
-file is bad, it logs why and keeps the one in use.
+file is bad, it logs why and keeps the one in use. It does the same if the file's `taken_at` is in
+an earlier second than that of the snapshot in use, unless that one is dated later than the server's
+clock.
 
 - `queued` is in order of priority, across all partitions, and `minutes` and `ends_at` are time
   limits.
@@ -219,6 +221,8 @@ a tenth of the wait.
 - An estimate is for the job that was sent, on the schedule that's in use, at the clock's time.
   A job in an unknown partition never gets one.
 - Answering a question can't replace the schedule or touch a file.
+- The schedule in use is never replaced by that of an older snapshot, unless it was dated later than
+  the clock when that file was read.
 - A datagram gets at most one reply, which is no larger than it was.
 
 **Only tested:**

@@ -32,7 +32,7 @@ pub type Forecast {
 // A snapshot that has no flaw, and whose maintenance and queue are still to be replayed.
 pub type Checked {
   pub readonly source: ProofOnly<Snapshot>,
-  taken_at: Second,
+  pub readonly taken_at: Second,
   with_running: Schedule,
   closures: List<Closure>,
   queued: List<Request>,
@@ -321,7 +321,7 @@ pub fn check(cluster: Snapshot) -> Checked fails Flaw {
 }
 
 pub fn Checked.replay(self) -> Forecast {
-  claim result.source == @source
+  claim result.source == @source and result.taken_at == @taken_at
   claim never panics
   claim terminates
 

@@ -4,7 +4,7 @@ import settings
 import time { Timestamp }
 import ./forecast { Checked, Flaw, Forecast }
 import ./snapshot
-import ./timeline { second_of }
+import ./timeline { Second, second_of, timestamp_of }
 
 const check_interval = 2s
 
@@ -41,6 +41,25 @@ pub fn load(file: Path) -> Holder {
   Holder { current: Frozen.of(checked.replay()) }
 }
 
+// A slow export may finish after a later one. But any file may replace a snapshot that's dated in
+// the future, so that a wrong date can't lock good files out.
+fn check_not_older(taken_at: Second) {
+  in_use = Latest.get().taken_at
+  now = second_of(Timestamp.of(Clock.now()))
+  if taken_at < in_use <= now {
+    fail refusal("taken_at is earlier than that of the snapshot in use, {timestamp_of(in_use)}")
+  }
+}
+
+// This is on another thread too, and returns none if it's canceled.
+fn replay(checked: Checked) -> Frozen<Forecast>? {
+  claim if result is some(next) { next.taken_at == checked.taken_at }
+
+  next = try cores.compute(() => Frozen.of(checked.replay()))
+  prove next.source == checked.source
+  next
+}
+
 // Runs until it's canceled. A reload fails if the file changes during its read, so the replay comes
 // after that. Otherwise a queue that takes longer to replay than to export would never be taken up.
 pub fn follow(file: Path) {
@@ -54,10 +73,13 @@ pub fn follow(file: Path) {
   settings.on_reload(
     [file],
     check_interval,
-    _ => read_checked(file),
+    _ => {
+      found = read_checked(file)
+      if found is some(checked) { check_not_older(checked.taken_at) }
+      found
+    },
     found => {
-      checked = found else return
-      if cores.compute(() => Frozen.of(checked.replay())) is some(next) { Latest.set(next) }
+      if found is some(checked) and replay(checked.value) is some(next) { Latest.set(next) }
     },
   )
 }

@@ -133,11 +133,8 @@ test "researchers who ask at once all get the same place, and the snapshot is le
 }
 
 test "researchers who ask during a reload each get their own answer, from one snapshot" {
-  with_server(running_on_a, () => {
-    write_file(
-      "cluster.json",
-      snapshot_with(running_on_a.replace("T10:00", "T09:00")).replace("T08:00", "T07:59"),
-    )
+  with_snapshot(snapshot_with(running_on_a).replace("T08:00", "T07:59"), () => {
+    write_file("cluster.json", snapshot_with(running_on_a.replace("T10:00", "T09:00")))
     var histories = simulate(only: [], () => tasks.map_index(4, i => {
       job = Request { ..one_hour, minutes: 60 + i }
       List.filled_by(5, _ => {
@@ -150,7 +147,7 @@ test "researchers who ask during a reload each get their own answer, from one sn
 
     for edit history in histories {
       history.dedup()
-      expect history == [(at("08:00"), at("10:00")), (at("07:59"), at("09:00"))]
+      expect history == [(at("07:59"), at("10:00")), (at("08:00"), at("09:00"))]
     }
   })
 }
