@@ -793,3 +793,30 @@ test "whatever is exported, the server only goes back from a snapshot that's in 
     }
   })
 }
+
+const small_and_big = `
+  , "partitions": [{"name": "small", "machines": ["a"]}, {"name": "big", "machines": ["b"]}]
+  `
+
+const job_member = `"job": {"machines": 1, "processors": 8, "memory_mib": 1024, "minutes": 60}`
+
+const refused_for_member =
+  `{"id":1,"answer":{"type":"refused","reason":"a question may have only \"id\" and \"job\""}}`
+
+// Sends an object with these members, padded as a question is.
+fn send_members(members: [Text]) -> Text {
+  text = "\{{members.join(", ")}}"
+  send("client", text + " ".repeat(1200 - text.size))
+}
+
+test "a question with a member beside its job is refused" {
+  with_snapshot(pair_with(small_and_big + running_member([run_on("b", after(10h), 8)])), () => {
+    for beside in [`"partition": "big"`, `"gpus": 2`] {
+      expect send_members([`"id": 1`, job_member, beside]) == refused_for_member
+    }
+
+    inside = Request { machines: 1, processors: 8, memory_mib: 1024, minutes: 60, partition: "big" }
+    expect estimate_for(inside).start == after(10h)
+    expect send_members([`"id": 1`, `"answer": {"type": "refused", "reason": "x"}`]) == ""
+  })
+}
