@@ -820,3 +820,35 @@ test "a question with a member beside its job is refused" {
     expect send_members([`"id": 1`, `"answer": {"type": "refused", "reason": "x"}`]) == ""
   })
 }
+
+test "any other members have a question refused, and never make one of what isn't" (
+  name: Text,
+  seed: u64,
+) {
+  var rng = random.new(seed)
+  names = [
+    json.quote("{name.first_bytes(20)}_"),
+    `""`,
+    `"ID"`,
+    `"answer"`,
+    `"\ud800"`,
+    json.quote("x".repeat(300)),
+  ]
+  values = ["null", "0", `"big"`, "[]", `{"id": 2, "id": 3}`]
+  others = List.filled_by(rng.between(1, 3), _ => "{names[rng.below(6)]}: {values[rng.below(5)]}")
+  with_server("", () => {
+    for own in [[`"id": 1`, job_member][..], [`"id": 1`][..], [job_member][..]] {
+      var members = others + own.map(member => "{member}")
+      rng.shuffle(edit members)
+      expect send_members(members) == if own.size == 2 { refused_for_member } else { "" }
+    }
+  })
+}
+
+test "a question with no other member is answered, however it's written" {
+  with_server("", () => {
+    for id in [`"id": 1`, `"id": 1.0`, `"\u0069d": 1`] {
+      expect send_members([job_member, id]).starts_with(`{"id":1,"answer":{"type":"estimate"`)
+    }
+  })
+}
