@@ -123,7 +123,7 @@ it's being worked on share its one reply.
 ```
 
 The job may also have `gpus` and `partition`. It's `refused` if the snapshot has no such
-partition.
+partition, or if there's any other member, in the job or beside it.
 
 The reply is `{"id": 7, "answer": {"type": …}}`, with one of these types:
 

@@ -17,7 +17,7 @@ const max_in_progress = 256
 data Datagram { sender: net.Peer, bytes: List<u8> }
 
 // Returns none for a copy of a question that's in progress, since one reply will do for both.
-fn answer(question: Question, sender: net.Peer) -> Answer? {
+fn answer(question: Question, datagram: Datagram) -> Answer? {
   // An estimate is for the job that was sent, on the forecast that's in use, at the clock's time.
   claim if result is some(:estimate(told)) {
     any advice.estimate returned made { identical(made, told) }
@@ -35,12 +35,17 @@ fn answer(question: Question, sender: net.Peer) -> Answer? {
     return :refused(Refusal { reason: "{e}" })
   }
 
+  // So would one that ignored a part that was put beside the job.
+  json.parse(datagram.bytes).deny_unknown_names(["id", "job"]) catch _ {
+    return :refused(Refusal { reason: `a question may have only "id" and "job"` })
+  }
+
   current = Latest.get()
   if current.unknown_partition(job) is some(name) {
     return :refused(Refusal { reason: "there's no partition named {name}" })
   }
 
-  endpoint = sender.endpoint() else panic("a UDP sender has an address")
+  endpoint = datagram.sender.endpoint() else panic("a UDP sender has an address")
   _turn = match Turns.begin(Asked { sender: endpoint, id: question.id, job }) {
     :granted(turn) => turn
     :already_begun => return none
@@ -68,7 +73,7 @@ fn handle_datagram(socket: net.Socket, datagram: Datagram) {
 
   // Reply only to questions. Two servers that refused each other's replies would never stop.
   question = json.decode<Question>(datagram.bytes) catch _ { return }
-  told = answer(question, datagram.sender) else return
+  told = answer(question, datagram) else return
   reply = Reply { id: question.id, answer: told }
   text = protocol.encode_reply(reply, datagram.bytes.size) else return
   _ = Udp.reply(socket, datagram.sender, text)  // If it's lost, the client asks again.
