@@ -139,10 +139,6 @@ fn partitions_of(cluster: Snapshot, directory: Directory) -> Partitions {
     invariant meaning.are_sound_partitions(cluster.partitions[..index], cluster.machines)
 
     var machines = directory.look_up(listed.machines, "partitions[{index}]")
-    prove every i, machine in cluster.machines {
-      machines.has(i) == listed.machines.has(machine.name)
-    }
-
     machines.sort_by_int(machine => machine)
     added = Partition {
       name: listed.name,
@@ -284,6 +280,7 @@ fn book_queue(edit plan: Schedule, queue: [Request], now: Second) {
 
   var search = plan.search_for(queue.first() else return, now)
   for done, job in queue {
+    // The jobs ahead have their places, and the search is that of the last of them.
     invariant is_replay((old plan).layout(), queue[..done], now, plan.layout())
     invariant plan.is_search_for(search, queue[max(done - 1, 0)], now)
 

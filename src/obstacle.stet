@@ -308,6 +308,7 @@ pub fn main_obstacle(latest: Forecast, job: Request, earliest: Second) -> Obstac
 
   own = latest.with_queue.partition_of(job) else panic("the server refuses an unknown partition")
   machines_large_enough = latest.with_queue.suitable_for(job).count(each => each)
+  prove machines_large_enough == large_enough  // This keeps the proof quick.
   if machines_large_enough < job.machines {
     return :too_large(TooLarge { machines_large_enough, partition: own.name })
   }

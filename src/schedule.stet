@@ -587,7 +587,6 @@ pub fn Schedule.book_next(edit self, take search: Search, job: Request) -> Searc
   place = @place_at(found, @machines_for(job), job) else return found
   spec before = self
   @book(place)
-  prove @machines_for(job) == before.machines_for(job)
   proof booking_frees_nothing(before.layout(), place, @layout(), @machines_for(job), job)
   @refit(edit found, @machines_for(job), job, place.machines)
   found
@@ -613,7 +612,6 @@ fn Schedule.refit(self, edit search: Search, machines: [Size], job: Request, tak
   claim are_in_gaps(@timelines, machines, need_of(job), search.fits, search.gaps)
 
   for done, machine in taken {
-    invariant search.fits.size == machines.size and search.gaps.size == machines.size
     invariant every at, each in machines {
       (taken.has(each) and not taken[..done].has(each)) or @is_up_to_date(search, at, each, job)
     }

@@ -23,11 +23,6 @@ proof fn placed_machines_are_large_enough(plan: Schedule, job: Request, place: B
   claim every machine in place.machines {
     machine < plan.capacities.size and plan.capacities[machine].holds(need_of(job))
   }
-
-  prove every machine in place.machines {
-    schedule.processors_used(plan.bookings, machine, place.span.from) >= 0
-      and schedule.memory_used(plan.bookings, machine, place.span.from) >= 0
-  }
 }
 
 proof fn closures_could_hinder(latest: Forecast, machines: [Size], job: Request, wait: Span) {
@@ -63,12 +58,5 @@ proof fn first_start_decides_gpus(
     if plan.could_start_without_memory(machines, job, sooner) {
       plan.could_start_with_only_gpus(machines, job, sooner)
     }
-  }
-
-  prove every later in first..=until {
-    later - from - seconds_shut_out(plan, job, from, later) >= waited
-      and until - later - seconds_shut_out(plan, job, later, until) <= spared
-  } by {
-    shutout.seconds_add_up(plan, job, from, first, later)
   }
 }

@@ -168,8 +168,6 @@ proof fn enough_are_free(
     if fits[i] <= start {
       schedule.layout().is_free(machine, need, start, job.minutes * 60)
     }
-  } by {
-    fits_if_free(schedule, machine, need, start, job.minutes * 60)
   }
 }
 

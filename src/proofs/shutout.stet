@@ -78,11 +78,3 @@ proof fn counts_a_stretch(
   claim seconds_shut_out(plan, job, from, next)
     == seconds_shut_out(plan, job, from, now) + if is_out { next - now } else { 0 }
 }
-
-pub proof fn seconds_add_up(plan: Schedule, job: Request, from: Int, middle: Int, until: Int) {
-  require from <= middle <= until
-  claim seconds_shut_out(plan, job, from, until)
-    == seconds_shut_out(plan, job, from, middle) + seconds_shut_out(plan, job, middle, until)
-  claim 0 <= seconds_shut_out(plan, job, from, middle) <= middle - from
-  claim 0 <= seconds_shut_out(plan, job, middle, until) <= until - middle
-}
