@@ -629,34 +629,43 @@ pub fn Schedule.close(edit self, take closures: List<Closure>) {
   claim @closures == old closures and @capacities == old @capacities
   claim @bookings == old @bookings and @partitions.all == old @partitions.all
 
-  // A new step moves all those after it. In the order of their ends, no closure leaves any there.
-  var by_end = copy closures
-  by_end.sort_by_int(closure => closure.span.until)
-  for closed, closure in by_end {
+  // It's several times quicker to finish one machine's timeline before beginning the next.
+  for machine, spans in spans_by_machine(closures, @capacities.size) {
     invariant @timelines.size == @capacities.size and every i, line in @timelines {
-      is_index_of(line, i, @capacities[i], @bookings, by_end[..closed])
+      is_index_of(
+        line,
+        i,
+        @capacities[i],
+        @bookings,
+        if i < machine { closures } else { @closures },
+      )
     }
 
-    spec lines = @timelines
-    for done, machine in closure.machines {
-      invariant @timelines.size == lines.size
-      invariant every i in 0..lines.size {
-        if closure.machines[..done].has(i) {
-          is_index_of(@timelines[i], i, @capacities[i], @bookings, by_end[..closed + 1])
-        } else {
-          identical(@timelines[i], lines[i])
-        }
-      }
-
-      @timelines[machine].close(closure.span)
-    }
-  }
-
-  prove every machine: Size {
-    every second: Int {
-      is_closed(by_end, machine, second) == is_closed(closures, machine, second)
-    }
+    @timelines[machine].close_all(spans)
   }
 
   @closures = closures
+}
+
+// For each machine, the spans in which it's closed.
+fn spans_by_machine(closures: [Closure], cluster_size: Size) -> List<List<Span>> {
+  proved require are_closures_on(closures, cluster_size)
+  claim result.size == cluster_size
+  claim every machine, spans in result { are_spans_of(spans, machine, closures) }
+
+  var all = List.filled(cluster_size, List<Span>())
+  for gathered, closure in closures {
+    invariant all.size == cluster_size
+      and every i, spans in all { are_spans_of(spans, i, closures[..gathered]) }
+
+    for done, machine in closure.machines {
+      invariant all.size == cluster_size and every i, spans in all {
+        are_spans_of(spans, i, closures[..gathered + Int(closure.machines[..done].has(i))])
+      }
+
+      all[machine].push(closure.span)
+    }
+  }
+
+  all
 }

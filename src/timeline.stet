@@ -123,7 +123,7 @@ fn Timeline.split_at(edit self, second: Second) -> Size {
 }
 
 // Leaves nothing free throughout `span`, which becomes one step.
-pub fn Timeline.close(edit self, span: Span) {
+fn Timeline.close(edit self, span: Span) {
   require span.from < span.until
   claim every second: Second {
     @free_at(second) == if span.has(second) { no_room } else { (old self).free_at(second) }
@@ -133,6 +133,31 @@ pub fn Timeline.close(edit self, span: Span) {
   end = @split_at(span.until)
   @steps.remove_range(first + 1, end)
   @steps[first].free = no_room
+}
+
+// Leaves nothing free in any of these spans.
+pub fn Timeline.close_all(edit self, spans: [Span]) {
+  proved require every span in spans { span.from < span.until }
+  claim every second: Second {
+    @free_at(second)
+      == if spans.any(span => span.has(second)) { no_room } else { (old self).free_at(second) }
+  }
+
+  // A new step moves all those after it. In the order of their ends, no span leaves any there.
+  var by_end = copy spans
+  by_end.sort_by_int(span => span.until)
+  for done, span in by_end {
+    invariant every second: Second {
+      @free_at(second)
+        == if by_end[..done].any(each => each.has(second)) {
+          no_room
+        } else {
+          (old self).free_at(second)
+        }
+    }
+
+    @close(span)
+  }
 }
 
 pub fn Timeline.reserve(edit self, need: Room, span: Span) {

@@ -19,6 +19,13 @@ spec fn is_index_of(
   }
 }
 
+// Whether none of these is empty, and they have just the seconds at which the machine is closed.
+spec fn are_spans_of(spans: [Span], machine: Size, closures: [Closure]) -> Bool {
+  (every span in spans { span.from < span.until }) and every second: Second {
+    spans.any(span => span.has(second)) == is_closed(closures, machine, second)
+  }
+}
+
 spec fn is_first_fit(line: Timeline, need: Room, length: Int, from: Second, fit: Second) -> Bool {
   fit >= from
     and (fit == end_of_time or line.fits(need, fit, length))
