@@ -105,9 +105,12 @@ though anyone may ask about it. Running jobs have no partition.
 
 The queue is replayed once for each snapshot. That took 1.5 s for 1,000 machines and 5,000 queued
 jobs, and 21 s and 55 MB for 2,000 machines and 20,000 jobs. The slowest question took 0.3 s.
+Identical jobs in a row, as in a job array, are much quicker: on 1,000 machines, 300,000 took 1 s
+and 860,000 took 3 s.
 Each period of maintenance costs time and memory for each of its machines. On 1,000 machines,
 100,000 periods of one machine each made a question take up to 4 s. With 5,000 for the whole cluster
-it took 7 s, and the server used 940 MB. So leave out those that are years away.
+it took 7 s. Those are replayed in under a second, in any order, but the server used 630 MB, and up
+to 1.8 GB once it had reloaded. So leave out those that are over, or years away.
 A job that waits is tried in every partition that may be suggested. With 1,000 partitions of 1,000
 machines a question took 0.3 s. With a file full of partitions it took 2 s, and the server used up
 to 1.4 GB.
@@ -236,7 +239,11 @@ a tenth of the wait.
   with a slow, separate scheduler's on generated clusters, with and without partitions and GPUs.
 - The JSON, with its limits on names, amounts and size, the members that it leaves out, and the
   reason that names an unknown partition.
-- That a new snapshot is taken up, and a bad one leaves the last good one in use.
+- That a question with an unknown member is refused.
+- That a new snapshot is taken up, that a bad one leaves the last good one in use, and that the
+  reason for leaving a bad or an older one is logged.
+- That large job arrays and 5,000 periods of maintenance are replayed within ten seconds, and that
+  easy questions are answered within a second while those periods are read.
 - The command's options, wording and retries, and the limit on each address.
 - That a question that's sent again takes no second turn, that an estimate comes within ten seconds
   on large snapshots, and that its work is dropped if it doesn't.
