@@ -9,6 +9,7 @@ import json
 import os
 import random
 import select
+import signal
 import socket
 import subprocess
 import sys
@@ -265,7 +266,7 @@ def serving(what):
         try:
             ready = timed(what, lambda: select.select([started.stdout], [], [], TAKE_UP)[0])
             assert ready and started.stdout.readline().startswith(b"listening"), what
-            yield
+            yield started
         finally:
             started.kill()
 
@@ -321,9 +322,8 @@ def save_idle(minute, maintenance):
     save_snapshot(minute, machines=NODES, running=[], queued=[], maintenance=maintenance)
 
 
-def check_quiet_reload(minute, maintenance):
+def check_quiet_reload(minute):
     """An easy question is answered within a second, all the while until the new file is in use."""
-    save_idle(minute, maintenance)
     deadline = time.monotonic() + TAKE_UP
     while True:
         asked = time.monotonic()
@@ -344,7 +344,8 @@ def check_nightly(order):
     ]
     save_idle(-1, [])
     with serving("starting idle"):
-        timed("reloading 5,000 nights", lambda: check_quiet_reload(0, nights))
+        save_idle(0, nights)
+        timed("reloading 5,000 nights", lambda: check_quiet_reload(0))
         told = ask(TASK | {"minutes": 660})
         assert told["start"] == stamp(630), told
         assert told["obstacle"] == {"type": "maintenance", "name": "nightly", "until": stamp(630)}
@@ -364,7 +365,7 @@ def check_any_calendar(seed):
         "past": lambda i: (-60 * i - rng.randint(11, 10 ** rng.randint(2, 6)), -60 * i - 10),
     }
     save_idle(-len(shapes), [])
-    with serving("starting idle"):
+    with serving("starting idle") as started:
         for minute, (what, shape) in enumerate(shapes.items(), 1 - len(shapes)):
             order = rng.choice([range(5000), range(5000)[::-1], rng.sample(range(5000), 5000)])
             periods = [
@@ -376,7 +377,9 @@ def check_any_calendar(seed):
                 }
                 for begins, ends in map(shape, order)
             ]
-            timed(f"reloading periods that are {what}", lambda: check_quiet_reload(minute, periods))
+            save_idle(minute, periods)
+            started.send_signal(signal.SIGHUP)  # This saves waiting for its next look at the file.
+            timed(f"reloading periods that are {what}", lambda: check_quiet_reload(minute))
 
 
 for seed in range(1, 3):
