@@ -194,7 +194,7 @@ test "a snapshot that can't be right is refused" {
 
   too_many_processors = [running("ab", 9), running("b", 1, processors: 1)]
   expect check(Snapshot { ..two, running: too_many_processors }) fails :overloaded("b")
-  too_much_memory = [running("a", 1, memory_mib: 8001)]
+  too_much_memory = [running("a", 1, memory_mib: 8193)]
   expect check(Snapshot { ..two, running: too_much_memory }) fails :overloaded("a")
   too_many_gpus = List.filled(2, running("a", 1, processors: 1, gpus: 1))
   expect check(Snapshot { ..cluster_of("a", gpus: 1), running: too_many_gpus }) fails :overloaded(

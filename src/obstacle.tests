@@ -21,7 +21,7 @@ test "a job that starts at once has no obstacle" {
 test "a job that's too large is told how many machines would do" {
   expect obstacle_on(cluster_of("ab"), job(3, 1))
     is some(:too_large(TooLarge { machines_large_enough: 2, partition: none }))
-  expect obstacle_on(cluster_of("ab"), job(1, 1, memory_mib: 8001))
+  expect obstacle_on(cluster_of("ab"), job(1, 1, memory_mib: 8193))
     is some(:too_large(TooLarge { machines_large_enough: 0, partition: none }))
   expect obstacle_on(cluster_of("ab", gpus: 1), job(1, 1, gpus: 2))
     is some(:too_large(TooLarge { machines_large_enough: 0, partition: none }))
@@ -38,13 +38,13 @@ test "a job may be too large for its partition, or else too long" {
 test "other jobs may hold the processors, or only the memory" {
   busy = Snapshot {
     ..cluster_of("a"),
-    running: [running("a", 30, processors: 4, memory_mib: 8000)],
+    running: [running("a", 30, processors: 4, memory_mib: 8192)],
   }
 
   expect obstacle_on(busy, job(1, 1, processors: 5)) == :running_jobs(processors)
   expect obstacle_on(busy, job(1, 1, processors: 4)) == :running_jobs(memory)
 
-  queued = Snapshot { ..cluster_of("a"), queued: [job(1, 30, processors: 4, memory_mib: 8000)] }
+  queued = Snapshot { ..cluster_of("a"), queued: [job(1, 30, processors: 4, memory_mib: 8192)] }
   expect obstacle_on(queued, job(1, 1, processors: 5)) == :queued_jobs(processors)
   expect obstacle_on(queued, job(1, 1, processors: 4)) == :queued_jobs(memory)
 }
@@ -54,18 +54,18 @@ test "only the queue's own part of the wait is searched for a start with no memo
   // processor from then on.
   cluster = Snapshot {
     ..cluster_of("a"),
-    running: [running("a", 60, processors: 1, memory_mib: 7000)],
+    running: [running("a", 60, processors: 1, memory_mib: 7168)],
     queued: [job(1, 600)],
   }
 
-  expect obstacle_on(cluster, job(1, 60, processors: 4, memory_mib: 4000))
+  expect obstacle_on(cluster, job(1, 60, processors: 4, memory_mib: 4096))
     == :queued_jobs(processors)
 }
 
 test "GPUs are named for half of the wait or more, whether processors or memory have the rest" {
   (other, named) = each(
     (running("a", 60, processors: 7), processors),
-    (running("a", 60, processors: 1, memory_mib: 7000), memory),
+    (running("a", 60, processors: 1, memory_mib: 7168), memory),
   )
 
   for (gpus_until, expected) in [(29, named), (30, gpus), (60, gpus)] {
@@ -74,14 +74,14 @@ test "GPUs are named for half of the wait or more, whether processors or memory 
       running: [running("a", gpus_until, processors: 1, gpus: 1), other],
     }
 
-    expect obstacle_on(cluster, job(1, 5, processors: 4, memory_mib: 4000, gpus: 1))
+    expect obstacle_on(cluster, job(1, 5, processors: 4, memory_mib: 4096, gpus: 1))
       == :running_jobs(expected)
   }
 }
 
 test "GPUs aren't short if they're free on a machine that's otherwise full, or too small" {
   var cluster = Snapshot { ..cluster_of("a", gpus: 1), running: [running("a", 60, gpus: 1)] }
-  cluster.machines.push(Machine { name: "b", processors: each(1, 8), memory_mib: 1000, gpus: 1 })
+  cluster.machines.push(Machine { name: "b", processors: each(1, 8), memory_mib: 1024, gpus: 1 })
   cluster.running.push(running("b", 60, processors: 1))
   expect obstacle_on(cluster, job(1, 5, gpus: 1)) == :running_jobs(processors)
 }
@@ -197,7 +197,7 @@ test "the period that's named closes the longest run, or the earliest if they ti
 test "of the periods that end a run, the first on a large enough machine is named" {
   until = each<Int?>(90, none)
   var cluster = cluster_of("a")
-  cluster.machines.push(Machine { name: "s", processors: 1, memory_mib: 8000 })
+  cluster.machines.push(Machine { name: "s", processors: 1, memory_mib: 8192 })
   periods = [
     maintenance("s", 10, until),
     maintenance("a", 10, 80),

@@ -81,7 +81,7 @@ test "each part that helps gets a suggestion, and the soonest is first" {
 test "a job that's too large is cut to what the cluster has" {
   expect suggested(cluster_of("abc"), job(10, 60)) == [(job(3, 60), 0)]
   expect suggested(cluster_of("abc"), job(1, 60, memory_mib: 9000))
-    == [(job(1, 60, memory_mib: 8000), 0)]
+    == [(job(1, 60, memory_mib: 8192), 0)]
 }
 
 test "several parts are cut if no one part is enough" {
