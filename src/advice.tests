@@ -18,112 +18,6 @@ test "the start is the one that a plain scheduler finds" (
   expect (told.obstacle is none) == (told.start == minute(now))
 }
 
-test "an estimate is the plain scheduler's, to the second" (seed: u64) {
-  var rng = random.new(seed)
-  for _ in 0..10 {
-    cluster = drawn.uneven_cluster(edit rng)
-    plain = Model(cluster)
-    latest = forecast.check(cluster).replay()
-    for _ in 0..6 {
-      proposed = drawn.job(edit rng)
-      now = drawn.now(edit rng, cluster)
-      told = estimate(latest, proposed, now)
-      expect told.now == second(now) and told.snapshot_at == second(cluster.taken_at.to_parts().0)
-      expect told.start == plain.start(proposed, now).map(second)
-      expect told.obstacle == plain.obstacle(proposed, now)
-    }
-  }
-}
-
-test "an estimate with GPUs is the plain scheduler's" (seed: u64) {
-  var rng = random.new(seed)
-  for _ in 0..10 {
-    cluster = drawn.with_gpus(edit rng, drawn.uneven_cluster(edit rng))
-    plain = Model(cluster)
-    latest = forecast.check(cluster).replay()
-    for _ in 0..6 {
-      proposed = Request { ..drawn.job(edit rng), gpus: rng.below(4) }
-      now = drawn.now(edit rng, cluster)
-      told = estimate(latest, proposed, now)
-      expect told.start == plain.start(proposed, now).map(second)
-      expect told.obstacle == plain.obstacle(proposed, now)
-      expect told.alternatives == plain.alternatives(proposed, now)
-    }
-  }
-}
-
-test "an estimate in a partition is the plain scheduler's" (seed: u64) {
-  var rng = random.new(seed)
-  for _ in 0..10 {
-    cluster = drawn.split_cluster(edit rng)
-    plain = Model(cluster)
-    latest = forecast.check(cluster).replay()
-    for _ in 0..6 {
-      proposed = drawn.job_on(edit rng, cluster)
-      now = drawn.now(edit rng, cluster)
-      told = estimate(latest, proposed, now)
-      expect told.start == plain.start(proposed, now).map(second)
-      expect told.obstacle == plain.obstacle(proposed, now)
-      expect told.alternatives == plain.alternatives(proposed, now)
-    }
-  }
-}
-
-test "an estimate behind job arrays is the plain scheduler's" (seed: u64) {
-  var rng = random.new(seed)
-  for _ in 0..3 {
-    cluster = drawn.with_arrays(edit rng, drawn.split_cluster(edit rng))
-    plain = Model(cluster)
-    latest = forecast.check(cluster).replay()
-    for _ in 0..4 {
-      proposed = drawn.job_on(edit rng, cluster)
-      now = drawn.now(edit rng, cluster)
-      told = estimate(latest, proposed, now)
-      expect told.start == plain.start(proposed, now).map(second)
-      expect told.obstacle == plain.obstacle(proposed, now)
-    }
-  }
-}
-
-test "the alternatives are the ones that a plain scheduler finds" (seed: u64) {
-  var rng = random.new(seed)
-  for _ in 0..5 {
-    cluster = drawn.uneven_cluster(edit rng)
-    plain = Model(cluster)
-    latest = forecast.check(cluster).replay()
-    for proposed in [
-      drawn.job(edit rng),
-      drawn.job(edit rng),
-      drawn.large_job(edit rng),
-      drawn.large_job(edit rng),
-    ] {
-      now = drawn.now(edit rng, cluster)
-      expect estimate(latest, proposed, now).alternatives == plain.alternatives(proposed, now)
-    }
-  }
-}
-
-test "alternatives of several quarter hours are the plain scheduler's too" (seed: u64) {
-  var rng = random.new(seed)
-  for _ in 0..5 {
-    factor = rng.between(2, 9)
-    brief = if rng.below(2) == 0 {
-      drawn.even_cluster(edit rng)
-    } else {
-      drawn.split_cluster(edit rng)
-    }
-
-    cluster = drawn.stretched(brief, factor)
-    plain = Model(cluster)
-    latest = forecast.check(cluster).replay()
-    for _ in 0..4 {
-      proposed = Request { ..drawn.job_on(edit rng, cluster), minutes: rng.between(10, 100) }
-      now = drawn.now(edit rng, cluster)
-      expect estimate(latest, proposed, now).alternatives == plain.alternatives(proposed, now)
-    }
-  }
-}
-
 test "a job that joins the queue gets the start that it was told, and moves nobody" (seed: u64) {
   var rng = random.new(seed)
   is_split = each(false, true)

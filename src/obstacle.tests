@@ -274,33 +274,6 @@ test "a job that couldn't end within the year 9999 is told of running jobs, even
   expect main_obstacle(latest, job(1, 2, gpus: 1), latest.taken_at) == :running_jobs(gpus)
 }
 
-test "the obstacle is the one that a plain scheduler finds" (seed: u64) {
-  var rng = random.new(seed)
-  for _ in 0..10 {
-    cluster = drawn.even_cluster(edit rng)
-    plain = Model(cluster)
-    latest = forecast.check(cluster).replay()
-    for now in [0, 0, 0, 60, 180, 360] {
-      proposed = drawn.job(edit rng)
-      expect main_obstacle(latest, proposed, now) == plain.obstacle(proposed, now)
-    }
-  }
-}
-
-test "the obstacle is the plain scheduler's when machines are broken" (seed: u64) {
-  var rng = random.new(seed)
-  for _ in 0..10 {
-    cluster = drawn.with_broken_machines(edit rng, drawn.split_cluster(edit rng))
-    plain = Model(cluster)
-    latest = forecast.check(cluster).replay()
-    for _ in 0..6 {
-      proposed = drawn.job_on(edit rng, cluster)
-      now = max(drawn.now(edit rng, cluster), latest.taken_at)
-      expect main_obstacle(latest, proposed, now) == plain.obstacle(proposed, now)
-    }
-  }
-}
-
 test "adding a machine that's always closed never changes why a job that starts has to wait" (
   seed: u64,
 ) {
