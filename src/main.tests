@@ -7,41 +7,35 @@ import server/scenarios {
   checkpoint, move_clock, reload_config, run_command, send_sigterm, start_command, udp_connect_to,
   udp_listen_at, wait, write_bytes, write_file,
 }
-import ./clusters
+import ./clusters {
+  cluster_of, hour, job, maintenance, minute, partition, running, second, shutdown,
+}
+import ./exports { after, at, file_of, file_with }
 import ./obstacle { Period }
 import ./protocol { Alternative, Answer, Estimate, Question, Refusal, Reply }
-import ./request { Amount, Request }
+import ./request { Request }
+import ./snapshot { Partition, RunningJob, Snapshot }
 
 with scenarios
 
-const two_machines = `
-  "machines": [
-    {"name": "a", "processors": 8, "memory_mib": 8000},
-    {"name": "b", "processors": 8, "memory_mib": 8000}
-  ]
-  `
+const idle = cluster_of("ab")
 
-const running_on_a = `
-  , "running": [
-    {"machines": ["a"], "processors": 4, "memory_mib": 1000, "ends_at": "2030-03-01T10:00:00Z"}
-  ]
-  `
-
-const one_hour = Request { machines: 2, processors: 8, memory_mib: 1000, minutes: 60 }
-
-fn at(clock: Str) -> Timestamp {
-  Timestamp.parse("2030-03-01T{clock}:00Z") catch _ { panic("{clock} isn't a time of day") }
+// A job has half of machine a's processors until this minute.
+fn half_of_a_until(until: Int) -> Snapshot {
+  Snapshot { ..idle, running: [running("a", until, processors: 4)] }
 }
 
-// A snapshot of two machines at 08:00. `work` has its other members, each after a comma.
-fn snapshot_with(work: Str) -> Text { "\{\"taken_at\": \"{at("08:00")}\", {two_machines}{work}}" }
+const busy = half_of_a_until(2 * hour)
+const with_unknown_machine = Snapshot { ..idle, running: [running("z", 2 * hour)] }
+
+const one_hour = job(2, hour)
 
 // Starts the server, and sets the clock to 08:00.
-fn with_snapshot(snapshot: Str, scenario: fn()) {
+fn with_file(contents: Str, scenario: fn()) {
   scenarios.run(
     main,
     settings: ["serve", "--listen", "127.0.0.1:8090", "--snapshot", "cluster.json"],
-    files: [("cluster.json", snapshot)],
+    files: [("cluster.json", contents)],
     () => {
       move_clock(at("08:00").moment() - Clock.now().round_down(1ms))  // It moves by whole ms.
       scenario()
@@ -49,7 +43,9 @@ fn with_snapshot(snapshot: Str, scenario: fn()) {
   )
 }
 
-fn with_server(work: Str, scenario: fn()) { with_snapshot(snapshot_with(work), scenario) }
+fn with_server(cluster: Snapshot, scenario: fn()) { with_file(file_of(cluster), scenario) }
+
+fn export(cluster: Snapshot) { write_file("cluster.json", file_of(cluster)) }
 
 // Sends a datagram, and returns the next one that arrives within a second.
 fn send(client: Str, bytes: [u8]) -> Text {
@@ -57,23 +53,23 @@ fn send(client: Str, bytes: [u8]) -> Text {
   write_bytes(client, bytes, 1s).bytes().utf8_lossy()
 }
 
-fn estimate_for(job: Request, client: Str = "client") -> Estimate {
-  reply = json.try_decode<Reply>(send(client, protocol.encode_question(7, job)))
+fn estimate_for(proposed: Request, client: Str = "client") -> Estimate {
+  reply = json.try_decode<Reply>(send(client, protocol.encode_question(7, proposed)))
   Reply { id: 7, answer: :estimate(estimate) } = reply else panic("there was no estimate")
   estimate
 }
 
 test "a job starts at once on an idle cluster, unless it's too large" {
-  with_server("", () => {
+  with_server(idle, () => {
     expect estimate_for(one_hour).start == at("08:00")
     expect estimate_for(Request { ..one_hour, machines: 3 }).start is none
     expect estimate_for(Request { ..one_hour, processors: 9 }).start is none
-    expect estimate_for(Request { ..one_hour, memory_mib: 8001 }).start is none
+    expect estimate_for(Request { ..one_hour, memory_mib: 8193 }).start is none
   })
 }
 
 test "a job waits for running work, but is never told to start in the past" {
-  with_server(running_on_a, () => {
+  with_server(busy, () => {
     expect estimate_for(one_hour).start == at("10:00")
     expect estimate_for(one_hour).obstacle is some(:running_jobs(_))
     move_clock(3h)
@@ -82,7 +78,7 @@ test "a job waits for running work, but is never told to start in the past" {
 }
 
 test "a reply has the start, the obstacle and the alternatives" {
-  with_server(running_on_a, () => {
+  with_server(busy, () => {
     reply = send("client", protocol.encode_question(7, one_hour))
     expected = `
       {"id": 7, "answer": {
@@ -90,9 +86,9 @@ test "a reply has the start, the obstacle and the alternatives" {
         "start": "2030-03-01T10:00:00Z",
         "obstacle": {"type": "running_jobs", "short_of": "processors"},
         "alternatives": [
-          {"job": {"machines": 1, "processors": 8, "memory_mib": 1000, "minutes": 60},
+          {"job": {"machines": 1, "processors": 8, "memory_mib": 1024, "minutes": 60},
            "start": "2030-03-01T08:00:00Z"},
-          {"job": {"machines": 2, "processors": 4, "memory_mib": 1000, "minutes": 60},
+          {"job": {"machines": 2, "processors": 4, "memory_mib": 1024, "minutes": 60},
            "start": "2030-03-01T08:00:00Z"}
         ]
       }}
@@ -102,12 +98,12 @@ test "a reply has the start, the obstacle and the alternatives" {
 }
 
 test "a new snapshot is taken up, and a bad one leaves the last good one in use" {
-  with_server("", () => {
-    write_file("cluster.json", snapshot_with(running_on_a).replace("T08:00", "T08:01"))
+  with_server(idle, () => {
+    export(taken(1m, busy))
     wait(5s)
     expect estimate_for(one_hour).start == at("10:00")
 
-    for bad in ["", "\{", snapshot_with(running_on_a.replace(`"a"`, `"z"`))] {
+    for bad in ["", "\{", file_of(with_unknown_machine)] {
       since = checkpoint()
       write_file("cluster.json", bad)
       wait(10s)
@@ -116,31 +112,32 @@ test "a new snapshot is taken up, and a bad one leaves the last good one in use"
       expect not since.log_lines().is_empty()
     }
 
-    write_file("cluster.json", snapshot_with(running_on_a.replace("T10:00", "T09:00")))
+    export(half_of_a_until(hour))
     wait(5s)
     expect estimate_for(one_hour).start == at("09:00")
   })
 }
 
 test "researchers who ask at once all get the same place, and the snapshot is left alone" {
-  with_server(running_on_a, () => {
+  with_server(busy, () => {
     starts =
       simulate(only: [], () => tasks.map_index(5, i => estimate_for(one_hour, "client-{i}").start))
     expect starts.all(start => start == at("10:00"))
     expect estimate_for(one_hour).start == at("10:00")
-    expect scenarios.read_file("cluster.json") == snapshot_with(running_on_a)
+    expect scenarios.read_file("cluster.json") == file_of(busy)
   })
 }
 
 test "researchers who ask during a reload each get their own answer, from one snapshot" {
-  with_snapshot(snapshot_with(running_on_a).replace("T08:00", "T07:59"), () => {
-    write_file("cluster.json", snapshot_with(running_on_a.replace("T10:00", "T09:00")))
+  with_server(taken(-1m, busy), () => {
+    export(half_of_a_until(hour))
     var histories = simulate(only: [], () => tasks.map_index(4, i => {
-      job = Request { ..one_hour, minutes: 60 + i }
+      proposed = Request { ..one_hour, minutes: 60 + i }
       List.filled_by(5, _ => {
         _ = tasks.sleep(1s)  // A file that is written in place is read at the second check.
-        told = estimate_for(job, "client-{i}")
-        expect told.alternatives.map(other => other.job.minutes) == [job.minutes, job.minutes]
+        told = estimate_for(proposed, "client-{i}")
+        expect told.alternatives.map(other => other.job.minutes)
+          == [proposed.minutes, proposed.minutes]
         (told.snapshot_at, told.start)
       })
     }))
@@ -153,8 +150,8 @@ test "researchers who ask during a reload each get their own answer, from one sn
 }
 
 test "a job is never told to start before the snapshot's time" {
-  with_server("", () => {
-    write_file("cluster.json", snapshot_with("").replace("T08:00", "T09:00"))
+  with_server(idle, () => {
+    export(taken(1h, idle))
     wait(5s)
     told = estimate_for(one_hour)
     expect told.start == at("09:00") and told.obstacle is none
@@ -162,7 +159,7 @@ test "a job is never told to start before the snapshot's time" {
 }
 
 test "a bad job is refused with the reason" {
-  with_server("", () => {
+  with_server(idle, () => {
     question = `{"id":3,"job":{"machines":0,"processors":1,"memory_mib":1,"minutes":1}}`
     expect send("client", question.pad_end(1200))
       == `{"id":3,"answer":{"type":"refused","reason":"\"machines\": must be 1 to 1000000000"}}`
@@ -170,18 +167,19 @@ test "a bad job is refused with the reason" {
 }
 
 test "a job that asks for something unknown is refused" {
-  with_server("", () => {
+  with_server(idle, () => {
     question = `{"id":3,"job":{"machines":1,"processors":1,"memory_mib":1,"minutes":1,"disks":4}}`
     expect send("client", question.pad_end(1200)).starts_with(`{"id":3,"answer":{"type":"refused"`)
   })
 }
 
 fn partition_named(name: Str) -> Text {
-  `, "partitions": [{"name": "` + name + `", "machines": ["b"]}]`
+  file_with(busy, "partitions", `[{"name": "` + name + `", "machines": ["b"]}]`)
 }
 
 test "a job in an unknown partition is refused by that name, whatever it is" {
-  with_server(each("", `, "partitions": []`, partition_named("batch")), () => {
+  contents = each(file_of(idle), file_with(idle, "partitions", "[]"), partition_named("batch"))
+  with_file(contents, () => {
     for name in ["gpus", "Batch", "", "two words", "x".repeat(1100)] {
       reply = send("client", protocol.encode_question(7, Request { ..one_hour, partition: name }))
       expect json.decode<Reply>(reply).answer
@@ -192,11 +190,11 @@ test "a job in an unknown partition is refused by that name, whatever it is" {
 
 test "a partition has a name of 1 to 24 ASCII letters, digits, - or _" {
   longest = "aZ09-_".repeat(4)
-  with_server(running_on_a + partition_named(longest), () => {
+  with_file(partition_named(longest), () => {
     expect estimate_for(Request { ..one_hour, machines: 1, partition: longest }).start
       == at("08:00")
     for name in ["", longest + "x", "a b", "a.b", "é"] {
-      write_file("bad.json", snapshot_with(partition_named(name)))
+      write_file("bad.json", partition_named(name))
       ended = run_command("serve --listen 127.0.0.1:8091 --snapshot bad.json")
       expect ended.exit_code == 2 and ended.stderr.contains("must be 1 to 24 ASCII letters")
     }
@@ -204,7 +202,7 @@ test "a partition has a name of 1 to 24 ASCII letters, digits, - or _" {
 }
 
 test "a reply is never larger than its question" {
-  with_server("", () => {
+  with_server(idle, () => {
     expect send("client", protocol.encode_question(1, one_hour).trim())
       == `{"id":1,"answer":{"type":"refused","reason":"pad to 1200 bytes"}}`
     expect send("client", `{"id":1,"job":0}`) == ""
@@ -217,7 +215,7 @@ test "a reply is never larger than its question" {
 }
 
 test "a datagram that isn't a question gets no reply" {
-  with_server("", () => {
+  with_server(idle, () => {
     question = protocol.encode_question(1, one_hour)
     reply = send("client", question)
     expect send("client", reply.pad_end(1200)) == ""
@@ -227,14 +225,19 @@ test "a datagram that isn't a question gets no reply" {
   })
 }
 
+const with_typo = """
+  \{
+    "taken_at": "2030-03-01T08:00:00Z",
+    "machines": [],
+    "queu": []
+  }
+  """
+
 test "the server doesn't start without a good snapshot" {
   scenarios.run(
     main,
     autostart: false,
-    files: [
-      ("typo.json", snapshot_with(`, "queu": []`)),
-      ("stray.json", snapshot_with(running_on_a.replace(`"a"`, `"z"`))),
-    ],
+    files: [("typo.json", with_typo), ("stray.json", file_of(with_unknown_machine))],
     () => {
       for (file, reason) in [
         ("typo.json", `"typo.json":4`),
@@ -249,15 +252,15 @@ test "the server doesn't start without a good snapshot" {
 }
 
 fn maintenance_named(name: Str) -> Text {
-  `, "maintenance": [{"name": "` + name + `", "from": "2030-03-01T08:00:00Z"}]`
+  file_with(idle, "maintenance", `[{"name": "` + name + `", "from": "2030-03-01T08:00:00Z"}]`)
 }
 
 test "maintenance has a name of 1 to 100 printable bytes" {
   longest = "é".repeat(50)
-  with_server(maintenance_named(longest), () => {
+  with_file(maintenance_named(longest), () => {
     expect estimate_for(one_hour).obstacle == :maintenance(Period { name: longest, until: none })
     for name in ["", longest + "x", `a\nb`, `\u001b[2J`] {
-      write_file("bad.json", snapshot_with(maintenance_named(name)))
+      write_file("bad.json", maintenance_named(name))
       ended = run_command("serve --listen 127.0.0.1:8091 --snapshot bad.json")
       expect ended.exit_code == 2 and ended.stderr.contains("must be 1 to 100 bytes")
     }
@@ -265,7 +268,7 @@ test "maintenance has a name of 1 to 100 printable bytes" {
 }
 
 test "SIGTERM stops the server cleanly" {
-  with_server("", () => {
+  with_server(idle, () => {
     since = checkpoint()
     send_sigterm()
     expect since.exit_codes() == [0]
@@ -275,7 +278,7 @@ test "SIGTERM stops the server cleanly" {
 const ask_command = "ask --server 127.0.0.1:8090 --machines 2 --processors 8 --time 1h"
 
 test "the command prints the server's estimate" {
-  with_server(running_on_a, () => {
+  with_server(busy, () => {
     ended = run_command(ask_command)
     expect ended.exit_code == 0
     expect ended.stdout.lines() == [
@@ -289,13 +292,13 @@ test "the command prints the server's estimate" {
 }
 
 test "the command names a shutdown that the queue pushes the job into" {
-  work = `
-    , "queued": [{"machines": 2, "processors": 8, "memory_mib": 1024, "minutes": 60}]
-    , "maintenance": [
-      {"name": "power work", "from": "2030-03-01T10:10:00Z", "until": "2030-03-08T10:00:00Z"}
-    ]
-    `
-  with_server(work, () => {
+  cluster = Snapshot {
+    ..idle,
+    queued: [job(2, hour)],
+    maintenance: [shutdown(2 * hour + 10, 170 * hour)],
+  }
+
+  with_server(cluster, () => {
     expect run_command("ask --server 127.0.0.1:8090 --processors 8 --time 2h").stdout.lines() == [
       "Start:     in 7d2h (2030-03-08 10:00 UTC)",
       "Obstacle:  maintenance (power work, until 2030-03-08 10:00 UTC)",
@@ -390,33 +393,14 @@ test "the command gives up after ten seconds with no server" {
   })
 }
 
-const campus = `
-  "taken_at": "2030-03-01T08:00:00Z",
-  "machines": [
-    {"name": "a", "processors": 8, "memory_mib": 8192},
-    {"name": "b", "processors": 8, "memory_mib": 8192},
-    {"name": "g", "processors": 8, "memory_mib": 8192, "gpus": 2}
+const campus = Snapshot {
+  ..idle,
+  machines: idle.machines + cluster_of("g", gpus: 2).machines,
+  partitions: [
+    partition("batch", "ab", max_minutes: 24 * hour),
+    partition("short", "abg", max_minutes: 2 * hour),
+    Partition { ..partition("gpu", "g"), suggest: false },
   ],
-  "partitions": [
-    {"name": "batch", "machines": ["a", "b"], "max_minutes": 1440},
-    {"name": "short", "machines": ["a", "b", "g"], "max_minutes": 120},
-    {"name": "gpu", "machines": ["g"], "suggest": false}
-  ]
-  `
-
-// `work` has the snapshot's other members, each after a comma.
-fn campus_with(work: Str) -> Text { "\{{campus}{work}}" }
-
-fn running_member(jobs: [Text]) -> Text { `, "running": [` + jobs.join(",") + "]" }
-
-fn run_on(letters: Str, ends_at: Timestamp, processors: Int, gpus: Int = 0) -> Text {
-  json.object()
-    .put("machines", clusters.names(letters))
-    .put("processors", processors)
-    .put("memory_mib", 1024)
-    .put("gpus", gpus)
-    .put("ends_at", ends_at)
-    .finish()
 }
 
 // What the command prints, but for the snapshot's time. It asks for 4 processors for 1h by default.
@@ -427,7 +411,8 @@ fn printed(options: Str) -> List<Text> {
 }
 
 test "a job that waits for a GPU is told so, and offered fewer" {
-  with_snapshot(campus_with(running_member([run_on("g", at("18:00"), 1, gpus: 1)])), () => {
+  cluster = Snapshot { ..campus, running: [running("g", 10 * hour, processors: 1, gpus: 1)] }
+  with_server(cluster, () => {
     expect printed("--gpus 2 --partition gpu --time 3h") == [
       "Start:     in 10h (2030-03-01 18:00 UTC)",
       "Obstacle:  running jobs (too few GPUs are free)",
@@ -437,7 +422,7 @@ test "a job that waits for a GPU is told so, and offered fewer" {
 }
 
 test "a job is offered another partition, if that allows it and may be suggested" {
-  with_snapshot(campus_with(running_member([run_on("ab", at("18:00"), 8)])), () => {
+  with_server(Snapshot { ..campus, running: [running("ab", 10 * hour)] }, () => {
     waits: List<Text> = [
       "Start:     in 10h (2030-03-01 18:00 UTC)",
       "Obstacle:  running jobs (too few processors are free)",
@@ -449,7 +434,7 @@ test "a job is offered another partition, if that allows it and may be suggested
 }
 
 test "a job that's too long or too large for its partition never starts" {
-  with_snapshot(campus_with(""), () => {
+  with_server(campus, () => {
     expect printed("--time 30h") == [
       "Start:     never",
       "Obstacle:  partition batch allows at most 1d",
@@ -470,21 +455,21 @@ test "a job that's too long or too large for its partition never starts" {
   })
 }
 
-fn queued_in(partition: Str, minutes: Amount) -> Text {
-  job = Request { machines: 3, processors: 8, memory_mib: 1024, minutes, partition }
-  `, "queued": [` + json.encode(job) + "]"
-}
-
 test "a job waits for one that's queued in another partition, unless that can never start" {
-  running = running_member([run_on("ab", at("09:00"), 8)])
-  with_snapshot(campus_with(running + queued_in("short", 120)), () => {
+  cluster = Snapshot {
+    ..campus,
+    running: [running("ab", hour)],
+    queued: [job(3, 2 * hour, in_partition: "short")],
+  }
+
+  with_server(cluster, () => {
     expect printed("--gpus 1 --partition gpu --time 2h") == [
       "Start:     in 3h (2030-03-01 11:00 UTC)",
       "Obstacle:  jobs ahead in the queue (too few processors are free)",
       "Sooner:    now with --time 1h",
     ]
 
-    write_file("cluster.json", campus_with(running + queued_in("short", 180)))
+    export(Snapshot { ..cluster, queued: [job(3, 3 * hour, in_partition: "short")] })
     wait(5s)
     expect printed("--gpus 1 --partition gpu --time 2h")
       == ["Start:     now (2030-03-01 08:00 UTC)"]
@@ -492,13 +477,14 @@ test "a job waits for one that's queued in another partition, unless that can ne
 }
 
 test "GPUs are named for just half of the wait, and processors for a second more" {
-  (ends_at, wait_text, short_of) = each(
-    (at("12:00"), "4h", "GPUs"),
-    (Timestamp.of(at("12:00").moment() + 1s), "4h1m", "processors"),
-  )
+  (ends_at, wait_text, short_of) =
+    each((minute(4 * hour), "4h", "GPUs"), (second(4 * hour * 60 + 1), "4h1m", "processors"))
 
-  jobs = [run_on("g", at("10:00"), 1, gpus: 2), run_on("g", ends_at, 7)]
-  with_snapshot(campus_with(running_member(jobs)), () => {
+  jobs = [
+    running("g", 2 * hour, processors: 1, gpus: 2),
+    RunningJob { ..running("g", 0, processors: 7), ends_at },
+  ]
+  with_server(Snapshot { ..campus, running: jobs }, () => {
     expect printed("--gpus 1 --partition gpu --time 3h") == [
       "Start:     in {wait_text} (2030-03-01 12:00 UTC)",
       "Obstacle:  running jobs (too few {short_of} are free)",
@@ -508,15 +494,11 @@ test "GPUs are named for just half of the wait, and processors for a second more
 }
 
 test "the maintenance that's named is in the job's partition" {
-  work = `
-    , "maintenance": [
-      {"name": "new disks", "machines": ["a", "b"],
-       "from": "2030-03-01T08:00:00Z", "until": "2030-03-01T13:00:00Z"},
-      {"name": "new drivers", "machines": ["g"],
-       "from": "2030-03-01T08:00:00Z", "until": "2030-03-01T13:00:00Z"}
-    ]
-    `
-  with_snapshot(campus_with(work), () => {
+  periods = [
+    maintenance("ab", 0, 5 * hour, name: "new disks"),
+    maintenance("g", 0, 5 * hour, name: "new drivers"),
+  ]
+  with_server(Snapshot { ..campus, maintenance: periods }, () => {
     expect printed("--partition gpu --time 3h") == [
       "Start:     in 5h (2030-03-01 13:00 UTC)",
       "Obstacle:  maintenance (new drivers, until 2030-03-01 13:00 UTC)",
@@ -525,23 +507,15 @@ test "the maintenance that's named is in the job's partition" {
 }
 
 test "the move goes first in a tie, and a fifth alternative is left out" {
-  snapshot = `
-    {
-      "taken_at": "2030-03-01T08:00:00Z",
-      "machines": [
-        {"name": "a", "processors": 8, "memory_mib": 8192, "gpus": 2},
-        {"name": "b", "processors": 4, "memory_mib": 8192, "gpus": 2},
-        {"name": "c", "processors": 8, "memory_mib": 4096, "gpus": 2},
-        {"name": "d", "processors": 8, "memory_mib": 8192, "gpus": 1},
-        {"name": "e", "processors": 8, "memory_mib": 8192, "gpus": 2}
-      ],
-      "partitions": [
-        {"name": "main", "machines": ["a", "b", "c", "d"]},
-        {"name": "spare", "machines": ["a", "e"]}
-      ]
-    }
-    `
-  with_snapshot(snapshot, () => {
+  var cluster = Snapshot {
+    ..cluster_of("abcde", gpus: 2),
+    partitions: [partition("main", "abcd"), partition("spare", "ae")],
+  }
+
+  cluster.machines[1].processors = 4
+  cluster.machines[2].memory_mib = 4096
+  cluster.machines[3].gpus = 1
+  with_server(cluster, () => {
     expect printed("--machines 2 --processors 8 --memory 8G --gpus 2") == [
       "Start:     never",
       "Obstacle:  partition main has 1 machine of that size",
@@ -554,17 +528,25 @@ test "the move goes first in a tie, and a fifth alternative is left out" {
 }
 
 test "an unknown partition refuses a question or a snapshot, as other flaws do" {
-  with_snapshot(campus_with(""), () => {
+  with_server(campus, () => {
     refused = run_command("{ask_command} --partition gpus")
     expect refused.exit_code == 1 and refused.stderr.contains("no partition named gpus")
 
+    var stray_job = copy campus
+    var repeated = copy campus
+    var stray_machine = copy campus
+    var overloaded = copy campus
+    stray_job.queued = [job(3, hour, in_partition: "gpus")]
+    repeated.partitions[1].name = "batch"
+    stray_machine.partitions[2].machines = ["z"]
+    overloaded.running = [running("a", hour, processors: 1, gpus: 1)]
     for (bad, reason) in [
-      (campus_with(queued_in("gpus", 60)), "queued[0] names the unknown partition gpus"),
-      (campus_with("").replace("short", "batch"), "there are two partitions named batch"),
-      (campus_with("").replace(`["g"]`, `["z"]`), "partitions[2] names the unknown machine z"),
-      (campus_with(running_member([run_on("a", at("09:00"), 1, gpus: 1)])), "or GPUs than it has"),
+      (stray_job, "queued[0] names the unknown partition gpus"),
+      (repeated, "there are two partitions named batch"),
+      (stray_machine, "partitions[2] names the unknown machine z"),
+      (overloaded, "or GPUs than it has"),
     ] {
-      write_file("bad.json", bad)
+      write_file("bad.json", file_of(bad))
       ended = run_command("serve --listen 127.0.0.1:8091 --snapshot bad.json")
       expect ended.exit_code == 2 and ended.stderr.contains(reason)
     }
@@ -572,15 +554,15 @@ test "an unknown partition refuses a question or a snapshot, as other flaws do" 
 }
 
 test "an alternative has gpus only if it has some, and a partition only if it's named or moved to" {
-  job = Request { machines: 1, processors: 4, memory_mib: 1024, minutes: 1800 }
+  proposed = job(1, 30 * hour, processors: 4)
   too_long = `{"type":"too_long","partition":"batch","max_minutes":1440}`
   too_large = `{"type":"too_large","machines_large_enough":0,"partition":"batch"}`
-  with_snapshot(campus_with(""), () => {
+  with_server(campus, () => {
     for (asked, cause, rest) in [
-      (job, too_long, `"minutes":1440`),
-      (Request { ..job, partition: "batch" }, too_long, `"minutes":1440,"partition":"batch"`),
+      (proposed, too_long, `"minutes":1440`),
+      (Request { ..proposed, partition: "batch" }, too_long, `"minutes":1440,"partition":"batch"`),
       (
-        Request { ..job, minutes: 60, gpus: 1 },
+        Request { ..proposed, minutes: 60, gpus: 1 },
         too_large,
         `"minutes":60,"gpus":1,"partition":"short"`,
       ),
@@ -597,14 +579,16 @@ test "an alternative has gpus only if it has some, and a partition only if it's 
 }
 
 test "researchers who ask while their partition is removed are answered, and then refused" {
-  job = Request { ..one_hour, partition: "short" }
-  with_snapshot(campus_with(""), () => {
-    write_file("cluster.json", campus_with("").replace("short", "brief"))
+  proposed = Request { ..one_hour, partition: "short" }
+  with_server(campus, () => {
+    var renamed = copy campus
+    renamed.partitions[1].name = "brief"
+    export(renamed)
 
     // Each has what it was told, with none for an estimate.
     var histories = simulate(only: [], () => tasks.map_index(4, i => List.filled_by(5, _ => {
       _ = tasks.sleep(1s)
-      reply = json.try_decode<Reply>(send("client-{i}", protocol.encode_question(7, job)))
+      reply = json.try_decode<Reply>(send("client-{i}", protocol.encode_question(7, proposed)))
       answer = reply?.answer else panic("there was no reply")
       if answer is :estimate(_) { none } else { copy answer }
     })))
@@ -616,23 +600,9 @@ test "researchers who ask while their partition is removed are answered, and the
   })
 }
 
-// A snapshot at 08:00 of two machines with 8,192 MiB. `work` has its other members, each after a
-// comma.
-fn pair_with(work: Str) -> Text { snapshot_with(work).replace("8000", "8192") }
-
-fn after(length: Duration) -> Timestamp { Timestamp.of(at("08:00").moment() + length) }
-
-fn maintenance_member(letters: Str, periods: [(Duration, Duration)]) -> Text {
-  listed = periods.map(((from, until)) => {
-    json.object()
-      .put("name", "work")
-      .put("machines", clusters.names(letters))
-      .put("from", after(from))
-      .put("until", after(until))
-      .finish()
-  })
-
-  `, "maintenance": [` + listed.join(",") + "]"
+// Both machines are closed from this minute until two days after the snapshot.
+fn closed_from(begins: Int) -> Snapshot {
+  Snapshot { ..idle, maintenance: [maintenance("ab", begins, 48 * hour, name: "work")] }
 }
 
 const until_shutdown_ends: List<Text> = [
@@ -641,20 +611,23 @@ const until_shutdown_ends: List<Text> = [
 ]
 
 test "a shorter time is rounded down to a quarter hour, in the reply as in the command" {
-  (begins, minutes, time_text) =
-    each((13h + 17m, 795, "13h15m"), (13h + 29m, 795, "13h15m"), (13h + 30m, 810, "13h30m"))
-  with_snapshot(pair_with(maintenance_member("ab", [(begins, 48h)])), () => {
+  (begins, minutes, time_text) = each(
+    (13 * hour + 17, 795, "13h15m"),
+    (13 * hour + 29, 795, "13h15m"),
+    (13 * hour + 30, 810, "13h30m"),
+  )
+  with_server(closed_from(begins), () => {
     expect printed("--processors 8 --time 24h")
       == until_shutdown_ends + ["Sooner:    now with --time {time_text}"]
 
-    job = Request { machines: 1, processors: 8, memory_mib: 1024, minutes: 24 * 60 }
-    expect estimate_for(job).alternatives
-      == [Alternative { job: Request { ..job, minutes }, start: at("08:00") }]
+    proposed = job(1, 24 * hour)
+    expect estimate_for(proposed).alternatives
+      == [Alternative { job: Request { ..proposed, minutes }, start: at("08:00") }]
   })
 }
 
 test "the job's own time isn't rounded" {
-  with_snapshot(pair_with(maintenance_member("ab", [(13h + 17m, 48h)])), () => {
+  with_server(closed_from(13 * hour + 17), () => {
     expect printed("--processors 8 --time 13h17m") == ["Start:     now (2030-03-01 08:00 UTC)"]
     expect printed("--processors 8 --time 13h18m")
       == until_shutdown_ends + ["Sooner:    now with --time 13h15m"]
@@ -662,8 +635,8 @@ test "the job's own time isn't rounded" {
 }
 
 test "a gap of 29m is offered as 15m, and a queued job's time isn't rounded" {
-  queued = `, "queued": [{"machines": 2, "processors": 8, "memory_mib": 1024, "minutes": 67}]`
-  with_snapshot(pair_with(running_member([run_on("a", after(29m), 8)]) + queued), () => {
+  cluster = Snapshot { ..idle, running: [running("a", 29)], queued: [job(2, 67)] }
+  with_server(cluster, () => {
     expect printed("--processors 8 --time 1h") == [
       "Start:     in 1h36m (2030-03-01 09:36 UTC)",
       "Obstacle:  jobs ahead in the queue (too few processors are free)",
@@ -673,7 +646,7 @@ test "a gap of 29m is offered as 15m, and a queued job's time isn't rounded" {
 }
 
 test "a cut in processors keeps the time that was asked for" {
-  with_snapshot(pair_with(running_member([run_on("ab", after(10h), 4)])), () => {
+  with_server(Snapshot { ..idle, running: [running("ab", 10 * hour, processors: 4)] }, () => {
     expect printed("--processors 8 --time 1h40m") == [
       "Start:     in 10h (2030-03-01 18:00 UTC)",
       "Obstacle:  running jobs (too few processors are free)",
@@ -683,13 +656,8 @@ test "a cut in processors keeps the time that was asked for" {
 }
 
 test "a move keeps the time that was asked for, and a cut to the partition's limit is rounded" {
-  partitions = `
-    , "partitions": [
-      {"name": "batch", "machines": ["a"], "max_minutes": 100},
-      {"name": "long", "machines": ["b"]}
-    ]
-    `
-  with_snapshot(pair_with(partitions), () => {
+  partitions = [partition("batch", "a", max_minutes: 100), partition("long", "b")]
+  with_server(Snapshot { ..idle, partitions }, () => {
     expect printed("--processors 8 --time 3h10m") == [
       "Start:     never",
       "Obstacle:  partition batch allows at most 1h40m",
@@ -700,8 +668,8 @@ test "a move keeps the time that was asked for, and a cut to the partition's lim
 }
 
 test "when several parts are cut, the time is rounded only if it's one of them" {
-  partitions = `, "partitions": [{"name": "batch", "machines": ["a", "b"], "max_minutes": 100}]`
-  with_snapshot(pair_with(partitions), () => {
+  partitions = [partition("batch", "ab", max_minutes: 100)]
+  with_server(Snapshot { ..idle, partitions }, () => {
     expect printed("--machines 3 --processors 8 --time 3h") == [
       "Start:     never",
       "Obstacle:  partition batch has 2 machines of that size",
@@ -717,9 +685,17 @@ test "when several parts are cut, the time is rounded only if it's one of them" 
 }
 
 test "the alternatives are ordered by the starts of the rounded jobs" {
-  work = running_member([run_on("b", after(1h), 4)])
-    + maintenance_member("a", [(47m, 2h), (2h + 55m, 10h)])
-  with_snapshot(pair_with(work).replace(`"b", "processors": 8`, `"b", "processors": 4`), () => {
+  var cluster = Snapshot {
+    ..idle,
+    running: [running("b", hour, processors: 4)],
+    maintenance: [
+      maintenance("a", 47, 2 * hour, name: "work"),
+      maintenance("a", 2 * hour + 55, 10 * hour, name: "work"),
+    ],
+  }
+
+  cluster.machines[1].processors = 4
+  with_server(cluster, () => {
     expect printed("--processors 8 --time 1h40m") == [
       "Start:     in 10h (2030-03-01 18:00 UTC)",
       "Obstacle:  maintenance (work, until 2030-03-01 18:00 UTC)",
@@ -730,48 +706,48 @@ test "the alternatives are ordered by the starts of the rounded jobs" {
 }
 
 test "a gap of under 15m is offered to the minute, if 15m would be more or no sooner" {
-  with_snapshot(pair_with(maintenance_member("ab", [(7m, 48h)])), () => {
+  with_server(closed_from(7), () => {
     for asked in ["10m", "15m", "1h"] {
       expect printed("--time {asked}") == until_shutdown_ends + ["Sooner:    now with --time 7m"]
     }
   })
 }
 
-// Like `pair_with`, but taken this long after 08:00.
-fn pair_taken(offset: Duration, work: Str = "") -> Text {
-  pair_with(work).replace("\"taken_at\": \"{at("08:00")}", "\"taken_at\": \"{after(offset)}")
+// The same cluster, in a snapshot that's taken this long after 08:00.
+fn taken(offset: Duration, cluster: Snapshot) -> Snapshot {
+  Snapshot { ..cluster, taken_at: Timestamp.of(Moment.epoch() + offset) }
 }
 
 // Replaces the file, and asks once the server has had time to read it.
-fn estimate_after_export(snapshot: Str) -> Estimate {
-  write_file("cluster.json", snapshot)
+fn estimate_after_export(cluster: Snapshot) -> Estimate {
+  export(cluster)
   wait(5s)
-  estimate_for(Request { machines: 1, processors: 8, memory_mib: 1024, minutes: 60 })
+  estimate_for(job(1, hour))
 }
 
 test "an older snapshot is logged and left, and one from the same time is taken up" {
-  with_snapshot(pair_taken(-1m, running_member([run_on("ab", after(10h - 1m), 8)])), () => {
+  with_server(taken(-1m, Snapshot { ..idle, running: [running("ab", 10 * hour - 1)] }), () => {
     since = checkpoint()
-    kept = estimate_after_export(pair_taken(-10m))
+    kept = estimate_after_export(taken(-10m, idle))
     expect kept.start == after(10h - 1m) and kept.snapshot_at == after(-1m)
     expect since.was_logged("earlier than that of the snapshot in use")
 
-    told = estimate_after_export(pair_taken(-1m))
+    told = estimate_after_export(taken(-1m, idle))
     expect told.start == told.now
   })
 }
 
 test "a snapshot that's dated in the future doesn't lock out a good one" {
-  with_snapshot(pair_taken(24h), () => {
-    told = estimate_after_export(pair_taken(-1m))
+  with_server(taken(24h, idle), () => {
+    told = estimate_after_export(taken(-1m, idle))
     expect told.start == told.now and told.snapshot_at == after(-1m)
   })
 }
 
 test "snapshots' times are compared in whole seconds" {
   (offset, is_taken_up) = each((-1m, true), (-1m - 1ms, false))
-  with_snapshot(pair_taken(-1m + 900ms, running_member([run_on("ab", after(10h), 8)])), () => {
-    told = estimate_after_export(pair_taken(offset))
+  with_server(taken(-1m + 900ms, Snapshot { ..idle, running: [running("ab", 10 * hour)] }), () => {
+    told = estimate_after_export(taken(offset, idle))
     expect told.start == if is_taken_up { told.now } else { after(10h) }
   })
 }
@@ -780,23 +756,19 @@ test "whatever is exported, the server only goes back from a snapshot that's in 
   seed: u64,
 ) {
   var rng = random.new(seed)
-  with_snapshot(pair_taken(0s), () => {
+  with_server(taken(0s, idle), () => {
     var in_use = at("08:00")
     for _ in 0..8 {
       // The clock goes both ways, and its second is often that of a snapshot.
       clock = after(1s * rng.between(-2, 3))
       move_clock(clock.moment() - Clock.now().round_down(1ms))
       offset = 1s * rng.between(-3, 3)
-      reload_config([("cluster.json", pair_taken(offset + 1ms * rng.below(1000)))])
+      reload_config([("cluster.json", file_of(taken(offset + 1ms * rng.below(1000), idle)))])
       if after(offset) >= in_use or in_use > clock { in_use = after(offset) }
       expect estimate_for(one_hour).snapshot_at == in_use
     }
   })
 }
-
-const small_and_big = `
-  , "partitions": [{"name": "small", "machines": ["a"]}, {"name": "big", "machines": ["b"]}]
-  `
 
 const job_member = `"job": {"machines": 1, "processors": 8, "memory_mib": 1024, "minutes": 60}`
 
@@ -810,13 +782,18 @@ fn send_members(members: [Text]) -> Text {
 }
 
 test "a question with a member beside its job is refused" {
-  with_snapshot(pair_with(small_and_big + running_member([run_on("b", after(10h), 8)])), () => {
+  cluster = Snapshot {
+    ..idle,
+    partitions: [partition("small", "a"), partition("big", "b")],
+    running: [running("b", 10 * hour)],
+  }
+
+  with_server(cluster, () => {
     for beside in [`"partition": "big"`, `"gpus": 2`] {
       expect send_members([`"id": 1`, job_member, beside]) == refused_for_member
     }
 
-    inside = Request { machines: 1, processors: 8, memory_mib: 1024, minutes: 60, partition: "big" }
-    expect estimate_for(inside).start == after(10h)
+    expect estimate_for(job(1, hour, in_partition: "big")).start == after(10h)
     expect send_members([`"id": 1`, `"answer": {"type": "refused", "reason": "x"}`]) == ""
   })
 }
@@ -836,7 +813,7 @@ test "any other members have a question refused, and never make one of what isn'
   ]
   values = ["null", "0", `"big"`, "[]", `{"id": 2, "id": 3}`]
   others = List.filled_by(rng.between(1, 3), _ => "{names[rng.below(6)]}: {values[rng.below(5)]}")
-  with_server("", () => {
+  with_server(idle, () => {
     for own in [[`"id": 1`, job_member][..], [`"id": 1`][..], [job_member][..]] {
       var members = others + own.map(member => "{member}")
       rng.shuffle(edit members)
@@ -846,7 +823,7 @@ test "any other members have a question refused, and never make one of what isn'
 }
 
 test "a question with no other member is answered, however it's written" {
-  with_server("", () => {
+  with_server(idle, () => {
     for id in [`"id": 1`, `"id": 1.0`, `"\u0069d": 1`] {
       expect send_members([job_member, id]).starts_with(`{"id":1,"answer":{"type":"estimate"`)
     }
