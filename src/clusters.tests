@@ -15,6 +15,11 @@ pub fn cluster_of(letters: Str, gpus: Gpus = 0) -> Snapshot {
   Snapshot { taken_at: minute(0), machines }
 }
 
+// The same cluster, in a snapshot that's taken this long after minute 0.
+pub fn taken(offset: Duration, cluster: Snapshot) -> Snapshot {
+  Snapshot { ..cluster, taken_at: Timestamp.of(Moment.epoch() + offset) }
+}
+
 pub fn names(letters: Str) -> List<Text> { letters.char_list().map(letter => "{letter}") }
 
 pub fn partition(name: Str, letters: Str, max_minutes: Amount? = none) -> Partition {
