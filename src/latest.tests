@@ -2,8 +2,8 @@
 import json
 import random
 import tasks
-import server/scenarios { checkpoint, move_clock, reload_config, wait, write_file }
-import ./clusters { hour, job, running, taken }
+import server/scenarios { checkpoint, move_clock, reload_config, run_command, wait, write_file }
+import ./clusters { hour, job, running, shutdown, taken }
 import ./exports { after, at, file_of }
 import ./main {
   busy, campus, estimate_for, export, half_of_a_until, idle, one_hour, send, with_server,
@@ -95,6 +95,20 @@ test "an older snapshot is logged and left, and one from the same time is taken 
 
     told = estimate_after_export(taken(-1m, idle))
     expect told.start == told.now
+  })
+}
+
+test "an older file with two flaws is refused for the first, at startup as in a reload" {
+  bad = taken(-10m, Snapshot { ..with_unknown_machine, maintenance: [shutdown(2 * hour, hour)] })
+  reason = "running[0] names the unknown machine z"
+  with_server(taken(-1m, idle), () => {
+    since = checkpoint()
+    told = estimate_after_export(bad)
+    expect told.start == told.now and told.snapshot_at == after(-1m)
+    expect since.was_logged(reason) and not since.was_logged("earlier than")
+
+    ended = run_command("serve --listen 127.0.0.1:8091 --snapshot cluster.json")
+    expect ended.exit_code == 2 and ended.stderr.contains(reason)
   })
 }
 

@@ -2,12 +2,13 @@
 // and those of starting and stopping. The others are in latest.tests (reloading), server.tests (the
 // protocol), client.tests (the command) and answers.tests (what a researcher is told).
 import json
+import time { Timestamp }
 import server/scenarios {
   checkpoint, move_clock, run_command, send_sigterm, udp_connect_to, write_bytes, write_file,
 }
 import ./clusters { cluster_of, hour, job, partition, running }
-import ./exports { at, file_of, file_with }
-import ./obstacle { Period }
+import ./exports { after, at, file_of, file_with }
+import ./obstacle { Obstacle, Period }
 import ./protocol { Estimate, Reply }
 import ./request { Request }
 import ./snapshot { Partition, Snapshot }
@@ -151,6 +152,44 @@ test "maintenance has a name of 1 to 100 printable bytes" {
       ended = run_command("serve --listen 127.0.0.1:8091 --snapshot bad.json")
       expect ended.exit_code == 2 and ended.stderr.contains("must be 1 to 100 bytes")
     }
+  })
+}
+
+test "maintenance closes no machine if its list is empty, and all of them if that's null" {
+  work = Period { name: "work", until: after(10h) }
+  (machines, start, blamed) = each<(Str, Timestamp, Obstacle?)>(
+    ("[]", after(0s), none),
+    ("null", after(10h), :maintenance(work)),
+  )
+
+  period = json.object()
+    .text("name", "work")
+    .raw("machines", machines)
+    .put("from", after(0s))
+    .put("until", after(10h))
+  with_file(file_with(idle, "maintenance", "[{period.finish()}]"), () => {
+    told = estimate_for(job(1, hour))
+    expect told.start == start and told.obstacle == blamed
+  })
+}
+
+test "a snapshot's times may be in any zone, and a reply's are in UTC" {
+  contents = `
+    {
+      "taken_at": "2030-03-01T10:00:00+02:00",
+      "machines": [
+        {"name": "a", "processors": 8, "memory_mib": 8192},
+        {"name": "b", "processors": 8, "memory_mib": 8192}
+      ],
+      "running": [
+        {"machines": ["a", "b"], "processors": 8, "memory_mib": 1024, "gpus": 0,
+         "ends_at": "2030-03-01T05:00:00-05:00"}
+      ]
+    }
+    `
+  with_file(contents, () => {
+    reply = send("client", protocol.encode_question(7, job(1, hour)))
+    expect reply.contains(`"snapshot_at":"2030-03-01T08:00:00Z","start":"2030-03-01T10:00:00Z"`)
   })
 }
 

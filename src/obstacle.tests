@@ -108,6 +108,19 @@ test "a long queue is blamed despite a short shutdown" {
   expect told.obstacle == :queued_jobs(processors)
 }
 
+test "a job array is blamed, though maintenance closes one of its machines for a while" {
+  cluster = Snapshot {
+    ..cluster_of("ab"),
+    queued: List.filled(5, job(1, hour)),
+    maintenance: [maintenance("a", hour + 30, 3 * hour)],
+  }
+
+  told = estimate_on(cluster, job(1, hour))
+  expect told.start == minute(3 * hour)
+  expect told.obstacle == :queued_jobs(processors)
+  expect told.alternatives == [Alternative { job: job(1, 30), start: minute(hour) }]
+}
+
 test "the time that's too close to a shutdown for the job to finish counts for the shutdown" {
   (until, blamed) = each(
     (2 * hour + 59, Obstacle.queued_jobs(processors)),
@@ -483,6 +496,34 @@ test "memory is blamed, and not a machine that's closed until after the start" {
   told = estimate_on(cluster, job(1, hour, processors: 1))
   expect told.start == minute(10 * hour)
   expect told.obstacle == :running_jobs(memory)
+}
+
+test "GPUs are blamed, and not a machine that's closed until after the start" {
+  cluster = Snapshot {
+    ..cluster_of("ab", gpus: 2),
+    running: [running("a", 10 * hour, processors: 1, gpus: 2)],
+    maintenance: [maintenance("b", 0, none, name: "disk")],
+  }
+
+  told = estimate_on(cluster, job(1, hour, processors: 1, gpus: 1))
+  expect told.start == minute(10 * hour)
+  expect told.obstacle == :running_jobs(gpus)
+  expect told.alternatives.is_empty()
+}
+
+test "running jobs are blamed, and not a broken machine, though another partition is idle" {
+  cluster = Snapshot {
+    ..cluster_of("abc"),
+    partitions: [partition("main", "ab"), partition("spare", "c")],
+    running: [running("a", 10 * hour)],
+    maintenance: [maintenance("b", 0, none, name: "disk")],
+  }
+
+  told = estimate_on(cluster, job(1, hour))
+  expect told.start == minute(10 * hour)
+  expect told.obstacle == :running_jobs(processors)
+  expect told.alternatives
+    == [Alternative { job: job(1, hour, in_partition: "spare"), start: minute(0) }]
 }
 
 test "a shutdown is blamed, and not a broken machine that the job can do without" {

@@ -181,6 +181,20 @@ test "any other members have a question refused, and never make one of what isn'
   })
 }
 
+test "a bad amount is refused first, then a member beside the job, and then an unknown partition" {
+  with_server(idle, () => {
+    for (machines, beside, reason) in [
+      ("0", `, "x": 1`, `"machines": must be 1 to 1000000000`),
+      ("1", `, "x": 1`, `a question may have only "id" and "job"`),
+      ("1", "", "there's no partition named big"),
+    ] {
+      rest = `"processors": 8, "memory_mib": 1024, "minutes": 60, "partition": "big"`
+      reply = send_members([`"id": 1` + beside, "\"job\": \{\"machines\": {machines}, {rest}}"])
+      expect json.decode<Reply>(reply).answer == :refused(Refusal { reason })
+    }
+  })
+}
+
 // Replies that are held back.
 
 test "a reply is never larger than its question" {
@@ -204,5 +218,18 @@ test "a datagram that isn't a question gets no reply" {
     expect send("client", List.filled(1200, u8(255))) == ""
     expect send("client", question + " ") == ""
     expect estimate_for(one_hour).start is not none
+  })
+}
+
+test "a question gets no reply unless its id is a whole number from 0 to 4,294,967,295" {
+  with_server(idle, () => {
+    for id in ["0", "4294967295"] {
+      reply = send_members([`"id": ` + id, job_member])
+      expect reply.starts_with(`{"id":` + id + `,"answer":{"type":"estimate"`)
+    }
+
+    for id in ["4294967296", "-1", "1.5", `"7"`] {
+      expect send_members([`"id": ` + id, job_member]) == ""
+    }
   })
 }
