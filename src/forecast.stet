@@ -5,7 +5,7 @@ import time { Timestamp }
 import ./meaning {
   are_closures_of, end_of_run, has_machines, has_running, is_before_queue, rounded_down,
 }
-import ./partition { Partition, Partitions }
+import ./partition { Partition, Partitions, are_in_order }
 import ./request { Request }
 import ./schedule { Closure, Layout, Schedule }
 import ./snapshot { Machine, Maintenance, RunningJob, Snapshot }
@@ -125,7 +125,7 @@ fn partitions_of(cluster: Snapshot, directory: Directory) -> Partitions {
   claim succeeds == meaning.are_sound_partitions(cluster.partitions, cluster.machines)
   claim if succeeds {
     meaning.are_partitions_of(result.all, cluster)
-      and every each in result.all { each.is_in_order(cluster.machines.size) }
+      and every each in result.all { are_in_order(each.machines, cluster.machines.size) }
   }
 
   if cluster.partitions.is_empty() { return Partitions.whole_cluster(cluster.machines.size) }
@@ -133,7 +133,7 @@ fn partitions_of(cluster: Snapshot, directory: Directory) -> Partitions {
   for index, listed in cluster.partitions {
     invariant partitions.all.size == index and every i, each in partitions.all {
       meaning.is_read_from(each, cluster.partitions[i], cluster.machines)
-        and each.is_in_order(cluster.machines.size)
+        and are_in_order(each.machines, cluster.machines.size)
     }
 
     invariant meaning.are_sound_partitions(cluster.partitions[..index], cluster.machines)

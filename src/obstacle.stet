@@ -9,11 +9,12 @@ import json { Json }
 import time { Timestamp }
 import ./forecast { Forecast }
 import ./meaning { is_suitable }
+import ./partition { are_in_order }
 import ./request { Amount, Request }
 import ./schedule { Booking, Closure, Schedule, need_of }
 import ./shutout { seconds_shut_out }
 import ./snapshot { MaintenanceName, Snapshot }
-import ./timeline { Second, Span, end_of_time, timestamp_of }
+import ./timeline { Room, Second, Span, end_of_time, no_room, timestamp_of }
 
 pub type Obstacle =
   | too_large(TooLarge)
@@ -30,6 +31,14 @@ pub data Period { name: MaintenanceName, until: Timestamp? }
 
 pub Obstacle is Json { tag = :member("type") }
 
+spec fn without_memory(job: Request) -> Room {
+  Room { processors: u32(job.processors), memory_mib: 0, gpus: u32(job.gpus) }
+}
+
+spec fn only_gpus(job: Request) -> Room {
+  Room { processors: 0, memory_mib: 0, gpus: u32(job.gpus) }
+}
+
 // Whether needing no memory would let the job start within this part of its wait, and spare it more
 // than half of the seconds there at which maintenance doesn't shut it out.
 spec fn is_mostly_for_memory(
@@ -40,7 +49,7 @@ spec fn is_mostly_for_memory(
   until: Int,
 ) -> Bool {
   any sooner in from..until {
-    plan.could_start_without_memory(machines, job, sooner)
+    plan.layout().could_start_on(machines, job, without_memory(job), sooner)
       and 2 * (until - sooner - seconds_shut_out(plan, job, sooner, until))
         > until - from - seconds_shut_out(plan, job, from, until)
   }
@@ -56,7 +65,7 @@ spec fn is_half_for_gpus(
   until: Int,
 ) -> Bool {
   job.gpus > 0 and every sooner in from..until {
-    if plan.could_start_with_only_gpus(machines, job, sooner) {
+    if plan.layout().could_start_on(machines, job, only_gpus(job), sooner) {
       2 * (sooner - from - seconds_shut_out(plan, job, from, sooner))
         >= until - from - seconds_shut_out(plan, job, from, until)
     }
@@ -97,7 +106,7 @@ spec fn could_hinder(named: Period, cluster: Snapshot, job: Request, wait: Span)
 // Whether these are just the machines that the job may use, and that are in service for this wait.
 spec fn are_in_service(machines: [Size], latest: Forecast, job: Request, wait: Span) -> Bool {
   plan = latest.with_maintenance.layout()
-  plan.are_in_order(machines) and every i, machine in latest.source.machines {
+  are_in_order(machines, plan.capacities.size) and every i, machine in latest.source.machines {
     machines.has(i)
       == (plan.may_use(job, i)
         and not meaning.is_out_of_service(latest.source, machine, wait.from, wait.until))
@@ -183,16 +192,16 @@ fn spares_most(plan: Schedule, job: Request, wait: Span, sooner: Second) -> Bool
 // memory is if needing none would.
 fn shortage(plan: Schedule, machines: [Size], job: Request, wait: Span) -> Shortage {
   proved require wait.from <= wait.until
-  proved require plan.layout().are_in_order(machines)
+  proved require are_in_order(machines, plan.capacities.size)
   claim explains(result, plan, machines, job, wait.from, wait.until)
 
   if job.gpus > 0 {
-    sooner = plan.start_with_only_gpus(machines, job, wait.from)
+    sooner = plan.start_on(machines, job, Room { ..no_room, gpus: u32(job.gpus) }, wait.from)
     proof first_start_decides_gpus(plan, machines, job, wait.from, sooner, wait.until)
     if not spares_most(plan, job, wait, sooner) { return Shortage { short_of: :gpus } }
   }
 
-  sooner = plan.start_without_memory(machines, job, wait.from)
+  sooner = plan.start_on(machines, job, Room { ..need_of(job), memory_mib: 0 }, wait.from)
   Shortage { short_of: if spares_most(plan, job, wait, sooner) { :memory } else { :processors } }
 }
 
@@ -226,7 +235,7 @@ fn period_in_the_way(
   earliest: Second,
   start: Second,
 ) -> Period {
-  proved require latest.with_running.layout().are_in_order(machines)
+  proved require are_in_order(machines, latest.with_running.capacities.size)
   claim closes_one_of(result, latest.with_maintenance, machines, job)
   claim if start > earliest { result.end() > earliest }
 
@@ -260,7 +269,8 @@ pub fn main_obstacle(latest: Forecast, job: Request, earliest: Second) -> Obstac
   spec moved = seconds_shut_out(latest.with_queue, job, queue_from, start)
   spec whole_wait = Span { from: earliest, until: start }
   spec in_service = machines_in_service(latest, job, whole_wait)
-  spec running_part = latest.with_running.start_on(in_service, job, earliest) - earliest
+  spec running_part =
+    latest.with_running.start_on(in_service, job, need_of(job), earliest) - earliest
   spec maintenance_part = queue_from - earliest - running_part + moved
   spec queue_part = start - queue_from - moved
 
@@ -324,7 +334,7 @@ pub fn main_obstacle(latest: Forecast, job: Request, earliest: Second) -> Obstac
   // Once maintenance is counted in, it keeps the job off the other machines anyway.
   wait = Span { from: earliest, until: after_queue }
   machines = machines_in_service(latest, job, wait)
-  after_running = latest.with_running.start_on(machines, job, earliest)
+  after_running = latest.with_running.start_on(machines, job, need_of(job), earliest)
   after_maintenance = latest.with_maintenance.start_of(job, earliest)
   proof closures_could_hinder(latest, machines, job, wait)
 

@@ -17,10 +17,10 @@ pub spec fn Partition.is_chosen_by(self, name: Text?, i: Int) -> Bool {
   if name is none { i == 0 } else { @name == name }
 }
 
-// Whether it lists only machines that a cluster of this size has, once each and in order.
-pub spec fn Partition.is_in_order(self, cluster_size: Int) -> Bool {
-  every j, machine in @machines {
-    machine < cluster_size and every i in 0..j { @machines[i] < machine }
+// Whether these are machines that a cluster of this size has, once each and in order.
+pub spec fn are_in_order(machines: [Size], cluster_size: Int) -> Bool {
+  every j, machine in machines {
+    machine < cluster_size and every i in 0..j { machines[i] < machine }
   }
 }
 

@@ -2,7 +2,7 @@
 // Machines are known by their positions in the snapshot.
 part proofs/schedule
 
-import ./partition { Partition, Partitions }
+import ./partition { Partition, Partitions, are_in_order }
 import ./request { Request }
 import ./timeline { Room, Second, Span, Timeline, end_of_time, no_room }
 
@@ -28,7 +28,7 @@ pub type Schedule {
     }
   }
   claim every closure in @closures { closure.span.from < closure.span.until }
-  claim every each in @partitions.all { each.is_in_order(@capacities.size) }
+  claim every each in @partitions.all { are_in_order(each.machines, @capacities.size) }
   // The timelines are only an index, which says what the bookings and closures leave free.
   claim @timelines.size == @capacities.size
   claim every machine, line in @timelines {
@@ -102,16 +102,9 @@ pub spec fn Layout.may_use(self, job: Request, machine: Int) -> Bool {
   @is_in_partition(job.partition, machine) and not @is_too_long(job.partition, job.minutes)
 }
 
-// Whether each of these is one of the machines, and they're listed once each and in order.
-pub spec fn Layout.are_in_order(self, machines: [Size]) -> Bool {
-  every j, machine in machines {
-    machine < @capacities.size and every i in 0..j { machines[i] < machine }
-  }
-}
-
 // Whether these are just the machines that the job may use.
 pub spec fn Layout.are_machines_for(self, job: Request, machines: [Size]) -> Bool {
-  @are_in_order(machines)
+  are_in_order(machines, @capacities.size)
     and every machine in 0..@capacities.size { machines.has(machine) == @may_use(job, machine) }
 }
 
@@ -199,26 +192,6 @@ pub spec fn Schedule.could_start(self, job: Request, start: Int) -> Bool {
   @layout().could_start(job, start)
 }
 
-pub spec fn Schedule.could_start_without_memory(
-  self,
-  machines: [Size],
-  job: Request,
-  start: Int,
-) -> Bool {
-  need = Room { processors: u32(job.processors), memory_mib: 0, gpus: u32(job.gpus) }
-  @layout().could_start_on(machines, job, need, start)
-}
-
-pub spec fn Schedule.could_start_with_only_gpus(
-  self,
-  machines: [Size],
-  job: Request,
-  start: Int,
-) -> Bool {
-  need = Room { processors: 0, memory_mib: 0, gpus: u32(job.gpus) }
-  @layout().could_start_on(machines, job, need, start)
-}
-
 // Whether `start` is the first, from `earliest` on, at which the job could start.
 pub spec fn Schedule.is_first_start(self, job: Request, earliest: Int, start: Int) -> Bool {
   start >= earliest
@@ -246,7 +219,7 @@ pub spec fn Booking.grants(self, job: Request) -> Bool {
 }
 
 pub fn Schedule.new(capacities: [Room], take partitions: Partitions) -> Schedule {
-  proved require every each in partitions.all { each.is_in_order(capacities.size) }
+  proved require every each in partitions.all { are_in_order(each.machines, capacities.size) }
   claim result.capacities == capacities
     and result.partitions.all == partitions.all
     and result.bookings.is_empty()
@@ -327,7 +300,7 @@ fn Schedule.begin_search(
   need: Room,
   earliest: Second,
 ) -> Search {
-  proved require @layout().are_in_order(machines)
+  proved require are_in_order(machines, @capacities.size)
   claim result.earliest == earliest and @is_search(result, machines, job, need)
 
   if job.machines > machines.size {
@@ -401,7 +374,7 @@ fn Schedule.advance(
 }
 
 fn Schedule.search(self, machines: [Size], job: Request, need: Room, earliest: Second) -> Search {
-  proved require @layout().are_in_order(machines), need != no_room
+  proved require are_in_order(machines, @capacities.size), need != no_room
   claim result.earliest == earliest and @has_found(result, machines, job, need)
 
   @advance(@begin_search(machines, job, need, earliest), machines, job, need)
@@ -409,7 +382,7 @@ fn Schedule.search(self, machines: [Size], job: Request, need: Room, earliest: S
 
 // The place at the start that was found, on the first of the `allowed` machines that are free then.
 fn Schedule.place_at(self, found: Search, allowed: [Size], job: Request) -> Booking? {
-  proved require @layout().are_in_order(allowed)
+  proved require are_in_order(allowed, @capacities.size)
   proved require @has_found(found, allowed, job, need_of(job))
   claim if @layout().are_machines_for(job, allowed) {
     @layout().is_first_place(job, found.earliest, result)
@@ -461,7 +434,7 @@ fn Schedule.place_at(self, found: Search, allowed: [Size], job: Request) -> Book
 
 // Finds the job's earliest place among these machines, from `earliest` on.
 pub fn Schedule.find_place(self, machines: [Size], job: Request, earliest: Second) -> Booking? {
-  proved require @layout().are_in_order(machines)
+  proved require are_in_order(machines, @capacities.size)
 
   @place_at(@search(machines, job, need_of(job), earliest), machines, job)
 }
@@ -473,50 +446,25 @@ pub fn Schedule.start_of(self, job: Request, earliest: Second) -> Second {
   claim terminates
 
   proof starts_on_its_own_machines(@layout(), job, @machines_for(job))
-  @start_on(@machines_for(job), job, earliest)
+  @start_on(@machines_for(job), job, need_of(job), earliest)
 }
 
-// The same, if the job's partition had just these machines.
-pub fn Schedule.start_on(self, machines: [Size], job: Request, earliest: Second) -> Second {
-  proved require @layout().are_in_order(machines)
+// The same, if the job's partition had just these machines, and the job took `need` on each.
+pub fn Schedule.start_on(
+  self,
+  machines: [Size],
+  job: Request,
+  need: Room,
+  earliest: Second,
+) -> Second {
+  proved require are_in_order(machines, @capacities.size), need != no_room
   claim result >= earliest
-  claim result == end_of_time or @layout().could_start_on(machines, job, need_of(job), result)
+  claim result == end_of_time or @layout().could_start_on(machines, job, need, result)
   claim every sooner in earliest..result {
-    not @layout().could_start_on(machines, job, need_of(job), sooner)
+    not @layout().could_start_on(machines, job, need, sooner)
   }
 
-  @search(machines, job, need_of(job), earliest).start
-}
-
-// The same, if the job needed no memory at all.
-pub fn Schedule.start_without_memory(
-  self,
-  machines: [Size],
-  job: Request,
-  earliest: Second,
-) -> Second {
-  proved require @layout().are_in_order(machines)
-  claim result >= earliest
-  claim result == end_of_time or @could_start_without_memory(machines, job, result)
-  claim every sooner in earliest..result { not @could_start_without_memory(machines, job, sooner) }
-
-  @search(machines, job, Room { ..need_of(job), memory_mib: 0 }, earliest).start
-}
-
-// The same, if the job needed its GPUs and nothing else.
-pub fn Schedule.start_with_only_gpus(
-  self,
-  machines: [Size],
-  job: Request,
-  earliest: Second,
-) -> Second {
-  require job.gpus > 0
-  proved require @layout().are_in_order(machines)
-  claim result >= earliest
-  claim result == end_of_time or @could_start_with_only_gpus(machines, job, result)
-  claim every sooner in earliest..result { not @could_start_with_only_gpus(machines, job, sooner) }
-
-  @search(machines, job, Room { ..no_room, gpus: u32(job.gpus) }, earliest).start
+  @search(machines, job, need, earliest).start
 }
 
 // Books a job that already has its machine and its time. Returns false if there's no room for it.
@@ -594,7 +542,8 @@ pub fn Schedule.book_next(edit self, take search: Search, job: Request) -> Searc
 
 // Brings a search of `machines` up to date, when those that are `taken` have changed.
 fn Schedule.refit(self, edit search: Search, machines: [Size], job: Request, taken: [Size]) {
-  proved require @layout().are_in_order(machines), every machine in taken { machines.has(machine) }
+  proved require are_in_order(machines, @capacities.size),
+    every machine in taken { machines.has(machine) }
   proved require search.fits.size == machines.size, search.gaps.size == machines.size
   proved require every at, machine in machines {
     taken.has(machine) or @is_up_to_date(search, at, machine, job)

@@ -45,8 +45,10 @@ proof fn first_start_decides_gpus(
   until: Second,
 ) {
   require job.gpus > 0, from <= first, from <= until
-  require first == end_of_time or plan.could_start_with_only_gpus(machines, job, first)
-  require every sooner in from..first { not plan.could_start_with_only_gpus(machines, job, sooner) }
+  require first == end_of_time or plan.layout().could_start_on(machines, job, only_gpus(job), first)
+  require every sooner in from..first {
+    not plan.layout().could_start_on(machines, job, only_gpus(job), sooner)
+  }
 
   spec waited = first - from - seconds_shut_out(plan, job, from, first)
   spec spared = until - first - seconds_shut_out(plan, job, first, until)
@@ -55,8 +57,8 @@ proof fn first_start_decides_gpus(
   claim if waited >= spared { not is_mostly_for_memory(plan, machines, job, from, until) }
 
   prove every sooner in from..until {
-    if plan.could_start_without_memory(machines, job, sooner) {
-      plan.could_start_with_only_gpus(machines, job, sooner)
+    if plan.layout().could_start_on(machines, job, without_memory(job), sooner) {
+      plan.layout().could_start_on(machines, job, only_gpus(job), sooner)
     }
   }
 }

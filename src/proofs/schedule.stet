@@ -124,10 +124,7 @@ proof fn counts_only_allowed(
   size: Size,
 ) {
   require every machine in 0..size { machines.has(machine) == plan.may_use(job, machine) }
-  require every j, machine in machines {
-    machine < size and every i in 0..j { machines[i] < machine }
-  }
-
+  require are_in_order(machines, size)
   claim range_list(0, size).count(machine => {
     plan.may_use(job, machine) and plan.is_free(machine, need, start, job.minutes * 60)
   }) == machines.count(machine => plan.is_free(machine, need, start, job.minutes * 60))
