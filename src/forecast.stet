@@ -7,7 +7,7 @@ import ./meaning {
 }
 import ./partition { Partition, Partitions, are_in_order }
 import ./request { Request }
-import ./schedule { Closure, Layout, Schedule }
+import ./schedule { Closure, Layout, Schedule, is_replay }
 import ./snapshot { Machine, Maintenance, RunningJob, Snapshot }
 import ./timeline { Room, Second, Span, end_of_time, ending_second_of, second_of }
 
@@ -249,47 +249,6 @@ fn closures_of(cluster: Snapshot, directory: Directory) -> List<Closure> {
   closures
 }
 
-// Whether `after` is `before` with the queue added: each job in turn at its first place behind
-// those ahead of it, and left out only if it has none.
-pub spec fn is_replay(before: Layout, queue: [Request], now: Int, after: Layout) -> Bool {
-  claim if result {
-    after.capacities == before.capacities
-      and after.partitions == before.partitions
-      and after.closures == before.closures
-      and before.bookings.is_prefix_of(after.bookings)
-  }
-
-  job = queue.last() else return after == before
-  ahead = queue[..queue.size - 1]
-  if is_replay(before, ahead, now, after) and after.is_first_place(job, now, none) { return true }
-  place = after.bookings.last() else return false
-  earlier = Layout { ..after, bookings: after.bookings[..after.bookings.size - 1] }
-  is_replay(before, ahead, now, earlier) and earlier.is_first_place(job, now, place)
-}
-
-// This is backfilling: each job in turn takes the earliest gap that the jobs ahead of it have left.
-// One that can never start holds nothing up.
-fn book_queue(edit plan: Schedule, queue: [Request], now: Second) {
-  claim is_replay((old plan).layout(), queue, now, plan.layout())
-
-  // No job is moved once it has its place, and none is placed in maintenance.
-  claim (old plan.bookings).is_prefix_of(plan.bookings) and plan.closures == old plan.closures
-  claim every i in old plan.bookings.size..plan.bookings.size {
-    every closure in plan.closures { not schedule.overlaps(plan.bookings[i], closure) }
-  }
-
-  var search = plan.search_for(queue.first() else return, now)
-  for done, job in queue {
-    // The jobs ahead have their places, and the search is that of the last of them.
-    invariant is_replay((old plan).layout(), queue[..done], now, plan.layout())
-    invariant plan.is_search_for(search, queue[max(done - 1, 0)], now)
-
-    // The jobs of an array share one search.
-    if done > 0 and job != queue[done - 1] { search = plan.search_for(job, now) }
-    search = plan.book_next(search, job)
-  }
-}
-
 pub fn check(cluster: Snapshot) -> Checked fails Flaw {
   claim succeeds == meaning.is_sound(cluster)
   claim if succeeds { result.source == cluster }
@@ -325,7 +284,7 @@ pub fn Checked.replay(self) -> Forecast {
   var with_maintenance = @with_running
   with_maintenance.close(@closures)
   var with_queue = with_maintenance.duplicate()
-  book_queue(edit with_queue, @queued, @taken_at)
+  with_queue.book_queue(@queued, @taken_at)
   Forecast {
     source: @source,
     taken_at: @taken_at,

@@ -2,10 +2,10 @@ import time { Timestamp }
 import ./clusters { cluster_of, job, maintenance, partition, running }
 import ./request { Request }
 
-// In seconds after the snapshot.
+// In seconds after the snapshot, or none for never.
 fn start_on(cluster: Snapshot, proposed: Request) -> Second? {
-  plan = check(cluster).replay().with_queue
-  plan.find_place(plan.machines_for(proposed), proposed, 0)?.span.from
+  start = check(cluster).replay().with_queue.start_of(proposed, 0)
+  if start < end_of_time { start } else { none }
 }
 
 test "a running job holds its share of each machine until its limit" {

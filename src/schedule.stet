@@ -37,7 +37,7 @@ pub type Schedule {
 
 // How far the search for a job's start has got. Every start from `earliest` up to `start` is ruled
 // out. For each machine that's searched, it has the first fit from then on, and the gap it's in.
-pub type Search { earliest: ProofOnly<Second>, start: Second, fits: List<Second>, gaps: List<Span> }
+type Search { earliest: ProofOnly<Second>, start: Second, fits: List<Second>, gaps: List<Span> }
 
 pub spec fn Booking.holds(self, machine: Int, second: Int) -> Bool {
   @machines.has(machine) and @span.from <= second < @span.until
@@ -188,6 +188,24 @@ pub spec fn Layout.adds_job(self, job: Request, earliest: Int, after: Layout) ->
     and every closure in @closures { not overlaps(place, closure) }
 }
 
+// Whether `after` is `before` with the queue added: each job in turn at its first place behind
+// those ahead of it, and left out only if it has none.
+pub spec fn is_replay(before: Layout, queue: [Request], now: Int, after: Layout) -> Bool {
+  claim if result {
+    after.capacities == before.capacities
+      and after.partitions == before.partitions
+      and after.closures == before.closures
+      and before.bookings.is_prefix_of(after.bookings)
+  }
+
+  job = queue.last() else return after == before
+  ahead = queue[..queue.size - 1]
+  if is_replay(before, ahead, now, after) and after.is_first_place(job, now, none) { return true }
+  place = after.bookings.last() else return false
+  earlier = Layout { ..after, bookings: after.bookings[..after.bookings.size - 1] }
+  is_replay(before, ahead, now, earlier) and earlier.is_first_place(job, now, place)
+}
+
 pub spec fn Schedule.could_start(self, job: Request, start: Int) -> Bool {
   @layout().could_start(job, start)
 }
@@ -197,11 +215,6 @@ pub spec fn Schedule.is_first_start(self, job: Request, earliest: Int, start: In
   start >= earliest
     and (start == end_of_time or @could_start(job, start))
     and every sooner in earliest..start { not @could_start(job, sooner) }
-}
-
-// Whether this is a search of the job's partition, that's up to date with the schedule.
-pub spec fn Schedule.is_search_for(self, search: Search, job: Request, earliest: Int) -> Bool {
-  search.earliest == earliest and @is_search(search, @machines_for(job), job, need_of(job))
 }
 
 pub spec fn overlaps(job: Booking, closure: Closure) -> Bool {
@@ -313,7 +326,7 @@ fn Schedule.begin_search(
 
 // Moves a search on to the job's start behind all that's booked, or to `end_of_time` if it has
 // none.
-fn Schedule.advance(
+fn Schedule.finish_search(
   self,
   take search: Search,
   machines: [Size],
@@ -373,13 +386,6 @@ fn Schedule.advance(
   }
 }
 
-fn Schedule.search(self, machines: [Size], job: Request, need: Room, earliest: Second) -> Search {
-  proved require are_in_order(machines, @capacities.size), need != no_room
-  claim result.earliest == earliest and @has_found(result, machines, job, need)
-
-  @advance(@begin_search(machines, job, need, earliest), machines, job, need)
-}
-
 // The place at the start that was found, on the first of the `allowed` machines that are free then.
 fn Schedule.place_at(self, found: Search, allowed: [Size], job: Request) -> Booking? {
   proved require are_in_order(allowed, @capacities.size)
@@ -432,11 +438,13 @@ fn Schedule.place_at(self, found: Search, allowed: [Size], job: Request) -> Book
   }
 }
 
-// Finds the job's earliest place among these machines, from `earliest` on.
+// Finds the job's earliest place among these machines, from `earliest` on, and doesn't book it.
+// This only serves to name a period that's in the job's way.
 pub fn Schedule.find_place(self, machines: [Size], job: Request, earliest: Second) -> Booking? {
   proved require are_in_order(machines, @capacities.size)
 
-  @place_at(@search(machines, job, need_of(job), earliest), machines, job)
+  begun = @begin_search(machines, job, need_of(job), earliest)
+  @place_at(@finish_search(begun, machines, job, need_of(job)), machines, job)
 }
 
 // Returns `end_of_time` if the job would never start.
@@ -464,7 +472,7 @@ pub fn Schedule.start_on(
     not @layout().could_start_on(machines, job, need, sooner)
   }
 
-  @search(machines, job, need, earliest).start
+  @finish_search(@begin_search(machines, job, need, earliest), machines, job, need).start
 }
 
 // Books a job that already has its machine and its time. Returns false if there's no room for it.
@@ -486,7 +494,7 @@ pub fn Schedule.try_book(edit self, machine: Size, need: Room, span: Span) -> Bo
   true
 }
 
-pub fn Schedule.book(edit self, take job: Booking) {
+fn Schedule.book(edit self, take job: Booking) {
   proved require @layout().has_room_for(job)
   claim @bookings == old @bookings + [job] and @capacities == old @capacities
   claim @closures == old @closures and @partitions.all == old @partitions.all
@@ -517,21 +525,41 @@ pub fn Schedule.book(edit self, take job: Booking) {
   @bookings.push(job)
 }
 
-// Begins a search of the job's partition, for `book_next`.
-pub fn Schedule.search_for(self, job: Request, earliest: Second) -> Search {
-  claim @is_search_for(result, job, earliest)
+// This is backfilling: each job in turn takes the earliest gap that the jobs ahead of it have left.
+// One that can never start holds nothing up.
+pub fn Schedule.book_queue(edit self, queue: [Request], now: Second) {
+  claim is_replay((old self).layout(), queue, now, @layout())
 
-  @begin_search(@machines_for(job), job, need_of(job), earliest)
+  // No job is moved once it has its place, and none is placed in maintenance.
+  claim (old @bookings).is_prefix_of(@bookings) and @closures == old @closures
+  claim every i in old @bookings.size..@bookings.size {
+    every closure in @closures { not overlaps(@bookings[i], closure) }
+  }
+
+  first = queue.first() else return
+  var search = @begin_search(@machines_for(first), first, need_of(first), now)
+  for done, job in queue {
+    // The jobs ahead have their places, and the search is that of the last of them.
+    invariant is_replay((old self).layout(), queue[..done], now, @layout())
+    invariant @is_search_for(search, queue[max(done - 1, 0)], now)
+
+    // The jobs of an array share one search.
+    if done > 0 and job != queue[done - 1] {
+      search = @begin_search(@machines_for(job), job, need_of(job), now)
+    }
+
+    search = @book_next(search, job)
+  }
 }
 
 // Books the job at its earliest place, if it has one. A copy of the job can't start any sooner, and
 // finds only those machines changed, so it can go on with the search that's returned.
-pub fn Schedule.book_next(edit self, take search: Search, job: Request) -> Search {
+fn Schedule.book_next(edit self, take search: Search, job: Request) -> Search {
   proved require @is_search_for(search, job, search.earliest)
   claim @is_search_for(result, job, old search.earliest)
   claim (old self).layout().adds_job(job, old search.earliest, @layout())
 
-  var found = @advance(search, @machines_for(job), job, need_of(job))
+  var found = @finish_search(search, @machines_for(job), job, need_of(job))
   place = @place_at(found, @machines_for(job), job) else return found
   spec before = self
   @book(place)

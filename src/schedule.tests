@@ -13,8 +13,9 @@ fn whole(machines: Amount, minutes: Amount) -> Request {
 
 // Books the job, and returns the minute at which it starts and its machines.
 fn Schedule.submit(edit self, job: Request, earliest: Second = 0) -> (Int, List<Size>) {
-  place = @find_place(@machines_for(job), job, earliest) else panic("the job never starts")
-  @book(place)
+  ahead = @bookings.size
+  @book_queue([job], earliest)
+  place = @bookings.get(ahead) else panic("the job never starts")
   (place.span.from / 60, place.machines)
 }
 
@@ -41,7 +42,14 @@ test "a job's machines have to be free at the same time" {
 }
 
 test "a job that's larger than the cluster has no place" {
-  expect cluster_of(0).find_place([], whole(1, 1), 0) is none
-  expect cluster_of(2).find_place([0, 1], whole(3, 1), 0) is none
-  expect cluster_of(2).find_place([0, 1], Request { ..whole(1, 1), memory_mib: 101 }, 0) is none
+  for (machines, job) in [
+    (0, whole(1, 1)),
+    (2, whole(3, 1)),
+    (2, Request { ..whole(1, 1), memory_mib: 101 }),
+  ] {
+    var plan = cluster_of(machines)
+    expect plan.start_of(job, 0) == end_of_time
+    plan.book_queue([job], 0)
+    expect plan.bookings.is_empty()
+  }
 }

@@ -79,7 +79,12 @@ spec fn Schedule.is_search(
         and are_in_gaps(@timelines, machines, need, search.fits, search.gaps)))
 }
 
-// Whether it has also reached a start that would do, or found that there's none.
+// Whether this is a search of the job's partition, that's up to date with the schedule.
+spec fn Schedule.is_search_for(self, search: Search, job: Request, earliest: Int) -> Bool {
+  search.earliest == earliest and @is_search(search, @machines_for(job), job, need_of(job))
+}
+
+// Whether a search has reached a start that would do, or found that there's none.
 spec fn Schedule.has_found(
   self,
   search: Search,
