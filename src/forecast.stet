@@ -2,12 +2,13 @@
 part proofs/forecast
 
 import time { Timestamp }
+import ./layout { Closure, Layout, is_replay }
 import ./meaning {
   are_closures_of, end_of_run, has_machines, has_running, is_before_queue, rounded_down,
 }
 import ./partition { Partition, Partitions, are_in_order }
 import ./request { Request }
-import ./schedule { Closure, Layout, Schedule, is_replay }
+import ./schedule { Schedule }
 import ./snapshot { Machine, Maintenance, RunningJob, Snapshot }
 import ./timeline { Room, Second, Span, end_of_time, ending_second_of, second_of }
 
@@ -40,7 +41,7 @@ pub type Checked {
   claim @taken_at == rounded_down(@source.taken_at)
   claim is_before_queue(@with_running.layout(), @source, [])
   claim are_closures_of(@closures, @source, @source.maintenance)
-  claim schedule.are_closures_on(@closures, @source.machines.size)
+  claim layout.are_closures_on(@closures, @source.machines.size)
   claim @queued == @source.queued
 
 // Why a snapshot can't be right. `entry` says where, as in "running[3]".

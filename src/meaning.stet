@@ -1,9 +1,9 @@
 // What a snapshot says, for claims to use. It's written from README.md and NOTES.md, and calls none
 // of the code that reads a snapshot into a schedule.
 import time { Timestamp }
+import ./layout { Closure, Layout, gpus_used, memory_used, processors_used }
 import ./partition
 import ./request { Request }
-import ./schedule { Closure, Layout, gpus_used, memory_used, processors_used }
 import ./snapshot { Machine, Maintenance, Partition, RunningJob, Snapshot }
 import ./timeline { end_of_time }
 

@@ -8,10 +8,11 @@ part proofs/obstacle
 import json { Json }
 import time { Timestamp }
 import ./forecast { Forecast }
+import ./layout { Booking, Closure, need_of }
 import ./meaning { is_suitable }
 import ./partition { are_in_order }
 import ./request { Amount, Request }
-import ./schedule { Booking, Closure, Schedule, need_of }
+import ./schedule { Schedule }
 import ./shutout { seconds_shut_out }
 import ./snapshot { MaintenanceName, Snapshot }
 import ./timeline { Room, Second, Span, end_of_time, no_room, timestamp_of }

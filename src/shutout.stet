@@ -2,8 +2,9 @@
 // with no other jobs.
 part proofs/shutout
 
+import ./layout { Closure, is_closed }
 import ./request { Request }
-import ./schedule { Closure, Schedule, is_closed }
+import ./schedule { Schedule }
 import ./timeline { Second, Span }
 
 // For a job that starts from `at` on, a closure is in the way on these machines, or no longer is.

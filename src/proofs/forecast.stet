@@ -3,8 +3,8 @@ part of forecast
 // Whether `after` uses `need` more than `before` on these machines during `span`, and else the
 // same.
 spec fn adds_use(
-  before: [schedule.Booking],
-  after: [schedule.Booking],
+  before: [layout.Booking],
+  after: [layout.Booking],
   machines: [Size],
   need: Room,
   span: Span,
@@ -13,12 +13,12 @@ spec fn adds_use(
     every second: Int {
       is_added = machines.has(machine) and span.from <= second < span.until
       added = if is_added { need } else { timeline.no_room }
-      schedule.processors_used(after, machine, second)
-          == schedule.processors_used(before, machine, second) + added.processors
-        and schedule.memory_used(after, machine, second)
-          == schedule.memory_used(before, machine, second) + added.memory_mib
-        and schedule.gpus_used(after, machine, second)
-          == schedule.gpus_used(before, machine, second) + added.gpus
+      layout.processors_used(after, machine, second)
+          == layout.processors_used(before, machine, second) + added.processors
+        and layout.memory_used(after, machine, second)
+          == layout.memory_used(before, machine, second) + added.memory_mib
+        and layout.gpus_used(after, machine, second)
+          == layout.gpus_used(before, machine, second) + added.gpus
     }
   }
 }
@@ -47,11 +47,11 @@ proof fn no_room_is_a_flaw(
   require span.from == rounded_down(cluster.taken_at),
     span.until == end_of_run(job, cluster.taken_at)
   require every second: Int {
-    schedule.processors_used(plan.bookings, at, second)
+    layout.processors_used(plan.bookings, at, second)
         == meaning.processors_running(earlier, cluster.taken_at, machine, second)
-      and schedule.memory_used(plan.bookings, at, second)
+      and layout.memory_used(plan.bookings, at, second)
         == meaning.memory_running(earlier, cluster.taken_at, machine, second)
-      and schedule.gpus_used(plan.bookings, at, second)
+      and layout.gpus_used(plan.bookings, at, second)
         == meaning.gpus_running(earlier, cluster.taken_at, machine, second)
   }
 
