@@ -1,8 +1,8 @@
-// Says what a job mainly waits for. It's tried against the running jobs alone, then with the
-// maintenance too, and then with the queue. Whichever adds most to its wait is the obstacle. But of
-// the time that the queue adds, any at which maintenance shuts the job out counts for maintenance.
-// Only the machines in the job's partition count, and not one that's out of service: closed by a
-// single period from the beginning of the wait until after the start.
+// Says what a job mainly waits for. Its wait is explained by just the machines that are in service:
+// those in its partition that no single period closes from the beginning of the wait until after
+// the start. It's tried on them against the running jobs alone, then with the maintenance too, and
+// then with the queue. Whichever adds most to its wait is the obstacle. But of the time that the
+// queue adds, any at which maintenance shuts the job out counts for maintenance.
 part proofs/obstacle
 
 import json { Json }
@@ -31,6 +31,18 @@ pub type Resource = processors | memory | gpus
 pub data Period { name: MaintenanceName, until: Timestamp? }
 
 pub Obstacle is Json { tag = :member("type") }
+
+// A job's wait, as the three stages that running jobs, maintenance and the queue add in turn.
+data Stages {
+  in_service: List<Size>,
+  earliest: Second,
+  after_running: Second,      // The job would start then among the running jobs alone.
+  after_maintenance: Second,  // It would start then with the maintenance too.
+  start: Second,
+  shut_out_runs: List<Span>,  // Maintenance shuts it out for these, in the queue's stage.
+}
+
+type Cause = running_jobs | maintenance | queued_jobs
 
 spec fn without_memory(job: Request) -> Room {
   Room { processors: u32(job.processors), memory_mib: 0, gpus: u32(job.gpus) }
@@ -144,6 +156,60 @@ spec fn is_limit_of(limit: TooLong, cluster: Snapshot, job: Request) -> Bool {
   }
 }
 
+spec fn count_large_enough(cluster: Snapshot, job: Request) -> Int {
+  cluster.machines.count(machine => is_suitable(cluster, job, machine))
+}
+
+// Whether the job is neither too large nor too long for its partition.
+spec fn is_allowed(cluster: Snapshot, job: Request) -> Bool {
+  count_large_enough(cluster, job) >= job.machines and not meaning.is_too_long(cluster, job)
+}
+
+// Whether this rightly calls the job too large, or else too long.
+spec fn is_misfit(given: Obstacle, cluster: Snapshot, job: Request) -> Bool {
+  large_enough = count_large_enough(cluster, job)
+  match given {
+    :too_large(size) => large_enough < job.machines
+      and size.machines_large_enough == large_enough
+      and is_name_of(size.partition, cluster, job)
+    :too_long(limit) => large_enough >= job.machines
+      and meaning.is_too_long(cluster, job)
+      and is_limit_of(limit, cluster, job)
+    :running_jobs(_) | :maintenance(_) | :queued_jobs(_) => false
+  }
+}
+
+// Whether this has the largest part of the wait, and rightly says what's short or names a period.
+// The queue's part has no second at which maintenance shuts the job out, and a machine that's out
+// of service is never the reason that's given.
+spec fn is_to_blame(
+  given: Obstacle,
+  latest: Forecast,
+  job: Request,
+  earliest: Second,
+  start: Second,
+) -> Bool {
+  wait = Span { from: earliest, until: start }
+  in_service = machines_in_service(latest, job, wait)
+  after_running = latest.with_running.start_on(in_service, job, need_of(job), earliest)
+  after_maintenance = latest.with_maintenance.start_of(job, earliest)
+  shut_out = seconds_shut_out(latest.with_queue, job, after_maintenance, start)
+
+  running_part = after_running - earliest
+  maintenance_part = after_maintenance - after_running + shut_out
+  queue_part = start - after_maintenance - shut_out
+  match given {
+    :running_jobs(short) => running_part >= max(maintenance_part, queue_part)
+      and explains(short, latest.with_running, in_service, job, earliest, after_running)
+    :maintenance(named) => maintenance_part > running_part
+      and maintenance_part >= queue_part
+      and could_hinder(named, latest.source, job, wait)
+    :queued_jobs(short) => queue_part > max(running_part, maintenance_part)
+      and explains(short, latest.with_queue, in_service, job, after_maintenance, start)
+    :too_large(_) | :too_long(_) => false
+  }
+}
+
 // The machines that the job may use, but for any that a single period closes from the beginning of
 // its wait until after its start. No period outlasts the wait of a job that never starts.
 fn machines_in_service(latest: Forecast, job: Request, wait: Span) -> List<Size> {
@@ -174,6 +240,33 @@ fn machines_in_service(latest: Forecast, job: Request, wait: Span) -> List<Size>
   }
 
   plan.machines_for(job).filter(machine => not is_out[machine])
+}
+
+fn stages_of(latest: Forecast, job: Request, earliest: Second, start: Second) -> Stages {
+  proved require latest.with_queue.is_first_start(job, earliest, start)
+
+  in_service = machines_in_service(latest, job, Span { from: earliest, until: start })
+  after_running = latest.with_running.start_on(in_service, job, need_of(job), earliest)
+  after_maintenance = latest.with_maintenance.start_on(in_service, job, need_of(job), earliest)
+  proof starts_in_service(latest, in_service, job, earliest, start)
+  shut_out_runs =
+    shutout.runs_within(latest.with_queue, job, Span { from: after_maintenance, until: start })
+  Stages { in_service, earliest, after_running, after_maintenance, start, shut_out_runs }
+}
+
+fn Stages.running(self) -> Span { Span { from: @earliest, until: @after_running } }
+
+fn Stages.maintenance(self) -> Span { Span { from: @after_running, until: @after_maintenance } }
+
+fn Stages.queue(self) -> Span { Span { from: @after_maintenance, until: @start } }
+
+// `shut_out` seconds of the queue's stage count for maintenance. A tie goes to the earlier part.
+fn Stages.largest_part(self, shut_out: Int) -> Cause {
+  running_part = @running().length()
+  maintenance_part = @maintenance().length() + shut_out
+  queue_part = @queue().length() - shut_out
+  if running_part >= max(maintenance_part, queue_part) { return :running_jobs }
+  if maintenance_part >= queue_part { :maintenance } else { :queued_jobs }
 }
 
 // The seconds of `span` that count against other jobs, since maintenance doesn't shut the job out.
@@ -228,22 +321,16 @@ fn closure_ending(plan: Schedule, machines: [Size], job: Request, moment: Second
 }
 
 // The period that the job waits out, or else the first that keeps it from the place that it would
-// have had on these machines with no maintenance.
-fn period_in_the_way(
-  latest: Forecast,
-  machines: [Size],
-  job: Request,
-  earliest: Second,
-  start: Second,
-) -> Period {
-  proved require are_in_order(machines, latest.with_running.capacities.size)
-  claim closes_one_of(result, latest.with_maintenance, machines, job)
-  claim if start > earliest { result.end() > earliest }
+// have had with no maintenance.
+fn period_in_the_way(latest: Forecast, job: Request, stages: Stages) -> Period {
+  proved require are_in_order(stages.in_service, latest.with_running.capacities.size)
+  claim closes_one_of(result, latest.with_maintenance, stages.in_service, job)
+  claim if stages.after_maintenance > stages.earliest { result.end() > stages.earliest }
 
   plan = latest.with_maintenance
-  wanted = latest.with_running.find_place(machines, job, earliest)
+  wanted = latest.with_running.find_place(stages.in_service, job, stages.earliest)
     else panic("maintenance delayed the job")
-  closure = closure_ending(plan, machines, job, start)
+  closure = closure_ending(plan, stages.in_service, job, stages.after_maintenance)
     else plan.closures.first_where(each => clashes(each, wanted))
     else panic("only a closure can take that place away")
   proof placed_machines_are_large_enough(latest.with_running, job, wanted)
@@ -261,103 +348,79 @@ fn period_closing_longest(plan: Schedule, machines: [Size], job: Request, runs: 
   )
 }
 
-// Returns none if the job would start at `earliest`.
-pub fn main_obstacle(latest: Forecast, job: Request, earliest: Second) -> Obstacle? {
-  spec cluster = latest.source
-  spec large_enough = cluster.machines.count(machine => is_suitable(cluster, job, machine))
-  spec queue_from = latest.with_maintenance.start_of(job, earliest)
-  spec start = latest.with_queue.start_of(job, earliest)
-  spec moved = seconds_shut_out(latest.with_queue, job, queue_from, start)
-  spec whole_wait = Span { from: earliest, until: start }
-  spec in_service = machines_in_service(latest, job, whole_wait)
-  spec running_part =
-    latest.with_running.start_on(in_service, job, need_of(job), earliest) - earliest
-  spec maintenance_part = queue_from - earliest - running_part + moved
-  spec queue_part = start - queue_from - moved
+// Which period is named depends on whether maintenance would be the obstacle even without the runs.
+fn period_to_blame(latest: Forecast, job: Request, stages: Stages) -> Period {
+  proved require are_in_order(stages.in_service, latest.with_running.capacities.size)
 
-  // The largest part is blamed, and the queue's has no second at which maintenance shuts the job
-  // out.
-  claim match result {
-    some(:running_jobs(_)) => running_part >= max(maintenance_part, queue_part)
-    some(:maintenance(_)) => maintenance_part > running_part and maintenance_part >= queue_part
-    some(:queued_jobs(_)) => queue_part > max(running_part, maintenance_part)
-    some(:too_large(size)) =>
-      size.machines_large_enough == large_enough and is_name_of(size.partition, cluster, job)
-    some(:too_long(limit)) => is_limit_of(limit, cluster, job)
-    none => start == earliest
+  if stages.largest_part(shut_out: 0) is :maintenance {
+    period_in_the_way(latest, job, stages)
+  } else {
+    period_closing_longest(latest.with_maintenance, stages.in_service, job, stages.shut_out_runs)
+  }
+}
+
+// Names the cause that has the largest part of the wait from `earliest` until the job's `start`.
+fn cause_of_wait(latest: Forecast, job: Request, earliest: Second, start: Second) -> Obstacle {
+  proved require latest.with_queue.is_first_start(job, earliest, start)
+  claim is_to_blame(result, latest, job, earliest, start)
+
+  stages = stages_of(latest, job, earliest, start)
+  in_service = stages.in_service
+  proof closures_could_hinder(latest, in_service, job, Span { from: earliest, until: start })
+  match stages.largest_part(shut_out: stages.shut_out_runs.sum(run => run.length())) {
+    :running_jobs => :running_jobs(shortage(latest.with_running, in_service, job, stages.running()))
+    :maintenance => :maintenance(period_to_blame(latest, job, stages))
+    :queued_jobs => :queued_jobs(shortage(latest.with_queue, in_service, job, stages.queue()))
+  }
+}
+
+// Returns none unless the job is too large or too long for its partition.
+fn misfit(latest: Forecast, job: Request) -> Obstacle? {
+  claim (result is none) == is_allowed(latest.source, job)
+  claim if result is some(given) { is_misfit(given, latest.source, job) }
+
+  own = latest.with_queue.partition_of(job) else panic("the server refuses an unknown partition")
+  large_enough = latest.with_queue.suitable_for(job).count(each => each)
+  prove large_enough == count_large_enough(latest.source, job)
+  if large_enough < job.machines {
+    return :too_large(TooLarge { machines_large_enough: large_enough, partition: own.name })
   }
 
-  claim (result is some(:too_large(_))) == (large_enough < job.machines)
-  claim (result is some(:too_long(_)))
-    == (large_enough >= job.machines and meaning.is_too_long(cluster, job))
-  claim if result is some(:too_large(_) | :too_long(_)) {
-    every moment: Second { not latest.with_queue.could_start(job, moment) }
+  if own.max_minutes is some(max_minutes) and job.minutes > max_minutes {
+    name = own.name else panic("only a partition with a name has a limit")
+    return :too_long(TooLong { partition: name, max_minutes })
+  }
+
+  none
+}
+
+// Returns none if the job would start at `earliest`.
+pub fn main_obstacle(latest: Forecast, job: Request, earliest: Second) -> Obstacle? {
+  // A job that's too large or too long is told which, and could indeed never start.
+  claim if not is_allowed(latest.source, job) {
+    (result is some(given) and is_misfit(given, latest.source, job))
+      and every moment: Second { not latest.with_queue.could_start(job, moment) }
+  }
+
+  // Any other job is told what's to blame, unless it starts at once.
+  claim if is_allowed(latest.source, job) {
+    start = latest.with_queue.start_of(job, earliest)
+    if result is some(given) {
+      is_to_blame(given, latest, job, earliest, start)
+    } else {
+      start == earliest
+    }
   }
 
   claim if latest.with_queue.could_start(job, earliest) { result is none }
 
-  // Memory is named just when needing none would spare more than half of the blamed jobs' part, and
-  // GPUs just when needing only them would leave at least half of it.
-  claim if result is some(:running_jobs(cause)) {
-    explains(cause, latest.with_running, in_service, job, earliest, earliest + running_part)
-  }
-
-  claim if result is some(:queued_jobs(cause)) {
-    explains(cause, latest.with_queue, in_service, job, queue_from, start)
-  }
-
-  // A machine that's out of service is never the reason that's given.
-  claim if result is some(:maintenance(named)) { could_hinder(named, cluster, job, whole_wait) }
-
   prove every moment: Second {
-    if latest.with_queue.could_start(job, moment) {
-      large_enough >= job.machines and not meaning.is_too_long(cluster, job)
-    }
+    if latest.with_queue.could_start(job, moment) { is_allowed(latest.source, job) }
   } by {
     too_large_never_starts(latest, job, moment)
   }
 
-  own = latest.with_queue.partition_of(job) else panic("the server refuses an unknown partition")
-  machines_large_enough = latest.with_queue.suitable_for(job).count(each => each)
-  prove machines_large_enough == large_enough  // This keeps the proof quick.
-  if machines_large_enough < job.machines {
-    return :too_large(TooLarge { machines_large_enough, partition: own.name })
-  }
-
-  if own.max_minutes is some(max_minutes) and job.minutes > max_minutes {
-    partition = own.name else panic("only a partition with a name has a limit")
-    return :too_long(TooLong { partition, max_minutes })
-  }
-
-  after_queue = latest.with_queue.start_of(job, earliest)
-  if after_queue == earliest { return none }
-
-  // Once maintenance is counted in, it keeps the job off the other machines anyway.
-  wait = Span { from: earliest, until: after_queue }
-  machines = machines_in_service(latest, job, wait)
-  after_running = latest.with_running.start_on(machines, job, need_of(job), earliest)
-  after_maintenance = latest.with_maintenance.start_of(job, earliest)
-  proof closures_could_hinder(latest, machines, job, wait)
-
-  queue_wait = Span { from: after_maintenance, until: after_queue }
-  runs = shutout.runs_within(latest.with_queue, job, queue_wait)
-  shut_out = runs.sum(run => run.length())
-
-  for_running = after_running - earliest
-  before_queue = after_maintenance - after_running
-  for_maintenance = before_queue + shut_out
-  for_queue = queue_wait.length() - shut_out
-  if for_running >= max(for_maintenance, for_queue) {
-    :running_jobs(shortage(latest.with_running, machines, job, Span {
-      from: earliest,
-      until: after_running,
-    }))
-  } else if for_queue > for_maintenance {
-    :queued_jobs(shortage(latest.with_queue, machines, job, queue_wait))
-  } else if before_queue > for_running and before_queue >= queue_wait.length() {
-    // Maintenance would be the obstacle even without the runs.
-    :maintenance(period_in_the_way(latest, machines, job, earliest, after_maintenance))
-  } else {
-    :maintenance(period_closing_longest(latest.with_maintenance, machines, job, runs))
-  }
+  if misfit(latest, job) is some(given) { return given }
+  start = latest.with_queue.start_of(job, earliest)
+  if start == earliest { none } else { cause_of_wait(latest, job, earliest, start) }
 }

@@ -1,11 +1,7 @@
 part of obstacle
 
 proof fn too_large_never_starts(latest: Forecast, job: Request, start: Int) {
-  claim if latest.with_queue.could_start(job, start) {
-    latest.source.machines.count(machine => is_suitable(latest.source, job, machine))
-        >= job.machines
-      and not meaning.is_too_long(latest.source, job)
-  }
+  claim if latest.with_queue.could_start(job, start) { is_allowed(latest.source, job) }
 
   forecast.start_is_available(latest, job, start)
   prove every machine in latest.source.machines {
@@ -15,6 +11,50 @@ proof fn too_large_never_starts(latest: Forecast, job: Request, start: Int) {
   } by {
     prove meaning.processors_running(latest.source.running, latest.source.taken_at, machine, start)
       >= 0
+  }
+}
+
+// Once maintenance is counted in, the job couldn't use a machine that's out of service anyway. So
+// leaving those out doesn't change its start.
+proof fn starts_in_service(
+  latest: Forecast,
+  machines: [Size],
+  job: Request,
+  earliest: Second,
+  start: Second,
+) {
+  require latest.with_queue.is_first_start(job, earliest, start)
+  require are_in_service(machines, latest, job, Span { from: earliest, until: start })
+
+  spec plan = latest.with_maintenance
+  claim plan.start_on(machines, job, need_of(job), earliest) == plan.start_of(job, earliest)
+
+  prove every moment in earliest..=start {
+    plan.could_start(job, moment)
+      == plan.layout().could_start_on(machines, job, need_of(job), moment)
+  } by {
+    schedule.counts_only_allowed(
+      plan.layout(),
+      job,
+      machines,
+      need_of(job),
+      moment,
+      plan.capacities.size,
+    )
+  }
+
+  queue_frees_nothing(latest, job, start)
+}
+
+proof fn queue_frees_nothing(latest: Forecast, job: Request, start: Int) {
+  claim if latest.with_queue.could_start(job, start) {
+    latest.with_maintenance.could_start(job, start)
+  }
+
+  prove every machine in 0..latest.with_queue.capacities.size {
+    if latest.with_queue.layout().is_free(machine, need_of(job), start, job.minutes * 60) {
+      latest.with_maintenance.layout().is_free(machine, need_of(job), start, job.minutes * 60)
+    }
   }
 }
 

@@ -119,8 +119,8 @@ proof fn fits_if_free(schedule: Schedule, machine: Int, need: Room, start: Secon
     == schedule.layout().is_free(machine, need, start, length)
 }
 
-// Among the first `size` machines, those that the job may use are the ones in its list.
-proof fn counts_only_allowed(
+// Among the first `size` machines, the free ones that the job may use are those in the list.
+pub proof fn counts_only_allowed(
   plan: Layout,
   job: Request,
   machines: [Size],
@@ -128,7 +128,12 @@ proof fn counts_only_allowed(
   start: Int,
   size: Size,
 ) {
-  require every machine in 0..size { machines.has(machine) == plan.may_use(job, machine) }
+  require every machine in 0..size {
+    if plan.is_free(machine, need, start, job.minutes * 60) {
+      machines.has(machine) == plan.may_use(job, machine)
+    }
+  }
+
   require are_in_order(machines, size)
   claim range_list(0, size).count(machine => {
     plan.may_use(job, machine) and plan.is_free(machine, need, start, job.minutes * 60)
