@@ -282,14 +282,14 @@ pub fn Checked.replay(self) -> Forecast {
   claim never panics
   claim terminates
 
-  var with_maintenance = @with_running
+  var with_maintenance = @with_running.duplicate()
   with_maintenance.close(@closures)
   var with_queue = with_maintenance.duplicate()
   with_queue.book_queue(@queued, @taken_at)
   Forecast {
     source: @source,
     taken_at: @taken_at,
-    with_running: @with_running,
+    with_running: @with_running.duplicate(),
     with_maintenance,
     with_queue,
   }

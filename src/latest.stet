@@ -17,19 +17,36 @@ pub fn Holder.get(self) -> Frozen<Forecast> { @current }
 
 pub fn Holder.set(edit self, take next: Frozen<Forecast>) { @current = next }
 
+// A reload works on a helper thread, so that questions are answered meanwhile. At startup there are
+// none, and the main thread takes less time and memory.
+type Thread = main | helper
+
 fn refusal(reason: LogLine) -> settings.Invalid { settings.invalid("--snapshot", reason) }
 
-// Checks the file on another thread, so that questions are answered meanwhile. Returns none if it's
-// canceled.
-fn read_checked(file: Path) -> Frozen<Checked>? {
+// Returns none if the server is stopped meanwhile, which only interrupts a helper.
+fn Thread.run<T: Copy + Owned, E: Copy>(self, work: pure fn() -> T fails E) -> Frozen<T>? fails E {
+  match self {
+    :main => Frozen.of(work())
+    :helper => cores.compute(() => Frozen.of(work()))
+  }
+}
+
+fn read_checked(file: Path, thread: Thread) -> Frozen<Checked>? {
   claim if succeeds and result is some(checked) {
     last snapshot.read(file) returned cluster and checked.source == cluster
   }
 
   cluster = snapshot.read(file)
-  cores.compute(() => Frozen.of(forecast.check(cluster))) catch Flaw(flaw) {
-    fail refusal("{flaw}")
+  thread.run(() => forecast.check(cluster)) catch Flaw(flaw) { fail refusal("{flaw}") }
+}
+
+fn replay(found: Frozen<Checked>?, thread: Thread) -> Frozen<Forecast>? {
+  claim if result is some(next) {
+    found is some(checked) and next.source == checked.source and next.taken_at == checked.taken_at
   }
+
+  checked = try found
+  thread.run(() => checked.replay())
 }
 
 pub fn load(file: Path) -> Holder {
@@ -37,27 +54,21 @@ pub fn load(file: Path) -> Holder {
     last snapshot.read(file) returned cluster and result.current.source == cluster
   }
 
-  checked = forecast.check(snapshot.read(file)) catch Flaw(flaw) { fail refusal("{flaw}") }
-  Holder { current: Frozen.of(checked.replay()) }
+  current = replay(read_checked(file, :main), :main) else panic("only a helper is interrupted")
+  Holder { current }
 }
 
 // A slow export may finish after a later one. But any file may replace a snapshot that's dated in
 // the future, so that a wrong date can't lock good files out.
-fn check_not_older(taken_at: Second) {
+fn read_unless_older(file: Path) -> Frozen<Checked>? {
+  checked = try read_checked(file, :helper)
   in_use = Latest.get().taken_at
   now = second_of(Timestamp.of(Clock.now()))
-  if taken_at < in_use <= now {
+  if checked.taken_at < in_use <= now {
     fail refusal("taken_at is earlier than that of the snapshot in use, {timestamp_of(in_use)}")
   }
-}
 
-// This is on another thread too, and returns none if it's canceled.
-fn replay(checked: Checked) -> Frozen<Forecast>? {
-  claim if result is some(next) { next.taken_at == checked.taken_at }
-
-  next = try cores.compute(() => Frozen.of(checked.replay()))
-  prove next.source == checked.source
-  next
+  checked
 }
 
 // Runs until it's canceled. A reload fails if the file changes during its read, so the replay comes
@@ -73,13 +84,9 @@ pub fn follow(file: Path) {
   settings.on_reload(
     [file],
     check_interval,
-    _ => {
-      found = read_checked(file)
-      if found is some(checked) { check_not_older(checked.taken_at) }
-      found
-    },
+    _ => read_unless_older(file),
     found => {
-      if found is some(checked) and replay(checked.value) is some(next) { Latest.set(next) }
+      if replay(found, :helper) is some(next) { Latest.set(next) }
     },
   )
 }
