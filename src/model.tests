@@ -1,6 +1,6 @@
 // A slow, plain scheduler to compare with, which keeps a list of what's used and looks through all
-// of it for every question. It's written from SPEC.md and NOTES.md, and calls none of the real
-// code. Times are in seconds, and machines are known by their names.
+// of it for every question. It's written from SPEC.md, README.md and NOTES.md, and calls none of
+// the real code. Times are in seconds, and machines are known by their names.
 import time { Timestamp }
 import ./clusters { second }
 import ./obstacle { Obstacle, Period, Shortage, TooLarge, TooLong }
