@@ -33,6 +33,7 @@ fn spans_by_machine(closures: [Closure], cluster_size: Size) -> List<List<Span>>
 
   var all = List.filled(cluster_size, List<Span>())
   for gathered, closure in closures {
+    // Each machine has the spans of the closures that have been gathered.
     invariant all.size == cluster_size
       and every i, spans in all { are_spans_of(spans, i, closures[..gathered]) }
 
